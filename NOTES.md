@@ -1,0 +1,51 @@
+# Notes
+
+## Open questions
+- **How much may the list itself give away?** A guide who tries many routes and forecasts can work
+  out the group's tightest limits, though not whose they are. Any list of suitable routes allows
+  that, so it's accepted, and the form tells paddlers.
+- **Are two paddlers enough to hide among?** The guide can't tell two apart, but each can work out
+  that a limit which isn't theirs is the other's. Two are allowed, and their form warns them.
+- **Can one day be compared with the next?** If the list grows the day after someone leaves, the
+  guide may guess why. Everyone answers afresh each day, so it stays a guess.
+- **Does a stop ashore count as time afloat?** The spec has only legs, so every leg counts.
+
+## Rules that must always hold
+Who may see and do what:
+- Anyone with an account can start a trip, and is then its guide for good. A guide gives no limits.
+- Only the guide changes the trip, its routes, its forecast and its plan, sees its invitation link,
+  and sees the list of routes that suit the group.
+- A paddler sees the trip's people, routes, forecast and plan, and their own limits.
+- Nobody is put on a trip except by themselves, with its link. Only they or the guide take them off.
+- Anyone else, including the site's staff and admins, can't tell that the trip exists.
+
+Privacy:
+- Nobody sees another paddler's limits, or is told whose limit, or which, ruled a route out.
+- Nobody gives or changes limits for someone else.
+- There's no list until every paddler has answered, and there are at least two of them.
+- Taking someone off the trip doesn't change a day's list: once limits have been counted, they
+  count until that day is over.
+- If someone joins after a list was opened, it closes and everyone answers again, so the guide
+  never has a before and an after that only the newcomer could explain.
+
+Safety:
+- A route and start are listed only if every leg is within everyone's limits for wind and distance
+  from shore for its whole duration, and the whole route is within everyone's time afloat.
+- An hour with no forecast never counts as calm.
+- An unanswered form never counts as approval, and nor does an answer for another day.
+- A plan is shown as on only while it still suits everyone.
+- Nothing is changed for a day that's over.
+
+## Other rules
+- Today and tomorrow, in the trip's time zone, are the days that can be planned. A start that has
+  passed isn't listed.
+- Wind is in knots. The forecast for 09:00 covers 09:00 to 09:59, so a leg that ends at 10:00 sharp
+  doesn't need the one for 10:00. A value equal to a limit is within it.
+- A route has to end by midnight, where the forecast does.
+- An hour in which the clocks change has to be left without a forecast, so no route crosses it.
+- The guide opens a day's list with a button, to say that everyone who's coming has joined. From
+  then on it follows each change to the limits, routes and forecast.
+- Paddlers can change their limits until the day is over, and nobody is told who did.
+- Removing a paddler replaces the invitation link, so that they can't come back with it.
+- A day's forecast, plan and limits are deleted within an hour of its end.
+- A trip has at most 40 paddlers and 50 routes, and a route at most 30 legs.
