@@ -1,0 +1,76 @@
+// The first screen: the trips that someone guides or paddles on, and a form to start one.
+import icons { Icon }
+import locale
+import router
+import widgets/combobox
+import widgets/dialog
+import ../../src/trips { TripSummary }
+import ./layout { Empty, Field, Shell }
+
+view TripsScreen() at "/" in Shell {
+  live my_trips = await Server.trips.mine()
+  var is_starting = false
+
+  <header>
+    <h1>"Your trips"</h1>
+    <button class="primary" on.click={@is_starting = true}>
+      <Icon name={icons.plus}/>
+      "Start a trip"
+    </button>
+  </header>
+  if @my_trips.is_empty() {
+    <Empty title="No trips yet">
+      <p>"If you're paddling, open the link from your guide. If you're the guide, start a trip."</p>
+    </Empty>
+  }
+  <div class="cards">
+    for trip in @my_trips { <TripCard trip={trip}/> }
+  </div>
+  if @is_starting { <NewTripDialog on.close={@is_starting = false}/> }
+}
+
+view TripCard(trip: TripSummary) {
+  guide: Text = if trip.is_guide { "you" } else { trip.guide_name }
+
+  <a href="/trips/{trip.id}" class="card stack trip" aria-label={trip.name}>
+    <h2>{trip.name}</h2>
+    <p class="muted">"Guided by {guide} · {trip.paddler_count.with_noun("paddler", "paddlers")}"</p>
+  </a>
+}
+
+view NewTripDialog(on.close) {
+  var typed = ""
+  live zones = Server.trips.zones(@typed)
+
+  <dialog.Dialog aria-label="New trip" on.close={on.close()}>
+    <form
+      on.submit={
+        id = await Server.trips.start(form)
+        router.push("/trips/{id}")
+      }
+    >
+      <h2>"New trip"</h2>
+      <Field label="Trip name" name="name" placeholder="Summer Isles week" required autofocus/>
+      <div>
+        <label>
+          "Time zone where you'll paddle"
+          <combobox.SearchableSelect
+            name="zone"
+            options={@zones.map(names => names.map(name => zone_option(name)))}
+            initial={zone_option(locale.zone_name() else "UTC")}
+            on.search={@typed = value}
+            required
+          />
+        </label>
+      </div>
+      <footer>
+        <button class="primary">"Start"</button>
+        <button type="button" on.click={on.close()}>"Cancel"</button>
+      </footer>
+    </form>
+  </dialog.Dialog>
+}
+
+fn zone_option(name: Str) -> combobox.Option {
+  combobox.Option { value: name, label: name.replace("_", " ") }
+}

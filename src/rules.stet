@@ -1,0 +1,35 @@
+// The rules that every change has to follow, whichever mutation, job or sign-up made it. A change
+// that breaks one isn't saved, and each `proved require` shows that no change ever does.
+part of state
+
+pub State is saved_state.Stored {
+  keeps_members = true
+  keeps_jobs = true
+  staff_role = Role.staff.rank()  // The lowest rank for an export that takes `Staff`.
+
+  fn rules(before: State, after: State, edit tx: saved_state.Tx) {
+    // A new table won't compile until it's listed here.
+    State { names, trips } = after
+
+    only_own_name = names.all_changes(before.names, (member_id, _, _) => member_id == tx.user_id)
+    tx.guard_rule(
+      "only staff can set someone else's name",
+      only_own_name or tx.role >= Role.staff.rank(),
+    )
+
+    guide_runs_trip =
+      trips.all_changes(before.trips, (_, was, now) => { may_change_trip(tx.user_id, was, now) })
+
+    kept_trips = tx.keeps_rule("a trip is its guide's, for good", guide_runs_trip)
+    proved require kept_trips
+  }
+}
+
+fn may_change_trip(user_id: Str, was: Trip?, now: Trip?) -> Bool {
+  earlier = was else return now?.guide == user_id
+  later = now else return earlier.guide == user_id
+  later.guide == earlier.guide
+    and later.zone == earlier.zone
+    and (earlier.guide == user_id
+      or (later.name == earlier.name and later.invitation == earlier.invitation))
+}

@@ -1,0 +1,52 @@
+// Starting a trip, and finding one's own.
+import calls
+import text_search
+import tzdata
+import server/backend { Tx, User }
+import ./access { Member }
+import ./account
+import ./state { State, Title, Trip }
+
+pub data TripSummary {
+  key id: Text,
+  name: Title,
+  zone: Text,
+  guide_name: Text,
+  paddler_count: Int,
+  is_guide: Bool,
+}
+
+fn summarize(db: State, member: Member) -> TripSummary {
+  TripSummary {
+    id: member.trip_id,
+    name: member.trip.name,
+    zone: member.trip.zone,
+    guide_name: account.name_of(db, member.trip.guide),
+    paddler_count: member.trip.paddlers.size,
+    is_guide: member.is_guide(),
+  }
+}
+
+export query mine(user: User, db: State) -> List<TripSummary> {
+  access.memberships(db, user).map(member => summarize(db, member))
+}
+
+export query summary(user: User, db: State, trip_id: Text) -> TripSummary {
+  summarize(db, access.member(db, user, trip_id))
+}
+
+// Suggests time zones for what has been typed so far.
+export query zones(_user: User, typed: Text) -> List<Text> {
+  words = typed.replace(" ", "_")
+  var found = tzdata.names().filter(name => text_search.contains(name, words))
+  found.truncate(20)
+  found
+}
+
+// Returns the new trip's id.
+export mutation start(user: User, edit db: State, edit tx: Tx, name: Title, zone: Text) -> Text {
+  if tzdata.load(zone) is none { fail calls.invalid("Choose a time zone.", field: "zone") }
+  id = tx.new_id()
+  db.trips.insert(id, Trip { name, zone, guide: user.id, invitation: tx.new_id() })
+  id
+}
