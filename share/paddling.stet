@@ -1,0 +1,24 @@
+// The things that are compared: a paddler's limits, a route's legs and a day's wind. The page and
+// the server both use these.
+
+pub const hours_in_day = 24
+pub const max_legs = 30
+
+pub type Hour = Int where 0 <= it < hours_in_day
+pub type Knots = Int where 0 <= it <= 150, "Enter whole knots, from 0 to 150."
+pub type Meters = Int where 0 <= it <= 200_000, "Enter whole meters, from 0 to 200,000."
+pub type Minutes = Int where 1 <= it <= 1_440, "Enter whole minutes, from 1 to 1,440."
+
+pub type LegName = Text where it.char_count() <= 60, "Keep this to 60 characters."
+
+// The most that one paddler is comfortable with.
+pub data Limits { wind: Knots, from_shore: Meters, afloat: Minutes }
+
+// `from_shore` is the furthest that the leg goes from land. The id only tells one row of a form from
+// another.
+pub data Leg { key id: Int, name: LegName, minutes: Minutes, from_shore: Meters }
+
+// The wind for each hour from midnight, or none where there's no forecast.
+pub type Forecast = List<Knots?> where it.size == hours_in_day, "A forecast has 24 hours."
+
+pub fn total_minutes(legs: [Leg]) -> Int { legs.sum(leg => leg.minutes) }
