@@ -14,8 +14,8 @@ pub type LegName = Text where it.char_count() <= 60, "Keep this to 60 characters
 // The most that one paddler is comfortable with.
 pub data Limits { wind: Knots, from_shore: Meters, afloat: Minutes }
 
-// `from_shore` is the furthest that the leg goes from land. The id only tells one row of a form from
-// another.
+// `from_shore` is the furthest that the leg goes from land. The id only tells one row of a form
+// from another.
 pub data Leg { key id: Int, name: LegName, minutes: Minutes, from_shore: Meters }
 
 // The wind for each hour from midnight, or none where there's no forecast.

@@ -16,6 +16,11 @@ a.card:hover { border-color: var(--primary) }
 .card { min-width: 0; overflow-wrap: anywhere }
 .cards { display: grid; gap: 1rem; grid-template-columns: repeat(auto-fill, minmax(min(20rem, 100%), 1fr)) }
 .cards > .card { --gap: 0.5rem; align-content: start }
+.two-columns { display: grid; gap: 1rem; align-items: start; grid-template-columns: minmax(0, 3fr) minmax(0, 2fr) }
+.two-columns > .stack { --gap: 1rem }
+.invitation { max-width: 32rem; margin: 2rem auto }
+
+@media (width < 54rem) { .two-columns { grid-template-columns: minmax(0, 1fr) } }
 
 .sign-in { width: 100%; max-width: 24rem; margin-inline: auto }
 .signed-out { visibility: hidden }

@@ -9,13 +9,17 @@ pub check Member { pub readonly trip_id: Text, pub readonly trip: Trip, pub read
 
 pub fn Member.is_guide(self) -> Bool { @trip.guide == @user_id }
 
+pub fn Member.invitation(self) -> Text? {
+  if @is_guide() { @trip.invitation } else { none }
+}
+
 // A stranger gets the same answer as they would for a trip that doesn't exist.
 pub fn member(db: State, user: User, trip_id: Str) -> Member {
   claim succeeds
     == (db.trips.row(trip_id) is some(saved)
       and (saved.guide == user.id or saved.paddlers.has(user.id)))
 
-  if db.trips.get(trip_id) is some(trip) and (trip.guide == user.id or trip.paddlers.has(user.id)) {
+  if db.trips.get(trip_id) is some(trip) and trip.includes(user.id) {
     return Member { trip_id, trip, user_id: user.id }
   }
 
@@ -25,4 +29,25 @@ pub fn member(db: State, user: User, trip_id: Str) -> Member {
 // The user's trips, newest first.
 pub fn memberships(db: State, user: User) -> List<Member> {
   db.trips.all_with_key(it => it.member, user.id).reversed().keys().map(id => member(db, user, id))
+}
+
+pub fn guide(db: State, user: User, trip_id: Str) -> Member {
+  found = member(db, user, trip_id)
+  if not found.is_guide() { fail calls.forbidden("Only the trip's guide can do that.") }
+  found
+}
+
+pub fn paddler(db: State, user: User, trip_id: Str) -> Member {
+  found = member(db, user, trip_id)
+  if found.is_guide() {
+    fail calls.forbidden("That's for the paddlers, and not their guide.")
+  }
+
+  found
+}
+
+// The trip that a link leads to, and its id. Whoever has the link may join.
+pub fn invited_trip(db: State, code: Str) -> (Text, Trip) {
+  db.trips.find(it => it.invitation, code)
+    else fail calls.not_found("That link no longer works. Ask your guide for a new one.")
 }

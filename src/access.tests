@@ -5,6 +5,7 @@ import ./account { joined, signed_in }
 import ./main { play }
 import ./people { invited }
 import ./trips
+import ./group
 
 // This fails if a user can see or change what's another's, or use what's only for staff. It finds
 // each export by itself. What the app is meant to share is listed here.
@@ -13,6 +14,9 @@ test "each route keeps users apart" with scenarios {
   access_test.run(play, set_up_users, [
     :shared("/_calls/account/join"),
     :shared("/_calls/reset/*"),
+    :shared("/_calls/trips/zones"),
+    :shared_input("/_calls/group/invitation", "code"),
+    :shared_input("/_calls/group/join", "code"),
   ])
 }
 
@@ -22,6 +26,7 @@ test "only staff can tell what a member's email address is" with scenarios {
   set_time_limit(5m)
   two_worlds.run(play, worlds => {
     (admin, (bo, _)) = (signed_in("admin"), invited("bo"))
+    _ = bo.send(Server.trips.start("Skye", "UTC"))
     _ = worlds.secretly_either(
       owner: admin,
       outsiders: [bo, anonymous()],
@@ -44,9 +49,12 @@ fn set_up_users(name: Str) -> Customer {
   expect signed_out.post("/_calls/sign_out", "").status() == 204
   ((clerk, _), (leaver, leaver_id)) =
     (invited("clerk-{name}", :staff), invited("left-{name}", :staff))
-  _ = user.send(Server.trips.start("{name}'s trip", "Europe/London"))
+  trip = user.send(Server.trips.start("{name}'s trip", "Europe/London"))
+  code = user.send(Server.group.get(trip)).invitation else panic("the guide is shown it")
+  paddlers = ["first", "second"].map(it => joined("{it}-{name}"))
+  for paddler in paddlers { _ = paddler.send(Server.group.join(code)) }
   Customer {
-    people: [user],
+    people: [user] + paddlers,
     staff: [copy admin, copy clerk],  // They may see every user's data.
     staff_only: ["/_calls/people/*"],
     refused: [(signed_out, "/_calls/account/my_name"), (clerk, only_for_admins)],

@@ -22,6 +22,16 @@ pub State is saved_state.Stored {
 
     kept_trips = tx.keeps_rule("a trip is its guide's, for good", guide_runs_trip)
     proved require kept_trips
+
+    by_choice = trips.all_changes(before.trips, (_, was, now) => {
+      may_change_paddlers(tx.user_id, was, now)
+    })
+
+    kept_paddlers = tx.keeps_rule(
+      "people join by themselves, and only they or the guide take them off",
+      by_choice,
+    )
+    proved require kept_paddlers
   }
 }
 
@@ -32,4 +42,12 @@ fn may_change_trip(user_id: Str, was: Trip?, now: Trip?) -> Bool {
     and later.zone == earlier.zone
     and (earlier.guide == user_id
       or (later.name == earlier.name and later.invitation == earlier.invitation))
+}
+
+fn may_change_paddlers(user_id: Str, was: Trip?, now: Trip?) -> Bool {
+  later = now else return true
+  earlier = was else return later.paddlers.is_empty()
+  is_guide = later.guide == user_id
+  later.paddlers.all(id => earlier.paddlers.has(id) or (id == user_id and not is_guide))
+    and earlier.paddlers.all(id => later.paddlers.has(id) or id == user_id or is_guide)
 }

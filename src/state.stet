@@ -14,6 +14,8 @@ pub type UserName = Text
 pub type Title = Text
   where not it.is_blank() and it.char_count() <= 60, "Enter a name of up to 60 characters."
 
+pub const max_paddlers = 40
+
 pub data Trip {
   name: Title,
   zone: Text,  // An IANA name, which decides when tomorrow begins.
@@ -22,11 +24,17 @@ pub data Trip {
   invitation: Text,           // The code in the link that lets people join.
 }
 
+pub fn Trip.includes(self, user_id: Str) -> Bool { @guide == user_id or @paddlers.has(user_id) }
+
+pub fn Trip.without(self, paddler_id: Str) -> Trip {
+  Trip { ..self, paddlers: @paddlers.filter(id => id != paddler_id) }
+}
+
 pub data TripIndexes { member: store.Index<Text>, invitation: store.Index<Text> }
 
 pub TripIndexes is store.Indexes<Text, Trip> {
   fn add_keys(edit self, _id: Text, trip: Trip) {
-    @invitation.add(trip.invitation)
+    @invitation.add_unique(trip.invitation)
     @member.add(trip.guide)
     for paddler in trip.paddlers { @member.add(paddler) }
   }

@@ -37,7 +37,18 @@ test "a trip is its guide's, for good" {
   expect not may_save_trip("ann", Trip { ..sample_trip(), invitation: "mine" })
   expect not may_save_trip(each("gil", "cy"), Trip { ..sample_trip(), guide: "cy" })
   expect not may_save_trip("gil", Trip { ..sample_trip(), zone: "Asia/Tokyo" })
-  expect not is_allowed("ann", db => db.trips.put("mull", Trip { ..sample_trip(), paddlers: [] }))
+  other = Trip { ..sample_trip(), paddlers: [], invitation: "other" }
+  expect is_allowed("gil", db => db.trips.put("mull", other))
+  expect not is_allowed("ann", db => db.trips.put("mull", other))
   expect is_allowed("gil", db => db.trips.remove("skye"))
   expect not is_allowed("ann", db => db.trips.remove("skye"))
+}
+
+test "people join by themselves, and only they or the guide take them off" {
+  with_cy = Trip { ..sample_trip(), paddlers: ["ann", "bo", "cy"] }
+  expect may_save_trip("cy", with_cy)
+  expect not may_save_trip(each("gil", "ann"), with_cy)
+  expect not may_save_trip("gil", Trip { ..sample_trip(), paddlers: ["ann", "bo", "gil"] })
+  expect may_save_trip(each("gil", "bo"), sample_trip().without("bo"))
+  expect not may_save_trip("ann", sample_trip().without("bo"))
 }

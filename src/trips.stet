@@ -1,5 +1,5 @@
-// Starting a trip, and finding one's own.
-import calls
+// Starting, finding, renaming and deleting trips.
+import calls { Edit }
 import text_search
 import tzdata
 import server/backend { Tx, User }
@@ -49,4 +49,16 @@ export mutation start(user: User, edit db: State, edit tx: Tx, name: Title, zone
   id = tx.new_id()
   db.trips.insert(id, Trip { name, zone, guide: user.id, invitation: tx.new_id() })
   id
+}
+
+export mutation rename(user: User, edit db: State, trip_id: Text, name: Edit<Title>) -> Title {
+  trip = access.guide(db, user, trip_id).trip
+  new_name = name.over(trip.name)
+  db.trips.put(trip_id, Trip { ..trip, name: new_name })
+  new_name
+}
+
+export mutation delete(user: User, edit db: State, trip_id: Text) {
+  _ = access.guide(db, user, trip_id)
+  db.trips.remove(trip_id)
 }

@@ -45,6 +45,7 @@ view NewTripDialog(on.close) {
   <dialog.Dialog aria-label="New trip" on.close={on.close()}>
     <form
       on.submit={
+        // allow(unchecked-edit): The time zone is only a suggestion, and nothing is replaced.
         id = await Server.trips.start(form)
         router.push("/trips/{id}")
       }

@@ -1,0 +1,62 @@
+// Who is on a trip: joining by its link, leaving, and being removed.
+import calls
+import server/backend { Tx, User }
+import ./access
+import ./account
+import ./state { max_paddlers, State, Trip }
+
+pub data Paddler { key id: Text, name: Text, is_me: Bool }
+
+// `invitation` is only for the guide.
+pub data Group { paddlers: List<Paddler>, invitation: Text? }
+
+// All that someone learns from a link. `joined_id` is the trip's id, if they're on it already.
+pub data Invitation { trip_name: Text, guide_name: Text, joined_id: Text? }
+
+export query get(user: User, db: State, trip_id: Text) -> Group {
+  member = access.member(db, user, trip_id)
+  Group {
+    paddlers: member.trip.paddlers.map(id => {
+      Paddler { id, name: account.name_of(db, id), is_me: id == user.id }
+    }),
+    invitation: member.invitation(),
+  }
+}
+
+export query invitation(user: User, db: State, code: Text) -> Invitation {
+  (id, trip) = access.invited_trip(db, code)
+  Invitation {
+    trip_name: trip.name,
+    guide_name: account.name_of(db, trip.guide),
+    joined_id: if trip.includes(user.id) { id } else { none },
+  }
+}
+
+// Returns the trip's id. Joining a second time changes nothing.
+export mutation join(user: User, edit db: State, code: Text) -> Text {
+  (id, trip) = access.invited_trip(db, code)
+  if trip.includes(user.id) { return id }
+  if trip.paddlers.size >= max_paddlers {
+    fail calls.invalid("This trip is full. It can have {max_paddlers} paddlers.")
+  }
+
+  db.trips.put(id, Trip { ..trip, paddlers: trip.paddlers + [user.id] })
+  id
+}
+
+export mutation leave(user: User, edit db: State, trip_id: Text) {
+  paddler = access.paddler(db, user, trip_id)
+  db.trips.put(trip_id, paddler.trip.without(user.id))
+}
+
+// The link is replaced too, or they could come straight back.
+export mutation remove(user: User, edit db: State, edit tx: Tx, trip_id: Text, paddler_id: Text) {
+  trip = access.guide(db, user, trip_id).trip
+  if not trip.paddlers.has(paddler_id) { fail calls.not_found("They've already left the trip.") }
+  db.trips.put(trip_id, Trip { ..trip.without(paddler_id), invitation: tx.new_id() })
+}
+
+export mutation replace_link(user: User, edit db: State, edit tx: Tx, trip_id: Text) {
+  trip = access.guide(db, user, trip_id).trip
+  db.trips.put(trip_id, Trip { ..trip, invitation: tx.new_id() })
+}
