@@ -1,7 +1,11 @@
+import calls { Edit }
 import server/access_test { Customer }
 import server/scenarios { anonymous }
 import server/two_worlds
 import ./account { joined, signed_in }
+import ./club { harbor, march, wind_from }
+import ./forecasts
+import ./itineraries { Route }
 import ./main { play }
 import ./people { invited }
 import ./trips
@@ -53,6 +57,10 @@ fn set_up_users(name: Str) -> Customer {
   code = user.send(Server.group.get(trip)).invitation else panic("the guide is shown it")
   paddlers = ["first", "second"].map(it => joined("{it}-{name}"))
   for paddler in paddlers { _ = paddler.send(Server.group.join(code)) }
+  _ = user.send(Server.itineraries.add(trip, Route { ..harbor, name: "{name}'s route" }))
+  _ = user.send(
+    Server.forecasts.save(trip, march(2), Edit.of(wind_from(0, []), wind_from(8, [5, 5])))
+  )
   Customer {
     people: [user] + paddlers,
     staff: [copy admin, copy clerk],  // They may see every user's data.

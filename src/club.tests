@@ -1,9 +1,36 @@
 // The people and the trip that most scenes begin with.
 import calls { CallError }
+import time { Date }
 import server/scenarios { TestClient }
+import ../share/paddling { Forecast, Hour, Knots, Leg }
 import ./account { joined }
 import ./group
+import ./itineraries { Route, SavedRoute }
 import ./trips
+
+// An hour and a half, close to shore.
+pub const harbor = Route {
+  name: "Harbor",
+  legs: [Leg { id: 1, name: "", minutes: 90, from_shore: 100 }],
+}
+
+// Three hours, with an exposed leg in the middle.
+pub const crossing = Route {
+  name: "Crossing",
+  legs: [
+    Leg { id: 1, name: "Cove", minutes: 45, from_shore: 50 },
+    Leg { id: 2, name: "Sound", minutes: 75, from_shore: 1_500 },
+    Leg { id: 3, name: "Landing", minutes: 60, from_shore: 200 },
+  ],
+}
+
+// A scene starts on March 1, just after 09:00 UTC, so tomorrow is `march(2)`.
+pub fn march(day: Int) -> Date { Date.of(2027, 3, day) else panic("March has no such day") }
+
+// A forecast for the hours from `first` on, and for no others.
+pub fn wind_from(first: Hour, winds: [Knots?]) -> Forecast {
+  List.filled_by(24, hour => winds.get(hour - first) else none)
+}
 
 // Gil guides Ann and Bo.
 pub data Club { trip: Text, gil: TestClient, ann: TestClient, bo: TestClient }
@@ -29,6 +56,10 @@ pub fn Club.id_of(self, name: Str) -> Text {
 }
 
 pub fn Club.remove(self, name: Str) { @gil.send(Server.group.remove(@trip, @id_of(name))) }
+
+pub fn Club.add_route(self, route: Route) -> SavedRoute {
+  SavedRoute { id: @gil.send(Server.itineraries.add(@trip, route)), route }
+}
 
 // What the person is told, or "" if the call works.
 pub fn refusal<T: Owned>(person: TestClient, call: calls.ExportCall<T>) -> Text {

@@ -1,14 +1,10 @@
 import ../share/paddling { Meters, Minutes }
+import ./club { wind_from }
 
 const easygoing = Limits { wind: 30, from_shore: 5_000, afloat: 600 }
 
 fn leg(minutes: Minutes, from_shore: Meters = 100) -> Leg {
   Leg { id: 0, name: "", minutes, from_shore }
-}
-
-// A forecast for the hours from `first` on, and for no others.
-fn wind_from(first: Hour, winds: [Knots?]) -> List<Knots?> {
-  List.filled_by(24, hour => winds.get(hour - first) else none)
 }
 
 test "a leg needs the wind of each hour that it touches, and of no other" {

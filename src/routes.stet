@@ -3,7 +3,10 @@ import server/backend
 import server/http
 import ./account
 import ./account_mail
+import ./days
+import ./forecasts
 import ./group
+import ./itineraries
 import ./people
 import ./reset
 import ./state { database }
@@ -19,7 +22,10 @@ pub fn config() -> http.Config {
 // A file's add_routes serves its queries and mutations.
 pub fn add(edit router: backend.Router) {
   account.add_routes(edit router)
+  days.add_routes(edit router)
+  forecasts.add_routes(edit router)
   group.add_routes(edit router)
+  itineraries.add_routes(edit router)
   people.add_routes(edit router)
   reset.add_routes(edit router)
   trips.add_routes(edit router)

@@ -9,7 +9,7 @@ pub State is saved_state.Stored {
 
   fn rules(before: State, after: State, edit tx: saved_state.Tx) {
     // A new table won't compile until it's listed here.
-    State { names, trips } = after
+    State { names, trips, routes, days } = after
 
     only_own_name = names.all_changes(before.names, (member_id, _, _) => member_id == tx.user_id)
     tx.guard_rule(
@@ -32,6 +32,27 @@ pub State is saved_state.Stored {
       by_choice,
     )
     proved require kept_paddlers
+
+    guide_sets_routes = routes.all_changes(before.routes, (key, _, _) => {
+      before.trips.get(key.0)?.guide == tx.user_id
+    })
+
+    kept_routes = tx.keeps_rule("only the guide changes a trip's routes", guide_sets_routes)
+    proved require kept_routes
+
+    guide_runs_day =
+      days.all_changes(before.days, (key, _, _) => { before.trips.get(key.0)?.guide == tx.user_id })
+
+    kept_days = tx.keeps_rule("only the guide gives a forecast", guide_runs_day)
+    proved require kept_days
+
+    in_time = days.all_changes(before.days, (_, was, now) => {
+      later = now else return true
+      tx.now < later.ends and (was is none or was?.ends == later.ends)
+    })
+
+    kept_in_time = tx.keeps_rule("nothing is changed for a day that's over", in_time)
+    proved require kept_in_time
   }
 }
 

@@ -2,9 +2,11 @@
 // the reply is sent. rules.stet says which changes are allowed.
 part rules
 
+import time { Date }
 import server/members
 import server/saved_state
 import server/store
+import ../share/paddling { Forecast, Leg, max_legs }
 import ./roles { Role }
 
 // A form shows the message that follows each `where`.
@@ -40,10 +42,20 @@ pub TripIndexes is store.Indexes<Text, Trip> {
   }
 }
 
+pub const max_routes = 50
+
+pub type Legs = List<Leg> where 1 <= it.size <= max_legs, "A route has from 1 to 30 legs."
+pub data Route { name: Title, legs: Legs }
+
+// One day of a trip. It `ends` at midnight in the trip's time zone.
+pub data Day { ends: Moment, forecast: Forecast }
+
 pub type State {
   // By user id. Show these to others, and not email addresses.
   pub names: store.Table<Text, UserName> = store.Table(),
   pub trips: store.Table<Text, Trip, store.InMemory, TripIndexes> = store.Table(),  // by id
+  pub routes: store.Table<(Text, Text), Route> = store.Table(),  // by trip and id
+  pub days: store.Table<(Text, Date), Day> = store.Table(),  // by trip and date
 }
 
 pub State is store.Tables

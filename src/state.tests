@@ -6,9 +6,16 @@ fn sample_trip() -> Trip {
   Trip { name: "Skye", zone: "UTC", guide: "gil", paddlers: ["ann", "bo"], invitation: "code" }
 }
 
+const date = Date { year: 1970, month: 1, day: 1 }
+
+fn sample_day() -> Day {
+  Day { ends: Moment.epoch() + 24h, forecast: List.filled(24, none) }
+}
+
 fn sample_state() -> State {
   var sample = State {}
   sample.trips.insert("skye", sample_trip())
+  sample.days.insert(("skye", date), sample_day())
   sample
 }
 
@@ -23,6 +30,10 @@ fn is_allowed(user_id: Str, role: Int = 0, make_edit: fn(edit State)) -> Bool {
 
 fn may_save_trip(user_id: Str, trip: Trip) -> Bool {
   is_allowed(user_id, db => db.trips.put("skye", trip))
+}
+
+fn may_save_day(user_id: Str, day: Day) -> Bool {
+  is_allowed(user_id, db => db.days.put(("skye", date), day))
 }
 
 test "only staff can set someone else's name" {
@@ -51,4 +62,26 @@ test "people join by themselves, and only they or the guide take them off" {
   expect not may_save_trip("gil", Trip { ..sample_trip(), paddlers: ["ann", "bo", "gil"] })
   expect may_save_trip(each("gil", "bo"), sample_trip().without("bo"))
   expect not may_save_trip("ann", sample_trip().without("bo"))
+}
+
+test "only the guide changes a trip's routes" {
+  route = Route { name: "Bay", legs: [Leg { id: 0, name: "", minutes: 60, from_shore: 50 }] }
+  expect is_allowed("gil", db => db.routes.put(("skye", "bay"), route))
+  expect not is_allowed(each("ann", "cy"), db => db.routes.put(("skye", "bay"), route))
+}
+
+test "only the guide gives a forecast" {
+  calm = Day { ..sample_day(), forecast: List.filled(24, some(0)) }
+  expect may_save_day("gil", calm)
+  expect not may_save_day(each("ann", "cy"), calm)
+}
+
+test "nothing is changed for a day that's over" {
+  eve = Date { year: 1969, month: 12, day: 31 }
+  expect not is_allowed("gil", db => db.days.put(("skye", eve), Day {
+    ..sample_day(),
+    ends: Moment.epoch(),
+  }))
+
+  expect not may_save_day("gil", Day { ..sample_day(), ends: Moment.epoch() + 48h })
 }

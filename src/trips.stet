@@ -61,4 +61,6 @@ export mutation rename(user: User, edit db: State, trip_id: Text, name: Edit<Tit
 export mutation delete(user: User, edit db: State, trip_id: Text) {
   _ = access.guide(db, user, trip_id)
   db.trips.remove(trip_id)
+  _ = db.routes.remove_range(:under(trip_id))
+  _ = db.days.remove_range(:under(trip_id))
 }

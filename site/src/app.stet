@@ -4,10 +4,13 @@ import calls { CallError }
 import site
 import ./layout { Layout }
 import ./account_screen
+import ./day_screen
 import ./group_screen
 import ./join_screen
 import ./people_screen
 import ./reset_screens
+import ./route_editor
+import ./routes_screen
 import ./trips_screen
 import ./welcome { Welcome }
 

@@ -14,6 +14,14 @@ pub view TripLayout(trip_id: Text, children: view()) at "/trips/{trip_id}" in La
   <Frame user_name={@name}>
     view links() {
       <nav>
+        <a href="/trips/{trip_id}" aria-current={if @section == "" { "page" }}>
+          <Icon name={icons.sunrise}/>
+          "Day"
+        </a>
+        <a href="/trips/{trip_id}/routes" aria-current={if @section == "routes" { "page" }}>
+          <Icon name={icons.route}/>
+          "Routes"
+        </a>
         <a href="/trips/{trip_id}/group" aria-current={if @section == "group" { "page" }}>
           <Icon name={icons.users}/>
           "Group"

@@ -1,0 +1,7 @@
+.leg { display: grid; flex: 1; gap: 0.5rem 0.75rem; grid-template-columns: minmax(0, 1fr) 7rem 10rem auto }
+.leg > button { margin-top: 1.6rem }
+
+@media (width < 40rem) {
+  .leg { grid-template-columns: minmax(0, 2fr) minmax(0, 4fr) auto }
+  .leg > :global(:first-child) { grid-column: 1 / -1 }
+}

@@ -1,0 +1,63 @@
+// The routes that a guide has entered for a trip. (routes.stet has the server's HTTP routes.)
+import calls { Edit, Seen }
+import server/backend { Tx, User }
+import ./access
+import ./state { Legs, max_routes, State, Title }
+
+pub data Route { name: Title, legs: Legs }
+pub data SavedRoute { key id: Text, route: Route }
+
+fn Route.stored(self) -> state.Route { state.Route { name: @name, legs: @legs } }
+
+fn SavedRoute.new(id: Str, stored: state.Route) -> SavedRoute {
+  SavedRoute { id, route: Route { name: stored.name, legs: stored.legs } }
+}
+
+// Oldest first.
+pub fn routes_of(db: State, member: access.Member) -> List<SavedRoute> {
+  db.routes.all().under(member.trip_id).map(row => SavedRoute(row.key().1, row.value()))
+}
+
+pub fn find(db: State, member: access.Member, id: Str) -> SavedRoute {
+  stored =
+    db.routes.get((member.trip_id, id)) else fail calls.not_found("That route has been deleted.")
+  SavedRoute(id, stored)
+}
+
+export query list(user: User, db: State, trip_id: Text) -> List<SavedRoute> {
+  routes_of(db, access.member(db, user, trip_id))
+}
+
+export query to_edit(user: User, db: State, trip_id: Text, id: Text) -> Route {
+  find(db, access.guide(db, user, trip_id), id).route
+}
+
+// Returns the new route's id.
+export mutation add(user: User, edit db: State, edit tx: Tx, trip_id: Text, route: Route) -> Text {
+  _ = access.guide(db, user, trip_id)
+  if db.routes.count_under(trip_id) >= max_routes {
+    fail calls.invalid("A trip can have {max_routes} routes. Delete one to make room.")
+  }
+
+  id = tx.new_id()
+  db.routes.insert((trip_id, id), route.stored())
+  id
+}
+
+export mutation update(
+  user: User,
+  edit db: State,
+  trip_id: Text,
+  id: Text,
+  change: Edit<Route>,
+) -> Route {
+  route = change.over(find(db, access.guide(db, user, trip_id), id).route)
+  db.routes.put((trip_id, id), route.stored())
+  route
+}
+
+export mutation delete(user: User, edit db: State, trip_id: Text, seen: Seen<SavedRoute>) {
+  saved = find(db, access.guide(db, user, trip_id), seen.value.id)
+  seen.check_unchanged(saved)
+  db.routes.remove((trip_id, saved.id))
+}
