@@ -18,7 +18,7 @@ a.card:hover { border-color: var(--primary) }
 .cards > .card { --gap: 0.5rem; align-content: start }
 .two-columns { display: grid; gap: 1rem; align-items: start; grid-template-columns: minmax(0, 3fr) minmax(0, 2fr) }
 .two-columns > .stack { --gap: 1rem }
-.day { --gap: 1rem; padding: 0 }
+.day { padding: 0 }
 h2.row { gap: 0.5rem }
 h2.row > svg { color: var(--primary-text) }
 .invitation { max-width: 32rem; margin: 2rem auto }

@@ -1,7 +1,10 @@
 // Who may see and do what. Queries and mutations get their rows from these functions, and don't
 // test the user themselves.
 import calls
+import time { Date }
 import server/backend { User }
+import server/private_rows
+import ../share/paddling { Limits }
 import ./state { State, Trip }
 
 // A trip, as it's known to someone who is on it. Only this module can make one.
@@ -15,6 +18,7 @@ pub fn Member.invitation(self) -> Text? {
 
 // A stranger gets the same answer as they would for a trip that doesn't exist.
 pub fn member(db: State, user: User, trip_id: Str) -> Member {
+  claim if succeeds { result.user_id == user.id }
   claim succeeds
     == (db.trips.row(trip_id) is some(saved)
       and (saved.guide == user.id or saved.paddlers.has(user.id)))
@@ -50,4 +54,14 @@ pub fn paddler(db: State, user: User, trip_id: Str) -> Member {
 pub fn invited_trip(db: State, code: Str) -> (Text, Trip) {
   db.trips.find(it => it.invitation, code)
     else fail calls.not_found("That link no longer works. Ask your guide for a new one.")
+}
+
+// The limits that the member has given for a day.
+pub fn own_limits(db: State, member: Member, date: Date) -> Limits? {
+  claim if result is not none {
+    db.limits.row((member.trip_id, date, member.user_id))?.owner == member.user_id
+  }
+
+  stored = try db.limits.get((member.trip_id, date, member.user_id))
+  stored.read(private_rows.read_as(member.user_id))?.limits
 }

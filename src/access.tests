@@ -3,7 +3,8 @@ import server/access_test { Customer }
 import server/scenarios { anonymous }
 import server/two_worlds
 import ./account { joined, signed_in }
-import ./club { harbor, march, wind_from }
+import ./answers
+import ./club { bold, harbor, march, wind_from }
 import ./forecasts
 import ./itineraries { Route }
 import ./main { play }
@@ -61,6 +62,10 @@ fn set_up_users(name: Str) -> Customer {
   _ = user.send(
     Server.forecasts.save(trip, march(2), Edit.of(wind_from(0, []), wind_from(8, [5, 5])))
   )
+  for paddler in paddlers {
+    _ = paddler.send(Server.answers.send(trip, march(2), Edit.of(none, bold)))
+  }
+
   Customer {
     people: [user] + paddlers,
     staff: [copy admin, copy clerk],  // They may see every user's data.

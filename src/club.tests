@@ -1,12 +1,18 @@
 // The people and the trip that most scenes begin with.
-import calls { CallError }
+import calls { CallError, Edit }
 import time { Date }
 import server/scenarios { TestClient }
-import ../share/paddling { Forecast, Hour, Knots, Leg }
+import ../share/paddling { Forecast, Hour, Knots, Leg, Limits }
 import ./account { joined }
+import ./answers
+import ./calendar { When }
+import ./days { DayView }
 import ./group
 import ./itineraries { Route, SavedRoute }
 import ./trips
+
+pub const bold = Limits { wind: 20, from_shore: 3_000, afloat: 360 }
+pub const careful = Limits { wind: 10, from_shore: 400, afloat: 120 }
 
 // An hour and a half, close to shore.
 pub const harbor = Route {
@@ -59,6 +65,15 @@ pub fn Club.remove(self, name: Str) { @gil.send(Server.group.remove(@trip, @id_o
 
 pub fn Club.add_route(self, route: Route) -> SavedRoute {
   SavedRoute { id: @gil.send(Server.itineraries.add(@trip, route)), route }
+}
+
+pub fn Club.day(self, person: TestClient, when: When = :tomorrow) -> DayView {
+  person.send(Server.days.get(@trip, when))
+}
+
+pub fn Club.answer(self, paddler: TestClient, limits: Limits, when: When = :tomorrow) {
+  day = @day(paddler, when)
+  _ = paddler.send(Server.answers.send(@trip, day.date, Edit.of(day.own_answer?.limits, limits)))
 }
 
 // What the person is told, or "" if the call works.

@@ -1,16 +1,43 @@
 // All that one person is shown of one day.
 import time { Date }
 import server/backend { Now, User }
-import ../share/paddling { Forecast }
-import ./access
+import ../share/paddling { Forecast, Limits }
+import ./access { Member }
+import ./account
 import ./calendar { When }
-import ./state { State }
+import ./state { Day, State }
 
-pub data DayView { date: Date, forecast: Forecast }
+pub data Answerer { key id: Text, name: Text, has_answered: Bool }
+
+// `day_before` is what they gave for the previous day, which the form offers as a starting point.
+pub data OwnAnswer { limits: Limits?, is_sent: Bool, day_before: Limits? }
+
+pub data DayView {
+  date: Date,
+  forecast: Forecast,
+  paddlers: List<Answerer>,
+  own_answer: OwnAnswer?,  // The guide has none.
+}
 
 export query get(user: User, db: State, now: Now, trip_id: Text, when: When) -> DayView {
   member = access.member(db, user, trip_id)
   date = calendar.date_of(member.trip, when, now)
   day = calendar.day(db, member, date)
-  DayView { date, forecast: day.forecast }
+  DayView {
+    date,
+    forecast: day.forecast,
+    paddlers: member.trip.paddlers.map(id => {
+      Answerer { id, name: account.name_of(db, id), has_answered: day.answered.has(id) }
+    }),
+    own_answer: own_answer(db, member, date, day),
+  }
+}
+
+fn own_answer(db: State, member: Member, date: Date, day: Day) -> OwnAnswer? {
+  if member.is_guide() { return none }
+  OwnAnswer {
+    limits: access.own_limits(db, member, date),
+    is_sent: day.answered.has(member.user_id),
+    day_before: access.own_limits(db, member, try date.plus_days(-1)),
+  }
 }

@@ -9,7 +9,7 @@ pub State is saved_state.Stored {
 
   fn rules(before: State, after: State, edit tx: saved_state.Tx) {
     // A new table won't compile until it's listed here.
-    State { names, trips, routes, days } = after
+    State { names, trips, routes, days, limits } = after
 
     only_own_name = names.all_changes(before.names, (member_id, _, _) => member_id == tx.user_id)
     tx.guard_rule(
@@ -40,8 +40,9 @@ pub State is saved_state.Stored {
     kept_routes = tx.keeps_rule("only the guide changes a trip's routes", guide_sets_routes)
     proved require kept_routes
 
-    guide_runs_day =
-      days.all_changes(before.days, (key, _, _) => { before.trips.get(key.0)?.guide == tx.user_id })
+    guide_runs_day = days.all_changes(before.days, (key, was, now) => {
+      before.trips.get(key.0)?.guide == tx.user_id or is_paddlers_change(was, now)
+    })
 
     kept_days = tx.keeps_rule("only the guide gives a forecast", guide_runs_day)
     proved require kept_days
@@ -53,6 +54,31 @@ pub State is saved_state.Stored {
 
     kept_in_time = tx.keeps_rule("nothing is changed for a day that's over", in_time)
     proved require kept_in_time
+
+    own_limits = limits.all_changes(before.limits, (key, _, now) => {
+      saved = now else return true
+      (trip_id, date, paddler) = key
+      paddler == tx.user_id
+        and saved.owner == paddler
+        and trips.get(trip_id) is some(trip)
+        and trip.paddlers.has(paddler)
+        and days.get((trip_id, date)) is some(day)
+        and tx.now < day.ends
+    })
+
+    kept_limits = tx.keeps_rule("a paddler gives only their own limits, and in time", own_limits)
+    proved require kept_limits
+
+    own_answers = days.all_changes(before.days, (key, was, now) => {
+      later = now else return true
+      later.answered.all(id => {
+        (was is some(earlier) and earlier.answered.has(id))
+          or (id == tx.user_id and limits.has((key.0, key.1, id)))
+      })
+    })
+
+    kept_answers = tx.keeps_rule("nobody has answered until they send their limits", own_answers)
+    proved require kept_answers
   }
 }
 
@@ -71,4 +97,11 @@ fn may_change_paddlers(user_id: Str, was: Trip?, now: Trip?) -> Bool {
   is_guide = later.guide == user_id
   later.paddlers.all(id => earlier.paddlers.has(id) or (id == user_id and not is_guide))
     and earlier.paddlers.all(id => later.paddlers.has(id) or id == user_id or is_guide)
+}
+
+// Whether this change to a day leaves alone all that's for the guide to decide.
+fn is_paddlers_change(was: Day?, now: Day?) -> Bool {
+  later = now else return false
+  earlier = was else return later.forecast.all(wind => wind is none)
+  later.forecast == earlier.forecast
 }

@@ -4,9 +4,10 @@ part rules
 
 import time { Date }
 import server/members
+import server/private_rows { Private }
 import server/saved_state
 import server/store
-import ../share/paddling { Forecast, Leg, max_legs }
+import ../share/paddling { Forecast, Leg, Limits, max_legs }
 import ./roles { Role }
 
 // A form shows the message that follows each `where`.
@@ -47,8 +48,15 @@ pub const max_routes = 50
 pub type Legs = List<Leg> where 1 <= it.size <= max_legs, "A route has from 1 to 30 legs."
 pub data Route { name: Title, legs: Legs }
 
-// One day of a trip. It `ends` at midnight in the trip's time zone.
-pub data Day { ends: Moment, forecast: Forecast }
+// One day of a trip. Nothing in it depends on what anyone's limits are.
+pub data Day {
+  ends: Moment,  // At midnight in the trip's time zone.
+  forecast: Forecast,
+  answered: List<Text> = [],  // The paddlers who have sent their limits.
+}
+
+// What one paddler has said for one day.
+pub data Answer { limits: Limits }
 
 pub type State {
   // By user id. Show these to others, and not email addresses.
@@ -56,6 +64,9 @@ pub type State {
   pub trips: store.Table<Text, Trip, store.InMemory, TripIndexes> = store.Table(),  // by id
   pub routes: store.Table<(Text, Text), Route> = store.Table(),  // by trip and id
   pub days: store.Table<(Text, Date), Day> = store.Table(),  // by trip and date
+
+  // By trip, date and paddler. Only access.stet can look inside these.
+  pub limits: store.Table<(Text, Date, Text), Private<Answer>> = store.Table(),
 }
 
 pub State is store.Tables

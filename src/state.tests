@@ -20,9 +20,15 @@ fn sample_state() -> State {
 }
 
 // Returns whether the rules let `user_id` make this edit to the sample.
-fn is_allowed(user_id: Str, role: Int = 0, make_edit: fn(edit State)) -> Bool {
+fn is_allowed(
+  user_id: Str,
+  role: Int = 0,
+  after_hours: Int = 0,
+  make_edit: fn(edit State),
+) -> Bool {
   before = sample_state()
-  var after = copy before, tx = saved_state.fake_tx(user_id, Moment.epoch(), role)
+  var after = copy before
+  var tx = saved_state.fake_tx(user_id, Moment.epoch() + 1h * after_hours, role)
   make_edit(edit after)
   saved_state.run_rules(before, after, edit tx)
   tx.broken_rule is none
@@ -84,4 +90,33 @@ test "nothing is changed for a day that's over" {
   }))
 
   expect not may_save_day("gil", Day { ..sample_day(), ends: Moment.epoch() + 48h })
+}
+
+fn limits_of(paddler: Str) -> Private<Answer> {
+  Private(paddler, Answer { limits: Limits { wind: 10, from_shore: 400, afloat: 120 } })
+}
+
+test "a paddler gives only their own limits, and in time" {
+  expect is_allowed("ann", db => db.limits.put(("skye", date, "ann"), limits_of("ann")))
+  expect not is_allowed(
+    each("bo", "gil"),
+    db => db.limits.put(("skye", date, "ann"), limits_of("ann")),
+  )
+  expect not is_allowed("ann", db => db.limits.put(("skye", date, "ann"), limits_of("bo")))
+  expect not is_allowed("cy", db => db.limits.put(("skye", date, "cy"), limits_of("cy")))
+  expect not is_allowed(
+    "ann",
+    after_hours: 24,
+    db => db.limits.put(("skye", date, "ann"), limits_of("ann")),
+  )
+}
+
+fn answer_for(edit db: State, paddler: Str) {
+  db.limits.put(("skye", date, paddler), limits_of(paddler))
+  _ = db.days.update(("skye", date), day => day.answered.push(paddler))
+}
+
+test "nobody has answered until they send their limits" {
+  expect is_allowed("ann", db => answer_for(edit db, "ann"))
+  expect not may_save_day(each("ann", "bo", "gil"), Day { ..sample_day(), answered: ["ann"] })
 }

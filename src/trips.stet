@@ -63,4 +63,5 @@ export mutation delete(user: User, edit db: State, trip_id: Text) {
   db.trips.remove(trip_id)
   _ = db.routes.remove_range(:under(trip_id))
   _ = db.days.remove_range(:under(trip_id))
+  _ = db.limits.remove_range(:under(trip_id))
 }

@@ -4,7 +4,9 @@ import widgets/tabs
 import ../../src/calendar { When }
 import ../../src/days
 import ../../src/trips
+import ./answers_card { AnswersCard }
 import ./forecast_card { ForecastCard }
+import ./limits_card { LimitsCard }
 import ./trip_layout { TripLayout }
 
 view DayScreen(trip_id: Text, edit when: When = :tomorrow) at "/trips/{trip_id}" in TripLayout {
@@ -19,7 +21,13 @@ view DayScreen(trip_id: Text, edit when: When = :tomorrow) at "/trips/{trip_id}"
       if tab is :today { "Today" } else { "Tomorrow" }
     }
   </tabs.Tabs>
-  <tabs.Panel id="days" class="stack day" key={@day.date}>
-    <ForecastCard trip={@trip} day={@day}/>
+  <tabs.Panel id="days" class="two-columns day" key={@day.date}>
+    <div class="stack">
+      if @day.own_answer is some(answer) {
+        <LimitsCard trip_id={trip_id} day={@day} answer={answer}/>
+      }
+      <ForecastCard trip={@trip} day={@day}/>
+    </div>
+    <AnswersCard paddlers={@day.paddlers}/>
   </tabs.Panel>
 }

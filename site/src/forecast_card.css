@@ -1,4 +1,4 @@
-.hours { display: grid; gap: 0.5rem; grid-template-columns: repeat(12, minmax(0, 1fr)) }
+.hours { display: grid; gap: 0.5rem; grid-template-columns: repeat(6, minmax(0, 1fr)) }
 .hours :global(input) { min-width: 0; padding-inline: 0.25rem; text-align: center }
 .hours :global(label) { gap: 0.1rem; font-size: 0.8rem; text-align: center }
 
@@ -13,7 +13,6 @@
 .bar.strong { background: #e09a3e }
 
 @media (width < 54rem) {
-  .hours { grid-template-columns: repeat(6, minmax(0, 1fr)) }
   .chart { gap: 1px }
   .hour, .knots { font-size: 0.65rem }
 }

@@ -1,0 +1,29 @@
+// Who has answered for a day. It has nothing about what they said, or when.
+import avatar { Avatar }
+import icons { Icon }
+import ../../src/days { Answerer }
+
+pub view AnswersCard(paddlers: [Answerer]) {
+  <div class="card stack">
+    <div class="row">
+      <h2 class="row"><Icon name={icons.users}/>"Answers"</h2>
+      <span class="end muted tally">
+        "{paddlers.count(it => it.has_answered)} of {paddlers.size} in"
+      </span>
+    </div>
+    if paddlers.is_empty() { <p class="muted">"Nobody has joined yet."</p> }
+    <ul class="list answers">
+      for paddler in paddlers {
+        <li>
+          <Avatar name={paddler.name}/>
+          <div class="name">{paddler.name}</div>
+          if paddler.has_answered {
+            <span class="badge success">"Answered"</span>
+          } else {
+            <span class="badge">"Not yet"</span>
+          }
+        </li>
+      }
+    </ul>
+  </div>
+}

@@ -1,0 +1,64 @@
+// Where a paddler gives their limits for a day, and can see or change them afterwards.
+import icons { Icon }
+import ../../share/paddling { Limits }
+import ../../src/days { DayView, OwnAnswer }
+import ./limits_form { LimitsForm }
+import ./wording
+
+pub view LimitsCard(trip_id: Str, day: DayView, answer: OwnAnswer) {
+  var is_editing = false
+
+  <div class="card stack">
+    if answer.limits is some(limits) and answer.is_sent and not @is_editing {
+      <SentLimits limits={limits} on.change={@is_editing = true}/>
+    } else {
+      <h2 class="row"><Icon name={icons.lock}/>"What are you comfortable with?"</h2>
+      <LimitsForm trip_id={trip_id} date={day.date} answer={answer} on.close={@is_editing = false}/>
+    }
+    if day.paddlers.size == 2 {
+      <p class="alert warning">
+        "There are only two paddlers. Your guide can't tell you apart, but if a route is ruled out, the other paddler may guess that it was by you."
+      </p>
+    }
+    <HowItsPrivate/>
+  </div>
+}
+
+// The figures are hidden until they're asked for, since a campsite has many shoulders to look over.
+view SentLimits(limits: Limits, on.change) {
+  var is_shown = false
+
+  <h2 class="row"><Icon name={icons.circle_check}/>"Your limits are in"</h2>
+  <p class="muted">
+    "Had second thoughts? You can change them until the day is over, and nobody is told who did."
+  </p>
+  if @is_shown {
+    <dl class="stats">
+      <div><dt>"Wind"</dt><dd>"{limits.wind} kn"</dd></div>
+      <div><dt>"From shore"</dt><dd>{wording.distance(limits.from_shore)}</dd></div>
+      <div><dt>"Afloat"</dt><dd>{wording.duration(limits.afloat)}</dd></div>
+    </dl>
+  }
+  <div class="row">
+    <button on.click={on.change()}>"Change my limits"</button>
+    <button class="ghost" on.click={@is_shown = not @is_shown}>
+      if @is_shown {
+        <Icon name={icons.eye_off}/> "Hide them"
+      } else {
+        <Icon name={icons.eye}/> "Show them"
+      }
+    </button>
+  </div>
+}
+
+view HowItsPrivate() {
+  <details>
+    <summary>"Who can see this?"</summary>
+    <div class="stack muted">
+      <p>"Only you. The others see that you've answered, and nothing about what you said."</p>
+      <p>
+        "Once everyone has answered, your guide sees the routes and start times that suit the whole group. From those they can work out roughly where the group's limits lie, but not whose they are."
+      </p>
+    </div>
+  </details>
+}

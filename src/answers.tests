@@ -1,0 +1,84 @@
+import test_tabs { BrowserTab, css }
+import server/scenarios { becomes_true, kill, start, wait }
+import ./club { bold, careful, Club, march, not_on_trip, refusal }
+import ./main { play }
+
+with scenarios
+
+fn choose(tab: BrowserTab, choices: [Str]) {
+  for choice in choices { tab.click(choice) }
+}
+
+test "a paddler gives their limits, and the guide sees only that they have" with test_tabs {
+  play(() => {
+    club = Club()
+    (gil, ann) = (club.gil.open_tab("/trips/{club.trip}"), club.ann.open_tab("/trips/{club.trip}"))
+    expect gil.is_visible("0 of 2 in") and not gil.is_visible("Send my limits")
+    choose(ann, ["12 kn", "800 m", "1.5 h"])
+    expect ann.is_visible("About 10 min of steady paddling from land.")
+    ann.click("Send my limits")
+    expect ann.is_visible("Your limits are in") and ann.count(css("dd")) == 0
+    ann.click("Show them")
+    expect ann.texts(css("dd")) == ["12 kn", "800 m", "1 h 30 min"]
+
+    expect becomes_true(3s, () => gil.is_visible("1 of 2 in"))
+    expect gil.texts(css(".answers .name")) == ["Ann", "Bo"]
+    expect gil.texts(css(".answers .badge")) == ["Answered", "Not yet"]
+    expect not gil.received_text().contains("afloat\":90")
+  })
+}
+
+test "a form that's blank or half filled in isn't an answer" with test_tabs {
+  play(() => {
+    club = Club()
+    ann = club.ann.open_tab("/trips/{club.trip}")
+    ann.click("Send my limits")
+    expect ann.is_visible("Answer all three questions.")
+    choose(ann, ["12 kn", "Send my limits"])
+    expect ann.count(css(".field-error")) == 2 and ann.is_visible("0 of 2 in")
+  })
+}
+
+test "a paddler changes their mind, and the answer outlasts a restart" with test_tabs {
+  play(() => {
+    club = Club()
+    club.answer(club.ann, bold)
+    choose(club.ann.open_tab("/trips/{club.trip}"), ["Change my limits", "8 kn", "Send my limits"])
+    kill()
+    start([])
+    expect club.day(club.ann).own_answer?.limits == Limits { ..bold, wind: 8 }
+  })
+}
+
+test "last night's answer doesn't count for the next day, but can be started from" with test_tabs {
+  play(() => {
+    club = Club()
+    club.answer(club.ann, careful)
+    wait(24h)
+    ann = club.ann.open_tab("/trips/{club.trip}")
+    expect ann.is_visible("0 of 2 in") and not ann.is_checked("10 kn")
+    choose(ann, ["Start from my last answer", "Send my limits", "Show them"])
+    expect ann.texts(css("dd")) == ["10 kn", "400 m", "2 h"] and ann.is_visible("1 of 2 in")
+  })
+}
+
+test "bolder limits that arrive late don't replace careful ones" {
+  play(() => {
+    club = Club()
+    club.answer(club.ann, careful)
+    expect club.ann.send(Server.answers.send(club.trip, march(2), Edit.of(none, bold))) fails e
+      and e.code == "changed_elsewhere"
+  })
+}
+
+test "only a paddler on the trip answers, and not for a day that's over" {
+  play(() => {
+    club = Club()
+    answering = Server.answers.send(club.trip, march(1), Edit.of(none, bold))
+    expect refusal(club.gil, answering) == "That's for the paddlers, and not their guide."
+    club.remove("Bo")
+    expect refusal(club.bo, answering) == not_on_trip
+    wait(15h)
+    expect refusal(club.ann, answering) == "That day is over."
+  })
+}
