@@ -4,7 +4,8 @@ import calls
 import time { Date }
 import server/backend { User }
 import server/private_rows
-import ../share/paddling { Limits }
+import ../share/paddling { Hour, Leg, Limits }
+import ./matching
 import ./state { State, Trip }
 
 // A trip, as it's known to someone who is on it. Only this module can make one.
@@ -62,6 +63,32 @@ pub fn own_limits(db: State, member: Member, date: Date) -> Limits? {
     db.limits.row((member.trip_id, date, member.user_id))?.owner == member.user_id
   }
 
-  stored = try db.limits.get((member.trip_id, date, member.user_id))
-  stored.read(private_rows.read_as(member.user_id))?.limits
+  limits_of(db, member.trip_id, date, member.user_id)
+}
+
+// The hours at which these legs suit the whole group. This is the only use that's ever made of
+// other people's limits.
+pub fn suitable_starts(db: State, member: Member, date: Date, legs: [Leg]) -> List<Hour> {
+  // An hour is listed only if every paddler on the trip has answered for that day, and is
+  // comfortable with the whole route by that day's forecast.
+  claim every start in result {
+    db.days.row((member.trip_id, date)) is some(saved)
+      and member.trip.paddlers.size >= 2
+      and (every id in member.trip.paddlers {
+        saved.answered.has(id)
+          and db.limits.row((member.trip_id, date, id)) is some(stored)
+          and stored.read(private_rows.read_as(id)) is some(answer)
+          and matching.is_comfortable(answer.limits, legs, start, saved.forecast)
+      })
+  }
+
+  day = db.days.get((member.trip_id, date)) else return []
+  if not day.has_list_for(member.trip) { return [] }
+  answers = day.counted.map(id => limits_of(db, member.trip_id, date, id))
+  matching.start_hours(answers, legs, day.forecast)
+}
+
+fn limits_of(db: State, trip_id: Str, date: Date, paddler_id: Str) -> Limits? {
+  stored = try db.limits.get((trip_id, date, paddler_id))
+  stored.read(private_rows.read_as(paddler_id))?.limits
 }

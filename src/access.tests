@@ -7,6 +7,7 @@ import ./answers
 import ./club { bold, harbor, march, wind_from }
 import ./forecasts
 import ./itineraries { Route }
+import ./listing
 import ./main { play }
 import ./people { invited }
 import ./trips
@@ -66,6 +67,7 @@ fn set_up_users(name: Str) -> Customer {
     _ = paddler.send(Server.answers.send(trip, march(2), Edit.of(none, bold)))
   }
 
+  user.send(Server.listing.open(trip, march(2)))
   Customer {
     people: [user] + paddlers,
     staff: [copy admin, copy clerk],  // They may see every user's data.

@@ -39,6 +39,18 @@ pub fn day_to_change(db: State, member: Member, date: Date, now: Moment) -> Day 
   found
 }
 
+// The first hour of the day that hasn't begun yet, which is 24 if they all have.
+pub fn first_start(trip: Trip, date: Date, now: Moment) -> Int {
+  local = zone_of(trip).to_local(now)
+  if date > local.date {
+    0
+  } else if date == local.date {
+    local.time.hour + 1
+  } else {
+    hours_in_day
+  }
+}
+
 // Whether any of this hour is skipped or repeated, as when summer time begins or ends.
 pub fn clocks_change(trip: Trip, date: Date, hour: Hour) -> Bool {
   local = zone_of(trip)

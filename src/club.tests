@@ -9,6 +9,8 @@ import ./calendar { When }
 import ./days { DayView }
 import ./group
 import ./itineraries { Route, SavedRoute }
+import ./forecasts
+import ./listing
 import ./trips
 
 pub const bold = Limits { wind: 20, from_shore: 3_000, afloat: 360 }
@@ -50,6 +52,28 @@ pub fn Club.new(zone: Str = "UTC") -> Club {
   club
 }
 
+// The same, with both routes and tomorrow's forecast, in which the wind gets up through the
+// morning.
+pub fn Club.with_routes() -> Club {
+  club = Club()
+  for route in [harbor, crossing] { _ = club.add_route(route) }
+  club.set_forecast(wind_from(8, [5, 8, 10, 14, 18, 25]))
+  club
+}
+
+// The same, with the list open. Ann is careful and Bo is bold, and Cy joins if given limits.
+pub fn Club.with_list(cy: Limits? = none) -> Club {
+  club = Club.with_routes()
+  if cy is some(limits) {
+    third = joined("Cy")
+    club.let_in(third)
+    club.answer(third, limits)
+  }
+
+  club.open_list(careful, bold)
+  club
+}
+
 pub fn Club.code(self) -> Text {
   @gil.send(Server.group.get(@trip)).invitation else panic("the guide is shown it")
 }
@@ -74,6 +98,23 @@ pub fn Club.day(self, person: TestClient, when: When = :tomorrow) -> DayView {
 pub fn Club.answer(self, paddler: TestClient, limits: Limits, when: When = :tomorrow) {
   day = @day(paddler, when)
   _ = paddler.send(Server.answers.send(@trip, day.date, Edit.of(day.own_answer?.limits, limits)))
+}
+
+pub fn Club.set_forecast(self, forecast: Forecast) {
+  day = @day(@gil)
+  _ = @gil.send(Server.forecasts.save(@trip, day.date, Edit.of(day.forecast, forecast)))
+}
+
+pub fn Club.open_list(self, anns: Limits, bos: Limits) {
+  @answer(@ann, anns)
+  @answer(@bo, bos)
+  @gil.send(Server.listing.open(@trip, @day(@gil).date))
+}
+
+// The guide's list, as in ["Harbor 8 9"], or none if it's closed.
+pub fn Club.starts(self, when: When = :tomorrow) -> List<Text>? {
+  found = try @day(@gil, when).listing
+  found.routes.map(it => "{it.saved.route.name} {it.starts.map(hour => "{hour}").join(" ")}")
 }
 
 // What the person is told, or "" if the call works.

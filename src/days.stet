@@ -5,6 +5,7 @@ import ../share/paddling { Forecast, Limits }
 import ./access { Member }
 import ./account
 import ./calendar { When }
+import ./listing { Listing }
 import ./state { Day, State }
 
 pub data Answerer { key id: Text, name: Text, has_answered: Bool }
@@ -17,6 +18,8 @@ pub data DayView {
   forecast: Forecast,
   paddlers: List<Answerer>,
   own_answer: OwnAnswer?,  // The guide has none.
+  is_asked_again: Bool,
+  listing: Listing?,  // Only the guide has one.
 }
 
 export query get(user: User, db: State, now: Now, trip_id: Text, when: When) -> DayView {
@@ -30,6 +33,8 @@ export query get(user: User, db: State, now: Now, trip_id: Text, when: When) -> 
       Answerer { id, name: account.name_of(db, id), has_answered: day.answered.has(id) }
     }),
     own_answer: own_answer(db, member, date, day),
+    is_asked_again: not day.is_open and not day.counted.is_empty(),
+    listing: listing.of_day(db, member, date, day, now),
   }
 }
 

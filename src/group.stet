@@ -3,6 +3,8 @@ import calls
 import server/backend { Tx, User }
 import ./access
 import ./account
+import ./calendar
+import ./listing
 import ./state { max_paddlers, State, Trip }
 
 pub data Paddler { key id: Text, name: Text, is_me: Bool }
@@ -33,7 +35,7 @@ export query invitation(user: User, db: State, code: Text) -> Invitation {
 }
 
 // Returns the trip's id. Joining a second time changes nothing.
-export mutation join(user: User, edit db: State, code: Text) -> Text {
+export mutation join(user: User, edit db: State, edit tx: Tx, code: Text) -> Text {
   (id, trip) = access.invited_trip(db, code)
   if trip.includes(user.id) { return id }
   if trip.paddlers.size >= max_paddlers {
@@ -41,6 +43,8 @@ export mutation join(user: User, edit db: State, code: Text) -> Text {
   }
 
   db.trips.put(id, Trip { ..trip, paddlers: trip.paddlers + [user.id] })
+  listing.ask_again(edit db, id, calendar.date_of(trip, :today, tx.now), tx.now)
+  listing.ask_again(edit db, id, calendar.date_of(trip, :tomorrow, tx.now), tx.now)
   id
 }
 

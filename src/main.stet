@@ -18,7 +18,7 @@ import ./routes
 import ./state { database }
 
 // No other code can look inside anyone's saved limits.
-claim never uses private_rows.read_as except [access.own_limits]
+claim never uses private_rows.read_as except [access.own_limits, access.suitable_starts]
 
 fn main() {
   system.private_file_modes()  // so that this machine's other users can't read what it saves

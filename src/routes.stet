@@ -8,6 +8,7 @@ import ./days
 import ./forecasts
 import ./group
 import ./itineraries
+import ./listing
 import ./people
 import ./reset
 import ./state { database }
@@ -28,6 +29,7 @@ pub fn add(edit router: backend.Router) {
   forecasts.add_routes(edit router)
   group.add_routes(edit router)
   itineraries.add_routes(edit router)
+  listing.add_routes(edit router)
   people.add_routes(edit router)
   reset.add_routes(edit router)
   trips.add_routes(edit router)

@@ -44,7 +44,7 @@ pub State is saved_state.Stored {
       before.trips.get(key.0)?.guide == tx.user_id or is_paddlers_change(was, now)
     })
 
-    kept_days = tx.keeps_rule("only the guide gives a forecast", guide_runs_day)
+    kept_days = tx.keeps_rule("only the guide gives a forecast or opens the list", guide_runs_day)
     proved require kept_days
 
     in_time = days.all_changes(before.days, (_, was, now) => {
@@ -79,6 +79,16 @@ pub State is saved_state.Stored {
 
     kept_answers = tx.keeps_rule("nobody has answered until they send their limits", own_answers)
     proved require kept_answers
+
+    whole_group = days.all_changes(before.days, (key, was, now) => {
+      may_change_list(trips.get(key.0), was, now)
+    })
+
+    kept_list = tx.keeps_rule(
+      "whose limits count changes only after everyone has answered afresh",
+      whole_group,
+    )
+    proved require kept_list
   }
 }
 
@@ -102,6 +112,19 @@ fn may_change_paddlers(user_id: Str, was: Trip?, now: Trip?) -> Bool {
 // Whether this change to a day leaves alone all that's for the guide to decide.
 fn is_paddlers_change(was: Day?, now: Day?) -> Bool {
   later = now else return false
-  earlier = was else return later.forecast.all(wind => wind is none)
-  later.forecast == earlier.forecast
+  earlier = was else return later.forecast.all(wind => wind is none) and not later.is_open
+  later.forecast == earlier.forecast and (earlier.is_open or not later.is_open)
+}
+
+// If two lists differed by one paddler's limits and nothing else, the guide could compare them.
+fn may_change_list(trip: Trip?, was: Day?, now: Day?) -> Bool {
+  later = now else return true
+  earlier = was else return not later.is_open and later.counted.is_empty()
+  match (earlier.is_open, later.is_open) {
+    (false, true) => trip is some(current)
+      and later.has_list_for(current)
+      and earlier.counted.all(id => later.counted.has(id))
+    (true, false) => later.answered.is_empty() and later.counted == earlier.counted
+    else => later.counted == earlier.counted
+  }
 }

@@ -17,6 +17,8 @@ pub type UserName = Text
 pub type Title = Text
   where not it.is_blank() and it.char_count() <= 60, "Enter a name of up to 60 characters."
 
+// With one paddler, a list of routes would show whose limits it had used.
+pub const min_paddlers = 2
 pub const max_paddlers = 40
 
 pub data Trip {
@@ -53,6 +55,17 @@ pub data Day {
   ends: Moment,  // At midnight in the trip's time zone.
   forecast: Forecast,
   answered: List<Text> = [],  // The paddlers who have sent their limits.
+  is_open: Bool = false,      // Whether the guide may see the list of routes.
+
+  // Everyone whose limits have ever gone into that list, even if they've since left the trip.
+  counted: List<Text> = [],
+}
+
+// Whether the list is open, and takes account of everyone who is now on the trip.
+pub fn Day.has_list_for(self, trip: Trip) -> Bool {
+  @is_open
+    and trip.paddlers.size >= min_paddlers
+    and trip.paddlers.all(id => @answered.has(id) and @counted.has(id))
 }
 
 // What one paddler has said for one day.

@@ -42,6 +42,20 @@ fn may_save_day(user_id: Str, day: Day) -> Bool {
   is_allowed(user_id, db => db.days.put(("skye", date), day))
 }
 
+fn open_day() -> Day {
+  Day { ..sample_day(), answered: ["ann", "bo"], counted: ["ann", "bo"], is_open: true }
+}
+
+fn may_change_day(user_id: Str, was: Day, now: Day) -> Bool {
+  var before = sample_state()
+  var after = sample_state()
+  var tx = saved_state.fake_tx(user_id, Moment.epoch())
+  before.days.put(("skye", date), was)
+  after.days.put(("skye", date), now)
+  saved_state.run_rules(before, after, edit tx)
+  tx.broken_rule is none
+}
+
 test "only staff can set someone else's name" {
   expect is_allowed("ann", db => db.names.put("ann", "Ann"))
   expect not is_allowed("bo", db => db.names.put("ann", "Ann"))
@@ -76,10 +90,12 @@ test "only the guide changes a trip's routes" {
   expect not is_allowed(each("ann", "cy"), db => db.routes.put(("skye", "bay"), route))
 }
 
-test "only the guide gives a forecast" {
+test "only the guide gives a forecast or opens the list" {
   calm = Day { ..sample_day(), forecast: List.filled(24, some(0)) }
   expect may_save_day("gil", calm)
   expect not may_save_day(each("ann", "cy"), calm)
+  expect may_change_day("gil", Day { ..open_day(), is_open: false }, open_day())
+  expect not may_change_day("ann", Day { ..open_day(), is_open: false }, open_day())
 }
 
 test "nothing is changed for a day that's over" {
@@ -119,4 +135,18 @@ fn answer_for(edit db: State, paddler: Str) {
 test "nobody has answered until they send their limits" {
   expect is_allowed("ann", db => answer_for(edit db, "ann"))
   expect not may_save_day(each("ann", "bo", "gil"), Day { ..sample_day(), answered: ["ann"] })
+}
+
+test "whose limits count changes only after everyone has answered afresh" {
+  (open, closed) = (open_day(), Day { ..open_day(), is_open: false })
+  expect may_change_day("gil", open, Day { ..closed, answered: [] })
+  expect not may_change_day("gil", open, closed)
+  expect not may_change_day("gil", open, Day { ..open, counted: ["ann"] })
+  expect not may_change_day("gil", open, Day { ..open, counted: ["ann", "bo", "cy"] })
+  expect not may_change_day(
+    "gil",
+    Day { ..closed, answered: ["ann"] },
+    Day { ..open, answered: ["ann"] },
+  )
+  expect not may_change_day("gil", Day { ..closed, counted: ["ann", "bo", "cy"] }, open)
 }

@@ -7,6 +7,7 @@ import ../../src/trips
 import ./answers_card { AnswersCard }
 import ./forecast_card { ForecastCard }
 import ./limits_card { LimitsCard }
+import ./listing_card { ListingCard }
 import ./trip_layout { TripLayout }
 
 view DayScreen(trip_id: Text, edit when: When = :tomorrow) at "/trips/{trip_id}" in TripLayout {
@@ -27,6 +28,7 @@ view DayScreen(trip_id: Text, edit when: When = :tomorrow) at "/trips/{trip_id}"
         <LimitsCard trip_id={trip_id} day={@day} answer={answer}/>
       }
       <ForecastCard trip={@trip} day={@day}/>
+      if @trip.is_guide { <ListingCard trip_id={trip_id} day={@day}/> }
     </div>
     <AnswersCard paddlers={@day.paddlers}/>
   </tabs.Panel>

@@ -1,0 +1,4 @@
+.option { --gap: 0.6rem; padding-top: 1rem; border-top: 1px solid var(--border) }
+.starts { display: grid; gap: 0.4rem; grid-template-columns: repeat(auto-fill, minmax(4.6rem, 1fr)) }
+.starts > * { display: grid; gap: 0; height: auto; padding: 0.4rem 0; justify-items: center; line-height: 1.25 }
+.starts small { font-weight: 400; font-size: 0.75rem }

@@ -1,0 +1,94 @@
+// The guide's list of what suits everyone, or else what it's waiting for.
+import icons { Icon }
+import locale
+import ../../share/paddling { total_minutes }
+import ../../src/days { DayView }
+import ../../src/listing { ListedRoute, Listing }
+import ./layout { Empty }
+import ./route_profile { RouteFacts, RouteProfile }
+import ./wording
+
+pub view ListingCard(trip_id: Str, day: DayView) {
+  <div class="card stack">
+    <h2 class="row"><Icon name={icons.route}/>"What suits everyone"</h2>
+    if day.listing is some(found) {
+      <OpenList trip_id={trip_id} day={day} found={found}/>
+    } else {
+      <ClosedList trip_id={trip_id} day={day}/>
+    }
+  </div>
+}
+
+view ClosedList(trip_id: Str, day: DayView) {
+  waiting = day.paddlers.filter(it => not it.has_answered).map(it => it.name)
+
+  if day.paddlers.size < 2 {
+    <Empty title="It takes two paddlers">
+      <p>"With only one, the list would show whose limits it had used."</p>
+      <a class="button" href="/trips/{trip_id}/group">"Invite paddlers"</a>
+    </Empty>
+  } else if not waiting.is_empty() {
+    <Empty title="Waiting for {locale.list(waiting)}">
+      if day.is_asked_again {
+        <p>
+          "Someone has joined, so everyone is answering again. That way no change can be put down to the newcomer."
+        </p>
+      } else {
+        <p>"Nothing is listed until everyone has answered. Silence isn't a yes."</p>
+      }
+    </Empty>
+  } else {
+    <Empty title="Everyone has answered">
+      <p>
+        "Check that all who are coming have joined. If someone joins after this, everyone has to answer again."
+      </p>
+      <button class="primary" on.click={await Server.listing.open(trip_id, day.date)}>
+        "Find routes"
+      </button>
+    </Empty>
+  }
+}
+
+view OpenList(trip_id: Str, day: DayView, found: Listing) {
+  if found.route_count == 0 {
+    <Empty title="No routes to try">
+      <a class="button" href="/trips/{trip_id}/routes/new">"Add a route"</a>
+    </Empty>
+  } else if found.routes.is_empty() {
+    <Empty title="Nothing suits everyone">
+      <p>"Try a shorter or more sheltered route, or have a good day ashore."</p>
+    </Empty>
+  } else {
+    <p class="muted found">
+      "{found.routes.size} of {found.route_count.with_noun("route", "routes")}."
+    </p>
+  }
+  for listed in found.routes key listed.saved.id { <RouteOption listed={listed}/> }
+  if not found.not_forecast.is_empty() {
+    <p class="alert">
+      "From the starts that are left, the forecast doesn't cover the whole of {locale.list(found.not_forecast, :disjunction)}."
+    </p>
+  }
+  if found.counts_leavers {
+    <p class="alert">
+      "Someone has left since the list was opened. Their limits count until the day is over, so that it gives nothing away."
+    </p>
+  }
+}
+
+view RouteOption(listed: ListedRoute) {
+  live route = listed.saved.route
+
+  <div class="stack option">
+    <hgroup><h3>{@route.name}</h3><RouteFacts legs={@route.legs}/></hgroup>
+    <RouteProfile legs={@route.legs}/>
+    <div class="starts">
+      for start in listed.starts {
+        <div>
+          <strong>{wording.clock(start * 60)}</strong>
+          <small>"to {wording.clock(start * 60 + total_minutes(@route.legs))}"</small>
+        </div>
+      }
+    </div>
+  </div>
+}

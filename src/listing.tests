@@ -1,0 +1,139 @@
+import tasks
+import test_tabs { css }
+import server/scenarios { becomes_true, wait }
+import ./group
+import ./account { joined }
+import ./club { bold, careful, Club, crossing, harbor, march, only_the_guide, refusal, wind_from }
+import ./main { play }
+
+with scenarios
+
+test "the list waits for everyone, and then shows each route's starts" with test_tabs {
+  play(() => {
+    club = Club.with_routes()
+    gil = club.gil.open_tab("/trips/{club.trip}")
+    expect gil.is_visible("Waiting for Ann and Bo")
+    club.answer(club.ann, bold)
+    expect becomes_true(3s, () => gil.is_visible("Waiting for Bo"))
+    club.answer(club.bo, Limits { ..bold, wind: 14 })
+    wait(5s)
+    gil.click("Find routes")
+    expect gil.texts(css(".option h3")) == ["Harbor", "Crossing"]
+    expect gil.texts(css(".starts strong")) == ["08:00", "09:00", "10:00", "08:00", "09:00"]
+    expect gil.texts(css(".starts small"))
+      == ["to 09:30", "to 10:30", "to 11:30", "to 11:00", "to 12:00"]
+
+    club.answer(club.ann, careful)
+    expect becomes_true(3s, () => gil.texts(css(".option h3")) == ["Harbor"])
+    expect gil.texts(css(".starts strong")) == ["08:00", "09:00"]
+    expect gil.texts(css(".found"))[0].starts_with("1 of 2 routes")
+    club.answer(club.bo, Limits { ..bold, afloat: 60 })
+    expect becomes_true(3s, () => gil.is_visible("Nothing suits everyone"))
+  })
+}
+
+test "the list can't be opened early, by a paddler, or for one paddler alone" {
+  play(() => {
+    club = Club.with_routes()
+    opening = Server.listing.open(club.trip, march(2))
+    club.answer(club.ann, bold)
+    club.answer(club.bo, bold, when: :today)
+    expect refusal(club.gil, opening) == "Not everyone has answered yet."
+    expect refusal(club.ann, opening) == only_the_guide
+    club.remove("Bo")
+    expect refusal(club.gil, opening).starts_with("It takes two paddlers")
+    expect club.starts() is none
+  })
+}
+
+test "paddlers aren't sent the list" {
+  play(() => {
+    club = Club.with_list()
+    expect club.starts() == ["Harbor 8 9"] and club.day(club.ann).listing is none
+  })
+}
+
+test "with no forecast nothing is listed, and the guide is told why" with test_tabs {
+  play(() => {
+    club = Club.with_list()
+    club.set_forecast(wind_from(8, [0, 0]))
+    expect club.day(club.gil).listing?.not_forecast == ["Crossing"]
+    club.set_forecast(wind_from(0, []))
+    gil = club.gil.open_tab("/trips/{club.trip}")
+    expect gil.count(css(".option")) == 0
+    expect gil.has_text(css(".alert"), "doesn't cover the whole of Harbor or Crossing.")
+  })
+}
+
+test "the guide can't find the cautious paddler by removing people" {
+  play(() => {
+    club = Club.with_list(cy: bold)
+    club.remove(each("Ann", "Bo", "Cy"))
+    club.gil.send(Server.listing.open(club.trip, march(2)))
+    expect club.starts() == ["Harbor 8 9"] and club.day(club.gil).listing?.counts_leavers == true
+  })
+}
+
+test "the list goes if only one paddler is left to change it" {
+  play(() => {
+    club = Club.with_list()
+    club.remove("Bo")
+    expect club.starts() is none
+  })
+}
+
+test "someone who leaves before the list is opened doesn't hold it back" {
+  play(() => {
+    (club, cy) = (Club.with_routes(), joined("Cy"))
+    club.let_in(cy)
+    club.answer(cy, careful)
+    cy.send(Server.group.leave(club.trip))
+    club.open_list(bold, bold)
+    expect club.starts() == ["Harbor 8 9 10 11", "Crossing 8 9 10"]
+  })
+}
+
+test "a newcomer closes the list until everyone has answered again" with test_tabs {
+  play(() => {
+    (club, cy) = (Club.with_list(), joined("Cy"))
+    club.let_in(cy)
+    club.answer(cy, Limits { ..bold, wind: 8 })
+    expect club.starts() is none
+    expect refusal(club.gil, Server.listing.open(club.trip, march(2)))
+      == "Not everyone has answered yet."
+
+    ann = club.ann.open_tab("/trips/{club.trip}")
+    expect ann.has_text(css("main"), "Someone has joined") and ann.is_checked("10 kn")
+    ann.click("Send my limits")
+    club.answer(club.bo, bold)
+    club.gil.send(Server.listing.open(club.trip, march(2)))
+    expect club.starts() == ["Harbor 8"]
+  })
+}
+
+test "a newcomer who races the guide is never left out of a list" {
+  play(() => {
+    simulate(only: [], () => {
+      (club, cy) = (Club.with_routes(), joined("Cy"))
+      club.answer(club.ann, bold)
+      club.answer(club.bo, bold)
+      racing = [
+        cy.new_call(Server.group.join(club.code())),
+        club.gil.new_call(Server.listing.open(club.trip, march(2))),
+      ]
+
+      replies = tasks.map_index(2, i => racing[i].send())
+      expect replies[0].status() == 200 and club.starts() is none
+    })
+  })
+}
+
+test "next morning the list is today's, and loses each start as it passes" {
+  play(() => {
+    club = Club.with_list()
+    wait(22h + 59m)
+    expect club.starts(:today) == ["Harbor 8 9"] and club.starts(:tomorrow) is none
+    wait(2m)
+    expect club.starts(:today) == ["Harbor 9"]
+  })
+}
