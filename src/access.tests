@@ -1,4 +1,4 @@
-import calls { Edit }
+import calls { Edit, Seen }
 import server/access_test { Customer }
 import server/scenarios { anonymous }
 import server/two_worlds
@@ -6,10 +6,11 @@ import ./account { joined, signed_in }
 import ./answers
 import ./club { bold, harbor, march, wind_from }
 import ./forecasts
-import ./itineraries { Route }
+import ./itineraries { Route, SavedRoute }
 import ./listing
 import ./main { play }
 import ./people { invited }
+import ./plans
 import ./trips
 import ./group
 
@@ -59,7 +60,8 @@ fn set_up_users(name: Str) -> Customer {
   code = user.send(Server.group.get(trip)).invitation else panic("the guide is shown it")
   paddlers = ["first", "second"].map(it => joined("{it}-{name}"))
   for paddler in paddlers { _ = paddler.send(Server.group.join(code)) }
-  _ = user.send(Server.itineraries.add(trip, Route { ..harbor, name: "{name}'s route" }))
+  route = Route { ..harbor, name: "{name}'s route" }
+  saved = SavedRoute { id: user.send(Server.itineraries.add(trip, route)), route }
   _ = user.send(
     Server.forecasts.save(trip, march(2), Edit.of(wind_from(0, []), wind_from(8, [5, 5])))
   )
@@ -68,6 +70,7 @@ fn set_up_users(name: Str) -> Customer {
   }
 
   user.send(Server.listing.open(trip, march(2)))
+  user.send(Server.plans.choose(trip, march(2), Seen.of(saved), 8))
   Customer {
     people: [user] + paddlers,
     staff: [copy admin, copy clerk],  // They may see every user's data.

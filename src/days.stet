@@ -6,6 +6,7 @@ import ./access { Member }
 import ./account
 import ./calendar { When }
 import ./listing { Listing }
+import ./plans { PlanView }
 import ./state { Day, State }
 
 pub data Answerer { key id: Text, name: Text, has_answered: Bool }
@@ -20,6 +21,7 @@ pub data DayView {
   own_answer: OwnAnswer?,  // The guide has none.
   is_asked_again: Bool,
   listing: Listing?,  // Only the guide has one.
+  plan: PlanView?,
 }
 
 export query get(user: User, db: State, now: Now, trip_id: Text, when: When) -> DayView {
@@ -35,6 +37,7 @@ export query get(user: User, db: State, now: Now, trip_id: Text, when: When) -> 
     own_answer: own_answer(db, member, date, day),
     is_asked_again: not day.is_open and not day.counted.is_empty(),
     listing: listing.of_day(db, member, date, day, now),
+    plan: plans.of_day(db, member, date, day),
   }
 }
 

@@ -18,10 +18,12 @@ pub fn routes_of(db: State, member: access.Member) -> List<SavedRoute> {
   db.routes.all().under(member.trip_id).map(row => SavedRoute(row.key().1, row.value()))
 }
 
+pub fn get(db: State, member: access.Member, id: Str) -> SavedRoute? {
+  SavedRoute(id, try db.routes.get((member.trip_id, id)))
+}
+
 pub fn find(db: State, member: access.Member, id: Str) -> SavedRoute {
-  stored =
-    db.routes.get((member.trip_id, id)) else fail calls.not_found("That route has been deleted.")
-  SavedRoute(id, stored)
+  get(db, member, id) else fail calls.not_found("That route has been deleted.")
 }
 
 export query list(user: User, db: State, trip_id: Text) -> List<SavedRoute> {

@@ -10,6 +10,7 @@ import ./group
 import ./itineraries
 import ./listing
 import ./people
+import ./plans
 import ./reset
 import ./state { database }
 import ./trips
@@ -31,6 +32,7 @@ pub fn add(edit router: backend.Router) {
   itineraries.add_routes(edit router)
   listing.add_routes(edit router)
   people.add_routes(edit router)
+  plans.add_routes(edit router)
   reset.add_routes(edit router)
   trips.add_routes(edit router)
   backend.add_sign_out(edit router, database)

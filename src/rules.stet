@@ -44,7 +44,8 @@ pub State is saved_state.Stored {
       before.trips.get(key.0)?.guide == tx.user_id or is_paddlers_change(was, now)
     })
 
-    kept_days = tx.keeps_rule("only the guide gives a forecast or opens the list", guide_runs_day)
+    kept_days =
+      tx.keeps_rule("only the guide gives a forecast, opens the list or plans", guide_runs_day)
     proved require kept_days
 
     in_time = days.all_changes(before.days, (_, was, now) => {
@@ -112,8 +113,13 @@ fn may_change_paddlers(user_id: Str, was: Trip?, now: Trip?) -> Bool {
 // Whether this change to a day leaves alone all that's for the guide to decide.
 fn is_paddlers_change(was: Day?, now: Day?) -> Bool {
   later = now else return false
-  earlier = was else return later.forecast.all(wind => wind is none) and not later.is_open
-  later.forecast == earlier.forecast and (earlier.is_open or not later.is_open)
+  earlier = was
+    else return later.forecast.all(wind => wind is none)
+      and later.plan is none
+      and not later.is_open
+  later.forecast == earlier.forecast
+    and later.plan == earlier.plan
+    and (earlier.is_open or not later.is_open)
 }
 
 // If two lists differed by one paddler's limits and nothing else, the guide could compare them.

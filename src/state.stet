@@ -7,7 +7,7 @@ import server/members
 import server/private_rows { Private }
 import server/saved_state
 import server/store
-import ../share/paddling { Forecast, Leg, Limits, max_legs }
+import ../share/paddling { Forecast, Hour, Leg, Limits, max_legs }
 import ./roles { Role }
 
 // A form shows the message that follows each `where`.
@@ -50,7 +50,9 @@ pub const max_routes = 50
 pub type Legs = List<Leg> where 1 <= it.size <= max_legs, "A route has from 1 to 30 legs."
 pub data Route { name: Title, legs: Legs }
 
-// One day of a trip. Nothing in it depends on what anyone's limits are.
+pub data Plan { route_id: Text, start: Hour }
+
+// One day of a trip. It holds nobody's limits.
 pub data Day {
   ends: Moment,  // At midnight in the trip's time zone.
   forecast: Forecast,
@@ -59,6 +61,7 @@ pub data Day {
 
   // Everyone whose limits have ever gone into that list, even if they've since left the trip.
   counted: List<Text> = [],
+  plan: Plan? = none,
 }
 
 // Whether the list is open, and takes account of everyone who is now on the trip.

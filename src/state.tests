@@ -90,7 +90,9 @@ test "only the guide changes a trip's routes" {
   expect not is_allowed(each("ann", "cy"), db => db.routes.put(("skye", "bay"), route))
 }
 
-test "only the guide gives a forecast or opens the list" {
+test "only the guide gives a forecast, opens the list or plans" {
+  planned = Day { ..sample_day(), plan: Plan { route_id: "bay", start: 9 } }
+  expect may_save_day("gil", planned) and not may_save_day("ann", planned)
   calm = Day { ..sample_day(), forecast: List.filled(24, some(0)) }
   expect may_save_day("gil", calm)
   expect not may_save_day(each("ann", "cy"), calm)

@@ -8,6 +8,7 @@ import ./answers_card { AnswersCard }
 import ./forecast_card { ForecastCard }
 import ./limits_card { LimitsCard }
 import ./listing_card { ListingCard }
+import ./plan_card { PlanCard }
 import ./trip_layout { TripLayout }
 
 view DayScreen(trip_id: Text, edit when: When = :tomorrow) at "/trips/{trip_id}" in TripLayout {
@@ -24,6 +25,7 @@ view DayScreen(trip_id: Text, edit when: When = :tomorrow) at "/trips/{trip_id}"
   </tabs.Tabs>
   <tabs.Panel id="days" class="two-columns day" key={@day.date}>
     <div class="stack">
+      if @day.plan is some(plan) { <PlanCard trip={@trip} day={@day} plan={plan}/> }
       if @day.own_answer is some(answer) {
         <LimitsCard trip_id={trip_id} day={@day} answer={answer}/>
       }

@@ -1,12 +1,15 @@
 // The guide's list of what suits everyone, or else what it's waiting for.
+import calls
 import icons { Icon }
 import locale
-import ../../share/paddling { total_minutes }
+import widgets/toasts
+import ../../share/paddling { Hour, total_minutes }
 import ../../src/days { DayView }
 import ../../src/listing { ListedRoute, Listing }
 import ./layout { Empty }
 import ./route_profile { RouteFacts, RouteProfile }
 import ./wording
+import ../../src/plans
 
 pub view ListingCard(trip_id: Str, day: DayView) {
   <div class="card stack">
@@ -60,10 +63,12 @@ view OpenList(trip_id: Str, day: DayView, found: Listing) {
     </Empty>
   } else {
     <p class="muted found">
-      "{found.routes.size} of {found.route_count.with_noun("route", "routes")}."
+      "{found.routes.size} of {found.route_count.with_noun("route", "routes")}. Pick a start to make it the plan."
     </p>
   }
-  for listed in found.routes key listed.saved.id { <RouteOption listed={listed}/> }
+  for listed in found.routes key listed.saved.id {
+    <RouteOption trip_id={trip_id} day={day} listed={listed}/>
+  }
   if not found.not_forecast.is_empty() {
     <p class="alert">
       "From the starts that are left, the forecast doesn't cover the whole of {locale.list(found.not_forecast, :disjunction)}."
@@ -76,18 +81,28 @@ view OpenList(trip_id: Str, day: DayView, found: Listing) {
   }
 }
 
-view RouteOption(listed: ListedRoute) {
+view RouteOption(trip_id: Str, day: DayView, listed: ListedRoute) {
   live route = listed.saved.route
+  live decision = calls.deciding_on(listed.saved)
+
+  fn choose(start: Hour) {
+    await Server.plans.choose(trip_id, day.date, @decision.seen, start)
+    toasts.show("The group can now see the plan", kind: :success)
+  }
 
   <div class="stack option">
     <hgroup><h3>{@route.name}</h3><RouteFacts legs={@route.legs}/></hgroup>
     <RouteProfile legs={@route.legs}/>
     <div class="starts">
       for start in listed.starts {
-        <div>
+        <button
+          aria-label="Plan {@route.name} at {wording.clock(start * 60)}"
+          aria-pressed={day.plan?.saved.id == listed.saved.id and day.plan?.start == start}
+          on.click={await choose(start)}
+        >
           <strong>{wording.clock(start * 60)}</strong>
           <small>"to {wording.clock(start * 60 + total_minutes(@route.legs))}"</small>
-        </div>
+        </button>
       }
     </div>
   </div>
