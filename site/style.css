@@ -6,10 +6,15 @@
   --radius: 0.75rem;
   --font-size: 15px;
   --font-heading: Charter, "Iowan Old Style", "Bitstream Charter", Georgia, serif;
-  --sky: color-mix(in oklab, var(--primary) 12%, var(--background));
+  --sky: light-dark(#e0f1f6, #122a32);
 }
 
-.shell > main { max-width: 66rem }
+.shell { background: light-dark(#f5f9fa, var(--background)) }
+.banner {
+  padding: 1.25rem 1.5rem 2.75rem; border-radius: 1.25rem;
+  background: url(/coast.svg) bottom / 100% 2.75rem no-repeat, var(--sky);
+}
+.list > li:has(> .name) { align-items: center; gap: 0.75rem }
 a.account { gap: 0.5rem; color: inherit; text-decoration: none }
 a.card { color: inherit; text-decoration: none }
 a.card:hover { border-color: var(--primary) }
@@ -18,7 +23,8 @@ a.card:hover { border-color: var(--primary) }
 .cards > .card { --gap: 0.5rem; align-content: start }
 .two-columns { display: grid; gap: 1rem; align-items: start; grid-template-columns: minmax(0, 3fr) minmax(0, 2fr) }
 .two-columns > .stack { --gap: 1rem }
-.day { padding: 0 }
+.day { margin-top: 1rem; padding: 0 }
+.banner + [role=tablist] { margin-top: 0.75rem }
 h2.row { gap: 0.5rem }
 h2.row > svg { color: var(--primary-text) }
 .invitation { max-width: 32rem; margin: 2rem auto }

@@ -60,8 +60,8 @@ test "with no forecast nothing is listed, and the guide is told why" with test_t
     expect club.day(club.gil).listing?.not_forecast == ["Crossing"]
     club.set_forecast(wind_from(0, []))
     gil = club.gil.open_tab("/trips/{club.trip}")
-    expect gil.count(css(".option")) == 0
-    expect gil.has_text(css(".alert"), "doesn't cover the whole of Harbor or Crossing.")
+    expect gil.count(css(".option")) == 0 and gil.is_visible("Waiting for the forecast")
+    expect gil.has_text(css(".alert"), "have a forecast to check Harbor or Crossing.")
   })
 }
 

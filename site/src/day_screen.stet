@@ -15,7 +15,7 @@ view DayScreen(trip_id: Text, edit when: When = :tomorrow) at "/trips/{trip_id}"
   live trip = await Server.trips.summary(trip_id)
   live day = await Server.days.get(trip_id, @when)
 
-  <header>
+  <header class="banner">
     <hgroup><h1>{locale.date(@day.date, :full)}</h1><p>{@trip.name}</p></hgroup>
   </header>
   <tabs.Tabs id="days" aria-label="Day" items={When.all} selected={@when} on.select={@when = value}>
@@ -29,9 +29,11 @@ view DayScreen(trip_id: Text, edit when: When = :tomorrow) at "/trips/{trip_id}"
       if @day.own_answer is some(answer) {
         <LimitsCard trip_id={trip_id} day={@day} answer={answer}/>
       }
-      <ForecastCard trip={@trip} day={@day}/>
       if @trip.is_guide { <ListingCard trip_id={trip_id} day={@day}/> }
     </div>
-    <AnswersCard paddlers={@day.paddlers}/>
+    <div class="stack">
+      <ForecastCard trip={@trip} day={@day}/>
+      <AnswersCard paddlers={@day.paddlers}/>
+    </div>
   </tabs.Panel>
 }

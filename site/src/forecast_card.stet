@@ -72,7 +72,10 @@ view WindChart(forecast: Forecast) {
   <ol class="chart" aria-label="Wind in knots, by hour">
     for hour in first..=last { <WindBar hour={hour} wind={forecast[hour]} top={top}/> }
   </ol>
-  <small class="muted">"Knots, by the hour. A dash means that there's no forecast."</small>
+  <small class="muted">
+    "Knots, by the hour."
+    if forecast[first..=last].has(none) { " A dash means that there's no forecast." }
+  </small>
 }
 
 view WindBar(hour: Int, wind: Knots?, top: Int) {

@@ -57,6 +57,10 @@ view OpenList(trip_id: Str, day: DayView, found: Listing) {
     <Empty title="No routes to try">
       <a class="button" href="/trips/{trip_id}/routes/new">"Add a route"</a>
     </Empty>
+  } else if day.forecast.all(wind => wind is none) {
+    <Empty title="Waiting for the forecast">
+      <p>"Enter the day's wind, and each route will be tried at each hour."</p>
+    </Empty>
   } else if found.routes.is_empty() {
     <Empty title="Nothing suits everyone">
       <p>"Try a shorter or more sheltered route, or have a good day ashore."</p>
@@ -71,7 +75,7 @@ view OpenList(trip_id: Str, day: DayView, found: Listing) {
   }
   if not found.not_forecast.is_empty() {
     <p class="alert">
-      "From the starts that are left, the forecast doesn't cover the whole of {locale.list(found.not_forecast, :disjunction)}."
+      "Too few of the hours ahead have a forecast to check {locale.list(found.not_forecast, :disjunction)}."
     </p>
   }
   if found.counts_leavers {

@@ -1,5 +1,6 @@
 .plan { border-color: var(--warning) }
 .plan.on { border-color: var(--primary); background: var(--sky) }
+.plan.on button { background: var(--card) }
 h3 { font-size: 1.3rem }
 
 .timetable { margin: 0; padding: 0; list-style: none }

@@ -1,4 +1,5 @@
-.leg { display: grid; flex: 1; gap: 0.5rem 0.75rem; grid-template-columns: minmax(0, 1fr) 7rem 10rem auto }
+form { max-width: 50rem }
+.leg { display: grid; flex: 1; padding-block: 0.35rem; gap: 0.5rem 0.75rem; grid-template-columns: minmax(0, 1fr) 7rem 10rem auto }
 .leg > button { margin-top: 1.6rem }
 
 @media (width < 40rem) {
