@@ -24,7 +24,8 @@ a.card:hover { border-color: var(--primary) }
 .two-columns { display: grid; gap: 1rem; align-items: start; grid-template-columns: minmax(0, 3fr) minmax(0, 2fr) }
 .two-columns > .stack { --gap: 1rem }
 .day { margin-top: 1rem; padding: 0 }
-.banner + [role=tablist] { margin-top: 0.75rem }
+.today { padding-block: 0.75rem }
+.status { white-space: normal }
 h2.row { gap: 0.5rem }
 h2.row > svg { color: var(--primary-text) }
 .invitation { max-width: 32rem; margin: 2rem auto }

@@ -5,6 +5,7 @@ import ./account { join_by_form, joined }
 import ./club { Club, not_on_trip, only_the_guide, refusal }
 import ./main { play }
 import ./trips
+import ./agenda
 
 with scenarios
 
@@ -66,14 +67,14 @@ test "the guide renames the trip, replaces its link and deletes it" with test_ta
     (old_code, tab) = (club.code(), club.gil.open_tab("/trips/{club.trip}/group"))
     tab.type("Trip name", "Mull")
     tab.click("Rename")
-    expect club.ann.send(Server.trips.mine())[0].name == "Mull"
+    expect club.ann.send(Server.agenda.mine())[0].trip.name == "Mull"
     tab.click("Replace link")
     tab.click("Replace")
     expect refusal(joined("Cy"), Server.group.join(old_code)) == dead_link
     wait(1s)
     tab.click("Delete the trip")
     tab.click("Delete")
-    expect tab.is_visible("No trips yet") and club.ann.send(Server.trips.mine()).is_empty()
+    expect tab.is_visible("No trips yet") and club.ann.send(Server.agenda.mine()).is_empty()
   })
 }
 

@@ -16,7 +16,7 @@ pub data TripSummary {
   is_guide: Bool,
 }
 
-fn summarize(db: State, member: Member) -> TripSummary {
+pub fn summarize(db: State, member: Member) -> TripSummary {
   TripSummary {
     id: member.trip_id,
     name: member.trip.name,
@@ -25,10 +25,6 @@ fn summarize(db: State, member: Member) -> TripSummary {
     paddler_count: member.trip.paddlers.size,
     is_guide: member.is_guide(),
   }
-}
-
-export query mine(user: User, db: State) -> List<TripSummary> {
-  access.memberships(db, user).map(member => summarize(db, member))
 }
 
 export query summary(user: User, db: State, trip_id: Text) -> TripSummary {

@@ -2,6 +2,7 @@ import test_tabs { css, open_blank_tab }
 import server/scenarios { anonymous }
 import ./account { joined, sign_in_by_form, signed_in }
 import ./main { play }
+import ./agenda
 
 test "a guide starts a trip in their own time zone, and finds it listed" with scenarios, test_tabs {
   play(() => {
@@ -16,7 +17,7 @@ test "a guide starts a trip in their own time zone, and finds it listed" with sc
     tab.visit("/")
     expect tab.texts(css(".trip h2")) == ["Broken Islands"]
     expect tab.texts(css(".trip p")) == ["Guided by you · 0 paddlers"]
-    expect gil.send(Server.trips.mine())[0].zone == "America/Vancouver"
+    expect gil.send(Server.agenda.mine())[0].trip.zone == "America/Vancouver"
   })
 }
 
@@ -33,7 +34,7 @@ test "nobody else can tell that a trip exists, not even an admin" with scenarios
   play(() => {
     id = joined("Gil").send(Server.trips.start("Skye", "UTC"))
     for stranger in [joined("Mal"), signed_in("admin")] {
-      expect stranger.send(Server.trips.mine()).is_empty()
+      expect stranger.send(Server.agenda.mine()).is_empty()
       expect stranger.send(Server.trips.summary(id)) fails e and e.kind is :not_found
     }
 

@@ -1,6 +1,7 @@
 // A trip's main screen, for tomorrow or for today.
 import locale
 import widgets/tabs
+import ../../src/agenda
 import ../../src/calendar { When }
 import ../../src/days
 import ../../src/trips
@@ -8,16 +9,25 @@ import ./answers_card { AnswersCard }
 import ./forecast_card { ForecastCard }
 import ./limits_card { LimitsCard }
 import ./listing_card { ListingCard }
-import ./plan_card { PlanCard }
+import ./plan_card { PlanCard, PlanStatus }
 import ./trip_layout { TripLayout }
 
 view DayScreen(trip_id: Text, edit when: When = :tomorrow) at "/trips/{trip_id}" in TripLayout {
   live trip = await Server.trips.summary(trip_id)
   live day = await Server.days.get(trip_id, @when)
+  live today = await Server.agenda.today(trip_id)
 
   <header class="banner">
     <hgroup><h1>{locale.date(@day.date, :full)}</h1><p>{@trip.name}</p></hgroup>
   </header>
+
+  // The screen opens on tomorrow, but in the morning it's today's plan that people come for.
+  if @when is :tomorrow and @today.plan is some(plan) {
+    <div class="card row today">
+      <PlanStatus day_name="Today" plan={plan}/>
+      <button class="small end" on.click={@when = :today}>"See today"</button>
+    </div>
+  }
   <tabs.Tabs id="days" aria-label="Day" items={When.all} selected={@when} on.select={@when = value}>
     view label(tab) {
       if tab is :today { "Today" } else { "Tomorrow" }

@@ -4,14 +4,16 @@ import locale
 import router
 import widgets/combobox
 import widgets/dialog
-import ../../src/trips { TripSummary }
+import ../../src/agenda { Agenda }
+import ../../src/trips
 import ./layout { Empty, Field, Shell }
+import ./plan_card { PlanStatus }
 
 view TripsScreen() at "/" in Shell {
-  live my_trips = await Server.trips.mine()
+  live my_trips = await Server.agenda.mine()
   var is_starting = false
 
-  <header>
+  <header class="banner">
     <h1>"Your trips"</h1>
     <button class="primary" on.click={@is_starting = true}>
       <Icon name={icons.plus}/>
@@ -24,17 +26,28 @@ view TripsScreen() at "/" in Shell {
     </Empty>
   }
   <div class="cards">
-    for trip in @my_trips { <TripCard trip={trip}/> }
+    for entry in @my_trips key entry.trip.id { <TripCard entry={entry}/> }
   </div>
   if @is_starting { <NewTripDialog on.close={@is_starting = false}/> }
 }
 
-view TripCard(trip: TripSummary) {
+view TripCard(entry: Agenda) {
+  trip = entry.trip
   guide: Text = if trip.is_guide { "you" } else { trip.guide_name }
 
   <a href="/trips/{trip.id}" class="card stack trip" aria-label={trip.name}>
     <h2>{trip.name}</h2>
     <p class="muted">"Guided by {guide} · {trip.paddler_count.with_noun("paddler", "paddlers")}"</p>
+    if entry.today.plan is some(plan) { <PlanStatus day_name="Today" plan={plan}/> }
+    if entry.tomorrow.awaits_me {
+      <span class="status warning">"Tomorrow: your limits are needed"</span>
+    } else if entry.tomorrow.plan is some(plan) {
+      <PlanStatus day_name="Tomorrow" plan={plan}/>
+    } else {
+      <span class="status">
+        "Tomorrow: {entry.tomorrow.answer_count} of {trip.paddler_count} answered"
+      </span>
+    }
   </a>
 }
 

@@ -1,0 +1,32 @@
+// Where today and tomorrow stand on each of someone's trips.
+import server/backend { Now, User }
+import ./access { Member }
+import ./calendar { When }
+import ./plans { PlanView }
+import ./state { State }
+import ./trips { TripSummary }
+
+pub data Progress { plan: PlanView?, answer_count: Int, awaits_me: Bool }
+pub data Agenda { trip: TripSummary, today: Progress, tomorrow: Progress }
+
+export query mine(user: User, db: State, now: Now) -> List<Agenda> {
+  access.memberships(db, user).map(member => Agenda {
+    trip: trips.summarize(db, member),
+    today: progress(db, member, :today, now),
+    tomorrow: progress(db, member, :tomorrow, now),
+  })
+}
+
+export query today(user: User, db: State, now: Now, trip_id: Text) -> Progress {
+  progress(db, access.member(db, user, trip_id), :today, now)
+}
+
+fn progress(db: State, member: Member, when: When, now: Moment) -> Progress {
+  date = calendar.date_of(member.trip, when, now)
+  day = calendar.day(db, member, date)
+  Progress {
+    plan: plans.of_day(db, member, date, day),
+    answer_count: member.trip.paddlers.count(id => day.answered.has(id)),
+    awaits_me: not member.is_guide() and not day.answered.has(member.user_id),
+  }
+}
