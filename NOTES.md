@@ -47,5 +47,5 @@ Safety:
   then on it follows each change to the limits, routes and forecast.
 - Paddlers can change their limits until the day is over, and nobody is told who did.
 - Removing a paddler replaces the invitation link, so that they can't come back with it.
-- A day's forecast, plan and limits are deleted within an hour of its end.
+- A day's forecast, plan and limits are deleted when it ends.
 - A trip has at most 40 paddlers and 50 routes, and a route at most 30 legs.

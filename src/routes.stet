@@ -7,6 +7,7 @@ import ./agenda
 import ./answers
 import ./days
 import ./forecasts
+import ./forgetting
 import ./group
 import ./itineraries
 import ./listing
@@ -40,6 +41,7 @@ pub fn add(edit router: backend.Router) {
   backend.add_sign_out(edit router, database)
   router.background(() => account_mail.send_codes(database))
   router.background(() => account_mail.send_links(database))
+  router.background(() => forgetting.forget_past_days())
 }
 
 // Says who sent each request.

@@ -90,6 +90,20 @@ pub State is saved_state.Stored {
       whole_group,
     )
     proved require kept_list
+
+    days_last = days.all_changes(before.days, (key, was, now) => {
+      now is not none or not trips.has(key.0) or (was is some(day) and day.ends <= tx.now)
+    })
+
+    limits_last = limits.all_changes(before.limits, (key, _, now) => {
+      now is not none or not days.has((key.0, key.1))
+    })
+
+    kept_until_over = tx.keeps_rule(
+      "a day and its limits stay until it's over, or its trip is deleted",
+      days_last and limits_last,
+    )
+    proved require kept_until_over
   }
 }
 
@@ -112,7 +126,7 @@ fn may_change_paddlers(user_id: Str, was: Trip?, now: Trip?) -> Bool {
 
 // Whether this change to a day leaves alone all that's for the guide to decide.
 fn is_paddlers_change(was: Day?, now: Day?) -> Bool {
-  later = now else return false
+  later = now else return true
   earlier = was
     else return later.forecast.all(wind => wind is none)
       and later.plan is none

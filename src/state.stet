@@ -71,6 +71,12 @@ pub fn Day.has_list_for(self, trip: Trip) -> Bool {
     and trip.paddlers.all(id => @answered.has(id) and @counted.has(id))
 }
 
+pub data DayIndexes { ends: store.Due }
+
+pub DayIndexes is store.Indexes<(Text, Date), Day> {
+  fn add_keys(edit self, _key: (Text, Date), day: Day) { @ends.add(day.ends) }
+}
+
 // What one paddler has said for one day.
 pub data Answer { limits: Limits }
 
@@ -79,7 +85,8 @@ pub type State {
   pub names: store.Table<Text, UserName> = store.Table(),
   pub trips: store.Table<Text, Trip, store.InMemory, TripIndexes> = store.Table(),  // by id
   pub routes: store.Table<(Text, Text), Route> = store.Table(),  // by trip and id
-  pub days: store.Table<(Text, Date), Day> = store.Table(),  // by trip and date
+  // by trip and date
+  pub days: store.Table<(Text, Date), Day, store.InMemory, DayIndexes> = store.Table(),
 
   // By trip, date and paddler. Only access.stet can look inside these.
   pub limits: store.Table<(Text, Date, Text), Private<Answer>> = store.Table(),

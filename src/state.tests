@@ -16,6 +16,7 @@ fn sample_state() -> State {
   var sample = State {}
   sample.trips.insert("skye", sample_trip())
   sample.days.insert(("skye", date), sample_day())
+  sample.limits.insert(("skye", date, "bo"), limits_of("bo"))
   sample
 }
 
@@ -151,4 +152,13 @@ test "whose limits count changes only after everyone has answered afresh" {
     Day { ..open, answered: ["ann"] },
   )
   expect not may_change_day("gil", Day { ..closed, counted: ["ann", "bo", "cy"] }, open)
+}
+
+test "a day and its limits stay until it's over, or its trip is deleted" {
+  expect not is_allowed(each("gil", "bo", ""), db => db.days.remove(("skye", date)))
+  expect not is_allowed(each("gil", "bo", ""), db => db.limits.remove(("skye", date, "bo")))
+  expect is_allowed("", after_hours: 24, db => {
+    db.days.remove(("skye", date))
+    db.limits.remove(("skye", date, "bo"))
+  })
 }
