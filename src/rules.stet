@@ -10,101 +10,86 @@ pub State is saved_state.Stored {
   fn rules(before: State, after: State, edit tx: saved_state.Tx) {
     // A new table won't compile until it's listed here.
     State { names, trips, routes, days, limits } = after
+    (user_id, time) = (copy tx.user_id, tx.now)
 
-    only_own_name = names.all_changes(before.names, (member_id, _, _) => member_id == tx.user_id)
+    own_name = names.all_changes(before.names, (id, _, _) => id == user_id)
     tx.guard_rule(
       "only staff can set someone else's name",
-      only_own_name or tx.role >= Role.staff.rank(),
+      own_name or tx.role >= Role.staff.rank(),
     )
 
-    guide_runs_trip =
-      trips.all_changes(before.trips, (_, was, now) => { may_change_trip(tx.user_id, was, now) })
-
-    kept_trips = tx.keeps_rule("a trip is its guide's, for good", guide_runs_trip)
+    kept_trips = tx.keeps_rule(
+      "a trip is its guide's, for good",
+      trips.all_changes(before.trips, (_, was, now) => may_change_trip(user_id, was, now)),
+    )
     proved require kept_trips
-
-    by_choice = trips.all_changes(before.trips, (_, was, now) => {
-      may_change_paddlers(tx.user_id, was, now)
-    })
 
     kept_paddlers = tx.keeps_rule(
       "people join by themselves, and only they or the guide take them off",
-      by_choice,
+      trips.all_changes(before.trips, (_, was, now) => may_change_paddlers(user_id, was, now)),
     )
     proved require kept_paddlers
 
-    guide_sets_routes = routes.all_changes(before.routes, (key, _, _) => {
-      before.trips.get(key.0)?.guide == tx.user_id
-    })
-
-    kept_routes = tx.keeps_rule("only the guide changes a trip's routes", guide_sets_routes)
+    kept_routes = tx.keeps_rule(
+      "only the guide changes a trip's routes",
+      routes.all_changes(before.routes, (key, _, _) => before.is_guide(user_id, key.0)),
+    )
     proved require kept_routes
 
-    guide_runs_day = days.all_changes(before.days, (key, was, now) => {
-      before.trips.get(key.0)?.guide == tx.user_id or is_paddlers_change(was, now)
-    })
-
-    kept_days =
-      tx.keeps_rule("only the guide gives a forecast, opens the list or plans", guide_runs_day)
+    kept_days = tx.keeps_rule(
+      "only the guide gives a forecast, opens the list or plans",
+      days.all_changes(before.days, (key, was, now) => {
+        before.is_guide(user_id, key.0) or is_paddlers_change(was, now)
+      }),
+    )
     proved require kept_days
 
-    in_time = days.all_changes(before.days, (_, was, now) => {
-      later = now else return true
-      tx.now < later.ends and (was is none or was?.ends == later.ends)
-    })
-
-    kept_in_time = tx.keeps_rule("nothing is changed for a day that's over", in_time)
+    kept_in_time = tx.keeps_rule(
+      "nothing is changed for a day that's over",
+      days.all_changes(before.days, (_, was, now) => is_in_time(time, was, now)),
+    )
     proved require kept_in_time
 
-    own_limits = limits.all_changes(before.limits, (key, _, now) => {
-      saved = now else return true
-      (trip_id, date, paddler) = key
-      paddler == tx.user_id
-        and saved.owner == paddler
-        and trips.get(trip_id) is some(trip)
-        and trip.paddlers.has(paddler)
-        and days.get((trip_id, date)) is some(day)
-        and tx.now < day.ends
-    })
-
-    kept_limits = tx.keeps_rule("a paddler gives only their own limits, and in time", own_limits)
+    kept_limits = tx.keeps_rule(
+      "a paddler gives only their own limits, and in time",
+      limits.all_changes(before.limits, (key, _, now) => {
+        now is none or (now?.owner == user_id and after.may_answer(user_id, time, key))
+      }),
+    )
     proved require kept_limits
 
-    own_answers = days.all_changes(before.days, (key, was, now) => {
-      later = now else return true
-      later.answered.all(id => {
-        (was is some(earlier) and earlier.answered.has(id))
-          or (id == tx.user_id and limits.has((key.0, key.1, id)))
-      })
-    })
-
-    kept_answers = tx.keeps_rule("nobody has answered until they send their limits", own_answers)
+    kept_answers = tx.keeps_rule(
+      "nobody has answered until they send their limits",
+      days.all_changes(before.days, (key, was, now) => {
+        may_mark_answered(user_id, limits.has((key.0, key.1, user_id)), was, now)
+      }),
+    )
     proved require kept_answers
-
-    whole_group = days.all_changes(before.days, (key, was, now) => {
-      may_change_list(trips.get(key.0), was, now)
-    })
 
     kept_list = tx.keeps_rule(
       "whose limits count changes only after everyone has answered afresh",
-      whole_group,
+      days.all_changes(before.days, (key, was, now) => may_change_list(trips.get(key.0), was, now)),
     )
     proved require kept_list
 
-    days_last = days.all_changes(before.days, (key, was, now) => {
-      now is not none or not trips.has(key.0) or (was is some(day) and day.ends <= tx.now)
-    })
-
-    limits_last = limits.all_changes(before.limits, (key, _, now) => {
-      now is not none or not days.has((key.0, key.1))
-    })
-
     kept_until_over = tx.keeps_rule(
       "a day and its limits stay until it's over, or its trip is deleted",
-      days_last and limits_last,
+      days.all_changes(before.days, (key, was, now) => {
+        now is not none or not trips.has(key.0) or (was is some(day) and day.ends <= time)
+      })
+        and limits.all_changes(before.limits, (key, _, now) => {
+          now is not none or not days.has((key.0, key.1))
+        }),
     )
     proved require kept_until_over
   }
+}
+
+// In what follows, `was` is none for a row that's being added, and `now` for one that's being
+// removed.
+
+fn State.is_guide(self, user_id: Str, trip_id: Str) -> Bool {
+  @trips.get(trip_id)?.guide == user_id
 }
 
 fn may_change_trip(user_id: Str, was: Trip?, now: Trip?) -> Bool {
@@ -124,16 +109,33 @@ fn may_change_paddlers(user_id: Str, was: Trip?, now: Trip?) -> Bool {
     and earlier.paddlers.all(id => later.paddlers.has(id) or id == user_id or is_guide)
 }
 
-// Whether this change to a day leaves alone all that's for the guide to decide.
+// Whether this leaves alone all that's for the guide to decide. Removing a day has its own rule.
 fn is_paddlers_change(was: Day?, now: Day?) -> Bool {
   later = now else return true
-  earlier = was
-    else return later.forecast.all(wind => wind is none)
-      and later.plan is none
-      and not later.is_open
+  if later.plan != was?.plan or (later.is_open and was?.is_open != true) { return false }
+  earlier = was else return later.forecast.all(wind => wind is none)
   later.forecast == earlier.forecast
-    and later.plan == earlier.plan
-    and (earlier.is_open or not later.is_open)
+}
+
+fn is_in_time(time: Moment, was: Day?, now: Day?) -> Bool {
+  later = now else return true
+  time < later.ends and (was is none or was?.ends == later.ends)
+}
+
+fn State.may_answer(self, user_id: Str, time: Moment, key: (Text, Date, Text)) -> Bool {
+  (trip_id, date, paddler) = key
+  paddler == user_id
+    and @trips.get(trip_id) is some(trip)
+    and trip.paddlers.has(paddler)
+    and @days.get((trip_id, date)) is some(day)
+    and time < day.ends
+}
+
+fn may_mark_answered(user_id: Str, has_limits: Bool, was: Day?, now: Day?) -> Bool {
+  later = now else return true
+  later.answered.all(id => {
+    (was is some(earlier) and earlier.answered.has(id)) or (id == user_id and has_limits)
+  })
 }
 
 // If two lists differed by one paddler's limits and nothing else, the guide could compare them.
