@@ -6,7 +6,7 @@ import server/backend { User }
 import server/private_rows
 import ../share/paddling { Hour, Leg, Limits }
 import ./matching
-import ./state { State, Trip }
+import ./state { Day, State, Trip }
 
 // A trip, as it's known to someone who is on it. Only this module can make one.
 pub check Member { pub readonly trip_id: Text, pub readonly trip: Trip, pub readonly user_id: Text }
@@ -19,7 +19,10 @@ pub fn Member.invitation(self) -> Text? {
 
 // A stranger gets the same answer as they would for a trip that doesn't exist.
 pub fn member(db: State, user: User, trip_id: Str) -> Member {
-  claim if succeeds { result.user_id == user.id }
+  claim if succeeds {
+    result.user_id == user.id and result.trip_id == trip_id and db.trips.row(trip_id) == result.trip
+  }
+
   claim succeeds
     == (db.trips.row(trip_id) is some(saved)
       and (saved.guide == user.id or saved.paddlers.has(user.id)))
@@ -75,17 +78,30 @@ pub fn suitable_starts(db: State, member: Member, date: Date, legs: [Leg]) -> Li
     db.days.row((member.trip_id, date)) is some(saved)
       and member.trip.paddlers.size >= 2
       and (every id in member.trip.paddlers {
-        saved.answered.has(id)
-          and db.limits.row((member.trip_id, date, id)) is some(stored)
-          and stored.read(private_rows.read_as(id)) is some(answer)
-          and matching.is_comfortable(answer.limits, legs, start, saved.forecast)
+        saved.answered.has(id) and agrees(db, (member.trip_id, date, id), legs, start, saved)
       })
+  }
+
+  // Once the list is open, no hour is left out that suits all who are counted.
+  claim if db.days.row((member.trip_id, date)) is some(saved) and saved.has_list_for(member.trip) {
+    every start in 0..24 {
+      result.has(start)
+        or (any id in saved.counted {
+          not agrees(db, (member.trip_id, date, id), legs, start, saved)
+        })
+    }
   }
 
   day = db.days.get((member.trip_id, date)) else return []
   if not day.has_list_for(member.trip) { return [] }
   answers = day.counted.map(id => limits_of(db, member.trip_id, date, id))
   matching.start_hours(answers, legs, day.forecast)
+}
+
+spec fn agrees(db: State, key: (Text, Date, Text), legs: [Leg], start: Int, day: Day) -> Bool {
+  db.limits.row(key) is some(stored)
+    and stored.read(private_rows.read_as(key.2)) is some(answer)
+    and matching.is_comfortable(answer.limits, legs, start, day.forecast)
 }
 
 fn limits_of(db: State, trip_id: Str, date: Date, paddler_id: Str) -> Limits? {

@@ -1,18 +1,18 @@
 import calls { Edit, Seen }
 import server/access_test { Customer }
-import server/scenarios { anonymous }
+import server/request_search
+import server/scenarios { anonymous, TestClient }
 import server/two_worlds
 import ./account { joined, signed_in }
 import ./answers
-import ./club { bold, harbor, march, wind_from }
+import ./club { bold, Club, harbor, march, wind_from }
 import ./forecasts
-import ./itineraries { Route, SavedRoute }
+import ./itineraries { Route }
 import ./listing
 import ./main { play }
 import ./people { invited }
 import ./plans
 import ./trips
-import ./group
 
 // This fails if a user can see or change what's another's, or use what's only for staff. It finds
 // each export by itself. What the app is meant to share is listed here.
@@ -33,7 +33,8 @@ test "only staff can tell what a member's email address is" with scenarios {
   set_time_limit(5m)
   two_worlds.run(play, worlds => {
     (admin, (bo, _)) = (signed_in("admin"), invited("bo"))
-    _ = bo.send(Server.trips.start("Skye", "UTC"))
+    trip = bo.send(Server.trips.start("Skye", "UTC"))
+    _ = bo.send(Server.forecasts.save(trip, march(2), Edit.of(wind_from(0, []), wind_from(8, [5]))))
     _ = worlds.secretly_either(
       owner: admin,
       outsiders: [bo, anonymous()],
@@ -41,6 +42,13 @@ test "only staff can tell what a member's email address is" with scenarios {
       () => admin.post_call(Server.people.invite("Ann", "amy@example.com", :member)),
     )
   })
+}
+
+// This sends thousands of made-up requests, moves the clock and restarts the server. It fails on a
+// panic or a broken rule, either of which means that a refusal is missing.
+test "no request breaks a rule" (seed: request_search.Seed) with scenarios {
+  set_time_limit(10m)
+  request_search.run(play, seed, set_up_users)
 }
 
 // List what a lower role may use after `except`, so that a route that's added later is refused too.
@@ -56,26 +64,32 @@ fn set_up_users(name: Str) -> Customer {
   expect signed_out.post("/_calls/sign_out", "").status() == 204
   ((clerk, _), (leaver, leaver_id)) =
     (invited("clerk-{name}", :staff), invited("left-{name}", :staff))
-  trip = user.send(Server.trips.start("{name}'s trip", "Europe/London"))
-  code = user.send(Server.group.get(trip)).invitation else panic("the guide is shown it")
   paddlers = ["first", "second"].map(it => joined("{it}-{name}"))
-  for paddler in paddlers { _ = paddler.send(Server.group.join(code)) }
-  route = Route { ..harbor, name: "{name}'s route" }
-  saved = SavedRoute { id: user.send(Server.itineraries.add(trip, route)), route }
-  _ = user.send(
-    Server.forecasts.save(trip, march(2), Edit.of(wind_from(0, []), wind_from(8, [5, 5])))
-  )
-  for paddler in paddlers {
-    _ = paddler.send(Server.answers.send(trip, march(2), Edit.of(none, bold)))
-  }
-
-  user.send(Server.listing.open(trip, march(2)))
-  user.send(Server.plans.choose(trip, march(2), Seen.of(saved), 8))
+  plan_a_trip(name, user, paddlers)
   Customer {
     people: [user] + paddlers,
     staff: [copy admin, copy clerk],  // They may see every user's data.
     staff_only: ["/_calls/people/*"],
     refused: [(signed_out, "/_calls/account/my_name"), (clerk, only_for_admins)],
     leavers: [(leaver, admin.new_call(Server.people.set_disabled(leaver_id, true)))],
+  }
+}
+
+// Takes a trip all the way to a plan, for both today and tomorrow.
+fn plan_a_trip(name: Str, guide: TestClient, paddlers: [TestClient]) {
+  trip = guide.send(Server.trips.start("{name}'s trip", "Europe/London"))
+  club = Club { trip, gil: guide, ann: paddlers[0], bo: paddlers[1] }
+  for paddler in paddlers { club.let_in(paddler) }
+  saved = club.add_route(Route { ..harbor, name: "{name}'s route" })
+  for date in [march(1), march(2)] {
+    _ = guide.send(
+      Server.forecasts.save(trip, date, Edit.of(wind_from(0, []), wind_from(15, [5, 5])))
+    )
+    for paddler in paddlers {
+      _ = paddler.send(Server.answers.send(trip, date, Edit.of(none, bold)))
+    }
+
+    guide.send(Server.listing.open(trip, date))
+    guide.send(Server.plans.choose(trip, date, Seen.of(saved), 15))
   }
 }
