@@ -24,9 +24,12 @@ export query today(user: User, db: State, now: Now, trip_id: Text) -> Progress {
 fn progress(db: State, member: Member, when: When, now: Moment) -> Progress {
   date = calendar.date_of(member.trip, when, now)
   day = calendar.day(db, member, date)
+
+  // Nobody is chased about today unless the group is planning it.
+  is_asked = when is :tomorrow or not day.answered.is_empty() or not day.counted.is_empty()
   Progress {
     plan: plans.of_day(db, member, date, day),
     answer_count: member.trip.paddlers.count(id => day.answered.has(id)),
-    awaits_me: not member.is_guide() and not day.answered.has(member.user_id),
+    awaits_me: is_asked and not member.is_guide() and not day.answered.has(member.user_id),
   }
 }

@@ -43,3 +43,14 @@ test "in the morning, today's plan is pointed out, and so is its being on hold" 
     expect ann.is_visible("On hold") and ann.count(css(".today")) == 0
   })
 }
+
+test "someone who opens the form after midnight is pointed to today" with test_tabs {
+  play(() => {
+    club = Club()
+    club.answer(club.bo, bold)
+    wait(15h)
+    ann = club.ann.open_tab("/trips/{club.trip}")
+    expect ann.texts(css(".today .status")) == ["Today: your limits are needed"]
+    expect club.bo.open_tab("/trips/{club.trip}").count(css(".today")) == 0
+  })
+}

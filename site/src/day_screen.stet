@@ -6,10 +6,11 @@ import ../../src/calendar { When }
 import ../../src/days
 import ../../src/trips
 import ./answers_card { AnswersCard }
+import ./day_status { DayStatus, has_news }
 import ./forecast_card { ForecastCard }
 import ./limits_card { LimitsCard }
 import ./listing_card { ListingCard }
-import ./plan_card { PlanCard, PlanStatus }
+import ./plan_card { PlanCard }
 import ./trip_layout { TripLayout }
 
 view DayScreen(trip_id: Text, edit when: When = :tomorrow) at "/trips/{trip_id}" in TripLayout {
@@ -21,10 +22,10 @@ view DayScreen(trip_id: Text, edit when: When = :tomorrow) at "/trips/{trip_id}"
     <hgroup><h1>{locale.date(@day.date, :full)}</h1><p>{@trip.name}</p></hgroup>
   </header>
 
-  // The screen opens on tomorrow, but in the morning it's today's plan that people come for.
-  if @when is :tomorrow and @today.plan is some(plan) {
+  // The screen opens on tomorrow, but in the morning it's today that people come for.
+  if @when is :tomorrow and has_news(@today) {
     <div class="card row today">
-      <PlanStatus day_name="Today" plan={plan}/>
+      <DayStatus day_name="Today" progress={@today} paddler_count={@trip.paddler_count}/>
       <button class="small end" on.click={@when = :today}>"See today"</button>
     </div>
   }

@@ -42,17 +42,6 @@ pub view PlanCard(trip: TripSummary, day: DayView, plan: PlanView) {
   </div>
 }
 
-// A plan in one line, for other screens.
-pub view PlanStatus(day_name: Str, plan: PlanView) {
-  if plan.is_on {
-    <span class="status success">
-      "{day_name}: {plan.saved.route.name} at {wording.clock(plan.start * 60)}"
-    </span>
-  } else {
-    <span class="status danger">"{day_name}: the plan is on hold"</span>
-  }
-}
-
 view Timetable(legs: [Leg], start: Int, forecast: Forecast) {
   <ol class="timetable">
     for i, leg in legs key i {

@@ -6,8 +6,8 @@ import widgets/combobox
 import widgets/dialog
 import ../../src/agenda { Agenda }
 import ../../src/trips
+import ./day_status { DayStatus, has_news }
 import ./layout { Empty, Field, Shell }
-import ./plan_card { PlanStatus }
 
 view TripsScreen() at "/" in Shell {
   live my_trips = await Server.agenda.mine()
@@ -38,16 +38,10 @@ view TripCard(entry: Agenda) {
   <a href="/trips/{trip.id}" class="card stack trip" aria-label={trip.name}>
     <h2>{trip.name}</h2>
     <p class="muted">"Guided by {guide} · {trip.paddler_count.with_noun("paddler", "paddlers")}"</p>
-    if entry.today.plan is some(plan) { <PlanStatus day_name="Today" plan={plan}/> }
-    if entry.tomorrow.awaits_me {
-      <span class="status warning">"Tomorrow: your limits are needed"</span>
-    } else if entry.tomorrow.plan is some(plan) {
-      <PlanStatus day_name="Tomorrow" plan={plan}/>
-    } else {
-      <span class="status">
-        "Tomorrow: {entry.tomorrow.answer_count} of {trip.paddler_count} answered"
-      </span>
+    if has_news(entry.today) {
+      <DayStatus day_name="Today" progress={entry.today} paddler_count={trip.paddler_count}/>
     }
+    <DayStatus day_name="Tomorrow" progress={entry.tomorrow} paddler_count={trip.paddler_count}/>
   </a>
 }
 

@@ -1,0 +1,20 @@
+// Where a day stands, in one line.
+import ../../src/agenda { Progress }
+import ./wording
+
+// Whether there's anything to say beyond how many have answered.
+pub fn has_news(progress: Progress) -> Bool { progress.awaits_me or progress.plan is not none }
+
+pub view DayStatus(day_name: Str, progress: Progress, paddler_count: Int) {
+  if progress.awaits_me {
+    <span class="status warning">"{day_name}: your limits are needed"</span>
+  } else if progress.plan is some(plan) {
+    if plan.is_on {
+      <span class="status success">"{day_name}: {plan.saved.route.name} at {wording.clock(plan.start * 60)}"</span>
+    } else {
+      <span class="status danger">"{day_name}: the plan is on hold"</span>
+    }
+  } else {
+    <span class="status">"{day_name}: {progress.answer_count} of {paddler_count} answered"</span>
+  }
+}
