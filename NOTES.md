@@ -8,6 +8,8 @@
   that a limit which isn't theirs is the other's. Two are allowed, and their form warns them.
 - **Can one day be compared with the next?** If the list grows the day after someone leaves, the
   guide may guess why. Everyone answers afresh each day, so it stays a guess.
+- **Can someone sit a day out?** Not without leaving the trip. A way to step aside would invite the
+  cautious to do so, in front of everyone.
 - **Does a stop ashore count as time afloat?** The spec has only legs, so every leg counts.
 
 ## Rules that must always hold
@@ -48,4 +50,5 @@ Safety:
 - Paddlers can change their limits until the day is over, and nobody is told who did.
 - Removing a paddler replaces the invitation link, so that they can't come back with it.
 - A day's forecast, plan and limits are deleted when it ends.
+- A trip's time zone is chosen when it's started, and can't be changed.
 - A trip has at most 40 paddlers and 50 routes, and a route at most 30 legs.

@@ -91,3 +91,17 @@ test "a paddler has none of the guide's powers, and the guide can't leave" {
       == "That's for the paddlers, and not their guide."
   })
 }
+
+test "a trip has room for 40 paddlers" {
+  set_time_limit(2m)
+  play(() => {
+    club = Club()
+    for number in 3..=40 {
+      club.let_in(joined("paddler-{number}"))
+      wait(5m)  // The server limits how fast one address can create accounts.
+    }
+
+    expect refusal(joined("Cy"), Server.group.join(club.code()))
+      == "This trip is full. It can have 40 paddlers."
+  })
+}

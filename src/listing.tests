@@ -1,9 +1,11 @@
+import calls { Edit }
 import tasks
 import test_tabs { css }
 import server/scenarios { becomes_true, wait }
-import ./group
 import ./account { joined }
+import ./answers
 import ./club { bold, careful, Club, crossing, harbor, march, only_the_guide, refusal, wind_from }
+import ./group
 import ./main { play }
 
 with scenarios
@@ -113,18 +115,30 @@ test "a newcomer closes the list until everyone has answered again" with test_ta
 
 test "a newcomer who races the guide is never left out of a list" {
   play(() => {
-    simulate(only: [], () => {
-      (club, cy) = (Club.with_routes(), joined("Cy"))
-      club.answer(club.ann, bold)
-      club.answer(club.bo, bold)
-      racing = [
-        cy.new_call(Server.group.join(club.code())),
-        club.gil.new_call(Server.listing.open(club.trip, march(2))),
-      ]
+    (club, cy) = (Club.with_routes(), joined("Cy"))
+    club.answer(club.ann, bold)
+    club.answer(club.bo, bold)
+    racing = [
+      cy.new_call(Server.group.join(club.code())),
+      club.gil.new_call(Server.listing.open(club.trip, march(2))),
+    ]
 
-      replies = tasks.map_index(2, i => racing[i].send())
-      expect replies[0].status() == 200 and club.starts() is none
-    })
+    replies = simulate(only: [], () => tasks.map_index(2, i => racing[i].send()))
+    expect replies[0].status() == 200 and club.starts() is none
+  })
+}
+
+test "paddlers who answer at the same moment are all counted" {
+  play(() => {
+    club = Club.with_routes()
+    racing = [
+      club.ann.new_call(Server.answers.send(club.trip, march(2), Edit.of(none, careful))),
+      club.bo.new_call(Server.answers.send(club.trip, march(2), Edit.of(none, bold))),
+    ]
+
+    _ = simulate(only: [], () => tasks.map_index(2, i => racing[i].send()))
+    club.gil.send(Server.listing.open(club.trip, march(2)))
+    expect club.starts() == ["Harbor 8 9"]
   })
 }
 
