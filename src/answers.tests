@@ -1,5 +1,6 @@
 import test_tabs { BrowserTab, css }
 import server/scenarios { becomes_true, kill, start, wait }
+import ./account { joined }
 import ./club { bold, careful, Club, march, not_on_trip, refusal }
 import ./main { play }
 
@@ -16,6 +17,7 @@ test "a paddler gives their limits, and the guide sees only that they have" with
     expect gil.is_visible("0 of 2 in") and not gil.is_visible("Send my limits")
     choose(ann, ["12 kn", "800 m", "1.5 h"])
     expect ann.is_visible("About 10 min of steady paddling from land.")
+    expect ann.has_text(css("form"), "Moderate breeze")
     ann.click("Send my limits")
     expect ann.is_visible("Your limits are in") and ann.count(css("dd")) == 0
     ann.click("Show them")
@@ -80,5 +82,15 @@ test "only a paddler on the trip answers, and not for a day that's over" {
     expect refusal(club.bo, answering) == not_on_trip
     wait(15h)
     expect refusal(club.ann, answering) == "That day is over."
+  })
+}
+
+test "a paddler is warned while there's only one other to hide among" with test_tabs {
+  play(() => {
+    club = Club()
+    ann = club.ann.open_tab("/trips/{club.trip}")
+    expect ann.has_text(css(".alert"), "There are only two paddlers.")
+    club.let_in(joined("Cy"))
+    expect becomes_true(3s, () => ann.count(css(".alert")) == 0)
   })
 }

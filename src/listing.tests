@@ -76,6 +76,19 @@ test "the guide can't find the cautious paddler by removing people" {
   })
 }
 
+test "the guide is told when a leaver's limits still count" with test_tabs {
+  play(() => {
+    club = Club.with_list(cy: bold)
+    gil = club.gil.open_tab("/trips/{club.trip}")
+    expect gil.count(css(".alert")) == 0
+    club.remove("Cy")
+    expect becomes_true(
+      3s,
+      () => gil.has_text(css("main"), "Their limits count until the day is over"),
+    )
+  })
+}
+
 test "the list goes if only one paddler is left to change it" {
   play(() => {
     club = Club.with_list()
@@ -110,6 +123,16 @@ test "a newcomer closes the list until everyone has answered again" with test_ta
     club.answer(club.bo, bold)
     club.gil.send(Server.listing.open(club.trip, march(2)))
     expect club.starts() == ["Harbor 8"]
+  })
+}
+
+test "so does one who joins on the morning itself" {
+  play(() => {
+    (club, cy) = (Club.with_list(), joined("Cy"))
+    wait(22h)
+    club.let_in(cy)
+    club.answer(cy, bold, when: :today)
+    expect club.day(club.gil, :today).paddlers.map(it => it.has_answered) == [false, false, true]
   })
 }
 

@@ -10,7 +10,9 @@ pub view DayStatus(day_name: Str, progress: Progress, paddler_count: Int) {
     <span class="status warning">"{day_name}: your limits are needed"</span>
   } else if progress.plan is some(plan) {
     if plan.is_on {
-      <span class="status success">"{day_name}: {plan.saved.route.name} at {wording.clock(plan.start * 60)}"</span>
+      <span class="status success">
+        "{day_name}: {plan.saved.route.name} at {wording.clock(plan.start * 60)}"
+      </span>
     } else {
       <span class="status danger">"{day_name}: the plan is on hold"</span>
     }
