@@ -4,9 +4,10 @@ import calls
 import time { Date }
 import server/backend { User }
 import server/private_rows
-import ../share/paddling { Hour, Leg, Limits }
+import ../share/paddling { Hour, hours_in_day, Leg, Limits }
 import ./matching
-import ./state { Day, State, Trip }
+import ./promises
+import ./state { State, Trip }
 
 // A trip, as it's known to someone who is on it. Only this module can make one.
 pub check Member { pub readonly trip_id: Text, pub readonly trip: Trip, pub readonly user_id: Text }
@@ -62,6 +63,7 @@ pub fn invited_trip(db: State, code: Str) -> (Text, Trip) {
 
 // The limits that the member has given for a day.
 pub fn own_limits(db: State, member: Member, date: Date) -> Limits? {
+  claim result == promises.saved_limits(db, member.trip_id, date, member.user_id)
   claim if result is not none {
     db.limits.row((member.trip_id, date, member.user_id))?.owner == member.user_id
   }
@@ -72,36 +74,15 @@ pub fn own_limits(db: State, member: Member, date: Date) -> Limits? {
 // The hours at which these legs suit the whole group. This is the only use that's ever made of
 // other people's limits.
 pub fn suitable_starts(db: State, member: Member, date: Date, legs: [Leg]) -> List<Hour> {
-  // An hour is listed only if every paddler on the trip has answered for that day, and is
-  // comfortable with the whole route by that day's forecast.
-  claim every start in result {
-    db.days.row((member.trip_id, date)) is some(saved)
-      and member.trip.paddlers.size >= 2
-      and (every id in member.trip.paddlers {
-        saved.answered.has(id) and agrees(db, (member.trip_id, date, id), legs, start, saved)
-      })
-  }
-
-  // Once the list is open, no hour is left out that suits all who are counted.
-  claim if db.days.row((member.trip_id, date)) is some(saved) and saved.has_list_for(member.trip) {
-    every start in 0..24 {
-      result.has(start)
-        or (any id in saved.counted {
-          not agrees(db, (member.trip_id, date, id), legs, start, saved)
-        })
-    }
+  // An hour is listed exactly when it suits everyone, including any leaver who was counted.
+  claim every start in 0..hours_in_day {
+    result.has(start) == promises.suits_everyone(db, member.trip_id, member.trip, date, legs, start)
   }
 
   day = db.days.get((member.trip_id, date)) else return []
   if not day.has_list_for(member.trip) { return [] }
   answers = day.counted.map(id => limits_of(db, member.trip_id, date, id))
   matching.start_hours(answers, legs, day.forecast)
-}
-
-spec fn agrees(db: State, key: (Text, Date, Text), legs: [Leg], start: Int, day: Day) -> Bool {
-  db.limits.row(key) is some(stored)
-    and stored.read(private_rows.read_as(key.2)) is some(answer)
-    and matching.is_comfortable(answer.limits, legs, start, day.forecast)
 }
 
 fn limits_of(db: State, trip_id: Str, date: Date, paddler_id: Str) -> Limits? {
