@@ -28,7 +28,7 @@ fn progress(db: State, member: Member, when: When, now: Moment) -> Progress {
   // Nobody is chased about today unless the group is planning it.
   is_asked = when is :tomorrow or not day.answered.is_empty() or not day.counted.is_empty()
   Progress {
-    plan: plans.of_day(db, member, date, day),
+    plan: plans.of_day(db, member, date),
     answer_count: member.trip.paddlers.count(id => day.answered.has(id)),
     awaits_me: is_asked and not member.is_guide() and not day.answered.has(member.user_id),
   }

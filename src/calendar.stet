@@ -5,6 +5,7 @@ import tzdata
 import zone { LocalTime, Zone }
 import ../share/paddling { Hour, hours_in_day }
 import ./access { Member }
+import ./promises
 import ./state { Day, State, Trip }
 
 pub type When = today | tomorrow
@@ -41,6 +42,10 @@ pub fn day_to_change(db: State, member: Member, date: Date, now: Moment) -> Day 
 
 // The first hour of the day that hasn't begun yet, which is 24 if they all have.
 pub fn first_start(trip: Trip, date: Date, now: Moment) -> Int {
+  claim every hour in 0..hours_in_day {
+    (hour >= result) == promises.is_to_come(trip, date, hour, now)
+  }
+
   local = zone_of(trip).to_local(now)
   if date > local.date {
     0

@@ -36,8 +36,8 @@ export query get(user: User, db: State, now: Now, trip_id: Text, when: When) -> 
     }),
     own_answer: own_answer(db, member, date, day),
     is_asked_again: not day.is_open and not day.counted.is_empty(),
-    listing: listing.of_day(db, member, date, day, now),
-    plan: plans.of_day(db, member, date, day),
+    listing: listing.of_day(db, member, date, now),
+    plan: plans.of_day(db, member, date),
   }
 }
 

@@ -2,6 +2,7 @@
 import calls { Edit, Seen }
 import server/backend { Tx, User }
 import ./access
+import ./promises
 import ./state { Legs, max_routes, State, Title }
 
 pub data Route { name: Title, legs: Legs }
@@ -15,7 +16,14 @@ fn SavedRoute.new(id: Str, stored: state.Route) -> SavedRoute {
 
 // Oldest first.
 pub fn routes_of(db: State, member: access.Member) -> List<SavedRoute> {
-  db.routes.all().under(member.trip_id).map(row => SavedRoute(row.key().1, row.value()))
+  claim every saved in result { promises.is_saved_route(db, member.trip_id, saved) }
+  claim every id: Text {
+    if db.routes.row((member.trip_id, id)) is not none {
+      any saved in result { saved.id == id }
+    }
+  }
+
+  db.routes.all().under(member.trip_id).to_list().map(((key, route)) => SavedRoute(key.1, route))
 }
 
 pub fn get(db: State, member: access.Member, id: Str) -> SavedRoute? {

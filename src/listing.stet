@@ -2,11 +2,12 @@
 import calls
 import time { Date }
 import server/backend { Tx, User }
-import ../share/paddling { Hour, Limits }
+import ../share/paddling { Forecast, Hour, Limits }
 import ./access { Member }
 import ./calendar
 import ./itineraries { SavedRoute }
 import ./matching
+import ./promises
 import ./state { Day, min_paddlers, State }
 
 pub data ListedRoute { saved: SavedRoute, starts: List<Hour> }
@@ -23,26 +24,44 @@ pub data Listing {
 const fearless = Limits { wind: 150, from_shore: 200_000, afloat: 1_440 }
 
 // It's none unless the member is the guide, and the day's list is open.
-pub fn of_day(db: State, member: Member, date: Date, day: Day, now: Moment) -> Listing? {
+pub fn of_day(db: State, member: Member, date: Date, now: Moment) -> Listing? {
+  claim (result is not none)
+    == (member.user_id == member.trip.guide
+      and promises.has_list(db, member.trip_id, member.trip, date))
+
+  claim if result is some(found) {
+    promises.lists_only_what_suits(db, member.trip_id, member.trip, date, now, found)
+  }
+
+  claim if result is some(found) {
+    promises.lists_all_that_suits(db, member.trip_id, member.trip, date, now, found)
+  }
+
+  day = try db.days.get((member.trip_id, date))
   if not member.is_guide() or not day.has_list_for(member.trip) { return none }
   first = calendar.first_start(member.trip, date, now)
-  routes = itineraries.routes_of(db, member)
-  var listing = Listing {
-    route_count: routes.size,
+  tried = itineraries.routes_of(db, member).map(saved => try_route(db, member, date, saved, first))
+  Listing {
+    routes: tried.filter(it => not it.starts.is_empty()),
+    route_count: tried.size,
+    not_forecast: not_forecast(tried, day.forecast, first),
     counts_leavers: day.counted.any(id => not member.trip.paddlers.has(id)),
   }
+}
 
-  for saved in routes {
-    legs = saved.route.legs
-    starts = access.suitable_starts(db, member, date, legs).filter(hour => hour >= first)
-    if not starts.is_empty() {
-      listing.routes.push(ListedRoute { saved, starts })
-    } else if matching.start_hours([fearless], legs, day.forecast).all(hour => hour < first) {
-      listing.not_forecast.push(saved.route.name)
-    }
-  }
+fn try_route(db: State, member: Member, date: Date, saved: SavedRoute, first: Int) -> ListedRoute {
+  starts = access.suitable_starts(db, member, date, saved.route.legs)
+  ListedRoute { saved, starts: starts.filter(hour => hour >= first) }
+}
 
-  listing
+fn not_forecast(tried: [ListedRoute], forecast: Forecast, first: Int) -> List<Text> {
+  tried
+    .filter(it => {
+      it.starts.is_empty()
+        and matching.start_hours([fearless], it.saved.route.legs, forecast)
+          .all(hour => hour < first)
+    })
+    .map(it => it.saved.route.name)
 }
 
 export mutation open(user: User, edit db: State, edit tx: Tx, trip_id: Text, date: Date) {

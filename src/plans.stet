@@ -6,14 +6,17 @@ import ../share/paddling { Hour }
 import ./access { Member }
 import ./calendar
 import ./itineraries { SavedRoute }
+import ./promises
 import ./state { Day, Plan, State }
 
 // `is_on` is false if it has stopped suiting everyone, for whatever reason.
 pub data PlanView { saved: SavedRoute, start: Hour, is_on: Bool }
 
 // The plan is checked each time that it's shown, so no change can leave it on by mistake.
-pub fn of_day(db: State, member: Member, date: Date, day: Day) -> PlanView? {
-  Plan { route_id, start } = try day.plan
+pub fn of_day(db: State, member: Member, date: Date) -> PlanView? {
+  claim promises.shows_the_plan(db, member.trip_id, member.trip, date, result)
+
+  Plan { route_id, start } = try db.days.get((member.trip_id, date))?.plan
   saved = try itineraries.get(db, member, route_id)
   PlanView {
     saved,

@@ -1,9 +1,13 @@
 // What the app promises, said in terms of the saved rows. The claims in the other files are written
 // in these words. They're only for proofs, and share no code with what they check.
 import time { Date }
+import tzdata
 import server/private_rows
-import ../share/paddling { Leg, Limits }
+import ../share/paddling { hours_in_day, Leg, Limits }
+import ./itineraries { SavedRoute }
+import ./listing { Listing }
 import ./matching
+import ./plans { PlanView }
 import ./state { Day, State, Trip }
 
 // What this paddler has saved for this day of this trip.
@@ -48,4 +52,75 @@ pub spec fn suits_everyone(
     and db.days.row((trip_id, date)) is some(day)
     and (every id in trip.paddlers { suits_paddler(db, trip_id, date, id, legs, start) })
     and (every id in day.counted { suits_paddler(db, trip_id, date, id, legs, start) })
+}
+
+// By the trip's clocks, this hour of this day hasn't begun yet.
+pub spec fn is_to_come(trip: Trip, date: Date, hour: Int, now: Moment) -> Bool {
+  zone = tzdata.load(trip.zone) else return false
+  local = zone.to_local(now)
+  local.date < date or (local.date == date and local.time.hour < hour)
+}
+
+// What's shown is one of this trip's routes, as it's saved now.
+pub spec fn is_saved_route(db: State, trip_id: Str, shown: SavedRoute) -> Bool {
+  db.routes.row((trip_id, shown.id)) is some(route)
+    and shown.route.name == route.name
+    and shown.route.legs == route.legs
+}
+
+// Each start on the list is still to come, and suits everyone on the route that it's shown with.
+pub spec fn lists_only_what_suits(
+  db: State,
+  trip_id: Str,
+  trip: Trip,
+  date: Date,
+  now: Moment,
+  listing: Listing,
+) -> Bool {
+  every listed in listing.routes {
+    is_saved_route(db, trip_id, listed.saved)
+      and not listed.starts.is_empty()
+      and (every start in listed.starts {
+        is_to_come(trip, date, start, now)
+          and suits_everyone(db, trip_id, trip, date, listed.saved.route.legs, start)
+      })
+  }
+}
+
+// No route or start that could be on the list is left off it.
+pub spec fn lists_all_that_suits(
+  db: State,
+  trip_id: Str,
+  trip: Trip,
+  date: Date,
+  now: Moment,
+  listing: Listing,
+) -> Bool {
+  every id: Text {
+    if db.routes.row((trip_id, id)) is some(route) {
+      every start in 0..hours_in_day {
+        if is_to_come(trip, date, start, now)
+            and suits_everyone(db, trip_id, trip, date, route.legs, start) {
+          any listed in listing.routes { listed.saved.id == id and listed.starts.has(start) }
+        }
+      }
+    }
+  }
+}
+
+// The plan is the one that the guide picked, and is on exactly while it suits everyone. It's left
+// out only if there's none, or its route has been deleted.
+pub spec fn shows_the_plan(
+  db: State,
+  trip_id: Str,
+  trip: Trip,
+  date: Date,
+  shown: PlanView?,
+) -> Bool {
+  picked = db.days.row((trip_id, date))?.plan else return shown is none
+  plan = shown else return db.routes.row((trip_id, picked.route_id)) is none
+  plan.saved.id == picked.route_id
+    and plan.start == picked.start
+    and is_saved_route(db, trip_id, plan.saved)
+    and plan.is_on == suits_everyone(db, trip_id, trip, date, plan.saved.route.legs, plan.start)
 }
