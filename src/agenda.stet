@@ -3,6 +3,7 @@ import server/backend { Now, User }
 import ./access { Member }
 import ./calendar { When }
 import ./plans { PlanView }
+import ./promises
 import ./state { State }
 import ./trips { TripSummary }
 
@@ -10,6 +11,13 @@ pub data Progress { plan: PlanView?, answer_count: Int, awaits_me: Bool }
 pub data Agenda { trip: TripSummary, today: Progress, tomorrow: Progress }
 
 export query mine(user: User, db: State, now: Now) -> List<Agenda> {
+  claim if succeeds {
+    every entry in result {
+      shows_progress(db, user, entry.trip.id, :today, now, entry.today)
+        and shows_progress(db, user, entry.trip.id, :tomorrow, now, entry.tomorrow)
+    }
+  }
+
   access.memberships(db, user).map(member => Agenda {
     trip: trips.summarize(db, member),
     today: progress(db, member, :today, now),
@@ -18,7 +26,23 @@ export query mine(user: User, db: State, now: Now) -> List<Agenda> {
 }
 
 export query today(user: User, db: State, now: Now, trip_id: Text) -> Progress {
+  claim if succeeds { shows_progress(db, user, trip_id, :today, now, result) }
+
   progress(db, access.member(db, user, trip_id), :today, now)
+}
+
+// The user is on that trip, and its plan for that day is on exactly while it suits everyone.
+spec fn shows_progress(
+  db: State,
+  user: User,
+  trip_id: Str,
+  when: When,
+  now: Moment,
+  shown: Progress,
+) -> Bool {
+  promises.is_on_trip(db, trip_id, user.id)
+    and db.trips.row(trip_id) is some(trip)
+    and promises.shows_the_plan(db, trip_id, trip, calendar.date_of(trip, when, now), shown.plan)
 }
 
 fn progress(db: State, member: Member, when: When, now: Moment) -> Progress {

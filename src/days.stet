@@ -7,6 +7,7 @@ import ./account
 import ./calendar { When }
 import ./listing { Listing }
 import ./plans { PlanView }
+import ./promises
 import ./state { Day, State }
 
 pub data Answerer { key id: Text, name: Text, has_answered: Bool }
@@ -25,6 +26,32 @@ pub data DayView {
 }
 
 export query get(user: User, db: State, now: Now, trip_id: Text, when: When) -> DayView {
+  // Only the trip's people are answered, and each is shown the day that they asked for.
+  claim succeeds == promises.is_on_trip(db, trip_id, user.id)
+  claim if succeeds and db.trips.row(trip_id) is some(trip) {
+    result.date == calendar.date_of(trip, when, now)
+      and promises.shows_the_forecast(db, trip_id, result.date, result.forecast)
+      and promises.shows_the_plan(db, trip_id, trip, result.date, result.plan)
+  }
+
+  // The list goes to the guide alone, and is right for the day that it's shown with.
+  claim if succeeds and db.trips.row(trip_id) is some(trip) {
+    (result.listing is not none)
+      == (user.id == trip.guide and promises.has_list(db, trip_id, trip, result.date))
+  }
+
+  claim if succeeds and db.trips.row(trip_id) is some(trip) and result.listing is some(found) {
+    promises.lists_only_what_suits(db, trip_id, trip, result.date, now, found)
+      and promises.lists_all_that_suits(db, trip_id, trip, result.date, now, found)
+  }
+
+  // The only limits in it are the caller's own.
+  claim if succeeds and result.own_answer is some(own) {
+    own.limits == promises.saved_limits(db, trip_id, result.date, user.id)
+      and result.date.plus_days(-1) is some(eve)
+      and own.day_before == promises.saved_limits(db, trip_id, eve, user.id)
+  }
+
   member = access.member(db, user, trip_id)
   date = calendar.date_of(member.trip, when, now)
   day = calendar.day(db, member, date)

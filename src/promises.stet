@@ -3,12 +3,16 @@
 import time { Date }
 import tzdata
 import server/private_rows
-import ../share/paddling { hours_in_day, Leg, Limits }
+import ../share/paddling { hours_in_day, Knots, Leg, Limits }
 import ./itineraries { SavedRoute }
 import ./listing { Listing }
 import ./matching
 import ./plans { PlanView }
 import ./state { Day, State, Trip }
+
+pub spec fn is_on_trip(db: State, trip_id: Str, user_id: Str) -> Bool {
+  db.trips.row(trip_id) is some(trip) and (trip.guide == user_id or trip.paddlers.has(user_id))
+}
 
 // What this paddler has saved for this day of this trip.
 pub spec fn saved_limits(db: State, trip_id: Str, date: Date, paddler_id: Str) -> Limits? {
@@ -52,6 +56,12 @@ pub spec fn suits_everyone(
     and db.days.row((trip_id, date)) is some(day)
     and (every id in trip.paddlers { suits_paddler(db, trip_id, date, id, legs, start) })
     and (every id in day.counted { suits_paddler(db, trip_id, date, id, legs, start) })
+}
+
+// It's the wind that the guide typed in for that day, and is blank if they haven't.
+pub spec fn shows_the_forecast(db: State, trip_id: Str, date: Date, shown: [Knots?]) -> Bool {
+  day = db.days.row((trip_id, date)) else return every wind in shown { wind is none }
+  shown == day.forecast
 }
 
 // By the trip's clocks, this hour of this day hasn't begun yet.
