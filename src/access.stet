@@ -79,6 +79,8 @@ pub fn suitable_starts(db: State, member: Member, date: Date, legs: [Leg]) -> Li
     result.has(start) == promises.suits_everyone(db, member.trip_id, member.trip, date, legs, start)
   }
 
+  claim result.strictly_sorted((a, b) => a < b)
+
   day = db.days.get((member.trip_id, date)) else return []
   if not day.has_list_for(member.trip) { return [] }
   answers = day.counted.map(id => limits_of(db, member.trip_id, date, id))

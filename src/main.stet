@@ -13,12 +13,27 @@ import server/http
 import server/private_rows
 import server/saved_state
 import ./access
+import ./agenda
+import ./answers
+import ./days
 import ./people
+import ./plans
+import ./privacy  // so that its claims are proved
 import ./routes
 import ./state { database }
 
 // No other code can look inside anyone's saved limits.
 claim never uses private_rows.read_as except [access.own_limits, access.suitable_starts]
+claim never uses private_rows.Private.read_for_index
+
+// No other export depends on limits. Before you list one, add it to `Call` in privacy.stet.
+claim never uses private_rows.read_as except [
+  days.get,
+  agenda.today,
+  agenda.mine,
+  plans.choose,
+  answers.send,
+]
 
 fn main() {
   system.private_file_modes()  // so that this machine's other users can't read what it saves

@@ -42,6 +42,8 @@ pub fn start_hours(answers: [Limits?], legs: [Leg], forecast: [Knots?]) -> List<
         }))
   }
 
+  claim result.strictly_sorted((a, b) => a < b)
+
   // Silence is never taken for a yes, and nobody sets off into an hour that has no forecast.
   claim if answers.has(none) { result.is_empty() }
   claim every start in result { legs.is_empty() or forecast.get(start) is some(some(_)) }

@@ -1,0 +1,253 @@
+// Proves that no reply tells who was cautious. Each public function makes the same call on two
+// versions of the saved data, and claims that the replies are the same. Nothing calls this code.
+import calls { Edit, Seen }
+import time { Date }
+import server/backend { Now, Tx, User }
+import server/private_rows
+import server/private_rows { Private }
+import ../share/paddling { Hour, hours_in_day, Leg, Limits }
+import ./access { Member }
+import ./agenda
+import ./answers
+import ./calendar { When }
+import ./days
+import ./itineraries { SavedRoute }
+import ./listing
+import ./plans
+import ./promises { saved_limits, suits_everyone }
+import ./state { Answer, State }
+
+// Every export that reads limits, with its arguments. main.stet claims that there's no other.
+pub type Call =
+  | day(trip_id: Text, when: When)
+  | today(trip_id: Text)
+  | agenda
+  | choose(trip_id: Text, date: Date, seen: Seen<SavedRoute>, start: Hour)
+  | answer(trip_id: Text, date: Date, change: Edit<Limits?>)
+
+// If two paddlers had given each other's limits, nobody else could tell. That goes for any two who
+// are on the trip, and for any two who were counted, even if they've left.
+pub fn swapped_limits_change_no_reply(
+  user: User,
+  edit db: State,
+  edit tx: Tx,
+  now: Now,
+  call: Call,
+  trip_id: Text,
+  date: Date,
+  ann: Text,
+  bo: Text,
+) -> ProofOnly<Bool> fails nothing {
+  claim result
+
+  trip = db.trips.get(trip_id) else return proof_only(true)
+  day = db.days.get((trip_id, date)) else return proof_only(true)
+  are_on_trip = trip.paddlers.has(ann) and trip.paddlers.has(bo)
+  are_counted = day.counted.has(ann) and day.counted.has(bo)
+  if user.id == ann or user.id == bo or not (are_on_trip or are_counted) { return proof_only(true) }
+
+  before = copy db
+  set_limits(edit db, trip_id, date, ann, limits_of(before, trip_id, date, bo))
+  set_limits(edit db, trip_id, date, bo, limits_of(before, trip_id, date, ann))
+  replies_alike(user, before, db, edit tx, now, call)
+}
+
+// Until there's a list, nobody else can tell anything about what a paddler has said. Nor can they
+// ever, if that paddler left before they were counted.
+pub fn uncounted_limits_change_no_reply(
+  user: User,
+  edit db: State,
+  edit tx: Tx,
+  now: Now,
+  call: Call,
+  trip_id: Text,
+  date: Date,
+  ann: Text,
+  limits: Limits?,
+) -> ProofOnly<Bool> fails nothing {
+  claim result
+
+  trip = db.trips.get(trip_id) else return proof_only(true)
+  day = db.days.get((trip_id, date)) else return proof_only(true)
+  has_list =
+    day.is_open and trip.paddlers.size >= 2 and trip.paddlers.all(id => day.answered.has(id))
+  if user.id == ann or (has_list and day.counted.has(ann)) { return proof_only(true) }
+
+  before = copy db
+  set_limits(edit db, trip_id, date, ann, limits)
+  replies_alike(user, before, db, edit tx, now, call)
+}
+
+fn limits_of(db: State, trip_id: Str, date: Date, paddler_id: Str) -> Limits? {
+  stored = try db.limits.get((trip_id, date, paddler_id))
+  stored.read(private_rows.read_as(paddler_id))?.limits
+}
+
+fn set_limits(edit db: State, trip_id: Str, date: Date, paddler_id: Str, given: Limits?) {
+  if given is some(limits) {
+    db.limits.put((trip_id, date, paddler_id), Private(paddler_id, Answer { limits }))
+  } else {
+    db.limits.remove((trip_id, date, paddler_id))
+  }
+}
+
+// The two differ only in other people's limits, and the same starts suit everyone in both.
+spec fn looks_alike(db: State, other: State, viewer_id: Str) -> Bool {
+  identical(db.names, other.names)
+    and identical(db.trips, other.trips)
+    and identical(db.routes, other.routes)
+    and identical(db.days, other.days)
+    and (every trip_id: Text {
+      every date: Date {
+        saved_limits(db, trip_id, date, viewer_id) == saved_limits(other, trip_id, date, viewer_id)
+          and suits_alike(db, other, trip_id, date)
+      }
+    })
+}
+
+spec fn suits_alike(db: State, other: State, trip_id: Str, date: Date) -> Bool {
+  trip = db.trips.row(trip_id) else return true
+  every legs: List<Leg> {
+    every start in 0..hours_in_day {
+      suits_everyone(db, trip_id, trip, date, legs, start)
+        == suits_everyone(other, trip_id, trip, date, legs, start)
+    }
+  }
+}
+
+// So a reply tells nothing about other people's limits, apart from which starts suit everyone.
+fn replies_alike(
+  user: User,
+  db: State,
+  other: State,
+  edit tx: Tx,
+  now: Now,
+  call: Call,
+) -> ProofOnly<Bool> fails nothing {
+  proved require looks_alike(db, other, user.id)
+  claim result
+
+  // allow(lost-edit): A mutation is only tried, to see what it would reply.
+  var first = copy db, second = copy other
+  match call {
+    :day(trip_id, when) => day_alike(user, db, other, now, trip_id, when)
+    :today(trip_id) => today_alike(user, db, other, now, trip_id)
+    :agenda => agenda_alike(user, db, other, now)
+    :choose(trip_id, date, seen, start) =>
+      choice_alike(user, edit first, edit second, edit tx, trip_id, date, seen, start)
+    :answer(trip_id, date, change) =>
+      answer_alike(user, edit first, edit second, edit tx, trip_id, date, change)
+  }
+}
+
+fn day_alike(
+  user: User,
+  db: State,
+  other: State,
+  now: Now,
+  trip_id: Text,
+  when: When,
+) -> ProofOnly<Bool> {
+  proved require looks_alike(db, other, user.id)
+  claim result
+
+  if outcome(() => access.member(db, user, trip_id)) is :replied(member) {
+    date = calendar.date_of(member.trip, when, now)
+    proof same_plan(db, other, member, date)
+    proof same_list(db, other, member, date, now)
+  }
+
+  here = outcome(() => days.get(user, db, now, trip_id, when))
+  there = outcome(() => days.get(user, other, now, trip_id, when))
+  proof_only(identical(here, there))
+}
+
+fn today_alike(user: User, db: State, other: State, now: Now, trip_id: Text) -> ProofOnly<Bool> {
+  proved require looks_alike(db, other, user.id)
+  claim result
+
+  here = outcome(() => agenda.today(user, db, now, trip_id))
+  there = outcome(() => agenda.today(user, other, now, trip_id))
+  proof_only(identical(here, there))
+}
+
+fn agenda_alike(user: User, db: State, other: State, now: Now) -> ProofOnly<Bool> {
+  proved require looks_alike(db, other, user.id)
+  claim result
+
+  here = outcome(() => agenda.mine(user, db, now))
+  there = outcome(() => agenda.mine(user, other, now))
+  proof_only(identical(here, there))
+}
+
+fn choice_alike(
+  user: User,
+  edit db: State,
+  edit other: State,
+  edit tx: Tx,
+  trip_id: Text,
+  date: Date,
+  seen: Seen<SavedRoute>,
+  start: Hour,
+) -> ProofOnly<Bool> {
+  proved require looks_alike(db, other, user.id)
+  claim result
+
+  here = outcome(() => plans.choose(user, edit db, edit tx, trip_id, date, seen, start))
+  there = outcome(() => plans.choose(user, edit other, edit tx, trip_id, date, seen, start))
+  proof_only(identical(here, there) and identical(db.days, other.days))
+}
+
+fn answer_alike(
+  user: User,
+  edit db: State,
+  edit other: State,
+  edit tx: Tx,
+  trip_id: Text,
+  date: Date,
+  change: Edit<Limits?>,
+) -> ProofOnly<Bool> {
+  proved require looks_alike(db, other, user.id)
+  claim result
+
+  here = outcome(() => answers.send(user, edit db, edit tx, trip_id, date, change))
+  there = outcome(() => answers.send(user, edit other, edit tx, trip_id, date, change))
+  proof_only(identical(here, there) and identical(db.days, other.days))
+}
+
+// A refusal could give something away too.
+type Outcome<T, E> = replied(T) | refused(E)
+
+fn outcome<T, E>(call: fn() -> T fails E) -> Outcome<T, E> {
+  :replied(call() catch refusal { return :refused(refusal) })
+}
+
+proof fn same_starts(db: State, other: State, member: Member, date: Date, legs: List<Leg>) {
+  require looks_alike(db, other, member.user_id), db.trips.row(member.trip_id) == member.trip
+  claim access.suitable_starts(db, member, date, legs)
+    == access.suitable_starts(other, member, date, legs)
+
+  prove suits_alike(db, other, member.trip_id, date)
+
+  spec here = access.suitable_starts(db, member, date, legs)
+  spec there = access.suitable_starts(other, member, date, legs)
+  prove every start in 0..hours_in_day { here.has(start) == there.has(start) }
+  same_members_sorted(here, there, (a, b) => a < b)
+}
+
+proof fn same_plan(db: State, other: State, member: Member, date: Date) {
+  require looks_alike(db, other, member.user_id), db.trips.row(member.trip_id) == member.trip
+  claim plans.of_day(db, member, date) == plans.of_day(other, member, date)
+}
+
+proof fn same_list(db: State, other: State, member: Member, date: Date, now: Moment) {
+  require looks_alike(db, other, member.user_id), db.trips.row(member.trip_id) == member.trip
+  claim listing.of_day(db, member, date, now) == listing.of_day(other, member, date, now)
+
+  prove every legs: List<Leg> {
+    access.suitable_starts(db, member, date, legs)
+      == access.suitable_starts(other, member, date, legs)
+  } by {
+    same_starts(db, other, member, date, legs)
+  }
+}
