@@ -11,6 +11,7 @@ import ./agenda
 import ./answers
 import ./calendar { When }
 import ./days
+import ./group
 import ./itineraries { SavedRoute }
 import ./listing
 import ./plans
@@ -76,6 +77,41 @@ pub fn uncounted_limits_change_no_reply(
   before = copy db
   set_limits(edit db, trip_id, date, ann, limits)
   replies_alike(user, before, db, edit tx, now, call)
+}
+
+pub type Departure = removed(paddler_id: Text) | left(paddler: User)
+
+// While two paddlers remain, someone's going changes neither an open list nor the plan. So a guide
+// can't find the cautious one by removing people.
+pub fn departure_changes_no_list(
+  guide: User,
+  edit db: State,
+  edit tx: Tx,
+  now: Now,
+  trip_id: Text,
+  when: When,
+  departure: Departure,
+) -> ProofOnly<Bool> fails nothing {
+  claim result
+
+  before = copy db
+  :replied(earlier) =
+    outcome(() => days.get(guide, db, now, trip_id, when)) else return proof_only(true)
+  list = earlier.listing else return proof_only(true)
+  _ = outcome(() => match departure {
+    :removed(paddler_id) => group.remove(guide, edit db, edit tx, trip_id, paddler_id)
+    :left(paddler) => group.leave(paddler, edit db, trip_id)
+  })
+
+  :replied(later) =
+    outcome(() => days.get(guide, db, now, trip_id, when)) else return proof_only(false)
+  if later.paddlers.size < 2 { return proof_only(true) }
+  if outcome(() => access.member(before, guide, trip_id)) is :replied(was)
+      and outcome(() => access.member(db, guide, trip_id)) is :replied(is_now) {
+    proof same_after_departure(before, was, db, is_now, earlier.date, now)
+  }
+
+  proof_only(later.listing?.routes == list.routes and later.plan == earlier.plan)
 }
 
 fn limits_of(db: State, trip_id: Str, date: Date, paddler_id: Str) -> Limits? {
@@ -222,15 +258,24 @@ fn outcome<T, E>(call: fn() -> T fails E) -> Outcome<T, E> {
   :replied(call() catch refusal { return :refused(refusal) })
 }
 
-proof fn same_starts(db: State, other: State, member: Member, date: Date, legs: List<Leg>) {
-  require looks_alike(db, other, member.user_id), db.trips.row(member.trip_id) == member.trip
-  claim access.suitable_starts(db, member, date, legs)
-    == access.suitable_starts(other, member, date, legs)
+proof fn same_starts(
+  db: State,
+  member: Member,
+  other: State,
+  again: Member,
+  date: Date,
+  legs: List<Leg>,
+) {
+  require every start in 0..hours_in_day {
+    suits_everyone(db, member.trip_id, member.trip, date, legs, start)
+      == suits_everyone(other, again.trip_id, again.trip, date, legs, start)
+  }
 
-  prove suits_alike(db, other, member.trip_id, date)
+  claim access.suitable_starts(db, member, date, legs)
+    == access.suitable_starts(other, again, date, legs)
 
   spec here = access.suitable_starts(db, member, date, legs)
-  spec there = access.suitable_starts(other, member, date, legs)
+  spec there = access.suitable_starts(other, again, date, legs)
   prove every start in 0..hours_in_day { here.has(start) == there.has(start) }
   same_members_sorted(here, there, (a, b) => a < b)
 }
@@ -248,6 +293,36 @@ proof fn same_list(db: State, other: State, member: Member, date: Date, now: Mom
     access.suitable_starts(db, member, date, legs)
       == access.suitable_starts(other, member, date, legs)
   } by {
-    same_starts(db, other, member, date, legs)
+    same_starts(db, member, other, member, date, legs)
+  }
+}
+
+proof fn same_after_departure(
+  db: State,
+  member: Member,
+  other: State,
+  again: Member,
+  date: Date,
+  now: Moment,
+) {
+  require identical(db.routes, other.routes),
+    identical(db.days, other.days),
+    identical(db.limits, other.limits)
+  require member.is_guide(),
+    again.is_guide(),
+    member.trip_id == again.trip_id,
+    member.trip.zone == again.trip.zone
+  require promises.has_list(db, member.trip_id, member.trip, date)
+  require again.trip.paddlers.size >= 2,
+    every id in again.trip.paddlers { member.trip.paddlers.has(id) }
+  claim listing.of_day(db, member, date, now)?.routes
+    == listing.of_day(other, again, date, now)?.routes
+  claim plans.of_day(db, member, date) == plans.of_day(other, again, date)
+
+  prove every legs: List<Leg> {
+    access.suitable_starts(db, member, date, legs)
+      == access.suitable_starts(other, again, date, legs)
+  } by {
+    same_starts(db, member, other, again, date, legs)
   }
 }
