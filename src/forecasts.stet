@@ -15,6 +15,12 @@ export mutation save(
   date: Date,
   change: Edit<Forecast>,
 ) -> Forecast {
+  // What was typed is what's saved, so an hour that was left blank stays blank.
+  claim if succeeds {
+    db.days.row((trip_id, date)) is some(saved)
+      and (any was: Forecast { change.over(was) returns typed and typed == saved.forecast })
+  }
+
   guide = access.guide(db, user, trip_id)
   var day = calendar.day_to_change(db, guide, date, tx.now)
   day.forecast = change.over(day.forecast)

@@ -5,6 +5,7 @@ import ./access
 import ./account
 import ./calendar
 import ./listing
+import ./promises
 import ./state { max_paddlers, State, Trip }
 
 pub data Paddler { key id: Text, name: Text, is_me: Bool }
@@ -16,6 +17,11 @@ pub data Group { paddlers: List<Paddler>, invitation: Text? }
 pub data Invitation { trip_name: Text, guide_name: Text, joined_id: Text? }
 
 export query get(user: User, db: State, trip_id: Text) -> Group {
+  claim succeeds == promises.is_on_trip(db, trip_id, user.id)
+  claim if succeeds {
+    (result.invitation is not none) == (db.trips.row(trip_id)?.guide == user.id)
+  }
+
   member = access.member(db, user, trip_id)
   Group {
     paddlers: member.trip.paddlers.map(id => {

@@ -65,6 +65,16 @@ fn not_forecast(tried: [ListedRoute], forecast: Forecast, first: Int) -> List<Te
 }
 
 export mutation open(user: User, edit db: State, edit tx: Tx, trip_id: Text, date: Date) {
+  // It takes two paddlers, who have all answered. Whoever had left by then isn't counted.
+  claim if succeeds
+      and db.trips.row(trip_id) is some(trip)
+      and old db.days.row((trip_id, date))?.is_open != true {
+    promises.has_list(db, trip_id, trip, date)
+      and db.days.row((trip_id, date)) is some(later)
+      and old db.days.row((trip_id, date)) is some(earlier)
+      and (every id in later.counted { trip.paddlers.has(id) or earlier.counted.has(id) })
+  }
+
   guide = access.guide(db, user, trip_id)
   paddlers = guide.trip.paddlers
   var day = calendar.day_to_change(db, guide, date, tx.now)

@@ -34,6 +34,14 @@ export mutation choose(
   seen: Seen<SavedRoute>,
   start: Hour,
 ) {
+  // The plan is the route and start that were picked, which are on the list as it is now.
+  claim if succeeds and db.trips.row(trip_id) is some(trip) {
+    db.days.row((trip_id, date))?.plan == Plan { route_id: seen.value.id, start }
+      and promises.is_to_come(trip, date, start, tx.now)
+      and db.routes.row((trip_id, seen.value.id)) is some(route)
+      and promises.suits_everyone(db, trip_id, trip, date, route.legs, start)
+  }
+
   guide = access.guide(db, user, trip_id)
   day = calendar.day_to_change(db, guide, date, tx.now)
   saved = itineraries.find(db, guide, seen.value.id)
