@@ -3,7 +3,6 @@ import calls
 import server/backend { Tx, User }
 import ./access
 import ./account
-import ./calendar
 import ./listing
 import ./promises
 import ./state { max_paddlers, State, Trip }
@@ -49,8 +48,7 @@ export mutation join(user: User, edit db: State, edit tx: Tx, code: Text) -> Tex
   }
 
   db.trips.put(id, Trip { ..trip, paddlers: trip.paddlers + [user.id] })
-  listing.ask_again(edit db, id, calendar.date_of(trip, :today, tx.now), tx.now)
-  listing.ask_again(edit db, id, calendar.date_of(trip, :tomorrow, tx.now), tx.now)
+  listing.ask_again(edit db, id, tx.now)
   id
 }
 

@@ -92,11 +92,27 @@ export mutation open(user: User, edit db: State, edit tx: Tx, trip_id: Text, dat
   db.days.put((trip_id, date), day)
 }
 
-// Closes the day's list when someone joins. If only the newcomer answered, the guide would know
-// that whatever then went from the list was their doing.
-pub fn ask_again(edit db: State, trip_id: Str, date: Date, now: Moment) {
-  day = db.days.get((trip_id, date)) else return
-  if day.is_open and now < day.ends {
-    db.days.put((trip_id, date), Day { ..day, is_open: false, answered: [] })
+// Closes the trip's lists when someone joins. If only the newcomer answered, the guide would know
+// that whatever then went from a list was their doing.
+pub fn ask_again(edit db: State, trip_id: Str, now: Moment) {
+  keys = db.days.keys_in(:under(trip_id))
+  for done, key in keys {
+    // The days so far are closed, and no other has changed.
+    invariant every any_key: (Text, Date) {
+      was = (old db.days).row(any_key)
+      if keys[..done].has(any_key)
+          and was is some(earlier)
+          and earlier.is_open
+          and now < earlier.ends {
+        identical(db.days.row(any_key), some(Day { ..earlier, is_open: false, answered: [] }))
+      } else {
+        identical(db.days.row(any_key), was)
+      }
+    }
+
+    day = db.days.get(key) else continue
+    if day.is_open and now < day.ends {
+      db.days.put(key, Day { ..day, is_open: false, answered: [] })
+    }
   }
 }

@@ -30,6 +30,13 @@ pub State is saved_state.Stored {
     )
     proved require kept_paddlers
 
+    // Otherwise one person could pass for the two that a list takes.
+    kept_apart = tx.keeps_rule(
+      "nobody is on a trip twice",
+      trips.all_changes(before.trips, (_, was, now) => has_repeat(was) or not has_repeat(now)),
+    )
+    proved require kept_apart
+
     kept_routes = tx.keeps_rule(
       "only the guide changes a trip's routes",
       routes.all_changes(before.routes, (key, _, _) => before.is_guide(user_id, key.0)),
@@ -72,6 +79,14 @@ pub State is saved_state.Stored {
     )
     proved require kept_list
 
+    kept_newcomers = tx.keeps_rule(
+      "a newcomer closes every list of a day that isn't over",
+      trips.all_changes(before.trips, (id, was, now) => {
+        not has_newcomer(was, now) or not after.has_open_list(id, time)
+      }),
+    )
+    proved require kept_newcomers
+
     kept_until_over = tx.keeps_rule(
       "a day and its limits stay until it's over, or its trip is deleted",
       days.all_changes(before.days, (key, was, now) => {
@@ -82,6 +97,21 @@ pub State is saved_state.Stored {
         }),
     )
     proved require kept_until_over
+
+    kept_nothing_behind = tx.keeps_rule(
+      "limits go with their day, and everything goes with its trip",
+      days.all_changes(
+        before.days,
+        (key, _, now) => now is not none or limits.count_under(key) == 0,
+      )
+        and trips.all_changes(before.trips, (id, _, now) => {
+          now is not none
+            or (routes.count_under(id) == 0
+              and days.count_under(id) == 0
+              and limits.count_under(id) == 0)
+        }),
+    )
+    proved require kept_nothing_behind
   }
 }
 
@@ -107,6 +137,20 @@ fn may_change_paddlers(user_id: Str, was: Trip?, now: Trip?) -> Bool {
   is_guide = later.guide == user_id
   later.paddlers.all(id => earlier.paddlers.has(id) or (id == user_id and not is_guide))
     and earlier.paddlers.all(id => later.paddlers.has(id) or id == user_id or is_guide)
+}
+
+fn has_repeat(row: Trip?) -> Bool {
+  row is some(trip) and trip.paddlers.any(id => trip.paddlers.count(other => other == id) > 1)
+}
+
+fn has_newcomer(was: Trip?, now: Trip?) -> Bool {
+  was is some(earlier)
+    and now is some(later)
+    and later.paddlers.any(id => not earlier.paddlers.has(id))
+}
+
+fn State.has_open_list(self, trip_id: Str, time: Moment) -> Bool {
+  @days.all().under(trip_id).values().any(day => day.is_open and time < day.ends)
 }
 
 // Whether this leaves alone all that's for the guide to decide. Removing a day has its own rule.

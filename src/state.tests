@@ -57,6 +57,16 @@ fn may_change_day(user_id: Str, was: Day, now: Day) -> Bool {
   tx.broken_rule is none
 }
 
+fn delete_day(edit db: State) {
+  db.days.remove(("skye", date))
+  db.limits.remove(("skye", date, "bo"))
+}
+
+fn delete_trip(edit db: State) {
+  db.trips.remove("skye")
+  delete_day(edit db)
+}
+
 test "only staff can set someone else's name" {
   expect is_allowed("ann", db => db.names.put("ann", "Ann"))
   expect not is_allowed("bo", db => db.names.put("ann", "Ann"))
@@ -72,8 +82,8 @@ test "a trip is its guide's, for good" {
   other = Trip { ..sample_trip(), paddlers: [], invitation: "other" }
   expect is_allowed("gil", db => db.trips.put("mull", other))
   expect not is_allowed("ann", db => db.trips.put("mull", other))
-  expect is_allowed("gil", db => db.trips.remove("skye"))
-  expect not is_allowed("ann", db => db.trips.remove("skye"))
+  expect is_allowed("gil", db => delete_trip(edit db))
+  expect not is_allowed("ann", db => delete_trip(edit db))
 }
 
 test "people join by themselves, and only they or the guide take them off" {
@@ -85,8 +95,16 @@ test "people join by themselves, and only they or the guide take them off" {
   expect not may_save_trip("ann", sample_trip().without("bo"))
 }
 
+test "nobody is on a trip twice" {
+  expect not may_save_trip(each("ann", "gil"), Trip {
+    ..sample_trip(),
+    paddlers: ["ann", "bo", "ann"],
+  })
+}
+
+const route = Route { name: "Bay", legs: [Leg { id: 0, name: "", minutes: 60, from_shore: 50 }] }
+
 test "only the guide changes a trip's routes" {
-  route = Route { name: "Bay", legs: [Leg { id: 0, name: "", minutes: 60, from_shore: 50 }] }
   expect is_allowed("gil", db => db.routes.put(("skye", "bay"), route))
   expect not is_allowed(each("ann", "cy"), db => db.routes.put(("skye", "bay"), route))
 }
@@ -154,11 +172,34 @@ test "whose limits count changes only after everyone has answered afresh" {
   expect not may_change_day("gil", Day { ..closed, counted: ["ann", "bo", "cy"] }, open)
 }
 
+// Cy joins while the list is open, and the change leaves the day like this.
+fn may_join(day: Day) -> Bool {
+  var before = sample_state()
+  var after = sample_state()
+  var tx = saved_state.fake_tx("cy", Moment.epoch())
+  before.days.put(("skye", date), open_day())
+  after.days.put(("skye", date), day)
+  after.trips.put("skye", Trip { ..sample_trip(), paddlers: ["ann", "bo", "cy"] })
+  saved_state.run_rules(before, after, edit tx)
+  tx.broken_rule is none
+}
+
+test "a newcomer closes every list of a day that isn't over" {
+  expect may_join(Day { ..open_day(), is_open: false, answered: [] })
+  expect not may_join(open_day())
+}
+
 test "a day and its limits stay until it's over, or its trip is deleted" {
-  expect not is_allowed(each("gil", "bo", ""), db => db.days.remove(("skye", date)))
+  expect not is_allowed(each("gil", "bo", ""), db => delete_day(edit db))
   expect not is_allowed(each("gil", "bo", ""), db => db.limits.remove(("skye", date, "bo")))
-  expect is_allowed("", after_hours: 24, db => {
-    db.days.remove(("skye", date))
-    db.limits.remove(("skye", date, "bo"))
+  expect is_allowed("", after_hours: 24, db => delete_day(edit db))
+}
+
+test "limits go with their day, and everything goes with its trip" {
+  expect not is_allowed("", after_hours: 24, db => db.days.remove(("skye", date)))
+  expect not is_allowed("gil", db => db.trips.remove("skye"))
+  expect not is_allowed("gil", db => {
+    delete_trip(edit db)
+    db.routes.put(("skye", "bay"), route)
   })
 }
