@@ -100,8 +100,8 @@ pub fn Club.answer(self, paddler: TestClient, limits: Limits, when: When = :tomo
   _ = paddler.send(Server.answers.send(@trip, day.date, Edit.of(day.own_answer?.limits, limits)))
 }
 
-pub fn Club.set_forecast(self, forecast: Forecast) {
-  day = @day(@gil)
+pub fn Club.set_forecast(self, forecast: Forecast, when: When = :tomorrow) {
+  day = @day(@gil, when)
   _ = @gil.send(Server.forecasts.save(@trip, day.date, Edit.of(day.forecast, forecast)))
 }
 

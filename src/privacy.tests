@@ -1,12 +1,15 @@
 // Each test plays a scene in two worlds that differ only in a secret. The outsiders then call every
 // query and mutation, including any that's added later, and it fails if one reply differs.
 import calls { Edit, Seen }
-import server/scenarios { Reply, TestClient }
+import server/scenarios { Reply, TestClient, wait }
 import server/two_worlds
 import ../share/paddling { Limits }
 import ./account { joined, signed_in }
+import ./agenda
 import ./answers
-import ./club { bold, careful, Club, march, wind_from }
+import ./calendar { When }
+import ./club { bold, careful, Club, crossing, march, wind_from }
+import ./group
 import ./itineraries
 import ./listing
 import ./main { play }
@@ -24,26 +27,53 @@ fn answer_both(club: Club, anns: Limits, bos: Limits) -> Reply {
   answer(club, club.bo, bos)
 }
 
-// What a curious guide might try: each route at each likely start, in other winds too.
-fn probe(club: Club) {
+// Sends new limits for March 2, over whatever the paddler gave before.
+fn change(club: Club, paddler: TestClient, limits: Limits, when: When = :tomorrow) -> Reply {
+  given = club.day(paddler, when).own_answer?.limits
+  paddler.post_call(Server.answers.send(club.trip, march(2), Edit.of(given, limits)))
+}
+
+fn answer_as_before(club: Club, paddler: TestClient) {
+  club.answer(paddler, club.day(paddler).own_answer?.limits else panic("they've answered"))
+}
+
+// Opens every screen that has anything to do with limits.
+fn look_around(club: Club, person: TestClient) {
+  for when in When.all { _ = club.day(person, when) }
+  _ = person.send(Server.agenda.today(club.trip))
+  _ = person.send(Server.agenda.mine())
+}
+
+// What a curious guide might try on March 2: each route at each likely start, in other winds too.
+fn probe(club: Club, when: When = :tomorrow) {
+  look_around(club, club.gil)
   _ = club.gil.post_call(Server.listing.open(club.trip, march(2)))
   for wind in [10, 11, 21] {
-    club.set_forecast(wind_from(8, [wind, wind, wind]))
+    club.set_forecast(wind_from(8, [wind, wind, wind]), when: when)
     for saved in club.gil.send(Server.itineraries.list(club.trip)) {
+      _ = club.gil.send(Server.itineraries.to_edit(club.trip, saved.id))
       _ = club.gil.post_call(Server.plans.choose(club.trip, march(2), Seen.of(saved), 8))
     }
+
+    look_around(club, club.gil)
   }
 
-  club.set_forecast(wind_from(8, [5, 8, 10, 14]))
+  club.set_forecast(wind_from(8, [5, 8, 10, 14]), when: when)
   _ = club.gil.send(Server.trips.start("Mull", "UTC"))
+}
+
+// Cy is bold, and is a third paddler for the secret to be kept from.
+fn club_of_three() -> (Club, TestClient) {
+  (club, cy) = (Club.with_routes(), joined("Cy"))
+  club.let_in(cy)
+  club.answer(cy, bold)
+  (club, cy)
 }
 
 test "nobody else can tell whether it was Ann or Bo who was cautious" {
   set_time_limit(5m)
   two_worlds.run(play, worlds => {
-    (club, cy) = (Club.with_routes(), joined("Cy"))
-    club.let_in(cy)
-    club.answer(cy, bold)
+    (club, cy) = club_of_three()
     _ = worlds.secretly_either(
       owner: club.ann,
       outsiders: [club.gil, cy, signed_in("admin")],
@@ -55,6 +85,109 @@ test "nobody else can tell whether it was Ann or Bo who was cautious" {
     expect club.day(cy).plan?.is_on == true
     club.remove("Bo")
     expect club.starts() == ["Harbor 8 9"] and club.day(cy).plan?.is_on == true
+  })
+}
+
+test "nor when they answer on the morning itself" {
+  set_time_limit(5m)
+  two_worlds.run(play, worlds => {
+    (club, cy) = club_of_three()
+    wait(22h)
+    _ = worlds.secretly_either(
+      owner: club.ann,
+      outsiders: [club.gil, cy],
+      () => answer_both(club, careful, bold),
+      () => answer_both(club, bold, careful),
+    )
+
+    probe(club, when: :today)
+    expect club.starts(:today) == ["Harbor 8 9"] and club.day(cy, :today).plan?.is_on == true
+    wait(1h)
+    expect club.starts(:today) == ["Harbor 9"]
+    look_around(club, cy)
+  })
+}
+
+test "nor when Ann leaves, and then comes back" {
+  set_time_limit(5m)
+  two_worlds.run(play, worlds => {
+    (club, cy) = club_of_three()
+    _ = worlds.secretly_either(
+      owner: club.ann,
+      outsiders: [club.gil, cy],
+      () => answer_both(club, careful, bold),
+      () => answer_both(club, bold, careful),
+    )
+
+    probe(club)
+    club.ann.send(Server.group.leave(club.trip))
+    probe(club)
+    expect club.starts() == ["Harbor 8 9"] and club.day(cy).plan?.is_on == true
+    club.let_in(club.ann)
+    for paddler in [club.ann, club.bo, cy] {
+      probe(club)
+      expect club.starts() is none and club.day(cy).plan?.is_on == false
+      answer_as_before(club, paddler)
+    }
+
+    probe(club)
+    expect club.starts() == ["Harbor 8 9"] and club.day(cy).plan?.is_on == true
+  })
+}
+
+test "nobody can tell a cautious newcomer from a paddler who has thought again" {
+  set_time_limit(5m)
+  two_worlds.run(play, worlds => {
+    (club, cy) = (Club.with_routes(), joined("Cy"))
+    club.open_list(bold, bold)
+    probe(club)
+    club.let_in(cy)
+    _ = worlds.secretly_either(
+      owner: cy,
+      outsiders: [club.gil, club.bo],
+      () => {
+        _ = change(club, club.ann, bold)
+        change(club, cy, careful)
+      },
+      () => {
+        _ = change(club, club.ann, careful)
+        change(club, cy, bold)
+      },
+    )
+
+    look_around(club, cy)
+    probe(club)
+    expect club.starts() is none
+    answer_as_before(club, club.bo)
+    probe(club)
+    expect club.starts() == ["Harbor 8 9"]
+    club.remove("Cy")
+    expect club.starts() == ["Harbor 8 9"]
+    look_around(club, club.bo)
+  })
+}
+
+test "nobody can tell whose second thoughts put the plan on hold" {
+  set_time_limit(5m)
+  when = each(When.all)
+  two_worlds.run(play, worlds => {
+    (club, cy) = club_of_three()
+    club.open_list(bold, bold)
+    probe(club)
+    if when is :today { wait(22h) }
+    expect club.day(cy, when).plan is some(plan) and plan.is_on and plan.saved.route == crossing
+    _ = worlds.secretly_either(
+      owner: club.ann,
+      outsiders: [club.gil, cy],
+      () => change(club, club.ann, careful, when: when),
+      () => change(club, club.bo, careful, when: when),
+    )
+
+    for person in [club.gil, cy] { look_around(club, person) }
+    expect club.day(cy, when).plan?.is_on == false
+    club.remove("Bo")
+    expect club.day(cy, when).plan?.is_on == false
+    probe(club, when: when)
   })
 }
 

@@ -1,8 +1,17 @@
+import calls { Seen }
 import test_tabs { css, open_blank_tab }
-import server/scenarios { anonymous }
+import server/scenarios { anonymous, TestClient }
 import ./account { joined, sign_in_by_form, signed_in }
-import ./main { play }
 import ./agenda
+import ./answers
+import ./club { bold, Club, march, not_on_trip, refusal, wind_from }
+import ./days
+import ./forecasts
+import ./group
+import ./itineraries { SavedRoute }
+import ./listing
+import ./main { play }
+import ./plans
 
 test "a guide starts a trip in their own time zone, and finds it listed" with scenarios, test_tabs {
   play(() => {
@@ -39,5 +48,44 @@ test "nobody else can tell that a trip exists, not even an admin" with scenarios
     }
 
     expect anonymous().send(Server.trips.summary(id)) fails e and e.kind is :signed_out
+  })
+}
+
+// What someone is told by each export that takes a trip, when its other arguments are right.
+fn refusals(person: TestClient, trip: Text, saved: SavedRoute, paddler_id: Text) -> List<Text> {
+  (date, seen, calm) = (march(2), Seen.of(saved), wind_from(8, [5]))
+  [
+    refusal(person, Server.agenda.today(trip)),
+    refusal(person, Server.answers.send(trip, date, Edit.of(none, bold))),
+    refusal(person, Server.days.get(trip, :tomorrow)),
+    refusal(person, Server.forecasts.save(trip, date, Edit.of(calm, calm))),
+    refusal(person, Server.group.get(trip)),
+    refusal(person, Server.group.leave(trip)),
+    refusal(person, Server.group.remove(trip, paddler_id)),
+    refusal(person, Server.group.replace_link(trip)),
+    refusal(person, Server.itineraries.add(trip, saved.route)),
+    refusal(person, Server.itineraries.delete(trip, seen)),
+    refusal(person, Server.itineraries.list(trip)),
+    refusal(person, Server.itineraries.to_edit(trip, saved.id)),
+    refusal(person, Server.itineraries.update(trip, saved.id, Edit.of(saved.route, saved.route))),
+    refusal(person, Server.listing.open(trip, date)),
+    refusal(person, Server.plans.cancel(trip, date)),
+    refusal(person, Server.plans.choose(trip, date, seen, 8)),
+    refusal(person, Server.trips.delete(trip)),
+    refusal(person, Server.trips.rename(trip, Edit.of("Skye", "Mine"))),
+    refusal(person, Server.trips.summary(trip)),
+  ]
+}
+
+test "to a stranger or a counted leaver, a trip looks like one that never existed" with scenarios {
+  play(() => {
+    club = Club.with_list(cy: bold)
+    saved = copy club.gil.send(Server.itineraries.list(club.trip))[0]
+    club.remove("Ann")
+    for person in [club.ann, joined("Mal"), signed_in("admin")] {
+      for trip in [club.trip, "no-such-trip"] {
+        expect refusals(person, trip, saved, club.id_of("Bo")).all(it => it == not_on_trip)
+      }
+    }
   })
 }
