@@ -42,7 +42,7 @@ test "a missing answer, or having nobody to ask, lists nothing" {
 }
 
 // Paddles the route a minute at a time, as the spec describes it.
-fn can_paddle(limits: Limits, legs: [Leg], start: Hour, forecast: [Knots?]) -> Bool {
+pub fn can_paddle(limits: Limits, legs: [Leg], start: Hour, forecast: [Knots?]) -> Bool {
   var afloat = 0
   for current in legs {
     for _ in 0..current.minutes {

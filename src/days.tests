@@ -1,0 +1,273 @@
+// Plays made-up histories of a trip on the real exports and on a plain model of NOTES.md, and
+// compares what each person is shown after every step.
+import calls { Edit, Seen }
+import server/backend
+import server/saved_state
+import ../share/paddling { Hour, Leg }
+import ./agenda
+import ./answers
+import ./club { bold, careful, crossing, harbor, march, wind_from }
+import ./forecasts
+import ./group
+import ./itineraries { Route, SavedRoute }
+import ./matching { can_paddle }
+import ./trips
+
+type Paddler = ann | bo | cy | di
+type Nerve = bold | careful | calm_only | short_days
+type Weather = calm | rising | patchy
+type Shape = harbor | crossing
+type Slot = Int where 0 <= it < 2
+type Start = Int where 13 <= it <= 17
+type Hours = Int where 1 <= it <= 9
+
+type Step =
+  | join(Paddler)
+  | leave(Paddler)
+  | remove(Paddler)
+  | answer(Paddler, When, Nerve)
+  | open(When)
+  | gather(When)  // Those who haven't answered are bold, and the guide opens the list.
+  | forecast(When, Weather)
+  | reroute(Slot, Shape)
+  | choose(When, Slot, Start)
+  | cancel(When)
+  | wait(Hours)
+
+table limits_for(nerve: Nerve) -> Limits {
+  :bold       => bold
+  :careful    => careful
+  :calm_only  => Limits { ..bold, wind: 8 }
+  :short_days => Limits { ..bold, afloat: 90 }
+}
+
+table forecast_for(weather: Weather) -> Forecast {
+  :calm   => wind_from(13, [5, 5, 5, 5, 5, 5, 5])
+  :rising => wind_from(13, [5, 8, 8, 10, 14, 21, 25])
+  :patchy => wind_from(13, [5, 5, none, 5, 5, 10])
+}
+
+fn route_for(shape: Shape) -> Route {
+  if shape is :harbor { harbor } else { crossing }
+}
+
+// The trip is in India, where it's 12:30 on March 1 when a history begins.
+const first_hour = 12
+const began = Moment.epoch() + 24h * 20_878 + 7h
+
+data ModelDay {
+  forecast: Forecast = wind_from(0, []),
+  limits: Map<Paddler, Limits> = Map(),
+  answered: Set<Paddler> = Set(),
+  counted: Set<Paddler> = Set(),
+  is_open: Bool = false,
+  plan: (Slot, Hour)? = none,
+}
+
+data Model {
+  paddlers: List<Paddler> = [],
+  routes: List<Route> = [harbor, crossing],
+  today: ModelDay = ModelDay {},
+  tomorrow: ModelDay = ModelDay {},
+  hour: Int = first_hour,  // It's half past.
+  day_of_month: Int = 1,
+}
+
+fn Model.day(self, when: When) -> edit ModelDay {
+  if when is :today { @today } else { @tomorrow }
+}
+
+fn Model.date(self, when: When) -> Date { march(@day_of_month + Int(when)) }
+
+fn Model.is_ready(self, when: When) -> Bool {
+  @paddlers.size >= 2 and @paddlers.all(it => @day(when).answered.has(it))
+}
+
+fn Model.has_list(self, when: When) -> Bool { @day(when).is_open and @is_ready(when) }
+
+fn Model.suits(self, when: When, slot: Slot, start: Hour) -> Bool {
+  day = @day(when)
+  @has_list(when) and Paddler.all.filter(it => @paddlers.has(it) or day.counted.has(it)).all(it => {
+    day.limits.get(it) is some(limits)
+      and can_paddle(limits, @routes[slot].legs, start, day.forecast)
+  })
+}
+
+fn Model.starts(self, when: When, slot: Slot) -> List<Hour> {
+  var found = List<Hour>()
+  for start in 0..24 {
+    if (when is :tomorrow or start > @hour) and @suits(when, slot, start) { found.push(start) }
+  }
+
+  found
+}
+
+// Returns false if the step should be refused.
+fn Model.apply(edit self, step: Step) -> Bool {
+  match step {
+    :join(who) => if not @paddlers.has(who) {
+      @paddlers.push(who)
+      for when in When.all {
+        edit day = @day(when)
+        if day.is_open { day.answered = Set() }
+        day.is_open = false
+      }
+    }
+    :leave(who) | :remove(who) => {
+      if not @paddlers.has(who) { return false }
+      @paddlers.retain(it => it != who)
+    }
+    :answer(who, when, nerve) => {
+      if not @paddlers.has(who) { return false }
+      @day(when).limits[who] = limits_for(nerve)
+      _ = @day(when).answered.add(who)
+    }
+    :open(when) => {
+      if not @is_ready(when) { return false }
+      for who in copy @paddlers { _ = @day(when).counted.add(who) }
+      @day(when).is_open = true
+    }
+    :gather(_) => panic("it's taken as several steps")
+    :forecast(when, weather) => @day(when).forecast = forecast_for(weather)
+    :reroute(slot, shape) => @routes[slot] = route_for(shape)
+    :choose(when, slot, start) => {
+      if not @starts(when, slot).has(start) { return false }
+      @day(when).plan = (slot, start)
+    }
+    :cancel(when) => @day(when).plan = none
+    :wait(hours) => {
+      @hour += hours
+      if @hour >= 24 {
+        @hour -= 24
+        @day_of_month += 1
+        @today = replace(edit @tomorrow, ModelDay {})
+      }
+    }
+  }
+
+  true
+}
+
+// The real thing, with no server around it.
+type Real { db: State, trip: Text, route_ids: List<Text>, now: Now = began }
+
+fn Real.new() -> Real {
+  var db = State {}, tx = saved_state.fake_tx("gil", began)
+  gil = backend.fake_user("gil")
+  trip = trips.start(gil, edit db, edit tx, "Skye", "Asia/Kolkata")
+  route_ids = [harbor, crossing].map(route => itineraries.add(gil, edit db, edit tx, trip, route))
+  Real { db, trip, route_ids }
+}
+
+// The model says which date is meant, and what the person's screen was showing.
+fn Real.apply(edit self, step: Step, model: Model) {
+  user = backend.fake_user(match step {
+    :join(who) | :leave(who) | :answer(who, _, _) => who.name
+    else => "gil"
+  })
+
+  var tx = saved_state.fake_tx(user.id, @now)
+  (trip, code) = (copy @trip, @db.trips.get(@trip)?.invitation else panic("it isn't deleted"))
+  match step {
+    :join(_) => _ = group.join(user, edit @db, edit tx, code)
+    :leave(_) => group.leave(user, edit @db, trip)
+    :remove(who) => group.remove(user, edit @db, edit tx, trip, who.name)
+    :answer(who, when, nerve) => {
+      change = Edit.of(model.day(when).limits.get(who), limits_for(nerve))
+      _ = answers.send(user, edit @db, edit tx, trip, model.date(when), change)
+    }
+    :open(when) => listing.open(user, edit @db, edit tx, trip, model.date(when))
+    :gather(_) => panic("it's taken as several steps")
+    :forecast(when, weather) => {
+      change = Edit.of(model.day(when).forecast, forecast_for(weather))
+      _ = forecasts.save(user, edit @db, edit tx, trip, model.date(when), change)
+    }
+    :reroute(slot, shape) => {
+      change = Edit.of(model.routes[slot], route_for(shape))
+      _ = itineraries.update(user, edit @db, trip, @route_ids[slot], change)
+    }
+    :choose(when, slot, start) => {
+      seen = Seen.of(@saved(model, slot))
+      plans.choose(user, edit @db, edit tx, trip, model.date(when), seen, start)
+    }
+    :cancel(when) => plans.cancel(user, edit @db, edit tx, trip, model.date(when))
+    :wait(hours) => @now += 1h * hours
+  }
+}
+
+fn Real.saved(self, model: Model, slot: Slot) -> SavedRoute {
+  SavedRoute { id: @route_ids[slot], route: model.routes[slot] }
+}
+
+fn take_step(edit real: Real, edit model: Model, step: Step) {
+  var is_accepted = true
+  real.apply(step, model) catch _ { is_accepted = false }
+  expect is_accepted == model.apply(step)
+}
+
+fn compare(real: Real, model: Model, when: When) {
+  day = model.day(when)
+  plan = day.plan.map(((slot, start)) => {
+    PlanView { saved: real.saved(model, slot), start, is_on: model.suits(when, slot, start) }
+  })
+
+  listed = [Slot(0), 1]
+    .map(slot => listing.ListedRoute {
+      saved: real.saved(model, slot),
+      starts: model.starts(when, slot),
+    })
+    .filter(it => not it.starts.is_empty())
+
+  guides = get(backend.fake_user("gil"), real.db, real.now, real.trip, when)
+  expect guides.date == model.date(when) and guides.forecast == day.forecast
+  expect guides.listing?.routes == if model.has_list(when) { some(listed) } else { none }
+  expect guides.plan == plan and guides.own_answer is none
+  expect guides.paddlers.map(it => (it.id, it.has_answered))
+    == model.paddlers.map(it => (Text(it.name), day.answered.has(it)))
+
+  for who in Paddler.all {
+    user = backend.fake_user(who.name)
+    if not model.paddlers.has(who) {
+      expect get(user, real.db, real.now, real.trip, when) fails _
+      continue
+    }
+
+    theirs = get(user, real.db, real.now, real.trip, when)
+    expect theirs.listing is none and theirs.plan == plan
+    expect theirs.own_answer?.limits == day.limits.get(who)
+    expect theirs.own_answer?.is_sent == day.answered.has(who)
+    entry = copy agenda.mine(user, real.db, real.now)[0]
+    expect (if when is :today { entry.today } else { entry.tomorrow }).plan == plan
+  }
+}
+
+// Most histories would never reach a list or a plan without this.
+const opening: List<Step> = [
+  :join(:ann),
+  :join(:bo),
+  :join(:cy),
+  :forecast(:today, :calm),
+  :forecast(:tomorrow, :rising),
+  :gather(:today),
+  :gather(:tomorrow),
+  :choose(:today, 1, 16),
+  :choose(:tomorrow, 1, 14),
+]
+
+test "each person is shown what a plain model of the rules says" (steps: [Step; 24]) {
+  set_time_limit(5m)
+  var real = Real(), model = Model {}
+  for step in opening + steps {
+    if step is :gather(when) {
+      for who in model.paddlers.filter(it => not model.day(when).answered.has(it)) {
+        take_step(edit real, edit model, :answer(who, when, :bold))
+      }
+
+      take_step(edit real, edit model, :open(when))
+    } else {
+      take_step(edit real, edit model, step)
+    }
+
+    for when in When.all { compare(real, model, when) }
+  }
+}
