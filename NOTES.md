@@ -8,6 +8,8 @@
   that a limit which isn't theirs is the other's. Two are allowed, and their form warns them.
 - **Can one day be compared with the next?** If the list grows the day after someone leaves, the
   guide may guess why. Everyone answers afresh each day, so it stays a guess.
+- **Does answering again hide a newcomer?** Only in that anyone could have changed their mind. Most
+  will send what they sent before, so if the list shrinks, the guide may well guess why.
 - **Can someone sit a day out?** Not without leaving the trip. A way to step aside would invite the
   cautious to do so, in front of everyone.
 - **Does a stop ashore count as time afloat?** The spec has only legs, so every leg counts.
@@ -19,6 +21,7 @@ Who may see and do what:
   and sees the list of routes that suit the group.
 - A paddler sees the trip's people, routes, forecast and plan, and their own limits.
 - Nobody is put on a trip except by themselves, with its link. Only they or the guide take them off.
+- Nobody is on a trip twice.
 - Anyone else, including the site's staff and admins, can't tell that the trip exists.
 
 Privacy:
@@ -26,7 +29,7 @@ Privacy:
 - Nobody gives or changes limits for someone else.
 - There's no list until every paddler has answered, and there are at least two of them.
 - Taking someone off the trip doesn't change a day's list: once limits have been counted, they
-  count until that day is over.
+  count until that day is over. If only one paddler is left, there's no list at all.
 - If someone joins after a list was opened, it closes and everyone answers again, so the guide
   never has a before and an after that only the newcomer could explain.
 

@@ -79,6 +79,7 @@ pub fn suitable_starts(db: State, member: Member, date: Date, legs: [Leg]) -> Li
     result.has(start) == promises.suits_everyone(db, member.trip_id, member.trip, date, legs, start)
   }
 
+  // They're in the clock's order, so the order says nothing about anyone.
   claim result.strictly_sorted((a, b) => a < b)
 
   day = db.days.get((member.trip_id, date)) else return []

@@ -22,11 +22,11 @@ import ./privacy  // so that its claims are proved
 import ./routes
 import ./state { database }
 
-// No other code can look inside anyone's saved limits.
+// No other code can look inside anyone's saved limits, though `==` could confirm a guess at them.
 claim never uses private_rows.read_as except [access.own_limits, access.suitable_starts]
 claim never uses private_rows.Private.read_for_index
 
-// No other export depends on limits. Before you list one, add it to `Call` in privacy.stet.
+// No other export reads limits. Before you list one, add it to `Call` in privacy.stet.
 claim never uses private_rows.read_as except [
   days.get,
   agenda.today,

@@ -54,7 +54,7 @@ pub fn swapped_limits_change_no_reply(
 }
 
 // Until there's a list, nobody else can tell anything about what a paddler has said. Nor can they
-// ever, if that paddler left before they were counted.
+// afterwards, if that paddler left before they were counted.
 pub fn uncounted_limits_change_no_reply(
   user: User,
   edit db: State,
@@ -115,11 +115,16 @@ pub fn departure_changes_no_list(
 }
 
 fn limits_of(db: State, trip_id: Str, date: Date, paddler_id: Str) -> Limits? {
+  claim result == saved_limits(db, trip_id, date, paddler_id)
+
   stored = try db.limits.get((trip_id, date, paddler_id))
   stored.read(private_rows.read_as(paddler_id))?.limits
 }
 
 fn set_limits(edit db: State, trip_id: Str, date: Date, paddler_id: Str, given: Limits?) {
+  // If this did nothing, the proofs above would pass, and say nothing.
+  claim saved_limits(db, trip_id, date, paddler_id) == given
+
   if given is some(limits) {
     db.limits.put((trip_id, date, paddler_id), Private(paddler_id, Answer { limits }))
   } else {
@@ -257,6 +262,8 @@ type Outcome<T, E> = replied(T) | refused(E)
 fn outcome<T, E>(call: fn() -> T fails E) -> Outcome<T, E> {
   :replied(call() catch refusal { return :refused(refusal) })
 }
+
+// The rest are steps in the proofs above.
 
 proof fn same_starts(
   db: State,
