@@ -76,6 +76,24 @@ test "the guide can't find the cautious paddler by removing people" {
   })
 }
 
+type Timing = before_cy_joins | once_ann_has_answered
+
+// Bo's limits can't change once he has gone, so only Ann's could put the crossing on the list.
+test "nor by replacing one of two paddlers, and seeing the list grow" {
+  play(() => {
+    (club, cy, removal) = (Club.with_list(), joined("Cy"), each(Timing.all))
+    growing_bolder = Server.answers.send(club.trip, march(2), Edit.of(careful, bold))
+    if removal is :before_cy_joins { club.remove("Bo") }
+    club.let_in(cy)
+    club.answer(cy, bold)
+    if refusal(club.ann, growing_bolder) != "" { club.answer(club.ann, careful) }
+    if removal is :once_ann_has_answered { club.remove("Bo") }
+    club.gil.send(Server.listing.open(club.trip, march(2)))
+    _ = refusal(club.ann, growing_bolder)
+    expect club.starts() == ["Harbor 8 9"]
+  })
+}
+
 test "the guide is told when a leaver's limits still count" with test_tabs {
   play(() => {
     club = Club.with_list(cy: bold)
