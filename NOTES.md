@@ -32,6 +32,8 @@ Privacy:
   count until that day is over. If only one paddler is left, there's no list at all.
 - If someone joins after a list was opened, it closes and everyone answers again, so the guide
   never has a before and an after that only the newcomer could explain.
+- A list never grows in a way that only one paddler could explain, since that would show that they
+  had been the cautious one.
 
 Safety:
 - A route and start are listed only if every leg is within everyone's limits for wind and distance
@@ -50,7 +52,9 @@ Safety:
 - An hour in which the clocks change has to be left without a forecast, so no route crosses it.
 - The guide opens a day's list with a button, to say that everyone who's coming has joined. From
   then on it follows each change to the limits, routes and forecast.
-- Paddlers can change their limits until the day is over, and nobody is told who did.
+- Paddlers can change their limits until the day is over, and nobody is told who did. Once counted,
+  a limit can be raised only while two paddlers who are shown as having answered have been on the
+  trip for the whole of each of that day's lists. It can always be kept or lowered.
 - Removing a paddler replaces the invitation link, so that they can't come back with it.
 - A day's forecast, plan and limits are deleted when it ends.
 - A trip's time zone is chosen when it's started, and can't be changed.

@@ -30,13 +30,35 @@ export mutation send(
       and db.days.differs_only_at(old db.days, (trip_id, date))
   }
 
+  // Counted limits allow nothing new, unless either of two regulars could be the cause.
+  claim if succeeds
+      and old db.trips.row(trip_id) is some(trip)
+      and old db.days.row((trip_id, date)) is some(was)
+      and was.counted.has(user.id)
+      and promises.saved_limits(old db, trip_id, date, user.id) is some(counted) {
+    (result is some(sent) and promises.is_within(sent, counted))
+      or trip.paddlers.count(id => was.regulars.has(id) and was.answered.has(id)) >= 2
+  }
+
   paddler = access.paddler(db, user, trip_id)
   var day = calendar.day_to_change(db, paddler, date, tx.now)
-  limits = change.over(access.own_limits(db, paddler, date))
-    else fail calls.invalid("Answer all three questions.")
+  given = access.own_limits(db, paddler, date)
+  limits = change.over(given) else fail calls.invalid("Answer all three questions.")
+  if day.counted.has(user.id)
+      and given is some(earlier)
+      and is_bolder(limits, earlier)
+      and not day.hides_bolder_limits(paddler.trip) {
+    fail calls.invalid(
+      "The group has changed, so your guide could tell that bolder limits were yours. For now, keep them as they were, or make them more careful."
+    )
+  }
 
   db.limits.put((trip_id, date, user.id), Private(user.id, Answer { limits }))
   if not day.answered.has(user.id) { day.answered.push(user.id) }
   db.days.put((trip_id, date), day)
   limits
+}
+
+fn is_bolder(limits: Limits, than: Limits) -> Bool {
+  limits.wind > than.wind or limits.from_shore > than.from_shore or limits.afloat > than.afloat
 }

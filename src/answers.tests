@@ -73,6 +73,25 @@ test "bolder limits that arrive late don't replace careful ones" {
   })
 }
 
+test "bolder limits wait until someone else could have sent them" with test_tabs {
+  play(() => {
+    club = Club.with_list()
+    club.let_in(joined("Cy"))
+    ann = club.ann.open_tab("/trips/{club.trip}")
+    bolder = each("12 kn", "800 m", "3 h")
+    choose(ann, ["8 kn", bolder, "Send my limits"])
+    expect ann.has_text(css("form"), "your guide could tell that bolder limits were yours")
+    expect club.day(club.ann).own_answer?.limits == careful and ann.is_visible("0 of 3 in")
+
+    wait(1s)
+    choose(ann, ["8 kn", "400 m", "2 h", "Send my limits"])
+    expect club.day(club.ann).own_answer?.limits == Limits { ..careful, wind: 8 }
+    club.answer(club.bo, bold)
+    club.answer(club.ann, bold)
+    expect club.day(club.ann).own_answer?.limits == bold
+  })
+}
+
 test "only a paddler on the trip answers, and not for a day that's over" {
   play(() => {
     club = Club()

@@ -27,7 +27,7 @@ type Step =
   | remove(Paddler)
   | answer(Paddler, When, Nerve)
   | open(When)
-  | gather(When)  // Those who haven't answered are bold, and the guide opens the list.
+  | gather(When)  // Those who haven't answered are as bold as they may be, and the list is opened.
   | forecast(When, Weather)
   | reroute(Slot, Shape)
   | choose(When, Slot, Start)
@@ -60,6 +60,8 @@ data ModelDay {
   limits: Map<Paddler, Limits> = Map(),
   answered: Set<Paddler> = Set(),
   counted: Set<Paddler> = Set(),
+  first_list: List<Paddler>? = none,
+  missed_some: Set<Paddler> = Set(),  // Who has been off the trip while the list was open.
   is_open: Bool = false,
   plan: (Slot, Hour)? = none,
 }
@@ -102,6 +104,20 @@ fn Model.starts(self, when: When, slot: Slot) -> List<Hour> {
   found
 }
 
+fn Model.may_give(self, who: Paddler, when: When, limits: Limits) -> Bool {
+  day = @day(when)
+  if not day.counted.has(who) { return true }
+  first_list = day.first_list else panic("they've been counted")
+  regulars = first_list.filter(it => not day.missed_some.has(it))
+  if regulars.count(it => @paddlers.has(it) and day.answered.has(it)) >= 2 { return true }
+  was = day.limits.get(who) else panic("they've been counted")
+  limits == Limits {
+    wind: min(limits.wind, was.wind),
+    from_shore: min(limits.from_shore, was.from_shore),
+    afloat: min(limits.afloat, was.afloat),
+  }
+}
+
 // Returns false if the step should be refused.
 fn Model.apply(edit self, step: Step) -> Bool {
   match step {
@@ -119,12 +135,14 @@ fn Model.apply(edit self, step: Step) -> Bool {
     }
     :answer(who, when, nerve) => {
       if not @paddlers.has(who) { return false }
+      if not @may_give(who, when, limits_for(nerve)) { return false }
       @day(when).limits[who] = limits_for(nerve)
       _ = @day(when).answered.add(who)
     }
     :open(when) => {
       if not @is_ready(when) { return false }
       for who in copy @paddlers { _ = @day(when).counted.add(who) }
+      if @day(when).first_list is none { @day(when).first_list = copy @paddlers }
       @day(when).is_open = true
     }
     :gather(_) => panic("it's taken as several steps")
@@ -142,6 +160,12 @@ fn Model.apply(edit self, step: Step) -> Bool {
         @day_of_month += 1
         @today = replace(edit @tomorrow, ModelDay {})
       }
+    }
+  }
+
+  for when in When.all {
+    for who in Paddler.all {
+      if @day(when).is_open and not @paddlers.has(who) { _ = @day(when).missed_some.add(who) }
     }
   }
 
@@ -260,7 +284,10 @@ test "each person is shown what a plain model of the rules says" (steps: [Step; 
   for step in opening + steps {
     if step is :gather(when) {
       for who in model.paddlers.filter(it => not model.day(when).answered.has(it)) {
-        take_step(edit real, edit model, :answer(who, when, :bold))
+        nerve = Nerve.all.first_where(it => model.may_give(who, when, limits_for(it)))
+          else panic("they can answer as they did before")
+
+        take_step(edit real, edit model, :answer(who, when, nerve))
       }
 
       take_step(edit real, edit model, :open(when))

@@ -87,14 +87,15 @@ export mutation open(user: User, edit db: State, edit tx: Tx, trip_id: Text, dat
   }
 
   if day.is_open { return }
+  if day.counted.is_empty() { day.regulars = paddlers }
   day.counted = day.counted + paddlers.filter(id => not day.counted.has(id))
   day.is_open = true
   db.days.put((trip_id, date), day)
 }
 
 // Closes the trip's lists when someone joins. If only the newcomer answered, the guide would know
-// that whatever then went from a list was their doing.
-pub fn ask_again(edit db: State, trip_id: Str, now: Moment) {
+// that whatever then went from a list was their doing. `others` were on the trip already.
+pub fn ask_again(edit db: State, trip_id: Str, others: [Text], now: Moment) {
   keys = db.days.keys_in(:under(trip_id))
   for done, key in keys {
     // The days so far are closed, and no other has changed.
@@ -104,15 +105,17 @@ pub fn ask_again(edit db: State, trip_id: Str, now: Moment) {
           and was is some(earlier)
           and earlier.is_open
           and now < earlier.ends {
-        identical(db.days.row(any_key), some(Day { ..earlier, is_open: false, answered: [] }))
+        identical(db.days.row(any_key), some(closed(earlier, others)))
       } else {
         identical(db.days.row(any_key), was)
       }
     }
 
     day = db.days.get(key) else continue
-    if day.is_open and now < day.ends {
-      db.days.put(key, Day { ..day, is_open: false, answered: [] })
-    }
+    if day.is_open and now < day.ends { db.days.put(key, closed(day, others)) }
   }
+}
+
+fn closed(day: Day, paddlers: [Text]) -> Day {
+  Day { ..day, is_open: false, answered: [], regulars: day.regulars.filter(id => paddlers.has(id)) }
 }

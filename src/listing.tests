@@ -94,6 +94,24 @@ test "nor by replacing one of two paddlers, and seeing the list grow" {
   })
 }
 
+// Bo was away when the list shrank, and Cy is away when it would grow.
+test "nor by sending away each of the others in turn" {
+  play(() => {
+    (club, cy) = (Club.with_routes(), joined("Cy"))
+    club.open_list(bold, bold)
+    club.remove("Bo")
+    club.let_in(cy)
+    club.answer(cy, bold)
+    club.answer(club.ann, careful)
+    club.gil.send(Server.listing.open(club.trip, march(2)))
+    club.remove("Cy")
+    club.let_in(club.bo)
+    club.open_list(careful, bold)
+    _ = refusal(club.ann, Server.answers.send(club.trip, march(2), Edit.of(careful, bold)))
+    expect club.starts() == ["Harbor 8 9"]
+  })
+}
+
 test "the guide is told when a leaver's limits still count" with test_tabs {
   play(() => {
     club = Club.with_list(cy: bold)

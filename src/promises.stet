@@ -20,6 +20,13 @@ pub spec fn saved_limits(db: State, trip_id: Str, date: Date, paddler_id: Str) -
   stored.read(private_rows.read_as(paddler_id))?.limits
 }
 
+// None of the three is higher than it was.
+pub spec fn is_within(limits: Limits, earlier: Limits) -> Bool {
+  limits.wind <= earlier.wind
+    and limits.from_shore <= earlier.from_shore
+    and limits.afloat <= earlier.afloat
+}
+
 // The guide has opened the day's list, and each of at least two paddlers has answered for it.
 pub spec fn has_list(db: State, trip_id: Str, trip: Trip, date: Date) -> Bool {
   db.days.row((trip_id, date)) is some(day)

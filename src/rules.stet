@@ -79,6 +79,15 @@ pub State is saved_state.Stored {
     )
     proved require kept_list
 
+    kept_regulars = tx.keeps_rule(
+      "a day's regulars were on the trip for the whole of each list",
+      days.all_changes(
+        before.days,
+        (key, was, now) => may_change_regulars(before.trips.get(key.0), was, now),
+      ),
+    )
+    proved require kept_regulars
+
     kept_newcomers = tx.keeps_rule(
       "a newcomer closes every list of a day that isn't over",
       trips.all_changes(before.trips, (id, was, now) => {
@@ -192,5 +201,17 @@ fn may_change_list(trip: Trip?, was: Day?, now: Day?) -> Bool {
       and earlier.counted.all(id => later.counted.has(id))
     (true, false) => later.answered.is_empty() and later.counted == earlier.counted
     else => later.counted == earlier.counted
+  }
+}
+
+// Someone who was away for part of a list couldn't have caused what happened to it then.
+fn may_change_regulars(trip_before: Trip?, was: Day?, now: Day?) -> Bool {
+  later = now else return true
+  earlier = was else return later.regulars.is_empty()
+  match (earlier.is_open, later.is_open) {
+    (false, true) if earlier.counted.is_empty() => later.regulars == later.counted
+    (true, false) => trip_before is some(trip)
+      and later.regulars.all(id => earlier.regulars.has(id) and trip.paddlers.has(id))
+    else => later.regulars == earlier.regulars
   }
 }

@@ -61,6 +61,9 @@ pub data Day {
 
   // Everyone whose limits have ever gone into that list, even if they've since left the trip.
   counted: List<Text> = [],
+
+  // Those who were counted when it was first opened, less any who were off the trip when it closed.
+  regulars: List<Text> = [],
   plan: Plan? = none,
 }
 
@@ -69,6 +72,12 @@ pub fn Day.has_list_for(self, trip: Trip) -> Bool {
   @is_open
     and trip.paddlers.size >= min_paddlers
     and trip.paddlers.all(id => @answered.has(id) and @counted.has(id))
+}
+
+// If the list grows, someone who was counted has grown bolder, and so was the cautious one. This is
+// whether there are two who have been here for every list, and could now do that unseen.
+pub fn Day.hides_bolder_limits(self, trip: Trip) -> Bool {
+  trip.paddlers.count(id => @regulars.has(id) and @answered.has(id)) >= min_paddlers
 }
 
 pub data DayIndexes { ends: store.Due }

@@ -44,7 +44,8 @@ fn may_save_day(user_id: Str, day: Day) -> Bool {
 }
 
 fn open_day() -> Day {
-  Day { ..sample_day(), answered: ["ann", "bo"], counted: ["ann", "bo"], is_open: true }
+  both: List<Text> = ["ann", "bo"]
+  Day { ..sample_day(), answered: both, counted: both, regulars: both, is_open: true }
 }
 
 fn may_change_day(user_id: Str, was: Day, now: Day) -> Bool {
@@ -170,6 +171,20 @@ test "whose limits count changes only after everyone has answered afresh" {
     Day { ..open, answered: ["ann"] },
   )
   expect not may_change_day("gil", Day { ..closed, counted: ["ann", "bo", "cy"] }, open)
+}
+
+test "a day's regulars were on the trip for the whole of each list" {
+  (open, ready) = (open_day(), Day { ..sample_day(), answered: ["ann", "bo"] })
+  expect may_change_day("gil", ready, open)
+  expect not may_change_day("gil", ready, Day { ..open, regulars: ["ann", "bo", "cy"] })
+  expect not may_change_day("gil", open, Day { ..open, regulars: ["ann", "bo", "cy"] })
+  asked_again = Day { ..ready, counted: ["ann"], regulars: ["ann"] }
+  expect may_change_day("gil", asked_again, Day { ..open, regulars: ["ann"] })
+  expect not may_change_day("gil", asked_again, open)
+  (with_leaver, closed) =
+    (Day { ..open, regulars: ["ann", "bo", "cy"] }, Day { ..open, is_open: false, answered: [] })
+  expect may_change_day("gil", with_leaver, closed)
+  expect not may_change_day("gil", with_leaver, Day { ..closed, regulars: ["ann", "bo", "cy"] })
 }
 
 // Cy joins while the list is open, and the change leaves the day like this.

@@ -117,10 +117,10 @@ fn Sleuth.watch(edit self, action: Action) {
   @action_count += 1
 }
 
-// Those who haven't answered try these, or else are careful, and the guide opens the list.
-fn Sleuth.gather(edit self, nerves: [Nerve]) {
+// Those who haven't answered are bold if they may be, apart from one, and the guide opens the list.
+fn Sleuth.gather(edit self, cautious: Paddler) {
   for who in Paddler.all {
-    for nerve in [nerves[Int(who)], :careful] {
+    for nerve in [if who == cautious { Nerve.careful } else { :bold }, :careful] {
       if @real.shown().paddlers.any(it => it.id == who.name and not it.has_answered) {
         @watch(:answer(who, nerve))
       }
@@ -134,23 +134,22 @@ fn Sleuth.is_sure_of(self, who: Paddler) -> Bool {
   any moment in 0..@action_count { not @worlds.any(world => world.alibis.has((who, moment))) }
 }
 
-// People come and go, and then everyone answers.
-data Round { changes: [Action; 2], newcomer: Paddler, leaver: Paddler, nerves: [Nerve; 4] }
+// One comes and one goes, and then the rest answer. Wholly random actions seldom reopen a list.
+data Round { newcomer: Paddler, aside: Action, leaver: Paddler, cautious: Paddler }
 
-test "the guide is never sure that any one paddler was cautious" (
-  first: [Nerve; 4],
-  rounds: [Round; 2],
-) {
+test "the guide is never sure that any one paddler was cautious" (rounds: [Round; 2]) {
   set_time_limit(5m)
   var guide = Sleuth { real: World(), worlds: [World()] }
   for who in [Paddler.ann, :bo] { guide.watch(:join(who)) }
-  guide.gather(first)
+  guide.gather(each(Paddler.ann, Paddler.cy))
+  answers_early = each(false, true)
   for round in rounds {
     guide.watch(:join(round.newcomer))
-    guide.watch(round.changes[0])
+    if answers_early { guide.watch(:answer(:ann, :bold)) }
+    guide.watch(round.aside)
     guide.watch(:remove(round.leaver))
-    guide.gather(round.nerves)
-    guide.watch(round.changes[1])
+    guide.gather(round.cautious)
+    for who in Paddler.all { guide.watch(:answer(who, :bold)) }
   }
 
   expect Paddler.all.filter(who => guide.is_sure_of(who)) == []
