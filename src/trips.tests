@@ -39,6 +39,14 @@ test "a trip needs a real time zone" with scenarios {
   })
 }
 
+// Each of some 600 names is searched for it, which takes long if it has accents.
+test "a search for a time zone can't be much longer than any zone's name" with scenarios {
+  play(() => {
+    typed = "é".repeat(10_000)
+    expect joined("Mal").post("/_calls/trips/zones", "\{\"typed\":\"{typed}\"}").status() == 400
+  })
+}
+
 test "nobody else can tell that a trip exists, not even an admin" with scenarios {
   play(() => {
     id = joined("Gil").send(Server.trips.start("Skye", "UTC"))
