@@ -31,8 +31,11 @@ export query summary(user: User, db: State, trip_id: Text) -> TripSummary {
   summarize(db, access.member(db, user, trip_id))
 }
 
+// Every zone's name is searched for this, so a long one would hold up other people's calls.
+pub type ZoneSearch = Text where it.size <= 60
+
 // Suggests time zones for what has been typed so far.
-export query zones(_user: User, typed: Text) -> List<Text> {
+export query zones(_user: User, typed: ZoneSearch) -> List<Text> {
   words = typed.replace(" ", "_")
   var found = tzdata.names().filter(name => text_search.contains(name, words))
   found.truncate(20)

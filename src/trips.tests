@@ -1,6 +1,6 @@
 import calls { Seen }
 import test_tabs { css, open_blank_tab }
-import server/scenarios { anonymous, TestClient }
+import server/scenarios { anonymous, TestClient, wait }
 import ./account { joined, sign_in_by_form, signed_in }
 import ./agenda
 import ./answers
@@ -44,6 +44,19 @@ test "a search for a time zone can't be much longer than any zone's name" with s
   play(() => {
     typed = "é".repeat(10_000)
     expect joined("Mal").post("/_calls/trips/zones", "\{\"typed\":\"{typed}\"}").status() == 400
+  })
+}
+
+test "the form finds a zone, and finds none for a long paste" with scenarios, test_tabs {
+  play(() => {
+    tab = joined("Gil").open_tab("/")
+    tab.click("Start a trip")
+    tab.type("Time zone where you'll paddle", "é".repeat(100))
+    wait(1s)
+    expect tab.count(css("[role=option]")) == 0
+    tab.type("Time zone where you'll paddle", "vancou")
+    wait(1s)
+    expect tab.texts(css("[role=option]")) == ["America/Vancouver"]
   })
 }
 

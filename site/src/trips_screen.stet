@@ -47,7 +47,7 @@ view TripCard(entry: Agenda) {
 
 view NewTripDialog(on.close) {
   var typed = ""
-  live zones = Server.trips.zones(@typed)
+  live zones = Server.trips.zones(@typed.first_bytes(60))
 
   <dialog.Dialog aria-label="New trip" on.close={on.close()}>
     <form
