@@ -7,7 +7,7 @@ import ../share/paddling { Limits }
 import ./access
 import ./calendar
 import ./promises
-import ./state { Answer, State }
+import ./state { Answer, Day, State }
 
 // The edit begins from none for a first answer. It's an Edit so that bolder limits which arrive
 // late can't replace more careful ones.
@@ -29,6 +29,23 @@ export mutation send(
       and saved.answered.has(user.id)
       and db.days.differs_only_at(old db.days, (trip_id, date))
   }
+
+  // It leaves no other trace of what was said, or of a change of mind, for a reply to give away.
+  claim if succeeds and old db.days.row((trip_id, date)) is some(was) {
+    answered = if was.answered.has(user.id) { was.answered } else { was.answered + [user.id] }
+    db.days.row((trip_id, date)) is some(saved)
+      and saved.answered == answered
+      and saved == Day { ..was, answered: saved.answered }
+  }
+
+  claim if succeeds and old db.days.row((trip_id, date)) is none {
+    db.days.row((trip_id, date)) is some(saved)
+      and saved.answered == [user.id]
+      and saved == Day { ends: saved.ends, forecast: saved.forecast, answered: saved.answered }
+      and (every wind in saved.forecast { wind is none })
+  }
+
+  claim identical(db, State { ..old db, days: db.days, limits: db.limits })
 
   // Counted limits allow nothing new, unless either of two regulars could be the cause.
   claim if succeeds

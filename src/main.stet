@@ -22,9 +22,12 @@ import ./privacy  // so that its claims are proved
 import ./routes
 import ./state { database }
 
-// No other code can look inside anyone's saved limits, though `==` could confirm a guess at them.
+// No other code can look inside anyone's saved limits.
 claim never uses private_rows.read_as except [access.own_limits, access.suitable_starts]
 claim never uses private_rows.Private.read_for_index
+
+// Nor can it make up a row, either to save it or to confirm a guess with `==`.
+claim never uses private_rows.Private.new except [answers.send]
 
 // No other export reads limits. Before you list one, add it to `Call` in privacy.stet.
 claim never uses private_rows.read_as except [
