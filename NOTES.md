@@ -1,15 +1,32 @@
 # Notes
 
 ## Open questions
+- **Should a guide be able to read a paddler's limits by using a second account?** Today they can.
+  They join their own trip, answer with the highest limits, remove all but one other paddler, and
+  open the list, which then shows that paddler's exact limits. The paddler needn't answer again,
+  and their form says that the guide can't tell two paddlers apart. It would be harder if accounts
+  were by invitation only (share/joining.stet), or if paddlers had to approve the group that they're
+  counted in. Neither stops a guide whom the others help. Please decide before a release.
 - **How much may the list itself give away?** A guide who tries many routes and forecasts can work
   out the group's tightest limits, though not whose they are. Any list of suitable routes allows
   that, so it's accepted, and the form tells paddlers.
 - **Are two paddlers enough to hide among?** The guide can't tell two apart, but each can work out
   that a limit which isn't theirs is the other's. Two are allowed, and their form warns them.
 - **Can one day be compared with the next?** If the list grows the day after someone leaves, the
-  guide may guess why. Everyone answers afresh each day, so it stays a guess.
+  guide may guess why. They can also collect answers for today and tomorrow, and remove someone
+  between opening the two lists. Everyone answers afresh each day, so it stays a guess, but a good
+  one. Counting everyone who has answered would stop that, and hold the group to a leaver's limits.
 - **Does answering again hide a newcomer?** Only in that anyone could have changed their mind. Most
   will send what they sent before, so if the list shrinks, the guide may well guess why.
+- **Is it right to refuse bolder limits after the group changes?** It's rare (see Other rules), but
+  a paddler can then be held to a mistaken answer for the day. The alternative is to let the guide
+  be sure who was cautious.
+- **How much may one account store?** Anyone can make an account, and there's no limit on trips. One
+  account added 100 MB in a minute, and a full server refuses everyone's answers. A limit on trips
+  would slow that, but only accounts by invitation would stop it.
+- **What should an open screen do at midnight?** Tomorrow moves on a day, and a form that's half
+  filled in starts over for the new date. So a late change of mind could go to the wrong day, though
+  the date is in the heading. The screen could stay with its date instead.
 - **Can someone sit a day out?** Not without leaving the trip. A way to step aside would invite the
   cautious to do so, in front of everyone.
 - **Does a stop ashore count as time afloat?** The spec has only legs, so every leg counts.

@@ -1,5 +1,6 @@
-// Proves that no reply tells who was cautious. Each public function makes the same call on two
-// versions of the saved data, and claims that the replies are the same. Nothing calls this code.
+// Proves that no single reply tells who was cautious. Each public function makes the same call on
+// two versions of the saved data, and claims that the replies are the same. Nothing calls this
+// code.
 import calls { Edit, Seen }
 import time { Date }
 import server/backend { Now, Tx, User }
