@@ -62,6 +62,7 @@ data ModelDay {
   counted: Set<Paddler> = Set(),
   first_list: List<Paddler>? = none,
   missed_some: Set<Paddler> = Set(),  // Who has been off the trip while the list was open.
+  company: Map<Paddler, List<Paddler>> = Map(),  // Who was on the trip when each last answered.
   is_open: Bool = false,
   plan: (Slot, Hour)? = none,
 }
@@ -137,6 +138,7 @@ fn Model.apply(edit self, step: Step) -> Bool {
       if not @paddlers.has(who) { return false }
       if not @may_give(who, when, limits_for(nerve)) { return false }
       @day(when).limits[who] = limits_for(nerve)
+      @day(when).company[who] = copy @paddlers
       _ = @day(when).answered.add(who)
     }
     :open(when) => {
@@ -265,6 +267,16 @@ fn compare(real: Real, model: Model, when: When) {
   }
 }
 
+// This doesn't depend on when the model asks anyone again.
+fn check_company(real: Real, model: Model, when: When) {
+  if get(backend.fake_user("gil"), real.db, real.now, real.trip, when).listing is none { return }
+  day = real.db.days.get((real.trip, model.date(when))) else panic("it has a list")
+  for who in model.paddlers {
+    company = model.day(when).company.get(who) else panic("there's no list until they answer")
+    expect company.filter(it => not day.counted.has(it.name)) == []
+  }
+}
+
 // Most histories would never reach a list or a plan without this.
 const opening: List<Step> = [
   :join(:ann),
@@ -278,10 +290,21 @@ const opening: List<Step> = [
   :choose(:tomorrow, 1, 14),
 ]
 
+// Nor would they often lose a paddler from a day that has answers, and hasn't counted them.
+const before_any_list: List<Step> = [
+  :join(:ann),
+  :join(:bo),
+  :join(:cy),
+  :join(:di),
+  :answer(:ann, :today, :careful),
+  :answer(:ann, :tomorrow, :careful),
+  :answer(:bo, :tomorrow, :bold),
+]
+
 test "each person is shown what a plain model of the rules says" (steps: [Step; 24]) {
   set_time_limit(5m)
   var real = Real(), model = Model {}
-  for step in opening + steps {
+  for step in each(opening, before_any_list) + steps {
     if step is :gather(when) {
       for who in model.paddlers.filter(it => not model.day(when).answered.has(it)) {
         nerve = Nerve.all.first_where(it => model.may_give(who, when, limits_for(it)))
@@ -295,6 +318,9 @@ test "each person is shown what a plain model of the rules says" (steps: [Step; 
       take_step(edit real, edit model, step)
     }
 
-    for when in When.all { compare(real, model, when) }
+    for when in When.all {
+      compare(real, model, when)
+      check_company(real, model, when)
+    }
   }
 }

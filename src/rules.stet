@@ -96,6 +96,14 @@ pub State is saved_state.Stored {
     )
     proved require kept_newcomers
 
+    // Opening a list counts all who are on the trip. So with this, it counts all who were there
+    // when any of them last answered.
+    kept_company = tx.keeps_rule(
+      "answers stand only while all who were on the trip are still on it, or are counted",
+      trips.all_changes(before.trips, (id, was, now) => after.keeps_company(id, time, was, now)),
+    )
+    proved require kept_company
+
     kept_until_over = tx.keeps_rule(
       "a day and its limits stay until it's over, or its trip is deleted",
       days.all_changes(before.days, (key, was, now) => {
@@ -160,6 +168,16 @@ fn has_newcomer(was: Trip?, now: Trip?) -> Bool {
 
 fn State.has_open_list(self, trip_id: Str, time: Moment) -> Bool {
   @days.all().under(trip_id).values().any(day => day.is_open and time < day.ends)
+}
+
+fn State.keeps_company(self, trip_id: Str, time: Moment, was: Trip?, now: Trip?) -> Bool {
+  earlier = was else return true
+  later = now else return true
+  @days.all().under(trip_id).values().all(day => {
+    day.ends <= time
+      or day.answered.is_empty()
+      or earlier.paddlers.all(id => later.paddlers.has(id) or day.counted.has(id))
+  })
 }
 
 // Whether this leaves alone all that's for the guide to decide. Removing a day has its own rule.

@@ -204,6 +204,25 @@ test "a newcomer closes every list of a day that isn't over" {
   expect not may_join(open_day())
 }
 
+// Bo goes, and the change leaves the day as it was.
+fn may_drop_bo(user_id: Str, day: Day, after_hours: Int = 0) -> Bool {
+  var before = sample_state()
+  var tx = saved_state.fake_tx(user_id, Moment.epoch() + 1h * after_hours)
+  before.days.put(("skye", date), day)
+  var after = copy before
+  after.trips.put("skye", sample_trip().without("bo"))
+  saved_state.run_rules(before, after, edit tx)
+  tx.broken_rule is none
+}
+
+test "answers stand only while all who were on the trip are still on it, or are counted" {
+  (user_id, answered) = (each("gil", "bo"), Day { ..sample_day(), answered: ["ann"] })
+  expect may_drop_bo(user_id, sample_day()) and may_drop_bo(user_id, open_day())
+  expect not may_drop_bo(user_id, answered)
+  expect not may_drop_bo(user_id, Day { ..answered, counted: ["ann", "cy"] })
+  expect may_drop_bo(user_id, answered, after_hours: 24)
+}
+
 test "a day and its limits stay until it's over, or its trip is deleted" {
   expect not is_allowed(each("gil", "bo", ""), db => delete_day(edit db))
   expect not is_allowed(each("gil", "bo", ""), db => db.limits.remove(("skye", date, "bo")))
