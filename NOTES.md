@@ -1,12 +1,6 @@
 # Notes
 
 ## Open questions
-- **Should a guide be able to read a paddler's limits by using a second account?** Today they can.
-  They join their own trip, answer with the highest limits, remove all but one other paddler, and
-  open the list, which then shows that paddler's exact limits. The paddler needn't answer again,
-  and their form says that the guide can't tell two paddlers apart. It would be harder if accounts
-  were by invitation only (share/joining.stet), or if paddlers had to approve the group that they're
-  counted in. Neither stops a guide whom the others help. Please decide before a release.
 - **How much may the list itself give away?** A guide who tries many routes and forecasts can work
   out the group's tightest limits, though not whose they are. Any list of suitable routes allows
   that, so it's accepted, and the form tells paddlers.
@@ -45,8 +39,12 @@ Privacy:
 - Nobody sees another paddler's limits, or is told whose limit, or which, ruled a route out.
 - Nobody gives or changes limits for someone else.
 - There's no list until every paddler has answered, and there are at least two of them.
-- Taking someone off the trip doesn't change a day's list: once limits have been counted, they
+- While a paddler is on the trip, a day's list counts everyone who was on it when they last
+  answered for that day. So when someone leaves or is removed, answered or not, everyone answers
+  again for each day that hasn't counted that paddler.
+- Their going doesn't change a day that has counted them: once limits have been counted, they
   count until that day is over. If only one paddler is left, there's no list at all.
+- Whether a paddler is asked again never depends on what anyone answered.
 - If someone joins after a list was opened, it closes and everyone answers again, so the guide
   never has a before and an after that only the newcomer could explain.
 - A list never grows in a way that only one paddler could explain, since that would show that they
@@ -72,6 +70,10 @@ Safety:
 - Paddlers can change their limits until the day is over, and nobody is told who did. Once counted,
   a limit can be raised only while two paddlers who are shown as having answered have been on the
   trip for the whole of each of that day's lists. It can always be kept or lowered.
+- When everyone is asked again, each form keeps its paddler's last answer, and the first screen
+  says that limits are needed, for today too. After a departure, the forms and the guide's waiting
+  card say that the group has changed, unless nobody had answered for that day.
+- The question before removing a paddler, or leaving, warns that everyone may have to answer again.
 - Removing a paddler replaces the invitation link, so that they can't come back with it.
 - A day's forecast, plan and limits are deleted when it ends.
 - A trip's time zone is chosen when it's started, and can't be changed.

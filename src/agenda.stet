@@ -50,7 +50,7 @@ fn progress(db: State, member: Member, when: When, now: Moment) -> Progress {
   day = calendar.day(db, member, date)
 
   // Nobody is chased about today unless the group is planning it.
-  is_asked = when is :tomorrow or not day.answered.is_empty() or not day.counted.is_empty()
+  is_asked = when is :tomorrow or day.was_answered()
   Progress {
     plan: plans.of_day(db, member, date),
     answer_count: member.trip.paddlers.count(id => day.answered.has(id)),

@@ -20,8 +20,9 @@ pub data DayView {
   forecast: Forecast,
   paddlers: List<Answerer>,
   own_answer: OwnAnswer?,  // The guide has none.
-  is_asked_again: Bool,
-  listing: Listing?,  // Only the guide has one.
+  is_asked_again: Bool,    // A newcomer has closed the list.
+  has_shrunk: Bool,        // Everyone is asked again because someone has left.
+  listing: Listing?,       // Only the guide has one.
   plan: PlanView?,
 }
 
@@ -63,6 +64,7 @@ export query get(user: User, db: State, now: Now, trip_id: Text, when: When) -> 
     }),
     own_answer: own_answer(db, member, date, day),
     is_asked_again: not day.is_open and not day.counted.is_empty(),
+    has_shrunk: day.has_shrunk,
     listing: listing.of_day(db, member, date, now),
     plan: plans.of_day(db, member, date),
   }

@@ -64,6 +64,7 @@ data ModelDay {
   missed_some: Set<Paddler> = Set(),  // Who has been off the trip while the list was open.
   company: Map<Paddler, List<Paddler>> = Map(),  // Who was on the trip when each last answered.
   is_open: Bool = false,
+  has_shrunk: Bool = false,
   plan: (Slot, Hour)? = none,
 }
 
@@ -133,6 +134,12 @@ fn Model.apply(edit self, step: Step) -> Bool {
     :leave(who) | :remove(who) => {
       if not @paddlers.has(who) { return false }
       @paddlers.retain(it => it != who)
+      for when in When.all {
+        edit day = @day(when)
+        if day.counted.has(who) { continue }
+        day.answered = Set()
+        day.has_shrunk = not day.limits.is_empty()
+      }
     }
     :answer(who, when, nerve) => {
       if not @paddlers.has(who) { return false }
@@ -146,6 +153,7 @@ fn Model.apply(edit self, step: Step) -> Bool {
       for who in copy @paddlers { _ = @day(when).counted.add(who) }
       if @day(when).first_list is none { @day(when).first_list = copy @paddlers }
       @day(when).is_open = true
+      @day(when).has_shrunk = false
     }
     :gather(_) => panic("it's taken as several steps")
     :forecast(when, weather) => @day(when).forecast = forecast_for(weather)
@@ -196,7 +204,7 @@ fn Real.apply(edit self, step: Step, model: Model) {
   (trip, code) = (copy @trip, @db.trips.get(@trip)?.invitation else panic("it isn't deleted"))
   match step {
     :join(_) => _ = group.join(user, edit @db, edit tx, code)
-    :leave(_) => group.leave(user, edit @db, trip)
+    :leave(_) => group.leave(user, edit @db, edit tx, trip)
     :remove(who) => group.remove(user, edit @db, edit tx, trip, who.name)
     :answer(who, when, nerve) => {
       change = Edit.of(model.day(when).limits.get(who), limits_for(nerve))
@@ -248,6 +256,7 @@ fn compare(real: Real, model: Model, when: When) {
   expect guides.date == model.date(when) and guides.forecast == day.forecast
   expect guides.listing?.routes == if model.has_list(when) { some(listed) } else { none }
   expect guides.plan == plan and guides.own_answer is none
+  expect guides.has_shrunk == day.has_shrunk
   expect guides.paddlers.map(it => (it.id, it.has_answered))
     == model.paddlers.map(it => (Text(it.name), day.answered.has(it)))
 
@@ -263,7 +272,9 @@ fn compare(real: Real, model: Model, when: When) {
     expect theirs.own_answer?.limits == day.limits.get(who)
     expect theirs.own_answer?.is_sent == day.answered.has(who)
     entry = copy agenda.mine(user, real.db, real.now)[0]
-    expect (if when is :today { entry.today } else { entry.tomorrow }).plan == plan
+    progress = if when is :today { entry.today } else { entry.tomorrow }
+    is_asked = when is :tomorrow or not day.limits.is_empty()
+    expect progress.plan == plan and progress.awaits_me == (is_asked and not day.answered.has(who))
   }
 }
 

@@ -1,10 +1,16 @@
 // What becomes of everyone's answers when a paddler leaves or is removed.
+import calls { Seen }
+import tasks
 import test_tabs { css }
-import server/scenarios { TestClient }
+import server/scenarios { kill, start, TestClient }
+import ../share/paddling { Limits }
 import ./account { joined }
-import ./club { bold, careful, Club, march, refusal }
+import ./club { bold, careful, Club, march, refusal, wind_from }
+import ./group
+import ./itineraries
 import ./listing
 import ./main { play }
+import ./plans
 
 with scenarios
 
@@ -36,5 +42,116 @@ test "a paddler isn't counted in a smaller group than they answered for" with te
     club.answer(max, bold)
     club.gil.send(opening)
     expect club.starts() == ["Harbor 8 9"]
+  })
+}
+
+fn first_screen(person: TestClient) -> List<Text> {
+  person.open_tab("/").texts(css(".trip .status"))
+}
+
+test "a day that has counted the leaver stays as it was, and the other doesn't" with test_tabs {
+  play(() => {
+    club = Club.with_routes()
+    cy = newcomer(club, "Cy")
+    club.set_forecast(wind_from(13, [5, 5, 5]), when: :today)
+    for (paddler, limits) in [(club.ann, bold), (club.bo, bold), (cy, careful)] {
+      club.answer(paddler, limits, when: :today)
+      club.answer(paddler, limits)
+    }
+
+    club.gil.send(Server.listing.open(club.trip, march(1)))
+    saved = copy club.gil.send(Server.itineraries.list(club.trip))[0]
+    club.gil.send(Server.plans.choose(club.trip, march(1), Seen.of(saved), 14))
+    cy.send(Server.group.leave(club.trip))
+    expect club.starts(:today) == ["Harbor 13 14"]
+    expect club.gil.open_tab("/trips/{club.trip}").is_visible("0 of 2 in")
+    for paddler in [club.ann, club.bo] {
+      expect first_screen(paddler) == ["Today: Harbor at 14:00", "Tomorrow: your limits are needed"]
+    }
+  })
+}
+
+test "everyone is asked again even if the leaver never answered, and for today too" with test_tabs {
+  play(() => {
+    club = Club()
+    _ = newcomer(club, "Cy")
+    club.set_forecast(wind_from(8, [5]))
+    for paddler in [club.ann, club.bo] { club.answer(paddler, careful, when: :today) }
+    club.remove("Cy")
+    kill()
+    start([])
+    expect first_screen(club.ann)[0] == "Today: your limits are needed"
+    for person in [club.gil, club.ann] {
+      tab = person.open_tab("/trips/{club.trip}")
+      expect not tab.screen().contains("again") and not tab.screen().contains("has changed")
+      tab.click("Today")
+      expect tab.is_visible("0 of 2 in") and tab.has_text(css("main"), "The group has changed")
+    }
+
+    club.answer(club.ann, bold, when: :today)
+    expect club.day(club.ann, :today).own_answer?.limits == bold
+  })
+}
+
+test "while a list is closed, only a leaver who wasn't counted undoes the new answers" {
+  play(() => {
+    club = Club.with_routes()
+    cy = newcomer(club, "Cy")
+    club.answer(cy, Limits { ..bold, wind: 8 })
+    club.open_list(Limits { ..bold, from_shore: 400 }, bold)
+    di = newcomer(club, "Di")
+    club.answer(club.ann, Limits { ..bold, from_shore: 400 })
+    club.answer(di, Limits { ..bold, wind: 3 })
+    cy.send(Server.group.leave(club.trip))
+    expect club.day(club.gil).paddlers.map(it => it.has_answered) == [true, false, true]
+    di.send(Server.group.leave(club.trip))
+    expect club.day(club.gil).paddlers.map(it => it.has_answered) == [false, false]
+
+    // Ann rules out the crossing, and Cy the later starts. Di would have ruled out everything.
+    club.open_list(Limits { ..bold, from_shore: 400 }, bold)
+    expect club.starts() == ["Harbor 8"]
+  })
+}
+
+test "one who hadn't answered is told too, and so is a guide with one paddler left" with test_tabs {
+  play(() => {
+    club = Club()
+    club.answer(club.bo, bold)
+    club.remove("Bo")
+    for person in [club.gil, club.ann] {
+      expect person.open_tab("/trips/{club.trip}").has_text(css("main"), "The group has changed")
+    }
+  })
+}
+
+test "a paddler who leaves as the list is opened is either counted, or has everyone asked again" {
+  play(() => {
+    club = Club.with_routes()
+    cy = newcomer(club, "Cy")
+    club.answer(cy, careful)
+    for paddler in [club.ann, club.bo] { club.answer(paddler, bold) }
+    racing = [
+      cy.new_call(Server.group.leave(club.trip)),
+      club.gil.new_call(Server.listing.open(club.trip, march(2))),
+    ]
+
+    replies = simulate(only: [], () => tasks.map_index(2, i => racing[i].send()))
+    expect replies[0].status() == 200
+    if replies[1].status() == 200 {
+      expect club.starts() == ["Harbor 8 9"]
+    } else {
+      expect club.starts() is none and not club.day(club.gil).paddlers.any(it => it.has_answered)
+    }
+  })
+}
+
+test "the question before removing or leaving says what it may cost the others" with test_tabs {
+  play(() => {
+    club = Club()
+    for (person, button) in [(club.gil, "Remove Ann"), (club.ann, "Leave the trip")] {
+      tab = person.open_tab("/trips/{club.trip}/group")
+      tab.click(button)
+      expect tab.has_text(css("dialog"), "Everyone may have to answer again.")
+    }
   })
 }

@@ -48,20 +48,30 @@ export mutation join(user: User, edit db: State, edit tx: Tx, code: Text) -> Tex
   }
 
   db.trips.put(id, Trip { ..trip, paddlers: trip.paddlers + [user.id] })
-  listing.ask_again(edit db, id, trip.paddlers, tx.now)
+  listing.ask_again(edit db, id, trip.paddlers, :joined, tx.now)
   id
 }
 
-export mutation leave(user: User, edit db: State, trip_id: Text) {
-  paddler = access.paddler(db, user, trip_id)
-  db.trips.put(trip_id, paddler.trip.without(user.id))
+export mutation leave(user: User, edit db: State, edit tx: Tx, trip_id: Text) {
+  claim if succeeds {
+    promises.asks_again_without(old db, db, trip_id, user.id, tx.now)
+  }
+
+  trip = access.paddler(db, user, trip_id).trip
+  db.trips.put(trip_id, trip.without(user.id))
+  listing.ask_again(edit db, trip_id, trip.paddlers, :left(user.id), tx.now)
 }
 
 // The link is replaced too, or they could come straight back.
 export mutation remove(user: User, edit db: State, edit tx: Tx, trip_id: Text, paddler_id: Text) {
+  claim if succeeds {
+    promises.asks_again_without(old db, db, trip_id, paddler_id, tx.now)
+  }
+
   trip = access.guide(db, user, trip_id).trip
   if not trip.paddlers.has(paddler_id) { fail calls.not_found("They've already left the trip.") }
   db.trips.put(trip_id, Trip { ..trip.without(paddler_id), invitation: tx.new_id() })
+  listing.ask_again(edit db, trip_id, trip.paddlers, :left(paddler_id), tx.now)
 }
 
 export mutation replace_link(user: User, edit db: State, edit tx: Tx, trip_id: Text) {

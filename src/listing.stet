@@ -90,29 +90,52 @@ export mutation open(user: User, edit db: State, edit tx: Tx, trip_id: Text, dat
   if day.counted.is_empty() { day.regulars = paddlers }
   day.counted = day.counted + paddlers.filter(id => not day.counted.has(id))
   day.is_open = true
+  day.has_shrunk = false
   db.days.put((trip_id, date), day)
 }
 
-// Closes the trip's lists when someone joins. If only the newcomer answered, the guide would know
-// that whatever then went from a list was their doing. `others` were on the trip already.
-pub fn ask_again(edit db: State, trip_id: Str, others: [Text], now: Moment) {
+pub type GroupChange = joined | left(paddler_id: Text)
+
+// Has everyone answer again for each day that this change bears on. `paddlers` were on the trip
+// before it.
+pub fn ask_again(edit db: State, trip_id: Str, paddlers: [Text], change: GroupChange, now: Moment) {
+  claim if change is :left(id) { promises.asks_again_without(old db, db, trip_id, id, now) }
+
   keys = db.days.keys_in(:under(trip_id))
   for done, key in keys {
-    // The days so far are closed, and no other has changed.
+    // The days so far have been asked again, and no other has changed.
     invariant every any_key: (Text, Date) {
       was = (old db.days).row(any_key)
       if keys[..done].has(any_key)
           and was is some(earlier)
-          and earlier.is_open
-          and now < earlier.ends {
-        identical(db.days.row(any_key), some(closed(earlier, others)))
+          and now < earlier.ends
+          and asked_again(earlier, paddlers, change) is some(later) {
+        identical(db.days.row(any_key), some(later))
       } else {
         identical(db.days.row(any_key), was)
       }
     }
 
     day = db.days.get(key) else continue
-    if day.is_open and now < day.ends { db.days.put(key, closed(day, others)) }
+    if now < day.ends and asked_again(day, paddlers, change) is some(later) {
+      db.days.put(key, later)
+    }
+  }
+}
+
+// It's none if the day stays as it is.
+fn asked_again(day: Day, paddlers: [Text], change: GroupChange) -> Day? {
+  match change {
+    // If only the newcomer answered, whatever then went from the list would be their doing.
+    :joined if day.is_open => closed(day, paddlers)
+
+    // Otherwise the guide could whittle the group down to one paddler and an accomplice.
+    :left(id) if day.was_answered() and not day.counted.has(id) => Day {
+      ..day,
+      answered: [],
+      has_shrunk: true,
+    }
+    else => none
   }
 }
 

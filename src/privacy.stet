@@ -101,7 +101,7 @@ pub fn departure_changes_no_list(
   list = earlier.listing else return proof_only(true)
   _ = outcome(() => match departure {
     :removed(paddler_id) => group.remove(guide, edit db, edit tx, trip_id, paddler_id)
-    :left(paddler) => group.leave(paddler, edit db, trip_id)
+    :left(paddler) => group.leave(paddler, edit db, edit tx, trip_id)
   })
 
   :replied(later) =
@@ -314,7 +314,7 @@ proof fn same_after_departure(
   now: Moment,
 ) {
   require identical(db.routes, other.routes),
-    identical(db.days, other.days),
+    identical(db.days.row((member.trip_id, date)), other.days.row((member.trip_id, date))),
     identical(db.limits, other.limits)
   require member.is_guide(),
     again.is_guide(),

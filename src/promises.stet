@@ -65,6 +65,30 @@ pub spec fn suits_everyone(
     and (every id in day.counted { suits_paddler(db, trip_id, date, id, legs, start) })
 }
 
+// Everyone answers again for just those days of this trip that aren't over and haven't counted the
+// leaver, whatever anyone's limits are. Those are kept, and so is all else that was decided.
+pub spec fn asks_again_without(
+  before: State,
+  after: State,
+  trip_id: Str,
+  leaver_id: Str,
+  now: Moment,
+) -> Bool {
+  identical(after.limits, before.limits)
+    and (every key: (Text, Date) {
+      if key.0 == trip_id
+          and before.days.row(key) is some(was)
+          and now < was.ends
+          and not was.counted.has(leaver_id) {
+        after.days.row(key) is some(day)
+          and day.answered.is_empty()
+          and day == Day { ..was, answered: day.answered, has_shrunk: day.has_shrunk }
+      } else {
+        identical(after.days.row(key), before.days.row(key))
+      }
+    })
+}
+
 // It's the wind that the guide typed in for that day, and is blank if they haven't.
 pub spec fn shows_the_forecast(db: State, trip_id: Str, date: Date, shown: [Knots?]) -> Bool {
   day = db.days.row((trip_id, date)) else return every wind in shown { wind is none }

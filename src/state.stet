@@ -32,6 +32,9 @@ pub data Trip {
 pub fn Trip.includes(self, user_id: Str) -> Bool { @guide == user_id or @paddlers.has(user_id) }
 
 pub fn Trip.without(self, paddler_id: Str) -> Trip {
+  claim every id in @paddlers { result.paddlers.has(id) == (id != paddler_id) }
+  claim has_repeat(self) or not has_repeat(result)
+
   Trip { ..self, paddlers: @paddlers.filter(id => id != paddler_id) }
 }
 
@@ -65,6 +68,14 @@ pub data Day {
   // Those who were counted when it was first opened, less any who were off the trip when it closed.
   regulars: List<Text> = [],
   plan: Plan? = none,
+
+  // Whether everyone has been asked again because someone left. Opening the list clears it.
+  has_shrunk: Bool = false,
+}
+
+// Whether anyone has answered for this day, even if they've been asked again since.
+pub fn Day.was_answered(self) -> Bool {
+  not @answered.is_empty() or not @counted.is_empty() or @has_shrunk
 }
 
 // Whether the list is open, and takes account of everyone who is now on the trip.

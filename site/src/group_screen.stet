@@ -42,7 +42,7 @@ view GroupScreen(trip_id: Text) at "/trips/{trip_id}/group" in TripLayout {
 
 view PaddlerRow(trip: TripSummary, paddler: Paddler) {
   fn remove() {
-    detail = "The invitation link will be replaced, so that they can't come back with it."
+    detail = "Everyone may have to answer again. The invitation link will be replaced, so that they can't come back with it."
     if await dialog.confirm(
       "Remove {paddler.name}?",
       detail,
@@ -133,7 +133,8 @@ view SettingsCard(trip: TripSummary) {
 
 view LeaveCard(trip: TripSummary) {
   fn leave() {
-    detail = "You'll need a link from {trip.guide_name} to come back."
+    detail =
+      "Everyone may have to answer again. You'll need a link from {trip.guide_name} to come back."
     if await dialog.confirm("Leave {trip.name}?", detail, accept: "Leave", is_destructive: true) {
       await Server.group.leave(trip.id)
       router.replace("/")

@@ -13,7 +13,11 @@ pub view LimitsCard(trip_id: Str, day: DayView, answer: OwnAnswer) {
       <SentLimits limits={limits} on.change={@is_editing = true}/>
     } else {
       <h2 class="row"><Icon name={icons.lock}/>"What are you comfortable with?"</h2>
-      if day.is_asked_again and answer.limits is not none and not answer.is_sent {
+      if day.has_shrunk and not answer.is_sent {
+        <p class="alert">
+          "The group has changed, so everyone is asked again. Check who is still under Answers before you send your limits."
+        </p>
+      } else if day.is_asked_again and answer.limits is not none and not answer.is_sent {
         <p class="alert">
           "Someone has joined, so everyone is asked again. Look over your limits, and send them once more."
         </p>

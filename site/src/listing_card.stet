@@ -22,17 +22,22 @@ pub view ListingCard(trip_id: Str, day: DayView) {
   </div>
 }
 
+const group_has_shrunk = "The group has changed, so everyone who is left is asked again."
+
 view ClosedList(trip_id: Str, day: DayView) {
   waiting = day.paddlers.filter(it => not it.has_answered).map(it => it.name)
 
   if day.paddlers.size < 2 {
     <Empty title="It takes two paddlers">
       <p>"With only one, the list would show whose limits it had used."</p>
+      if day.has_shrunk { <p>{group_has_shrunk}</p> }
       <a class="button" href="/trips/{trip_id}/group">"Invite paddlers"</a>
     </Empty>
   } else if not waiting.is_empty() {
     <Empty title="Waiting for {locale.list(waiting)}">
-      if day.is_asked_again {
+      if day.has_shrunk {
+        <p>{group_has_shrunk}</p>
+      } else if day.is_asked_again {
         <p>
           "Someone has joined, so everyone is answering again. That way no change can be put down to the newcomer."
         </p>
