@@ -4,8 +4,6 @@
 - **How much may the list itself give away?** A guide who tries many routes and forecasts can work
   out the group's tightest limits, though not whose they are. Any list of suitable routes allows
   that, so it's accepted, and the form tells paddlers.
-- **Are two paddlers enough to hide among?** The guide can't tell two apart, but each can work out
-  that a limit which isn't theirs is the other's. Two are allowed, and their form warns them.
 - **Can one day be compared with the next?** If the list grows the day after someone leaves, the
   guide may guess why. They can also collect answers for today and tomorrow, and remove someone
   between opening the two lists. Everyone answers afresh each day, so it stays a guess, but a good
@@ -70,6 +68,10 @@ Safety:
 - Paddlers can change their limits until the day is over, and nobody is told who did. Once counted,
   a limit can be raised only while two paddlers who are shown as having answered have been on the
   trip for the whole of each of that day's lists. It can always be kept or lowered.
+- Anyone may make an account, and two paddlers are enough. With two, each is warned that the other,
+  who is named, could work out their limits, as could a guide whom the other helps. A lone paddler
+  is warned that they may be counted with just one other. "Who can see this?" tells every paddler
+  to check that they know everyone under Answers.
 - When everyone is asked again, each form keeps its paddler's last answer, and the first screen
   says that limits are needed, for today too. After a departure, the forms and the guide's waiting
   card say that the group has changed, unless nobody had answered for that day.

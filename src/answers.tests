@@ -108,8 +108,23 @@ test "a paddler is warned while there's only one other to hide among" with test_
   play(() => {
     club = Club()
     ann = club.ann.open_tab("/trips/{club.trip}")
-    expect ann.has_text(css(".alert"), "There are only two paddlers.")
+    expect ann.texts(css(".alert")) == [
+      "There are only two paddlers. Bo could work out your limits, and so could your guide if Bo helps.",
+    ]
+
+    expect club.bo.open_tab("/trips/{club.trip}").has_text(css(".alert"), "Ann could work out")
     club.let_in(joined("Cy"))
     expect becomes_true(3s, () => ann.count(css(".alert")) == 0)
+  })
+}
+
+test "a lone paddler is warned too, and each is told to check who else is there" with test_tabs {
+  play(() => {
+    club = Club()
+    club.remove("Bo")
+    ann = club.ann.open_tab("/trips/{club.trip}")
+    expect ann.has_text(css(".alert"), "You may be counted with just one other")
+    ann.click("Who can see this?")
+    expect ann.has_text(css("details"), "Check that you know everyone under Answers.")
   })
 }

@@ -10,7 +10,7 @@ import ./plans { PlanView }
 import ./promises
 import ./state { Day, State }
 
-pub data Answerer { key id: Text, name: Text, has_answered: Bool }
+pub data Answerer { key id: Text, name: Text, is_me: Bool, has_answered: Bool }
 
 // `day_before` is what they gave for the previous day, which the form offers as a starting point.
 pub data OwnAnswer { limits: Limits?, is_sent: Bool, day_before: Limits? }
@@ -60,7 +60,7 @@ export query get(user: User, db: State, now: Now, trip_id: Text, when: When) -> 
     date,
     forecast: day.forecast,
     paddlers: member.trip.paddlers.map(id => {
-      Answerer { id, name: account.name_of(db, id), has_answered: day.answered.has(id) }
+      Answerer { id, name: account.name_of(db, id), is_me: id == user.id, has_answered: day.answered.has(id) }
     }),
     own_answer: own_answer(db, member, date, day),
     is_asked_again: not day.is_open and not day.counted.is_empty(),

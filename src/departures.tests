@@ -36,6 +36,7 @@ test "a paddler isn't counted in a smaller group than they answered for" with te
     expect gil.is_visible("0 of 2 in") and gil.has_text(css(".empty"), "The group has changed")
     expect ["10 kn", "400 m", "2 h"].all(choice => ann.is_checked(choice))
     expect ann.has_text(css("main"), "The group has changed")
+    expect ann.has_text(css(".alert.warning"), "Max could work out your limits")
 
     ann.click("Send my limits")
     expect refusal(club.gil, opening) == "Not everyone has answered yet."

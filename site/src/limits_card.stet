@@ -1,7 +1,7 @@
 // Where a paddler gives their limits for a day, and can see or change them afterwards.
 import icons { Icon }
 import ../../share/paddling { Limits }
-import ../../src/days { DayView, OwnAnswer }
+import ../../src/days { Answerer, DayView, OwnAnswer }
 import ./limits_form { LimitsForm }
 import ./wording
 
@@ -24,11 +24,7 @@ pub view LimitsCard(trip_id: Str, day: DayView, answer: OwnAnswer) {
       }
       <LimitsForm trip_id={trip_id} date={day.date} answer={answer} on.close={@is_editing = false}/>
     }
-    if day.paddlers.size == 2 {
-      <p class="alert warning">
-        "There are only two paddlers. Your guide can't tell you apart, but if a route is ruled out, the other paddler may guess that it was by you."
-      </p>
-    }
+    <SmallGroupWarning others={day.paddlers.filter(it => not it.is_me)}/>
     <HowItsPrivate/>
   </div>
 }
@@ -60,13 +56,28 @@ view SentLimits(limits: Limits, on.change) {
   </div>
 }
 
+view SmallGroupWarning(others: [Answerer]) {
+  if others.is_empty() {
+    <p class="alert warning">
+      "You're the only paddler on the trip. You may be counted with just one other, who could work out your limits, as could a guide whom they help."
+    </p>
+  } else if others is [other] {
+    <p class="alert warning">
+      "There are only two paddlers. {other.name} could work out your limits, and so could your guide if {other.name} helps."
+    </p>
+  }
+}
+
 view HowItsPrivate() {
   <details>
     <summary>"Who can see this?"</summary>
     <div class="stack muted">
       <p>"Only you. The others see that you've answered, and nothing about what you said."</p>
       <p>
-        "Once everyone has answered, your guide sees the routes and start times that suit the whole group. From those they can work out roughly where the group's limits lie, but not whose they are."
+        "Once everyone has answered, your guide sees the routes and start times that suit the whole group. From those they can work out roughly where the group's limits lie, but they aren't told whose they are."
+      </p>
+      <p>
+        "Check that you know everyone under Answers. If the others all helped your guide, or were your guide under another name, your limits could be worked out."
       </p>
     </div>
   </details>
