@@ -2,7 +2,8 @@
 import test_tabs { BrowserTab, css }
 import server/scenarios { wait }
 import ../share/paddling { Limits }
-import ./club { Club }
+import ./calendar { When }
+import ./club { careful, Club, wind_from }
 import ./main { play }
 
 with scenarios
@@ -27,5 +28,79 @@ test "second thoughts that are begun before midnight go to the day they were for
     ann.click("Send my limits")
     expect club.day(club.ann, :today).own_answer?.limits == Limits { ..given, wind: 10 }
     expect club.day(club.ann, :tomorrow).own_answer?.limits is none
+  })
+}
+
+type Form = limits | forecast
+type Night = watched | in_a_pocket | out_of_signal | two_in_a_pocket
+
+fn begin(tab: BrowserTab, form: Form) {
+  if form is :limits { return tab.click("10 kn") }
+  tab.click("Enter forecast")
+  tab.type("08:00", "7")
+}
+
+fn is_begun(tab: BrowserTab, form: Form) -> Bool {
+  if form is :limits { return tab.is_checked("10 kn") }
+  tab.is_visible("Save forecast") and tab.value("08:00") == "7"
+}
+
+fn finish(tab: BrowserTab, form: Form) {
+  if form is :forecast { return tab.click("Save forecast") }
+  for target in ["400 m", "2 h", "Send my limits"] { tab.click(target) }
+}
+
+// The days of March, out of today and tomorrow, for which that entry has been saved.
+fn saved_for(club: Club) -> List<Int> {
+  When.all
+    .map(when => club.day(club.ann, when))
+    .filter(day => day.own_answer?.limits == careful or day.forecast == wind_from(8, [7]))
+    .map(day => Int(day.date.day))
+}
+
+fn pass(tab: BrowserTab, night: Night) {
+  match night {
+    :watched => wait(2m)
+    :in_a_pocket | :two_in_a_pocket => {
+      tab.hide()
+      wait(if night is :in_a_pocket { 7h } else { 31h })
+      tab.show()
+    }
+    :out_of_signal => {
+      tab.set_network(:offline)
+      wait(2m)
+      tab.set_network(:ok)
+    }
+  }
+
+  wait(30s)
+}
+
+test "an entry stays with its date for as long as that lasts, and goes to no other" with test_tabs {
+  set_time_limit(5m)
+  (form, when, night) = (each(Form.all), each(When.all), each(Night.all))
+  play(() => {
+    club = Club()
+    wait(until_five_to_midnight + 4m)
+    person = if form is :limits { club.ann } else { club.gil }
+    tab = person.open_tab("/trips/{club.trip}")
+    if when is :today { tab.click("Today") }
+    begin(tab, form)
+    pass(tab, night)
+
+    (begun_for, today) = (1 + Int(when), if night is :two_in_a_pocket { 3 } else { 2 })
+    expect shown_day(tab).starts_with("Today") and shown_day(tab).ends_with("March {today}, 2027")
+    expect is_begun(tab, form) == (begun_for == today) and saved_for(club) == []
+    if begun_for == today {
+      finish(tab, form)
+      expect saved_for(club) == [begun_for]
+    }
+
+    // Tomorrow is a press away, with nothing entered, and it's where a new screen starts.
+    tab.click("Tomorrow")
+    for screen in [tab, person.open_tab("/trips/{club.trip}")] {
+      expect shown_day(screen).starts_with("Tomorrow") and not is_begun(screen, form)
+      expect shown_day(screen).ends_with("March {today + 1}, 2027")
+    }
   })
 }
