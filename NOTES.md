@@ -16,9 +16,6 @@
 - **How much may one account store?** Anyone can make an account, and there's no limit on trips. One
   account added 100 MB in a minute, and a full server refuses everyone's answers. A limit on trips
   would slow that, but only accounts by invitation would stop it.
-- **What should an open screen do at midnight?** Tomorrow moves on a day, and a form that's half
-  filled in starts over for the new date. So a late change of mind could go to the wrong day, though
-  the date is in the heading. The screen could stay with its date instead.
 - **Can someone sit a day out?** Not without leaving the trip. A way to step aside would invite the
   cautious to do so, in front of everyone.
 - **Does a stop ashore count as time afloat?** The spec has only legs, so every leg counts.
@@ -55,10 +52,14 @@ Safety:
 - An unanswered form never counts as approval, and nor does an answer for another day.
 - A plan is shown as on only while it still suits everyone.
 - Nothing is changed for a day that's over.
+- What someone enters is saved only for the date that was shown when they began entering it.
 
 ## Other rules
 - Today and tomorrow, in the trip's time zone, are the days that can be planned. A start that has
   passed isn't listed.
+- A newly opened screen starts on Tomorrow. At midnight, one that shows Tomorrow stays with its
+  date, now under Today, and keeps what's half entered. One that shows Today moves to the new today,
+  and drops it.
 - Wind is in knots. The forecast for 09:00 covers 09:00 to 09:59, so a leg that ends at 10:00 sharp
   doesn't need the one for 10:00. A value equal to a limit is within it.
 - A route has to end by midnight, where the forecast does.

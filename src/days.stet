@@ -16,6 +16,7 @@ pub data Answerer { key id: Text, name: Text, is_me: Bool, has_answered: Bool }
 pub data OwnAnswer { limits: Limits?, is_sent: Bool, day_before: Limits? }
 
 pub data DayView {
+  when: When,
   date: Date,
   forecast: Forecast,
   paddlers: List<Answerer>,
@@ -57,6 +58,7 @@ export query get(user: User, db: State, now: Now, trip_id: Text, when: When) -> 
   date = calendar.date_of(member.trip, when, now)
   day = calendar.day(db, member, date)
   DayView {
+    when,
     date,
     forecast: day.forecast,
     paddlers: member.trip.paddlers.map(id => {

@@ -1,6 +1,6 @@
 // What a screen does when it's left open as the day ends.
 import test_tabs { BrowserTab, css }
-import server/scenarios { wait }
+import server/scenarios { stored_rows, wait }
 import ../share/paddling { Limits }
 import ./calendar { When }
 import ./club { careful, Club, wind_from }
@@ -28,6 +28,41 @@ test "second thoughts that are begun before midnight go to the day they were for
     ann.click("Send my limits")
     expect club.day(club.ann, :today).own_answer?.limits == Limits { ..given, wind: 10 }
     expect club.day(club.ann, :tomorrow).own_answer?.limits is none
+  })
+}
+
+test "a forecast for tomorrow lasts through midnight, and limits for today don't" with test_tabs {
+  play(() => {
+    club = Club()
+    wait(until_five_to_midnight)
+    (gil, bo) = (club.gil.open_tab("/trips/{club.trip}"), club.bo.open_tab("/trips/{club.trip}"))
+    gil.click("Enter forecast")
+    gil.type("08:00", "5")
+    for target in ["Today", "12 kn", "800 m"] { bo.click(target) }
+    wait(10m)
+    expect gil.is_focused("08:00")
+    gil.type("09:00", "8")
+    gil.click("Save forecast")
+    expect club.day(club.gil, :today).forecast == wind_from(8, [5, 8])
+    expect club.day(club.gil, :tomorrow).forecast == wind_from(0, [])
+    expect shown_day(bo) == "Today: Tuesday, March 2, 2027" and bo.count(css("input:checked")) == 0
+    expect stored_rows("limits").is_empty()
+  })
+}
+
+test "limits that are sent at the stroke of midnight are shown under their date" with test_tabs {
+  play(() => {
+    club = Club()
+    wait(until_five_to_midnight + 4m)
+    ann = club.ann.open_tab("/trips/{club.trip}")
+    for choice in ["10 kn", "400 m", "2 h"] { ann.click(choice) }
+    wait(55s)
+    ann.set_network(each(:late_request(8s), :lost_reply(3)))
+    ann.click("Send my limits")
+    wait(1m)
+    expect shown_day(ann) == "Today: Tuesday, March 2, 2027"
+      and ann.is_visible("Your limits are in")
+    expect saved_for(club) == [2]
   })
 }
 
@@ -102,5 +137,24 @@ test "an entry stays with its date for as long as that lasts, and goes to no oth
       expect shown_day(screen).starts_with("Tomorrow") and not is_begun(screen, form)
       expect shown_day(screen).ends_with("March {today + 1}, 2027")
     }
+  })
+}
+
+type Return = back | reload
+
+test "nor does an entry come back under another date, after Back or a reload" with test_tabs {
+  (form, when, way) = (each(Form.all), each(When.all), each(Return.all))
+  play(() => {
+    club = Club()
+    wait(until_five_to_midnight + 4m)
+    tab = (if form is :limits { club.ann } else { club.gil }).open_tab("/trips/{club.trip}")
+    if when is :today { tab.click("Today") }
+    begin(tab, form)
+    if way is :back { tab.click("Routes") }
+    wait(2m)
+    if way is :back { tab.back() } else { tab.reload() }
+    wait(5s)
+    if form is :forecast and tab.is_visible("Enter forecast") { tab.click("Enter forecast") }
+    expect not is_begun(tab, form) or shown_day(tab).ends_with("March {1 + Int(when)}, 2027")
   })
 }

@@ -15,8 +15,21 @@ import ./trip_layout { TripLayout }
 
 view DayScreen(trip_id: Text, edit when: When = :tomorrow) at "/trips/{trip_id}" in TripLayout {
   live trip = await Server.trips.summary(trip_id)
-  live day = await Server.days.get(trip_id, @when)
+  live latest = await Server.days.get(trip_id, @when)
   live today = await Server.agenda.today(trip_id)
+
+  // At midnight Tomorrow's reply is for a new date, and drawing that would start the forms over. So
+  // the screen keeps the day that it last drew, while it asks for that again as Today.
+  var last_drawn = @latest
+  live has_passed_midnight =
+    @last_drawn.when is :tomorrow and @latest.when is :tomorrow and @latest.date != @last_drawn.date
+  live day = if @has_passed_midnight { @last_drawn } else { @latest }
+
+  task stay_with_the_date {
+    restart on @latest, @when
+
+    if @has_passed_midnight { @when = :today } else { @last_drawn = @latest }
+  }
 
   <header class="banner">
     <hgroup><h1>{locale.date(@day.date, :full)}</h1><p>{@trip.name}</p></hgroup>
