@@ -2,10 +2,12 @@ import calls { Edit }
 import tasks
 import test_tabs { css }
 import server/scenarios { becomes_true, wait }
+import ../share/paddling { Leg }
 import ./account { joined }
 import ./answers
 import ./club { bold, careful, Club, crossing, harbor, march, only_the_guide, refusal, wind_from }
 import ./group
+import ./itineraries { Route }
 import ./main { play }
 
 with scenarios
@@ -64,6 +66,25 @@ test "with no forecast nothing is listed, and the guide is told why" with test_t
     gil = club.gil.open_tab("/trips/{club.trip}")
     expect gil.count(css(".option")) == 0 and gil.is_visible("Waiting for the forecast")
     expect gil.has_text(css(".alert"), "have a forecast to check Harbor or Crossing.")
+  })
+}
+
+test "the group isn't blamed for a forecast that's too short" with test_tabs {
+  play(() => {
+    (club, limits) = (Club(), Limits { wind: 20, from_shore: 800, afloat: 240 })
+    _ = club.add_route(Route {
+      name: "Crossing",
+      legs: [Leg { id: 1, name: "", minutes: 180, from_shore: 1_500 }],
+    })
+
+    club.open_list(limits, limits)
+    club.set_forecast(wind_from(8, [5, 5]))
+    gil = club.gil.open_tab("/trips/{club.trip}")
+    expect gil.texts(css(".empty h3")) == ["Not enough forecast"]
+    expect gil.has_text(css(".alert"), "have a forecast to check Crossing.")
+    club.set_forecast(wind_from(8, [5, 5, 5]))
+    expect becomes_true(3s, () => gil.texts(css(".empty h3")) == ["Nothing suits everyone"])
+    expect gil.count(css(".alert")) == 0
   })
 }
 
