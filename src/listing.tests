@@ -5,6 +5,7 @@ import server/scenarios { becomes_true, wait }
 import ../share/paddling { Leg }
 import ./account { joined }
 import ./answers
+import ./calendar { When }
 import ./club { bold, careful, Club, crossing, harbor, march, only_the_guide, refusal, wind_from }
 import ./group
 import ./itineraries { Route }
@@ -85,6 +86,46 @@ test "the group isn't blamed for a forecast that's too short" with test_tabs {
     club.set_forecast(wind_from(8, [5, 5, 5]))
     expect becomes_true(3s, () => gil.texts(css(".empty h3")) == ["Nothing suits everyone"])
     expect gil.count(css(".alert")) == 0
+  })
+}
+
+// Whether the forecast has each hour that the route would be afloat in, from some start.
+fn can_check(route: Route, forecast: Forecast, first_start: Hour) -> Bool {
+  hours = route.legs.sum(leg => leg.minutes).ceil_div(60)
+  any start in first_start..=24 - hours { not forecast[start..start + hours].has(none) }
+}
+
+// Ann's limit rules out every hour that has a forecast, so the list is always empty.
+test "an empty list is put down to the group only if a route could be checked" with test_tabs {
+  set_time_limit(2m)
+  (when, route_count) = (each(When.all), each(1, 2))
+  play(() => {
+    (club, routes) = (Club(), [crossing, harbor])
+    for route in routes[..route_count] { _ = club.add_route(route) }
+    club.answer(club.ann, Limits { ..bold, wind: 3 }, when: when)
+    club.answer(club.bo, bold, when: when)
+    club.gil.send(Server.listing.open(club.trip, club.day(club.gil, when).date))
+    gil = club.gil.open_tab("/trips/{club.trip}?when={when.name}")
+
+    // These are all the ways to fill in 09:00 to 12:00. Today, 09:00 has just passed.
+    for filled in 0..16 {
+      forecast = wind_from(9, List.filled_by(4, n => if (filled >> n) % 2 == 1 { 5 } else { none }))
+      club.set_forecast(forecast, when: when)
+      wait(3s)
+      first_start: Hour = if when is :today { 10 } else { 0 }
+      unchecked = routes[..route_count].filter(it => not can_check(it, forecast, first_start))
+      heading = if filled == 0 {
+        "Waiting for the forecast"
+      } else if unchecked.size == route_count {
+        "Not enough forecast"
+      } else {
+        "Nothing suits everyone"
+      }
+
+      expect gil.texts(css(".empty h3")) == [heading]
+      note = gil.texts(css(".alert")).join("")
+      expect routes.filter(it => note.contains(it.name)) == unchecked
+    }
   })
 }
 
