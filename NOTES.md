@@ -66,6 +66,9 @@ Safety:
 - An hour in which the clocks change has to be left without a forecast, so no route crosses it.
 - The guide opens a day's list with a button, to say that everyone who's coming has joined. From
   then on it follows each change to the limits, routes and forecast.
+- An empty list says "Waiting for the forecast" if that's wholly blank, and "Not enough forecast" if
+  it covers no route from any start that's still ahead. Otherwise it says "Nothing suits everyone".
+  A note names any route that the forecast doesn't cover.
 - Paddlers can change their limits until the day is over, and nobody is told who did. Once counted,
   a limit can be raised only while two paddlers who are shown as having answered have been on the
   trip for the whole of each of that day's lists. It can always be kept or lowered.

@@ -66,6 +66,10 @@ view OpenList(trip_id: Str, day: DayView, found: Listing) {
     <Empty title="Waiting for the forecast">
       <p>"Enter the day's wind, and each route will be tried at each hour."</p>
     </Empty>
+  } else if found.not_forecast.size == found.route_count {
+    <Empty title="Not enough forecast">
+      <p>"Enter the wind for more of the hours ahead, or try a shorter route."</p>
+    </Empty>
   } else if found.routes.is_empty() {
     <Empty title="Nothing suits everyone">
       <p>"Try a shorter or more sheltered route, or have a good day ashore."</p>
