@@ -30,6 +30,31 @@ test "a guide starts a trip in their own time zone, and finds it listed" with sc
   })
 }
 
+const too_many_trips = "You can guide 20 trips at most. Delete one first."
+
+test "an account guides 20 trips at most, besides those that it joins" with scenarios, test_tabs {
+  play(() => {
+    club = Club()
+    for number in 2..=20 {
+      _ = club.gil.send(Server.trips.start("Trip {number}", "UTC"))
+    }
+
+    expect refusal(club.gil, Server.trips.start("Mull", "UTC")) == too_many_trips
+    tab = club.gil.open_tab("/")
+    tab.click("Start a trip")
+    tab.type("Trip name", "Mull")
+    tab.click("Start")
+    expect tab.is_visible(too_many_trips)
+
+    anns = club.ann.send(Server.trips.start("Coll", "UTC"))
+    code = club.ann.send(Server.group.get(anns)).invitation else panic("she's its guide")
+    expect club.gil.send(Server.group.join(code)) == anns
+    club.gil.send(Server.trips.delete(club.trip))
+    expect refusal(club.gil, Server.trips.start("Mull", "UTC")) == ""
+    expect refusal(club.gil, Server.trips.start("Jura", "UTC")) == too_many_trips
+  })
+}
+
 test "a trip needs a real time zone" with scenarios {
   play(() => {
     gil = joined("Gil")
