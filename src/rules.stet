@@ -24,6 +24,17 @@ pub State is saved_state.Stored {
     )
     proved require kept_trips
 
+    // This looks only at new trips, so that a guide who already has more can keep them.
+    kept_few = tx.keeps_rule(
+      "a new trip leaves its guide with 20 at most",
+      trips.all_new_values(
+        before.trips,
+        trip => trip.guide,
+        guide => trips.count_by(it => it.guide, guide) <= max_trips,
+      ),
+    )
+    proved require kept_few
+
     kept_paddlers = tx.keeps_rule(
       "people join by themselves, and only they or the guide take them off",
       trips.all_changes(before.trips, (_, was, now) => may_change_paddlers(user_id, was, now)),

@@ -21,6 +21,9 @@ pub type Title = Text
 pub const min_paddlers = 2
 pub const max_paddlers = 40
 
+// How many trips one account may guide.
+pub const max_trips = 20
+
 pub data Trip {
   name: Title,
   zone: Text,  // An IANA name, which decides when tomorrow begins.
@@ -38,11 +41,16 @@ pub fn Trip.without(self, paddler_id: Str) -> Trip {
   Trip { ..self, paddlers: @paddlers.filter(id => id != paddler_id) }
 }
 
-pub data TripIndexes { member: store.Index<Text>, invitation: store.Index<Text> }
+pub data TripIndexes {
+  guide: store.Index<Text>,
+  member: store.Index<Text>,
+  invitation: store.Index<Text>,
+}
 
 pub TripIndexes is store.Indexes<Text, Trip> {
   fn add_keys(edit self, _id: Text, trip: Trip) {
     @invitation.add_unique(trip.invitation)
+    @guide.add(trip.guide)
     @member.add(trip.guide)
     for paddler in trip.paddlers { @member.add(paddler) }
   }

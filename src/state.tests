@@ -87,6 +87,28 @@ test "a trip is its guide's, for good" {
   expect not is_allowed("ann", db => delete_trip(edit db))
 }
 
+// Gil guides this many trips, whose ids are "1", "2" and so on.
+fn may_change_trips(user_id: Str, count: Int, make_edit: fn(edit State)) -> Bool {
+  var before = State {}, tx = saved_state.fake_tx(user_id, Moment.epoch())
+  for n in 1..=count {
+    before.trips.insert("{n}", Trip { ..sample_trip(), invitation: "{n}" })
+  }
+
+  var after = copy before
+  make_edit(edit after)
+  saved_state.run_rules(before, after, edit tx)
+  tx.broken_rule is none
+}
+
+test "a new trip leaves its guide with 20 at most" {
+  new = Trip { ..sample_trip(), paddlers: [] }
+  expect may_change_trips("gil", 19, db => db.trips.put("new", new))
+  expect not may_change_trips("gil", each(20, 25), db => db.trips.put("new", new))
+  expect may_change_trips("ann", 25, db => db.trips.put("new", Trip { ..new, guide: "ann" }))
+  expect may_change_trips("gil", 25, db => db.trips.put("1", Trip { ..new, name: "Mull" }))
+  expect may_change_trips("gil", 25, db => db.trips.remove("1"))
+}
+
 test "people join by themselves, and only they or the guide take them off" {
   with_cy = Trip { ..sample_trip(), paddlers: ["ann", "bo", "cy"] }
   expect may_save_trip("cy", with_cy)
