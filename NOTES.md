@@ -13,16 +13,13 @@
 - **Is it right to refuse bolder limits after the group changes?** It's rare (see Other rules), but
   a paddler can then be held to a mistaken answer for the day. The alternative is to let the guide
   be sure who was cautious.
-- **How much may one account store?** Anyone can make an account, and there's no limit on trips. One
-  account added 100 MB in a minute, and a full server refuses everyone's answers. A limit on trips
-  would slow that, but only accounts by invitation would stop it.
 - **Can someone sit a day out?** Not without leaving the trip. A way to step aside would invite the
   cautious to do so, in front of everyone.
 - **Does a stop ashore count as time afloat?** The spec has only legs, so every leg counts.
 
 ## Rules that must always hold
 Who may see and do what:
-- Anyone with an account can start a trip, and is then its guide for good. A guide gives no limits.
+- Whoever starts a trip is its guide for good. A guide gives no limits.
 - Only the guide changes the trip, its routes, its forecast and its plan, sees its invitation link,
   and sees the list of routes that suit the group.
 - A paddler sees the trip's people, routes, forecast and plan, and their own limits.
@@ -83,4 +80,6 @@ Safety:
 - Removing a paddler replaces the invitation link, so that they can't come back with it.
 - A day's forecast, plan and limits are deleted when it ends.
 - A trip's time zone is chosen when it's started, and can't be changed.
+- An account may guide 20 trips at most. Joined trips don't count, and one that already has more
+  keeps them.
 - A trip has at most 40 paddlers and 50 routes, and a route at most 30 legs.

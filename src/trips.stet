@@ -5,7 +5,7 @@ import tzdata
 import server/backend { Tx, User }
 import ./access { Member }
 import ./account
-import ./state { State, Title, Trip }
+import ./state { max_trips, State, Title, Trip }
 
 pub data TripSummary {
   key id: Text,
@@ -44,6 +44,10 @@ export query zones(_user: User, typed: ZoneSearch) -> List<Text> {
 
 // Returns the new trip's id.
 export mutation start(user: User, edit db: State, edit tx: Tx, name: Title, zone: Text) -> Text {
+  if db.trips.count_by(it => it.guide, user.id) >= max_trips {
+    fail calls.invalid("You can guide {max_trips} trips at most. Delete one first.")
+  }
+
   if tzdata.load(zone) is none { fail calls.invalid("Choose a time zone.", field: "zone") }
   id = tx.new_id()
   db.trips.insert(id, Trip { name, zone, guide: user.id, invitation: tx.new_id() })

@@ -1,5 +1,8 @@
 import calls { Seen }
+import tasks
 import test_tabs { css, open_blank_tab }
+import server/backend
+import server/saved_state
 import server/scenarios { anonymous, TestClient, wait }
 import ./account { joined, sign_in_by_form, signed_in }
 import ./agenda
@@ -53,6 +56,35 @@ test "an account guides 20 trips at most, besides those that it joins" with scen
     expect refusal(club.gil, Server.trips.start("Mull", "UTC")) == ""
     expect refusal(club.gil, Server.trips.start("Jura", "UTC")) == too_many_trips
   })
+}
+
+test "two trips that are started at once can't both be the 20th" with scenarios {
+  play(() => {
+    gil = joined("Gil")
+    for number in 1..=19 { _ = gil.send(Server.trips.start("Trip {number}", "UTC")) }
+    racing = [
+      gil.new_call(Server.trips.start("Mull", "UTC")),
+      gil.new_call(Server.trips.start("Jura", "UTC")),
+    ]
+
+    replies = simulate(only: [], () => tasks.map_index(2, i => racing[i].send()))
+    expect replies.map(it => Int(it.status())).sorted() == [200, 400]
+    expect gil.send(Server.agenda.mine()).size == 20
+  })
+}
+
+test "an account that already guides more keeps them" {
+  var db = State {}, tx = saved_state.fake_tx("gil", Moment.epoch())
+  gil = backend.fake_user("gil")
+  for n in 1..=22 {
+    db.trips.insert("{n}", Trip { name: "Skye", zone: "UTC", guide: "gil", invitation: "{n}" })
+  }
+
+  expect agenda.mine(gil, db, Moment.epoch()).size == 22
+  expect rename(gil, edit db, "22", Edit.of("Skye", "Mull")) == "Mull"
+  delete(gil, edit db, "1")
+  expect start(gil, edit db, edit tx, "Jura", "UTC") fails calls.CallError(e)
+    and e.message == too_many_trips
 }
 
 test "a trip needs a real time zone" with scenarios {
