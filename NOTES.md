@@ -1,21 +1,13 @@
 # Notes
 
 ## Open questions
-- **How much may the list itself give away?** A guide who tries many routes and forecasts can work
-  out the group's tightest limits, though not whose they are. Any list of suitable routes allows
-  that, so it's accepted, and the form tells paddlers.
-- **Can one day be compared with the next?** If the list grows the day after someone leaves, the
-  guide may guess why. They can also collect answers for today and tomorrow, and remove someone
-  between opening the two lists. Everyone answers afresh each day, so it stays a guess, but a good
-  one. Counting everyone who has answered would stop that, and hold the group to a leaver's limits.
-- **Does answering again hide a newcomer?** Only in that anyone could have changed their mind. Most
-  will send what they sent before, so if the list shrinks, the guide may well guess why.
-- **Is it right to refuse bolder limits after the group changes?** It's rare (see Other rules), but
-  a paddler can then be held to a mistaken answer for the day. The alternative is to let the guide
-  be sure who was cautious.
-- **Can someone sit a day out?** Not without leaving the trip. A way to step aside would invite the
-  cautious to do so, in front of everyone.
-- **Does a stop ashore count as time afloat?** The spec has only legs, so every leg counts.
+- **Should there be a limit on how fast one account can save?** Twenty full trips take about 13 MB.
+  But the server also keeps each save's reply for a day, to answer a retry, so a script that saved
+  one route over and over added 150 MB in 15 seconds. One account can still fill the server that
+  way. `calls_per_tenant` in src/routes.stet would slow it, and needs a number.
+- **Should limits be refused if the group changed while they were on their way?** They count for
+  the group as it is when they arrive. A form follows changes within seconds, but one that's out of
+  signal may still show someone who has just gone.
 
 ## Rules that must always hold
 Who may see and do what:
@@ -59,7 +51,9 @@ Safety:
   and drops it.
 - Wind is in knots. The forecast for 09:00 covers 09:00 to 09:59, so a leg that ends at 10:00 sharp
   doesn't need the one for 10:00. A value equal to a limit is within it.
-- A route has to end by midnight, where the forecast does.
+- A route has to end by midnight, where the forecast does. For now every leg is time afloat, even a
+  stop ashore.
+- For now nobody sits a day out, except by leaving the trip.
 - An hour in which the clocks change has to be left without a forecast, so no route crosses it.
 - The guide opens a day's list with a button, to say that everyone who's coming has joined. From
   then on it follows each change to the limits, routes and forecast.
@@ -68,7 +62,10 @@ Safety:
   A note names any route that the forecast doesn't cover.
 - Paddlers can change their limits until the day is over, and nobody is told who did. Once counted,
   a limit can be raised only while two paddlers who are shown as having answered have been on the
-  trip for the whole of each of that day's lists. It can always be kept or lowered.
+  trip for the whole of each of that day's lists. So bolder limits may be refused after the group
+  changes. A limit can always be kept or lowered.
+- A guide may narrow down the group's limits by trying routes and forecasts, and may guess who was
+  cautious from comparing days, or from a newcomer's arrival.
 - Anyone may make an account, and two paddlers are enough. With two, each is warned that the other,
   who is named, could work out their limits, as could a guide whom the other helps. A lone paddler
   is warned that they may be counted with just one other. "Who can see this?" tells every paddler
