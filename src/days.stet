@@ -62,7 +62,12 @@ export query get(user: User, db: State, now: Now, trip_id: Text, when: When) -> 
     date,
     forecast: day.forecast,
     paddlers: member.trip.paddlers.map(id => {
-      Answerer { id, name: account.name_of(db, id), is_me: id == user.id, has_answered: day.answered.has(id) }
+      Answerer {
+        id,
+        name: account.name_of(db, id),
+        is_me: id == user.id,
+        has_answered: day.answered.has(id),
+      }
     }),
     own_answer: own_answer(db, member, date, day),
     is_asked_again: not day.is_open and not day.counted.is_empty(),

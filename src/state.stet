@@ -35,6 +35,7 @@ pub data Trip {
 pub fn Trip.includes(self, user_id: Str) -> Bool { @guide == user_id or @paddlers.has(user_id) }
 
 pub fn Trip.without(self, paddler_id: Str) -> Trip {
+  // The rules' proofs need these.
   claim every id in @paddlers { result.paddlers.has(id) == (id != paddler_id) }
   claim has_repeat(self) or not has_repeat(result)
 
@@ -49,6 +50,9 @@ pub data TripIndexes {
 
 pub TripIndexes is store.Indexes<Text, Trip> {
   fn add_keys(edit self, _id: Text, trip: Trip) {
+    // The limit on trips counts by this index.
+    claim @guide.has(trip.guide)
+
     @invitation.add_unique(trip.invitation)
     @guide.add(trip.guide)
     @member.add(trip.guide)
