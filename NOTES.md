@@ -1,26 +1,25 @@
 # Notes
 
 ## Open questions
-- **Should there be a limit on how fast one account can save?** Twenty full trips take about 13 MB.
-  But the server also keeps each save's reply for a day, to answer a retry, so a script that saved
-  one route over and over added 150 MB in 15 seconds. One account can still fill the server that
-  way. `calls_per_tenant` in src/routes.stet would slow it, and needs a number.
-- **Should limits be refused if the group changed while they were on their way?** They count for
-  the group as it is when they arrive. A form follows changes within seconds, but one that's out of
-  signal may still show someone who has just gone.
+- **Should a plan be offered later times once its route has gained or lost a stop?** It isn't,
+  since its leaving times no longer say which stop each is for. So a guide who adds a stop after
+  setting off has a plan on hold until they take it out again.
 
 ## Rules that must always hold
 Who may see and do what:
 - Whoever starts a trip is its guide for good. A guide gives no limits.
 - Only the guide changes the trip, its routes, its forecast and its plan, sees its invitation link,
-  and sees the list of routes that suit the group.
-- A paddler sees the trip's people, routes, forecast and plan, and their own limits.
+  and sees the list of routes that suit the group, or an offer to wait longer.
+- A paddler sees the trip's people, routes, forecast and plan, and their own limits. They're sent
+  no timetable but the plan's.
 - Nobody is put on a trip except by themselves, with its link. Only they or the guide take them off.
 - Nobody is on a trip twice.
 - Anyone else, including the site's staff and admins, can't tell that the trip exists.
 
 Privacy:
-- Nobody sees another paddler's limits, or is told whose limit, or which, ruled a route out.
+- Nobody sees another paddler's limits, or is told whose limit, or which, ruled a route out. No
+  screen says why a stay is long, or for whom.
+- Swapping two paddlers' limits changes no time that anyone is shown.
 - Nobody gives or changes limits for someone else.
 - There's no list until every paddler has answered, and there are at least two of them.
 - While a paddler is on the trip, a day's list counts everyone who was on it when they last
@@ -35,11 +34,13 @@ Privacy:
   had been the cautious one.
 
 Safety:
-- A route and start are listed only if every leg is within everyone's limits for wind and distance
-  from shore for its whole duration, and the whole route is within everyone's time afloat.
+- A timetable is listed, offered or shown as on only if every leg is within everyone's limits for
+  wind and distance from shore for its whole duration, all the legs together are within everyone's
+  time afloat, and every stay is within its range.
 - An hour with no forecast never counts as calm.
 - An unanswered form never counts as approval, and nor does an answer for another day.
 - A plan is shown as on only while it still suits everyone.
+- A plan's start and leaving times change only when the guide chooses new ones.
 - Nothing is changed for a day that's over.
 - What someone enters is saved only for the date that was shown when they began entering it.
 
@@ -51,15 +52,30 @@ Safety:
   and drops it.
 - Wind is in knots. The forecast for 09:00 covers 09:00 to 09:59, so a leg that ends at 10:00 sharp
   doesn't need the one for 10:00. A value equal to a limit is within it.
-- A route has to end by midnight, where the forecast does. For now every leg is time afloat, even a
-  stop ashore.
+- A route may have five stops ashore, each between two legs. A stop has an optional name, and a
+  shortest and a longest stay, from 1 to 1,440 minutes. A blank longest means the shortest. A route
+  that breaks these rules is refused when it's saved, with the reason.
+- A timetable is a start on the hour, and a minute at which to leave each stop. A stop neither adds
+  to time afloat nor resets it. Wind ashore doesn't matter, and needs no forecast.
+- A route, stops included, has to end by midnight, where the forecast does.
+- A start is listed exactly when some timetable from it suits. It's shown with the one that leaves
+  the first stop soonest, then the second, and so on.
+- Picking a start saves the times shown, and is refused if the list no longer gives them. The plan
+  keeps them even if earlier or later ones would suit, and is on exactly while they suit. They go
+  with the route's stops in order, so it's on hold while the route has a different number of stops.
+- Once its start has passed, a plan on hold offers the guide the soonest timetable that suits, keeps
+  the start and every leaving time that has come, and brings no other forward. A time has come from
+  its first second. The legs that are over have to suit too, so their hours still need a forecast.
+  Accepting makes that the plan, and is refused if it's no longer the offer.
 - For now nobody sits a day out, except by leaving the trip.
-- An hour in which the clocks change has to be left without a forecast, so no route crosses it.
+- An hour in which the clocks change has to be left without a forecast, and no route crosses it,
+  even at a stop.
 - The guide opens a day's list with a button, to say that everyone who's coming has joined. From
   then on it follows each change to the limits, routes and forecast.
 - An empty list says "Waiting for the forecast" if that's wholly blank, and "Not enough forecast" if
   it covers no route from any start that's still ahead. Otherwise it says "Nothing suits everyone".
-  A note names any route that the forecast doesn't cover.
+  A note names any route that the forecast doesn't cover. It covers one if some timetable has a
+  forecast for every minute afloat.
 - Paddlers can change their limits until the day is over, and nobody is told who did. Once counted,
   a limit can be raised only while two paddlers who are shown as having answered have been on the
   trip for the whole of each of that day's lists. So bolder limits may be refused after the group
@@ -68,8 +84,10 @@ Safety:
   cautious from comparing days, or from a newcomer's arrival.
 - Anyone may make an account, and two paddlers are enough. With two, each is warned that the other,
   who is named, could work out their limits, as could a guide whom the other helps. A lone paddler
-  is warned that they may be counted with just one other. "Who can see this?" tells every paddler
-  to check that they know everyone under Answers.
+  is warned that they may be counted with just one other. Either warning is above "Send my limits".
+  "Who can see this?" tells every paddler to check that they know everyone under Answers.
+- Limits count for the group as it is when they arrive, even if it changed while they were on their
+  way.
 - When everyone is asked again, each form keeps its paddler's last answer, and the first screen
   says that limits are needed, for today too. After a departure, the forms and the guide's waiting
   card say that the group has changed, unless nobody had answered for that day.
@@ -80,3 +98,4 @@ Safety:
 - An account may guide 20 trips at most. Joined trips don't count, and one that already has more
   keeps them.
 - A trip has at most 40 paddlers and 50 routes, and a route at most 30 legs.
+- There's no limit on how fast an account can save.
