@@ -128,3 +128,16 @@ test "a lone paddler is warned too, and each is told to check who else is there"
     expect ann.has_text(css("details"), "Check that you know everyone under Answers.")
   })
 }
+
+test "either warning comes before the button, and stays once the limits are in" with test_tabs {
+  play(() => {
+    club = Club()
+    if each(false, true) { club.remove("Bo") }
+    ann = club.ann.open_tab("/trips/{club.trip}")
+    in_order = ann.texts(css(".alert.warning, button.primary"))
+    expect in_order is [warning, "Send my limits"] and warning.contains("work out your limits")
+    club.answer(club.ann, careful)
+    expect becomes_true(3s, () => ann.is_visible("Your limits are in"))
+    expect ann.texts(css(".alert.warning")) == [in_order[0]]
+  })
+}

@@ -7,10 +7,12 @@ import ./wording
 
 pub view LimitsCard(trip_id: Str, day: DayView, answer: OwnAnswer) {
   var is_editing = false
+  live others = day.paddlers.filter(it => not it.is_me)
 
   <div class="card stack">
     if answer.limits is some(limits) and answer.is_sent and not @is_editing {
       <SentLimits limits={limits} on.change={@is_editing = true}/>
+      <SmallGroupWarning others={@others}/>
     } else {
       <h2 class="row"><Icon name={icons.lock}/>"What are you comfortable with?"</h2>
       if day.has_shrunk and not answer.is_sent {
@@ -22,9 +24,10 @@ pub view LimitsCard(trip_id: Str, day: DayView, answer: OwnAnswer) {
           "Someone has joined, so everyone is asked again. Look over your limits, and send them once more."
         </p>
       }
-      <LimitsForm trip_id={trip_id} date={day.date} answer={answer} on.close={@is_editing = false}/>
+      <LimitsForm trip_id={trip_id} date={day.date} answer={answer} on.close={@is_editing = false}>
+        <SmallGroupWarning others={@others}/>
+      </LimitsForm>
     }
-    <SmallGroupWarning others={day.paddlers.filter(it => not it.is_me)}/>
     <HowItsPrivate/>
   </div>
 }

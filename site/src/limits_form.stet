@@ -27,7 +27,8 @@ fn time_to_land(meters: Int) -> Text {
   "About {wording.duration(meters.ceil_div(80))} of steady paddling from land."
 }
 
-pub view LimitsForm(trip_id: Str, date: Date, answer: OwnAnswer, on.close) {
+// The children go just above the button, to be read before it's pressed.
+pub view LimitsForm(trip_id: Str, date: Date, answer: OwnAnswer, children: view(), on.close) {
   var draft = Draft.of(answer.limits)
 
   <form
@@ -93,6 +94,7 @@ pub view LimitsForm(trip_id: Str, date: Date, answer: OwnAnswer, on.close) {
       </div>
       <small>"All of the day's legs together."</small>
     </fieldset>
+    children()
     <footer>
       <button class="primary">"Send my limits"</button>
       if answer.is_sent {
