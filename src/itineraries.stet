@@ -1,17 +1,21 @@
 // The routes that a guide has entered for a trip. (routes.stet has the server's HTTP routes.)
 import calls { Edit, Seen }
 import server/backend { Tx, User }
+import ../share/paddling { has_legs_at_ends, has_legs_between }
 import ./access
 import ./promises
-import ./state { Legs, max_routes, State, Title }
+import ./state { Legs, max_routes, State, Stops, Title }
 
-pub data Route { name: Title, legs: Legs }
+pub data Route { name: Title, legs: Legs, stops: Stops = [] }
+  where has_legs_at_ends(legs, stops), "A route can't begin or end with a stop.",
+    has_legs_between(stops), "Two stops can't be in a row. Put a leg between them."
+
 pub data SavedRoute { key id: Text, route: Route }
 
-fn Route.stored(self) -> state.Route { state.Route { name: @name, legs: @legs } }
+fn Route.stored(self) -> state.Route { state.Route { name: @name, legs: @legs, stops: @stops } }
 
 fn SavedRoute.new(id: Str, stored: state.Route) -> SavedRoute {
-  SavedRoute { id, route: Route { name: stored.name, legs: stored.legs } }
+  SavedRoute { id, route: Route { name: stored.name, legs: stored.legs, stops: stored.stops } }
 }
 
 // Oldest first.

@@ -107,6 +107,7 @@ pub spec fn is_saved_route(db: State, trip_id: Str, shown: SavedRoute) -> Bool {
   db.routes.row((trip_id, shown.id)) is some(route)
     and shown.route.name == route.name
     and shown.route.legs == route.legs
+    and shown.route.stops == route.stops
 }
 
 // Each start on the list is still to come, and suits everyone on the route that it's shown with.

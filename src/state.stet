@@ -7,7 +7,7 @@ import server/members
 import server/private_rows { Private }
 import server/saved_state
 import server/store
-import ../share/paddling { Forecast, Hour, Leg, Limits, max_legs }
+import ../share/paddling { Forecast, Hour, Leg, Limits, max_legs, max_stops, Stop }
 import ./roles { Role }
 
 // A form shows the message that follows each `where`.
@@ -63,7 +63,10 @@ pub TripIndexes is store.Indexes<Text, Trip> {
 pub const max_routes = 50
 
 pub type Legs = List<Leg> where 1 <= it.size <= max_legs, "A route has from 1 to 30 legs."
-pub data Route { name: Title, legs: Legs }
+pub type Stops = List<Stop> where it.size <= max_stops, "A route can have five stops at most."
+
+pub data Route { name: Title, legs: Legs, stops: Stops = [] }
+  where paddling.has_legs_at_ends(legs, stops), paddling.has_legs_between(stops)
 
 pub data Plan { route_id: Text, start: Hour }
 
