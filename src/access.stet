@@ -4,7 +4,7 @@ import calls
 import time { Date }
 import server/backend { User }
 import server/private_rows
-import ../share/paddling { Hour, hours_in_day, Leg, Limits }
+import ../share/paddling { hours_in_day, Leg, Limits }
 import ./matching
 import ./promises
 import ./state { State, Trip }
@@ -71,21 +71,21 @@ pub fn own_limits(db: State, member: Member, date: Date) -> Limits? {
   limits_of(db, member.trip_id, date, member.user_id)
 }
 
-// The hours at which these legs suit the whole group. This is the only use that's ever made of
-// other people's limits.
-pub fn suitable_starts(db: State, member: Member, date: Date, legs: [Leg]) -> List<Hour> {
-  // An hour is listed exactly when it suits everyone, including any leaver who was counted.
-  claim every start in 0..hours_in_day {
-    result.has(start) == promises.suits_everyone(db, member.trip_id, member.trip, date, legs, start)
+// For each hour, whether the whole group could be afloat on these legs. This is the only use that's
+// ever made of other people's limits.
+pub fn fair_hours(db: State, member: Member, date: Date, legs: [Leg]) -> List<Bool> {
+  // An hour is fair exactly when it suits everyone, including any leaver who was counted.
+  claim result.size == hours_in_day
+  claim every hour, is_fair in result {
+    is_fair == promises.all_allow_hour(db, member.trip_id, member.trip, date, legs, hour)
   }
 
-  // They're in the clock's order, so the order says nothing about anyone.
-  claim result.strictly_sorted((a, b) => a < b)
+  if db.days.get((member.trip_id, date)) is some(day) and day.has_list_for(member.trip) {
+    answers = day.counted.map(id => limits_of(db, member.trip_id, date, id))
+    return matching.fair_hours(answers, legs, day.forecast)
+  }
 
-  day = db.days.get((member.trip_id, date)) else return []
-  if not day.has_list_for(member.trip) { return [] }
-  answers = day.counted.map(id => limits_of(db, member.trip_id, date, id))
-  matching.start_hours(answers, legs, day.forecast)
+  List.filled(hours_in_day, false)
 }
 
 fn limits_of(db: State, trip_id: Str, date: Date, paddler_id: Str) -> Limits? {

@@ -5,7 +5,7 @@ import server/scenarios { anonymous, TestClient }
 import server/two_worlds
 import ./account { joined, signed_in }
 import ./answers
-import ./club { bold, Club, harbor, march, wind_from }
+import ./club { at, bold, Club, harbor, march, wind_from }
 import ./forecasts
 import ./itineraries { Route }
 import ./listing
@@ -90,6 +90,6 @@ fn plan_a_trip(name: Str, guide: TestClient, paddlers: [TestClient]) {
     }
 
     guide.send(Server.listing.open(trip, date))
-    guide.send(Server.plans.choose(trip, date, Seen.of(saved), 15))
+    guide.send(Server.plans.choose(trip, date, Seen.of(saved), at(15)))
   }
 }

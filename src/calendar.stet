@@ -56,10 +56,12 @@ pub fn first_start(trip: Trip, date: Date, now: Moment) -> Int {
   }
 }
 
-// Whether any of this hour is skipped or repeated, as when summer time begins or ends.
-pub fn clocks_change(trip: Trip, date: Date, hour: Hour) -> Bool {
+// The hours of which any part is skipped or repeated, as when summer time begins or ends.
+pub fn clock_changes(trip: Trip, date: Date) -> List<Hour> {
   local = zone_of(trip)
-  [0, 59].any(minute => local.to_moment(wall_clock(date, hour, minute)) is not :unique(_))
+  List.filled_by(hours_in_day, hour => Hour(hour)).filter(hour => {
+    [0, 59].any(minute => local.to_moment(wall_clock(date, hour, minute)) is not :unique(_))
+  })
 }
 
 fn wall_clock(date: Date, hour: Hour, minute: time.MinuteOrSecond) -> LocalTime {

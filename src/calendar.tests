@@ -60,7 +60,8 @@ test "an hour can have a forecast exactly when it comes once, and lasts 60 minut
     }
 
     for hour in 0..hours_in_day {
-      expect clocks_change(guide.trip, date, hour) == (shown[hour] != List.filled_by(60, n => n))
+      expect clock_changes(guide.trip, date).has(hour)
+        == (shown[hour] != List.filled_by(60, n => n))
     }
   }
 

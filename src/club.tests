@@ -1,8 +1,8 @@
 // The people and the trip that most scenes begin with.
-import calls { CallError, Edit }
+import calls { CallError, Edit, Seen }
 import time { Date }
 import server/scenarios { TestClient }
-import ../share/paddling { Forecast, Hour, Knots, Leg, Limits }
+import ../share/paddling { Forecast, Hour, Knots, Leg, Limits, MinuteOfDay, Stop, Timetable }
 import ./account { joined }
 import ./answers
 import ./calendar { When }
@@ -11,6 +11,7 @@ import ./group
 import ./itineraries { Route, SavedRoute }
 import ./forecasts
 import ./listing
+import ./plans
 import ./trips
 
 pub const bold = Limits { wind: 20, from_shore: 3_000, afloat: 360 }
@@ -31,6 +32,18 @@ pub const crossing = Route {
     Leg { id: 3, name: "Landing", minutes: 60, from_shore: 200 },
   ],
 }
+
+// Two hours out, lunch of one to four hours, and two hours back.
+pub const island = Route {
+  name: "Island",
+  legs: [
+    Leg { id: 1, name: "", minutes: 120, from_shore: 400 },
+    Leg { id: 2, name: "", minutes: 120, from_shore: 400 },
+  ],
+  stops: [Stop { id: 1, name: "Lunch", legs_before: 1, shortest: 60, longest: 240 }],
+}
+
+pub fn at(start: Hour, leaves: [MinuteOfDay] = []) -> Timetable { Timetable { start, leaves } }
 
 // A scene starts on March 1, just after 09:00 UTC, so tomorrow is `march(2)`.
 pub fn march(day: Int) -> Date { Date.of(2027, 3, day) else panic("March has no such day") }
@@ -74,6 +87,18 @@ pub fn Club.with_list(cy: Limits? = none) -> Club {
   club
 }
 
+pub const anns_limits = Limits { wind: 10, from_shore: 800, afloat: 240 }
+pub const bos_limits = Limits { wind: 20, from_shore: 3_000, afloat: 480 }
+
+// The only route is Island, and the list is open. From 12:00 to 15:00 it's too windy for Ann.
+pub fn Club.with_island() -> Club {
+  club = Club()
+  _ = club.add_route(island)
+  club.set_forecast(wind_from(8, [6, 6, 6, 6, 16, 16, 16, 8, 8, 8]))
+  club.open_list(anns_limits, bos_limits)
+  club
+}
+
 pub fn Club.code(self) -> Text {
   @gil.send(Server.group.get(@trip)).invitation else panic("the guide is shown it")
 }
@@ -91,6 +116,24 @@ pub fn Club.add_route(self, route: Route) -> SavedRoute {
   SavedRoute { id: @gil.send(Server.itineraries.add(@trip, route)), route }
 }
 
+pub fn Club.first_route(self) -> SavedRoute { copy @gil.send(Server.itineraries.list(@trip))[0] }
+
+// Replaces the first route.
+pub fn Club.reroute(self, route: Route) {
+  saved = @first_route()
+  _ = @gil.send(Server.itineraries.update(@trip, saved.id, Edit.of(saved.route, route)))
+}
+
+// Makes the first route tomorrow's plan.
+pub fn Club.choose(self, timetable: Timetable) {
+  @gil.send(Server.plans.choose(@trip, @day(@gil).date, Seen.of(@first_route()), timetable))
+}
+
+// The plan's times as Ann is sent them, and whether it's on.
+pub fn Club.plan(self, when: When = :tomorrow) -> (Timetable, Bool)? {
+  @day(@ann, when).plan.map(plan => (copy plan.timetable, plan.is_on))
+}
+
 pub fn Club.day(self, person: TestClient, when: When = :tomorrow) -> DayView {
   person.send(Server.days.get(@trip, when))
 }
@@ -105,6 +148,12 @@ pub fn Club.set_forecast(self, forecast: Forecast, when: When = :tomorrow) {
   _ = @gil.send(Server.forecasts.save(@trip, day.date, Edit.of(day.forecast, forecast)))
 }
 
+pub fn Club.revise(self, hours: [Int], wind: Knots?, when: When = :tomorrow) {
+  var forecast = copy @day(@gil, when).forecast
+  for hour in hours { forecast[hour] = wind }
+  @set_forecast(forecast, when: when)
+}
+
 pub fn Club.open_list(self, anns: Limits, bos: Limits) {
   @answer(@ann, anns)
   @answer(@bo, bos)
@@ -114,7 +163,7 @@ pub fn Club.open_list(self, anns: Limits, bos: Limits) {
 // The guide's list, as in ["Harbor 8 9"], or none if it's closed.
 pub fn Club.starts(self, when: When = :tomorrow) -> List<Text>? {
   found = try @day(@gil, when).listing
-  found.routes.map(it => "{it.saved.route.name} {it.starts.map(hour => "{hour}").join(" ")}")
+  found.routes.map(it => "{it.saved.route.name} {it.timetables.map(one => "{one.start}").join(" ")}")
 }
 
 // What the person is told, or "" if the call works.

@@ -3,20 +3,21 @@
 import calls { Edit, Seen }
 import server/backend
 import server/saved_state
-import ../share/paddling { Hour, Leg }
+import ../share/paddling { Hour, Leg, Minutes, Stop, Timetable }
 import ./agenda
 import ./answers
-import ./club { bold, careful, crossing, harbor, march, wind_from }
+import ./club { at, bold, careful, crossing, harbor, march, wind_from }
 import ./forecasts
 import ./group
 import ./itineraries { Route, SavedRoute }
 import ./matching { can_paddle }
+import ./timetables { SlowSearch }
 import ./trips
 
 type Paddler = ann | bo | cy | di
 type Nerve = bold | careful | calm_only | short_days
-type Weather = calm | rising | patchy
-type Shape = harbor | crossing
+type Weather = calm | rising | patchy | breezy | squally
+type Shape = harbor | crossing | picnic | late_picnic | two_stops
 type Slot = Int where 0 <= it < 2
 type Start = Int where 13 <= it <= 17
 type Hours = Int where 1 <= it <= 9
@@ -31,6 +32,7 @@ type Step =
   | forecast(When, Weather)
   | reroute(Slot, Shape)
   | choose(When, Slot, Start)
+  | choose_later(When, Slot, Start)  // The last stop is left a minute later than the list says.
   | cancel(When)
   | wait(Hours)
 
@@ -42,13 +44,31 @@ table limits_for(nerve: Nerve) -> Limits {
 }
 
 table forecast_for(weather: Weather) -> Forecast {
-  :calm   => wind_from(13, [5, 5, 5, 5, 5, 5, 5])
-  :rising => wind_from(13, [5, 8, 8, 10, 14, 21, 25])
-  :patchy => wind_from(13, [5, 5, none, 5, 5, 10])
+  :calm    => wind_from(13, [5, 5, 5, 5, 5, 5, 5])
+  :rising  => wind_from(13, [5, 8, 8, 10, 14, 21, 25])
+  :patchy  => wind_from(13, [5, 5, none, 5, 5, 10])
+  :breezy  => wind_from(13, [5, 25, 5, 14, 5, 5, 5, 5])
+  :squally => wind_from(13, [5, none, 25, 5, 25, 5, 5, 5])
+}
+
+fn leg(id: Int, minutes: Minutes) -> Leg { Leg { id, name: "", minutes, from_shore: 100 } }
+
+fn stop(legs_before: Int, shortest: Minutes, longest: Minutes) -> Stop {
+  Stop { id: legs_before, name: "", legs_before, shortest, longest }
 }
 
 fn route_for(shape: Shape) -> Route {
-  if shape is :harbor { harbor } else { crossing }
+  match shape {
+    :harbor => harbor
+    :crossing => crossing
+    :picnic => Route { name: "Picnic", legs: [leg(1, 45), leg(2, 45)], stops: [stop(1, 20, 150)] }
+    :late_picnic => Route { name: "Late", legs: [leg(1, 60), leg(2, 30)], stops: [stop(1, 5, 75)] }
+    :two_stops => Route {
+      name: "Two stops",
+      legs: [leg(1, 20), leg(2, 30), leg(3, 40)],
+      stops: [stop(1, 10, 180), stop(2, 40, 90)],
+    }
+  }
 }
 
 // The trip is in India, where it's 12:30 on March 1 when a history begins.
@@ -65,7 +85,7 @@ data ModelDay {
   company: Map<Paddler, List<Paddler>> = Map(),  // Who was on the trip when each last answered.
   is_open: Bool = false,
   has_shrunk: Bool = false,
-  plan: (Slot, Hour)? = none,
+  plan: (Slot, Timetable)? = none,
 }
 
 data Model {
@@ -89,21 +109,38 @@ fn Model.is_ready(self, when: When) -> Bool {
 
 fn Model.has_list(self, when: When) -> Bool { @day(when).is_open and @is_ready(when) }
 
-fn Model.suits(self, when: When, slot: Slot, start: Hour) -> Bool {
+fn Model.all_agree(self, when: When, is_content: fn(Limits) -> Bool) -> Bool {
   day = @day(when)
-  @has_list(when) and Paddler.all.filter(it => @paddlers.has(it) or day.counted.has(it)).all(it => {
-    day.limits.get(it) is some(limits)
-      and can_paddle(limits, @routes[slot].legs, start, day.forecast)
-  })
+  @has_list(when) and Paddler.all
+    .filter(it => @paddlers.has(it) or day.counted.has(it))
+    .all(it => { day.limits.get(it) is some(limits) and is_content(limits) })
 }
 
-fn Model.starts(self, when: When, slot: Slot) -> List<Hour> {
-  var found = List<Hour>()
-  for start in 0..24 {
-    if (when is :tomorrow or start > @hour) and @suits(when, slot, start) { found.push(start) }
-  }
+fn Model.suits(self, when: When, slot: Slot, timetable: Timetable) -> Bool {
+  @all_agree(when, limits => can_paddle(limits, @routes[slot], timetable, @day(when).forecast))
+}
 
-  found
+// The first timetable that suits, of those whose leaving times are within these bounds.
+fn Model.first(self, when: When, slot: Slot, start: Hour, bounds: [(Int, Int)]) -> Timetable? {
+  if @day(when).forecast[start] is none { return none }
+  may_paddle = @day(when).forecast.map(wind => {
+    wind is some(knots) and @all_agree(when, limits => knots <= limits.wind)
+  })
+
+  var search = SlowSearch(@routes[slot], may_paddle)
+  found = try search.first(start, bounds)
+
+  // Distance and time afloat are the same for every timetable.
+  if @suits(when, slot, found) { found } else { none }
+}
+
+fn Model.listed(self, when: When, slot: Slot, start: Hour) -> Timetable? {
+  if when is :today and start <= @hour { return none }
+  @first(when, slot, start, @routes[slot].stops.map(_ => (0, 1_440)))
+}
+
+fn Model.timetables(self, when: When, slot: Slot) -> List<Timetable> {
+  List.filled_by(24, start => @listed(when, slot, start)).filter_map(it => it)
 }
 
 fn Model.may_give(self, who: Paddler, when: When, limits: Limits) -> Bool {
@@ -159,9 +196,10 @@ fn Model.apply(edit self, step: Step) -> Bool {
     :forecast(when, weather) => @day(when).forecast = forecast_for(weather)
     :reroute(slot, shape) => @routes[slot] = route_for(shape)
     :choose(when, slot, start) => {
-      if not @starts(when, slot).has(start) { return false }
-      @day(when).plan = (slot, start)
+      timetable = @listed(when, slot, start) else return false
+      @day(when).plan = (slot, timetable)
     }
+    :choose_later(_, _, _) => return false
     :cancel(when) => @day(when).plan = none
     :wait(hours) => {
       @hour += hours
@@ -220,9 +258,14 @@ fn Real.apply(edit self, step: Step, model: Model) {
       change = Edit.of(model.routes[slot], route_for(shape))
       _ = itineraries.update(user, edit @db, trip, @route_ids[slot], change)
     }
-    :choose(when, slot, start) => {
+    :choose(when, slot, start) | :choose_later(when, slot, start) => {
       seen = Seen.of(@saved(model, slot))
-      plans.choose(user, edit @db, edit tx, trip, model.date(when), seen, start)
+      var timetable = model.listed(when, slot, start) else at(start)
+      if step is :choose_later(_, _, _) {
+        timetable.leaves.push((timetable.leaves.pop() else 0) + 1)
+      }
+
+      plans.choose(user, edit @db, edit tx, trip, model.date(when), seen, timetable)
     }
     :cancel(when) => plans.cancel(user, edit @db, edit tx, trip, model.date(when))
     :wait(hours) => @now += 1h * hours
@@ -241,16 +284,20 @@ fn take_step(edit real: Real, edit model: Model, step: Step) {
 
 fn compare(real: Real, model: Model, when: When) {
   day = model.day(when)
-  plan = day.plan.map(((slot, start)) => {
-    PlanView { saved: real.saved(model, slot), start, is_on: model.suits(when, slot, start) }
+  plan = day.plan.map(((slot, timetable)) => {
+    PlanView {
+      saved: real.saved(model, slot),
+      timetable,
+      is_on: model.suits(when, slot, timetable),
+    }
   })
 
   listed = [Slot(0), 1]
     .map(slot => listing.ListedRoute {
       saved: real.saved(model, slot),
-      starts: model.starts(when, slot),
+      timetables: model.timetables(when, slot),
     })
-    .filter(it => not it.starts.is_empty())
+    .filter(it => not it.timetables.is_empty())
 
   guides = get(backend.fake_user("gil"), real.db, real.now, real.trip, when)
   expect guides.date == model.date(when) and guides.forecast == day.forecast
@@ -301,6 +348,20 @@ const opening: List<Step> = [
   :choose(:tomorrow, 1, 14),
 ]
 
+// Nor would their plans often have stops.
+const with_stops: List<Step> = [
+  :join(:ann),
+  :join(:bo),
+  :reroute(0, :picnic),
+  :reroute(1, :two_stops),
+  :forecast(:today, :calm),
+  :forecast(:tomorrow, :breezy),
+  :gather(:today),
+  :gather(:tomorrow),
+  :choose(:today, 1, 13),
+  :choose(:tomorrow, 0, 13),
+]
+
 // Nor would they often lose a paddler from a day that has answers, and hasn't counted them.
 const before_any_list: List<Step> = [
   :join(:ann),
@@ -315,7 +376,7 @@ const before_any_list: List<Step> = [
 test "each person is shown what a plain model of the rules says" (steps: [Step; 24]) {
   set_time_limit(5m)
   var real = Real(), model = Model {}
-  for step in each(opening, before_any_list) + steps {
+  for step in each(opening, with_stops, before_any_list) + steps {
     if step is :gather(when) {
       for who in model.paddlers.filter(it => not model.day(when).answered.has(it)) {
         nerve = Nerve.all.first_where(it => model.may_give(who, when, limits_for(it)))

@@ -2,7 +2,7 @@
 import calls { Edit }
 import time { Date }
 import server/backend { Tx, User }
-import ../share/paddling { Forecast, hours_in_day }
+import ../share/paddling { Forecast }
 import ./access
 import ./calendar
 import ./state { State }
@@ -26,8 +26,8 @@ export mutation save(
   day.forecast = change.over(day.forecast)
 
   // A route across such an hour would be checked against the wrong hours' wind.
-  for hour in 0..hours_in_day {
-    if day.forecast[hour] is not none and calendar.clocks_change(guide.trip, date, hour) {
+  for hour in calendar.clock_changes(guide.trip, date) {
+    if day.forecast[hour] is not none {
       fail calls.invalid("The clocks change that day, so leave {hour.zero_pad(2)}:00 blank.")
     }
   }

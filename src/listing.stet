@@ -2,15 +2,16 @@
 import calls
 import time { Date }
 import server/backend { Tx, User }
-import ../share/paddling { Forecast, Hour, Limits }
+import ../share/paddling { Forecast, Hour, Timetable }
 import ./access { Member }
 import ./calendar
 import ./itineraries { SavedRoute }
-import ./matching
 import ./promises
 import ./state { Day, min_paddlers, State }
+import ./timetables
 
-pub data ListedRoute { saved: SavedRoute, starts: List<Hour> }
+// It has one timetable for each start, in the clock's order.
+pub data ListedRoute { saved: SavedRoute, timetables: List<Timetable> }
 
 // It gives no reason for leaving a route out, unless that would have applied to any group.
 pub data Listing {
@@ -19,9 +20,6 @@ pub data Listing {
   not_forecast: List<Text> = [],  // The routes that the forecast doesn't cover from any start.
   counts_leavers: Bool,
 }
-
-// Someone whom only a missing forecast can keep ashore.
-const fearless = Limits { wind: 150, from_shore: 200_000, afloat: 1_440 }
 
 // It's none unless the member is the guide, and the day's list is open.
 pub fn of_day(db: State, member: Member, date: Date, now: Moment) -> Listing? {
@@ -40,26 +38,44 @@ pub fn of_day(db: State, member: Member, date: Date, now: Moment) -> Listing? {
   day = try db.days.get((member.trip_id, date))
   if not member.is_guide() or not day.has_list_for(member.trip) { return none }
   first = calendar.first_start(member.trip, date, now)
-  tried = itineraries.routes_of(db, member).map(saved => try_route(db, member, date, saved, first))
+  clock_changes = calendar.clock_changes(member.trip, date)
+  tried = itineraries.routes_of(db, member)
+    .map(saved => { try_route(db, member, date, saved, first, clock_changes) })
+
   Listing {
-    routes: tried.filter(it => not it.starts.is_empty()),
+    routes: tried.filter(it => not it.timetables.is_empty()),
     route_count: tried.size,
-    not_forecast: not_forecast(tried, day.forecast, first),
+    not_forecast: not_forecast(tried, day.forecast, first, clock_changes),
     counts_leavers: day.counted.any(id => not member.trip.paddlers.has(id)),
   }
 }
 
-fn try_route(db: State, member: Member, date: Date, saved: SavedRoute, first: Int) -> ListedRoute {
-  starts = access.suitable_starts(db, member, date, saved.route.legs)
-  ListedRoute { saved, starts: starts.filter(hour => hour >= first) }
+fn try_route(
+  db: State,
+  member: Member,
+  date: Date,
+  saved: SavedRoute,
+  first: Int,
+  clock_changes: [Hour],
+) -> ListedRoute {
+  is_fair = access.fair_hours(db, member, date, saved.route.legs)
+  ListedRoute {
+    saved,
+    timetables: timetables.from_each_start(saved.route, first, is_fair, clock_changes),
+  }
 }
 
-fn not_forecast(tried: [ListedRoute], forecast: Forecast, first: Int) -> List<Text> {
+fn not_forecast(
+  tried: [ListedRoute],
+  forecast: Forecast,
+  first: Int,
+  clock_changes: [Hour],
+) -> List<Text> {
+  is_forecast = forecast.map(wind => wind is not none)
   tried
     .filter(it => {
-      it.starts.is_empty()
-        and matching.start_hours([fearless], it.saved.route.legs, forecast)
-          .all(hour => hour < first)
+      it.timetables.is_empty()
+        and timetables.from_each_start(it.saved.route, first, is_forecast, clock_changes).is_empty()
     })
     .map(it => it.saved.route.name)
 }

@@ -2,7 +2,7 @@ import calls { Edit }
 import tasks
 import test_tabs { css }
 import server/scenarios { becomes_true, wait }
-import ../share/paddling { Leg }
+import ../share/paddling { Leg, Limits }
 import ./account { joined }
 import ./answers
 import ./calendar { When }

@@ -23,7 +23,7 @@ import ./routes
 import ./state { database }
 
 // No other code can look inside anyone's saved limits.
-claim never uses private_rows.read_as except [access.own_limits, access.suitable_starts]
+claim never uses private_rows.read_as except [access.own_limits, access.fair_hours]
 claim never uses private_rows.Private.read_for_index
 
 // Nor can it make up a row, either to save it or to confirm a guess with `==`.

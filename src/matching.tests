@@ -1,10 +1,17 @@
-import ../share/paddling { Meters, Minutes }
+import ../share/paddling { Hour, Meters, Minutes, Timetable }
 import ./club { wind_from }
+import ./itineraries { Route }
+import ./timetables
 
 const easygoing = Limits { wind: 30, from_shore: 5_000, afloat: 600 }
 
 fn leg(minutes: Minutes, from_shore: Meters = 100) -> Leg {
   Leg { id: 0, name: "", minutes, from_shore }
+}
+
+fn start_hours(answers: [Limits?], legs: [Leg], forecast: [Knots?]) -> List<Hour> {
+  is_fair = fair_hours(answers, legs, forecast)
+  timetables.from_each_start(Route { name: "Route", legs }, 0, is_fair, []).map(it => it.start)
 }
 
 test "a leg needs the wind of each hour that it touches, and of no other" {
@@ -42,11 +49,20 @@ test "a missing answer, or having nobody to ask, lists nothing" {
 }
 
 // Paddles the route a minute at a time, as the spec describes it.
-pub fn can_paddle(limits: Limits, legs: [Leg], start: Hour, forecast: [Knots?]) -> Bool {
-  var afloat = 0
-  for current in legs {
+pub fn can_paddle(limits: Limits, route: Route, timetable: Timetable, forecast: [Knots?]) -> Bool {
+  if timetable.leaves.size != route.stops.size { return false }
+  var now = timetable.start * 60, afloat = 0
+  for legs_before, current in route.legs {
+    for i, stop in route.stops {
+      if stop.legs_before != legs_before { continue }
+      stay = timetable.leaves[i] - now
+      if stay < stop.shortest or stay > (stop.longest else stop.shortest) { return false }
+      now += stay
+    }
+
     for _ in 0..current.minutes {
-      wind = (forecast.get(start + afloat / 60) else none) else return false
+      wind = (forecast.get(now / 60) else none) else return false
+      now += 1
       afloat += 1
       if wind > limits.wind or current.from_shore > limits.from_shore or afloat > limits.afloat {
         return false
@@ -70,6 +86,7 @@ test "the list agrees with paddling each route minute by minute" (
   forecast: List<Knots?> = winds.map(it => if it == 4 { none } else { some(Knots(it)) })
   listed = start_hours(group.map(it => some(it)), legs, forecast)
   for start in 0..24 {
-    expect listed.has(start) == group.all(limits => can_paddle(limits, legs, start, forecast))
+    (route, timetable) = (Route { name: "Route", legs }, Timetable { start })
+    expect listed.has(start) == group.all(limits => can_paddle(limits, route, timetable, forecast))
   }
 }

@@ -1,28 +1,36 @@
-// The route and start that a guide picks from the list, which the whole group is shown.
+// The route and times that a guide picks from the list, which the whole group is shown.
 import calls { Seen }
 import time { Date }
 import server/backend { Tx, User }
-import ../share/paddling { Hour }
+import ../share/paddling { Timetable }
 import ./access { Member }
 import ./calendar
-import ./itineraries { SavedRoute }
+import ./itineraries { Route, SavedRoute }
 import ./promises
 import ./state { Day, Plan, State }
+import ./timetables
 
 // `is_on` is false if it has stopped suiting everyone, for whatever reason.
-pub data PlanView { saved: SavedRoute, start: Hour, is_on: Bool }
+pub data PlanView { saved: SavedRoute, timetable: Timetable, is_on: Bool }
 
 // The plan is checked each time that it's shown, so no change can leave it on by mistake.
 pub fn of_day(db: State, member: Member, date: Date) -> PlanView? {
   claim promises.shows_the_plan(db, member.trip_id, member.trip, date, result)
 
-  Plan { route_id, start } = try db.days.get((member.trip_id, date))?.plan
+  Plan { route_id, start, leaves } = try db.days.get((member.trip_id, date))?.plan
   saved = try itineraries.get(db, member, route_id)
+  timetable = Timetable { start, leaves }
   PlanView {
     saved,
-    start,
-    is_on: access.suitable_starts(db, member, date, saved.route.legs).has(start),
+    timetable,
+    is_on: soonest(db, member, date, saved.route, timetable) == timetable,
   }
+}
+
+// The soonest timetable that suits everyone, of those that are no earlier than this one.
+fn soonest(db: State, member: Member, date: Date, route: Route, earliest: Timetable) -> Timetable? {
+  is_fair = access.fair_hours(db, member, date, route.legs)
+  timetables.soonest(route, earliest, is_fair, calendar.clock_changes(member.trip, date))
 }
 
 export mutation choose(
@@ -32,29 +40,32 @@ export mutation choose(
   trip_id: Text,
   date: Date,
   seen: Seen<SavedRoute>,
-  start: Hour,
+  timetable: Timetable,
 ) {
-  // The plan is the route and start that were picked, which are on the list as it is now.
+  // The plan is the route and times that were picked, which are on the list as it is now.
   claim if succeeds and db.trips.row(trip_id) is some(trip) {
-    db.days.row((trip_id, date))?.plan == Plan { route_id: seen.value.id, start }
-      and promises.is_to_come(trip, date, start, tx.now)
-      and db.routes.row((trip_id, seen.value.id)) is some(route)
-      and promises.suits_everyone(db, trip_id, trip, date, route.legs, start)
+    promises.is_planned(db, trip_id, date, seen.value, timetable)
+      and promises.is_to_come(trip, date, timetable.start, tx.now)
+      and promises.is_soonest(db, trip_id, trip, date, seen.value.route, timetable)
   }
 
   guide = access.guide(db, user, trip_id)
   day = calendar.day_to_change(db, guide, date, tx.now)
   saved = itineraries.find(db, guide, seen.value.id)
   seen.check_unchanged(saved)
+  Timetable { start, leaves } = timetable
   if start < calendar.first_start(guide.trip, date, tx.now) {
     fail calls.invalid("That start has passed.")
   }
 
-  if not access.suitable_starts(db, guide, date, saved.route.legs).has(start) {
-    fail calls.invalid("That start isn't on the list now. Choose another.")
+  listed = soonest(db, guide, date, saved.route, timetables.from_start(saved.route, start))
+    else fail calls.invalid("That start isn't on the list now. Choose another.")
+
+  if listed != timetable {
+    fail calls.invalid("That start has other times now. Check them, and choose again.")
   }
 
-  db.days.put((trip_id, date), Day { ..day, plan: Plan { route_id: saved.id, start } })
+  db.days.put((trip_id, date), Day { ..day, plan: Plan { route_id: saved.id, start, leaves } })
 }
 
 export mutation cancel(user: User, edit db: State, edit tx: Tx, trip_id: Text, date: Date) {

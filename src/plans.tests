@@ -1,8 +1,9 @@
 import calls { Edit }
 import test_tabs { css }
 import server/scenarios { becomes_true, kill, start, wait }
+import ../share/paddling { Hour }
 import ./account { joined }
-import ./club { bold, careful, Club, crossing, march, only_the_guide, refusal, wind_from }
+import ./club { at, bold, careful, Club, crossing, march, only_the_guide, refusal, wind_from }
 import ./itineraries { Route }
 import ./main { play }
 
@@ -17,7 +18,7 @@ fn ready_to_cross() -> (Club, SavedRoute) {
 }
 
 fn choosing(club: Club, saved: SavedRoute, hour: Hour) -> calls.ExportCall<()> {
-  Server.plans.choose(club.trip, march(2), Seen.of(saved), hour)
+  Server.plans.choose(club.trip, march(2), Seen.of(saved), at(hour))
 }
 
 test "the guide picks a start, and paddlers see the plan leg by leg" with test_tabs {
@@ -93,7 +94,7 @@ test "the plan is still there on the water next day, and goes if its route does"
     kill()
     start([])
     wait(25h)
-    expect club.day(club.ann, :today).plan == PlanView { saved, start: 9, is_on: true }
+    expect club.day(club.ann, :today).plan == PlanView { saved, timetable: at(9), is_on: true }
     club.gil.send(Server.itineraries.delete(club.trip, Seen.of(saved)))
     expect club.day(club.ann, :today).plan is none
   })

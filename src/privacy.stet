@@ -6,7 +6,7 @@ import time { Date }
 import server/backend { Now, Tx, User }
 import server/private_rows
 import server/private_rows { Private }
-import ../share/paddling { Hour, hours_in_day, Leg, Limits }
+import ../share/paddling { hours_in_day, Leg, Limits, Timetable }
 import ./access { Member }
 import ./agenda
 import ./answers
@@ -16,7 +16,7 @@ import ./group
 import ./itineraries { SavedRoute }
 import ./listing
 import ./plans
-import ./promises { saved_limits, suits_everyone }
+import ./promises { all_allow_hour, saved_limits }
 import ./state { Answer, State }
 
 // Every export that reads limits, with its arguments. main.stet claims that there's no other.
@@ -24,7 +24,7 @@ pub type Call =
   | day(trip_id: Text, when: When)
   | today(trip_id: Text)
   | agenda
-  | choose(trip_id: Text, date: Date, seen: Seen<SavedRoute>, start: Hour)
+  | choose(trip_id: Text, date: Date, seen: Seen<SavedRoute>, timetable: Timetable)
   | answer(trip_id: Text, date: Date, change: Edit<Limits?>)
 
 // If two paddlers had given each other's limits, nobody else could tell. That goes for any two who
@@ -133,7 +133,7 @@ fn set_limits(edit db: State, trip_id: Str, date: Date, paddler_id: Str, given: 
   }
 }
 
-// The two differ only in other people's limits, and the same starts suit everyone in both.
+// The two differ only in other people's limits, and the same hours suit everyone in both.
 spec fn looks_alike(db: State, other: State, viewer_id: Str) -> Bool {
   identical(db.names, other.names)
     and identical(db.trips, other.trips)
@@ -150,14 +150,14 @@ spec fn looks_alike(db: State, other: State, viewer_id: Str) -> Bool {
 spec fn suits_alike(db: State, other: State, trip_id: Str, date: Date) -> Bool {
   trip = db.trips.row(trip_id) else return true
   every legs: List<Leg> {
-    every start in 0..hours_in_day {
-      suits_everyone(db, trip_id, trip, date, legs, start)
-        == suits_everyone(other, trip_id, trip, date, legs, start)
+    every hour in 0..hours_in_day {
+      all_allow_hour(db, trip_id, trip, date, legs, hour)
+        == all_allow_hour(other, trip_id, trip, date, legs, hour)
     }
   }
 }
 
-// So a reply tells nothing about other people's limits, apart from which starts suit everyone.
+// So a reply tells nothing about other people's limits, apart from which hours suit everyone.
 fn replies_alike(
   user: User,
   db: State,
@@ -175,8 +175,8 @@ fn replies_alike(
     :day(trip_id, when) => day_alike(user, db, other, now, trip_id, when)
     :today(trip_id) => today_alike(user, db, other, now, trip_id)
     :agenda => agenda_alike(user, db, other, now)
-    :choose(trip_id, date, seen, start) =>
-      choice_alike(user, edit first, edit second, edit tx, trip_id, date, seen, start)
+    :choose(trip_id, date, seen, timetable) =>
+      choice_alike(user, edit first, edit second, edit tx, trip_id, date, seen, timetable)
     :answer(trip_id, date, change) =>
       answer_alike(user, edit first, edit second, edit tx, trip_id, date, change)
   }
@@ -230,13 +230,13 @@ fn choice_alike(
   trip_id: Text,
   date: Date,
   seen: Seen<SavedRoute>,
-  start: Hour,
+  timetable: Timetable,
 ) -> ProofOnly<Bool> {
   proved require looks_alike(db, other, user.id)
   claim result
 
-  here = outcome(() => plans.choose(user, edit db, edit tx, trip_id, date, seen, start))
-  there = outcome(() => plans.choose(user, edit other, edit tx, trip_id, date, seen, start))
+  here = outcome(() => plans.choose(user, edit db, edit tx, trip_id, date, seen, timetable))
+  there = outcome(() => plans.choose(user, edit other, edit tx, trip_id, date, seen, timetable))
   proof_only(identical(here, there) and identical(db.days, other.days))
 }
 
@@ -266,7 +266,7 @@ fn outcome<T, E>(call: fn() -> T fails E) -> Outcome<T, E> {
 
 // The rest are steps in the proofs above.
 
-proof fn same_starts(
+proof fn same_hours(
   db: State,
   member: Member,
   other: State,
@@ -274,18 +274,13 @@ proof fn same_starts(
   date: Date,
   legs: List<Leg>,
 ) {
-  require every start in 0..hours_in_day {
-    suits_everyone(db, member.trip_id, member.trip, date, legs, start)
-      == suits_everyone(other, again.trip_id, again.trip, date, legs, start)
+  require every hour in 0..hours_in_day {
+    all_allow_hour(db, member.trip_id, member.trip, date, legs, hour)
+      == all_allow_hour(other, again.trip_id, again.trip, date, legs, hour)
   }
 
-  claim access.suitable_starts(db, member, date, legs)
-    == access.suitable_starts(other, again, date, legs)
-
-  spec here = access.suitable_starts(db, member, date, legs)
-  spec there = access.suitable_starts(other, again, date, legs)
-  prove every start in 0..hours_in_day { here.has(start) == there.has(start) }
-  same_members_sorted(here, there, (a, b) => a < b)
+  claim access.fair_hours(db, member, date, legs)
+    == access.fair_hours(other, again, date, legs)
 }
 
 proof fn same_plan(db: State, other: State, member: Member, date: Date) {
@@ -298,10 +293,10 @@ proof fn same_list(db: State, other: State, member: Member, date: Date, now: Mom
   claim listing.of_day(db, member, date, now) == listing.of_day(other, member, date, now)
 
   prove every legs: List<Leg> {
-    access.suitable_starts(db, member, date, legs)
-      == access.suitable_starts(other, member, date, legs)
+    access.fair_hours(db, member, date, legs)
+      == access.fair_hours(other, member, date, legs)
   } by {
-    same_starts(db, member, other, member, date, legs)
+    same_hours(db, member, other, member, date, legs)
   }
 }
 
@@ -328,9 +323,9 @@ proof fn same_after_departure(
   claim plans.of_day(db, member, date) == plans.of_day(other, again, date)
 
   prove every legs: List<Leg> {
-    access.suitable_starts(db, member, date, legs)
-      == access.suitable_starts(other, again, date, legs)
+    access.fair_hours(db, member, date, legs)
+      == access.fair_hours(other, again, date, legs)
   } by {
-    same_starts(db, member, other, again, date, legs)
+    same_hours(db, member, other, again, date, legs)
   }
 }

@@ -8,7 +8,7 @@ import ./account { joined, signed_in }
 import ./agenda
 import ./answers
 import ./calendar { When }
-import ./club { bold, careful, Club, crossing, march, wind_from }
+import ./club { at, bold, careful, Club, crossing, march, wind_from }
 import ./group
 import ./itineraries
 import ./listing
@@ -52,7 +52,7 @@ fn probe(club: Club, when: When = :tomorrow) {
     club.set_forecast(wind_from(8, [wind, wind, wind]), when: when)
     for saved in club.gil.send(Server.itineraries.list(club.trip)) {
       _ = club.gil.send(Server.itineraries.to_edit(club.trip, saved.id))
-      _ = club.gil.post_call(Server.plans.choose(club.trip, march(2), Seen.of(saved), 8))
+      _ = club.gil.post_call(Server.plans.choose(club.trip, march(2), Seen.of(saved), at(8)))
     }
 
     look_around(club, club.gil)

@@ -3,12 +3,12 @@
 import time { Date }
 import tzdata
 import server/private_rows
-import ../share/paddling { hours_in_day, Knots, Leg, Limits }
-import ./itineraries { SavedRoute }
+import ../share/paddling { Hour, Knots, Leg, Limits, Timetable }
+import ./calendar
+import ./itineraries { Route, SavedRoute }
 import ./listing { Listing }
-import ./matching
 import ./plans { PlanView }
-import ./state { Day, State, Trip }
+import ./state { Day, Plan, State, Trip }
 
 pub spec fn is_on_trip(db: State, trip_id: Str, user_id: Str) -> Bool {
   db.trips.row(trip_id) is some(trip) and (trip.guide == user_id or trip.paddlers.has(user_id))
@@ -35,34 +35,141 @@ pub spec fn has_list(db: State, trip_id: Str, trip: Trip, date: Date) -> Bool {
     and (every id in trip.paddlers { day.answered.has(id) and day.counted.has(id) })
 }
 
-// By that day's forecast, these legs and this start are within what this paddler saved for it.
+// A route's stops divide its legs into stretches afloat, which are numbered from 0. This is the
+// minute at which the group sets off on one.
+pub spec fn sets_off(timetable: Timetable, stretch: Int) -> Int {
+  require 0 <= stretch <= timetable.leaves.size
+
+  if stretch == 0 { timetable.start * 60 } else { timetable.leaves[stretch - 1] }
+}
+
+pub spec fn minutes_in(route: Route, stretch: Int) -> Int {
+  require 0 <= stretch <= route.stops.size
+
+  from = if stretch == 0 { 0 } else { route.stops[stretch - 1].legs_before }
+  to = if stretch == route.stops.size { route.legs.size } else { route.stops[stretch].legs_before }
+  route.legs[from..to].sum(leg => leg.minutes)
+}
+
+pub spec fn lands(route: Route, timetable: Timetable, stretch: Int) -> Int {
+  require 0 <= stretch <= route.stops.size == timetable.leaves.size
+
+  sets_off(timetable, stretch) + minutes_in(route, stretch)
+}
+
+// There's a time to leave each stop, and every stay is within its range.
+pub spec fn keeps_stays(route: Route, timetable: Timetable) -> Bool {
+  timetable.leaves.size == route.stops.size
+    and (every i, stop in route.stops {
+      stay = timetable.leaves[i] - lands(route, timetable, i)
+      stop.shortest <= stay <= (stop.longest else stop.shortest)
+    })
+}
+
+// So it is, and the whole of it, afloat or ashore, is clear of midnight and of these hours.
+pub spec fn is_timetable_for(route: Route, timetable: Timetable, clock_changes: [Hour]) -> Bool {
+  if not keeps_stays(route, timetable) { return false }
+  finish = lands(route, timetable, route.stops.size)
+  finish <= 1_440
+    and (every hour in clock_changes { hour < timetable.start or finish <= hour * 60 })
+}
+
+// What the app promises each paddler, said minute by minute: every leg is within their limits for
+// its whole duration, and all the legs together are within their time afloat.
+pub spec fn is_comfortable(
+  limits: Limits,
+  route: Route,
+  timetable: Timetable,
+  forecast: [Knots?],
+) -> Bool {
+  route.legs.sum(leg => leg.minutes) <= limits.afloat
+    and (every leg in route.legs { leg.from_shore <= limits.from_shore })
+    and timetable.leaves.size == route.stops.size
+    and (every stretch in 0..=route.stops.size {
+      every minute in sets_off(timetable, stretch)..lands(route, timetable, stretch) {
+        forecast.get(minute / 60) is some(some(wind)) and wind <= limits.wind
+      }
+    })
+}
+
+// By that day's forecast, this timetable is within what this paddler saved for it.
 pub spec fn suits_paddler(
   db: State,
   trip_id: Str,
   date: Date,
   paddler_id: Str,
-  legs: [Leg],
-  start: Int,
+  route: Route,
+  timetable: Timetable,
 ) -> Bool {
   db.days.row((trip_id, date)) is some(day)
     and saved_limits(db, trip_id, date, paddler_id) is some(limits)
-    and matching.is_comfortable(limits, legs, start, day.forecast)
+    and is_comfortable(limits, route, timetable, day.forecast)
 }
 
-// There's a list, and they suit everyone who is on the trip, and everyone who was counted and has
-// left since.
+// There's a list, and this is a timetable for the route that suits everyone who is on the trip, and
+// everyone who was counted and has left since.
 pub spec fn suits_everyone(
   db: State,
   trip_id: Str,
   trip: Trip,
   date: Date,
+  route: Route,
+  timetable: Timetable,
+) -> Bool {
+  has_list(db, trip_id, trip, date)
+    and is_timetable_for(route, timetable, calendar.clock_changes(trip, date))
+    and db.days.row((trip_id, date)) is some(day)
+    and (every id in trip.paddlers { suits_paddler(db, trip_id, date, id, route, timetable) })
+    and (every id in day.counted { suits_paddler(db, trip_id, date, id, route, timetable) })
+}
+
+// They have the same start and the same stops, and the first leaves none of them sooner.
+pub spec fn is_no_sooner(timetable: Timetable, than: Timetable) -> Bool {
+  timetable.start == than.start
+    and timetable.leaves.size == than.leaves.size
+    and (every i in 0..than.leaves.size { timetable.leaves[i] >= than.leaves[i] })
+}
+
+// It suits everyone, and no other from its start that does leaves any stop sooner.
+pub spec fn is_soonest(
+  db: State,
+  trip_id: Str,
+  trip: Trip,
+  date: Date,
+  route: Route,
+  timetable: Timetable,
+) -> Bool {
+  suits_everyone(db, trip_id, trip, date, route, timetable)
+    and (every other: Timetable {
+      if other.start == timetable.start and suits_everyone(db, trip_id, trip, date, route, other) {
+        is_no_sooner(other, timetable)
+      }
+    })
+}
+
+// These legs would be within their limits, if every minute afloat had this hour's wind.
+pub spec fn allows_hour(limits: Limits, legs: [Leg], hour: Int, forecast: [Knots?]) -> Bool {
+  legs.sum(leg => leg.minutes) <= limits.afloat
+    and (every leg in legs { leg.from_shore <= limits.from_shore })
+    and forecast.get(hour) is some(some(wind))
+    and wind <= limits.wind
+}
+
+// There's a list, and that's so for everyone whom it counts.
+pub spec fn all_allow_hour(
+  db: State,
+  trip_id: Str,
+  trip: Trip,
+  date: Date,
   legs: [Leg],
-  start: Int,
+  hour: Int,
 ) -> Bool {
   has_list(db, trip_id, trip, date)
     and db.days.row((trip_id, date)) is some(day)
-    and (every id in trip.paddlers { suits_paddler(db, trip_id, date, id, legs, start) })
-    and (every id in day.counted { suits_paddler(db, trip_id, date, id, legs, start) })
+    and (every id in day.counted {
+      saved_limits(db, trip_id, date, id) is some(limits)
+        and allows_hour(limits, legs, hour, day.forecast)
+    })
 }
 
 // Everyone answers again for just those days of this trip that aren't over and haven't counted the
@@ -110,7 +217,8 @@ pub spec fn is_saved_route(db: State, trip_id: Str, shown: SavedRoute) -> Bool {
     and shown.route.stops == route.stops
 }
 
-// Each start on the list is still to come, and suits everyone on the route that it's shown with.
+// Each start on the list is still to come, and has the soonest times that suit everyone on the
+// route that it's shown with.
 pub spec fn lists_only_what_suits(
   db: State,
   trip_id: Str,
@@ -121,10 +229,10 @@ pub spec fn lists_only_what_suits(
 ) -> Bool {
   every listed in listing.routes {
     is_saved_route(db, trip_id, listed.saved)
-      and not listed.starts.is_empty()
-      and (every start in listed.starts {
-        is_to_come(trip, date, start, now)
-          and suits_everyone(db, trip_id, trip, date, listed.saved.route.legs, start)
+      and not listed.timetables.is_empty()
+      and (every timetable in listed.timetables {
+        is_to_come(trip, date, timetable.start, now)
+          and is_soonest(db, trip_id, trip, date, listed.saved.route, timetable)
       })
   }
 }
@@ -139,15 +247,32 @@ pub spec fn lists_all_that_suits(
   listing: Listing,
 ) -> Bool {
   every id: Text {
-    if db.routes.row((trip_id, id)) is some(route) {
-      every start in 0..hours_in_day {
-        if is_to_come(trip, date, start, now)
-            and suits_everyone(db, trip_id, trip, date, route.legs, start) {
-          any listed in listing.routes { listed.saved.id == id and listed.starts.has(start) }
+    if db.routes.row((trip_id, id)) is some(row) {
+      route = Route { name: row.name, legs: row.legs, stops: row.stops }
+      every timetable: Timetable {
+        if is_to_come(trip, date, timetable.start, now)
+            and suits_everyone(db, trip_id, trip, date, route, timetable) {
+          any listed in listing.routes {
+            listed.saved.id == id
+              and (any shown in listed.timetables { shown.start == timetable.start })
+          }
         }
       }
     }
   }
+}
+
+// The day's plan is this route, as it's saved now, at these times.
+pub spec fn is_planned(
+  db: State,
+  trip_id: Str,
+  date: Date,
+  saved: SavedRoute,
+  timetable: Timetable,
+) -> Bool {
+  is_saved_route(db, trip_id, saved)
+    and db.days.row((trip_id, date))?.plan
+      == Plan { route_id: saved.id, start: timetable.start, leaves: timetable.leaves }
 }
 
 // The plan is the one that the guide picked, and is on exactly while it suits everyone. It's left
@@ -161,8 +286,6 @@ pub spec fn shows_the_plan(
 ) -> Bool {
   picked = db.days.row((trip_id, date))?.plan else return shown is none
   plan = shown else return db.routes.row((trip_id, picked.route_id)) is none
-  plan.saved.id == picked.route_id
-    and plan.start == picked.start
-    and is_saved_route(db, trip_id, plan.saved)
-    and plan.is_on == suits_everyone(db, trip_id, trip, date, plan.saved.route.legs, plan.start)
+  is_planned(db, trip_id, date, plan.saved, plan.timetable)
+    and plan.is_on == suits_everyone(db, trip_id, trip, date, plan.saved.route, plan.timetable)
 }

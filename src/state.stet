@@ -7,7 +7,7 @@ import server/members
 import server/private_rows { Private }
 import server/saved_state
 import server/store
-import ../share/paddling { Forecast, Hour, Leg, Limits, max_legs, max_stops, Stop }
+import ../share/paddling { Forecast, Hour, Leg, Limits, max_legs, max_stops, MinuteOfDay, Stop }
 import ./roles { Role }
 
 // A form shows the message that follows each `where`.
@@ -68,7 +68,8 @@ pub type Stops = List<Stop> where it.size <= max_stops, "A route can have five s
 pub data Route { name: Title, legs: Legs, stops: Stops = [] }
   where paddling.has_legs_at_ends(legs, stops), paddling.has_legs_between(stops)
 
-pub data Plan { route_id: Text, start: Hour }
+// `leaves` has a time for each stop that the route had when it was picked.
+pub data Plan { route_id: Text, start: Hour, leaves: List<MinuteOfDay> = [] }
 
 // One day of a trip. It holds nobody's limits.
 pub data Day {

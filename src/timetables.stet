@@ -1,6 +1,23 @@
 // Finds when to leave each of a route's stops. It's told which hours will do, and never why.
-import ../share/paddling { Hour, MinuteOfDay, minutes_in_day, Timetable, total_minutes }
+import ../share/paddling { Hour, hours_in_day, MinuteOfDay, minutes_in_day, Timetable, total_minutes }
 import ./itineraries { Route }
+
+// The soonest timetable from each start that has one, from the hour `first` on.
+pub fn from_each_start(
+  route: Route,
+  first: Int,
+  is_fair: [Bool],
+  clock_changes: [Hour],
+) -> List<Timetable> {
+  var found = List<Timetable>()
+  for start in first..hours_in_day {
+    if soonest(route, from_start(route, start), is_fair, clock_changes) is some(timetable) {
+      found.push(timetable)
+    }
+  }
+
+  found
+}
 
 // Returns the timetable from the same start that leaves each stop soonest, but no sooner than
 // `earliest` does. It's afloat only in hours that are fair, and never meets a change of the clocks.

@@ -7,7 +7,7 @@ import server/scenarios { anonymous, TestClient, wait }
 import ./account { joined, sign_in_by_form, signed_in }
 import ./agenda
 import ./answers
-import ./club { bold, Club, march, not_on_trip, refusal, wind_from }
+import ./club { at, bold, Club, march, not_on_trip, refusal, wind_from }
 import ./days
 import ./forecasts
 import ./group
@@ -148,7 +148,7 @@ fn refusals(person: TestClient, trip: Text, saved: SavedRoute, paddler_id: Text)
     refusal(person, Server.itineraries.update(trip, saved.id, Edit.of(saved.route, saved.route))),
     refusal(person, Server.listing.open(trip, date)),
     refusal(person, Server.plans.cancel(trip, date)),
-    refusal(person, Server.plans.choose(trip, date, seen, 8)),
+    refusal(person, Server.plans.choose(trip, date, seen, at(8))),
     refusal(person, Server.trips.delete(trip)),
     refusal(person, Server.trips.rename(trip, Edit.of("Skye", "Mine"))),
     refusal(person, Server.trips.summary(trip)),

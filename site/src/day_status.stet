@@ -11,7 +11,7 @@ pub view DayStatus(day_name: Str, progress: Progress, paddler_count: Int) {
   } else if progress.plan is some(plan) {
     if plan.is_on {
       <span class="status success">
-        "{day_name}: {plan.saved.route.name} at {wording.clock(plan.start * 60)}"
+        "{day_name}: {plan.saved.route.name} at {wording.clock(plan.timetable.start * 60)}"
       </span>
     } else {
       <span class="status danger">"{day_name}: the plan is on hold"</span>

@@ -3,10 +3,11 @@ import calls
 import icons { Icon }
 import locale
 import widgets/toasts
-import ../../share/paddling { Hour, total_minutes }
+import ../../share/paddling { Timetable }
 import ../../src/days { DayView }
 import ../../src/listing { ListedRoute, Listing }
 import ./layout { Empty }
+import ./route_parts { finish, stop_title }
 import ./route_profile { RouteFacts, RouteProfile }
 import ./wording
 import ../../src/plans
@@ -98,23 +99,32 @@ view RouteOption(trip_id: Str, day: DayView, listed: ListedRoute) {
   live route = listed.saved.route
   live decision = calls.deciding_on(listed.saved)
 
-  fn choose(start: Hour) {
-    await Server.plans.choose(trip_id, day.date, @decision.seen, start)
+  fn choose(timetable: Timetable) {
+    await Server.plans.choose(trip_id, day.date, @decision.seen, timetable)
     toasts.show("The group can now see the plan", kind: :success)
   }
 
   <div class="stack option">
     <hgroup><h3>{@route.name}</h3><RouteFacts legs={@route.legs}/></hgroup>
     <RouteProfile legs={@route.legs}/>
-    <div class="starts">
-      for start in listed.starts {
+    <div class="starts" class.with-stops={not @route.stops.is_empty()}>
+      // New times make a new button, so that a press that was meant for the old ones is dropped.
+      for timetable in listed.timetables key (timetable.start, timetable.leaves) {
+        start = wording.clock(timetable.start * 60)
+        times_id: HtmlName = "times-{listed.saved.id}-{timetable.start}"
         <button
-          aria-label="Plan {@route.name} at {wording.clock(start * 60)}"
-          aria-pressed={day.plan?.saved.id == listed.saved.id and day.plan?.start == start}
-          on.click={await choose(start)}
+          aria-label="Plan {@route.name} at {start}"
+          aria-describedby={times_id}
+          aria-pressed={day.plan?.saved.id == listed.saved.id and day.plan?.timetable == timetable}
+          on.click={await choose(timetable)}
         >
-          <strong>{wording.clock(start * 60)}</strong>
-          <small>"to {wording.clock(start * 60 + total_minutes(@route.legs))}"</small>
+          <strong>{start}</strong>
+          <span id={times_id}>
+            for i, stop in @route.stops key i {
+              <small>"leave {stop_title(stop, i)} {wording.clock(timetable.leaves[i])}"</small>
+            }
+            <small>"to {wording.clock(finish(@route, timetable))}"</small>
+          </span>
         </button>
       }
     </div>

@@ -8,6 +8,7 @@ h3 { font-size: 1.3rem }
 time { grid-row: span 2; font-variant-numeric: tabular-nums }
 strong, small { position: relative; padding-left: 1rem; border-left: 2px solid var(--primary) }
 small { padding-bottom: 0.7rem }
+.stop strong, .stop small { border-left-style: dotted }
 li:last-child strong { border-image: linear-gradient(var(--primary) 0.7rem, transparent 0) 1 }
 strong::before {
   content: ""; position: absolute; top: 0.4rem; left: -6px; width: 10px; height: 10px;

@@ -1,10 +1,12 @@
 // The day's plan, leg by leg.
 import icons { Icon }
-import ../../share/paddling { Forecast, Leg, total_minutes }
+import ../../share/paddling { Forecast, Timetable }
 import ../../src/days { DayView }
+import ../../src/itineraries { Route }
 import ../../src/plans { PlanView }
 import ../../src/trips { TripSummary }
-import ./route_profile { leg_title, RouteFacts }
+import ./route_parts { parts_of, times_of, title }
+import ./route_profile { RouteFacts }
 import ./wording
 
 pub view PlanCard(trip: TripSummary, day: DayView, plan: PlanView) {
@@ -20,13 +22,13 @@ pub view PlanCard(trip: TripSummary, day: DayView, plan: PlanView) {
       }
     </div>
     <hgroup>
-      <h3>"{route.name} at {wording.clock(plan.start * 60)}"</h3>
+      <h3>"{route.name} at {wording.clock(plan.timetable.start * 60)}"</h3>
       <RouteFacts legs={route.legs}/>
     </hgroup>
     if plan.is_on {
-      <Timetable legs={route.legs} start={plan.start} forecast={day.forecast}/>
+      <Times route={route} timetable={plan.timetable} forecast={day.forecast}/>
     } else if trip.is_guide {
-      <p>"Something has changed, and this is no longer on the list. Don't set off on it."</p>
+      <p>"Something has changed, and this is no longer on the list as you planned it. Don't set off on it."</p>
     } else {
       <p>
         "Something has changed. Wait for {trip.guide_name} to settle on a plan that suits everyone."
@@ -42,22 +44,28 @@ pub view PlanCard(trip: TripSummary, day: DayView, plan: PlanView) {
   </div>
 }
 
-view Timetable(legs: [Leg], start: Int, forecast: Forecast) {
+view Times(route: Route, timetable: Timetable, forecast: Forecast) {
+  parts = parts_of(route)
+  times = times_of(route, timetable)
+
   <ol class="timetable">
-    for i, leg in legs key i {
-      begins = start * 60 + total_minutes(legs[..i])
-      <li>
-        <time>{wording.clock(begins)}</time>
-        <strong>{leg_title(leg, i)}</strong>
+    for i, part in parts key i {
+      <li class.stop={part is :stop(_)}>
+        <time>{wording.clock(times[i])}</time>
+        <strong>{title(parts, i)}</strong>
         <small class="muted">
-          "{wording.distance(leg.from_shore)} out"
-          if peak_wind(forecast, begins, begins + leg.minutes) is some(knots) {
-            " · wind up to {knots} kn"
+          if part is :leg(leg) {
+            "{wording.distance(leg.from_shore)} out"
+            if peak_wind(forecast, times[i], times[i + 1]) is some(knots) {
+              " · wind up to {knots} kn"
+            }
+          } else {
+            "Ashore from {wording.clock(times[i])} to {wording.clock(times[i + 1])}"
           }
         </small>
       </li>
     }
-    <li><time>{wording.clock(start * 60 + total_minutes(legs))}</time><strong>"Ashore"</strong></li>
+    <li><time>{wording.clock(times[parts.size])}</time><strong>"Ashore"</strong></li>
   </ol>
 }
 
