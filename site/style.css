@@ -7,6 +7,7 @@
   --font-size: 15px;
   --font-heading: Charter, "Iowan Old Style", "Bitstream Charter", Georgia, serif;
   --sky: light-dark(#e0f1f6, #122a32);
+  --sand: light-dark(#dcc79a, #7d6c47);
 }
 
 .shell { background: light-dark(#f5f9fa, var(--background)) }

@@ -163,7 +163,9 @@ pub fn Club.open_list(self, anns: Limits, bos: Limits) {
 // The guide's list, as in ["Harbor 8 9"], or none if it's closed.
 pub fn Club.starts(self, when: When = :tomorrow) -> List<Text>? {
   found = try @day(@gil, when).listing
-  found.routes.map(it => "{it.saved.route.name} {it.timetables.map(one => "{one.start}").join(" ")}")
+  found.routes.map(
+    it => "{it.saved.route.name} {it.timetables.map(one => "{one.start}").join(" ")}"
+  )
 }
 
 // What the person is told, or "" if the call works.

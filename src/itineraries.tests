@@ -1,6 +1,7 @@
 import test_tabs { BrowserTab, css }
 import server/scenarios { wait }
-import ./club { Club, crossing, harbor, only_the_guide, refusal }
+import ../share/paddling { Leg, Stop }
+import ./club { Club, crossing, harbor, island, only_the_guide, refusal }
 import ./main { play }
 
 with scenarios
@@ -100,5 +101,136 @@ test "a trip has room for 50 routes" {
     for _ in 0..50 { _ = club.add_route(harbor) }
     expect refusal(club.gil, Server.itineraries.add(club.trip, harbor))
       == "A trip can have 50 routes. Delete one to make room."
+  })
+}
+
+fn type_stop(tab: BrowserTab, number: Int, shortest: Str, longest: Str) {
+  tab.type("Shortest stay in minutes for stop {number}", shortest)
+  tab.type("Longest stay in minutes for stop {number}", longest)
+}
+
+fn move_row(tab: BrowserTab, name: Str, arrow: Str) {
+  tab.press_in("Move {name}", "space")
+  tab.press(arrow)
+  tab.press("space")
+}
+
+test "the guide adds stops between the legs, and the card tells them apart" with test_tabs {
+  play(() => {
+    club = Club()
+    tab = club.gil.open_tab("/trips/{club.trip}/routes/new")
+    tab.type("Route name", "Skerries")
+    type_leg(tab, 1, "60", "400")
+    for (number, shortest, longest) in [(1, "15", "120"), (2, "10", "")] {
+      tab.click("Add a stop")
+      type_stop(tab, number, shortest, longest)
+      tab.click("Add a leg")
+      type_leg(tab, number + 1, "45", "40")
+    }
+
+    tab.type("Stop 1", "Beach")
+    facts = "2 h 30 min afloat · 25 min to 2 h 10 min ashore · up to 400 m from shore"
+    expect tab.texts(css(".facts")) == [facts]
+    tab.click("Save route")
+
+    ann = club.ann.open_tab("/trips/{club.trip}/routes")
+    expect ann.texts(css(".facts")) == [facts]
+    expect ann.texts(css(".legs span:first-child"))
+      == ["Leg 1", "Beach", "Leg 2", "Stop 2", "Leg 3"]
+    expect ann.texts(css(".legs .stop .muted")) == ["15 min to 2 h ashore", "10 min ashore"]
+    expect ann.attribute(css(".profile > .stop:nth-child(2)"), "style") == "flex-grow: 15;"
+    expect ann.count(css(".profile > .stop")) == 2
+  })
+}
+
+test "stops are moved and removed like legs, and keep their place as legs go" with test_tabs {
+  play(() => {
+    club = Club()
+    rock = Stop { id: 2, name: "Rock", legs_before: 2, shortest: 10, longest: none }
+    _ = club.add_route(Route { ..crossing, stops: island.stops + [rock] })
+    tab = club.gil.open_tab("/trips/{club.trip}/routes")
+    tab.click("Edit Crossing")
+    move_row(tab, "Stop 2", "arrowup")
+    move_row(tab, "Stop 1", "arrowdown")
+    move_row(tab, "Leg 2", "arrowup")
+    tab.click("Save route")
+    names = css(".legs span:first-child")
+    expect tab.texts(names) == ["Cove", "Rock", "Sound", "Lunch", "Landing"]
+    tab.click("Edit Crossing")
+    tab.click("Remove leg 1")
+    tab.click("Remove stop 1")
+    tab.click("Save route")
+    expect tab.texts(names) == ["Sound", "Lunch", "Landing"]
+  })
+}
+
+table Mistake | reason: Str {
+  first       | "Stops: A route can't begin or end with a stop."
+  last        | "Stops: A route can't begin or end with a stop."
+  in_a_row    | "Stops: Two stops can't be in a row. Put a leg between them."
+  sixth       | "Stops: A route can have five stops at most."
+  no_stay     | "Enter whole minutes, from 1 to 1,440."
+  too_long    | "Enter whole minutes, from 1 to 1,440."
+  reversed    | "A longest stay can't be less than the shortest."
+}
+
+test "a stop that breaks the rules is refused, and what was typed stays" with test_tabs {
+  set_time_limit(2m)
+  mistake = each(Mistake.all)
+  play(() => {
+    club = Club()
+    saved = club.add_route(island)
+    tab = club.gil.open_tab("/trips/{club.trip}/routes/{saved.id}/edit")
+    tab.type("Stop 1", "Tea")
+    match mistake {
+      :first => move_row(tab, "Stop 1", "arrowup")
+      :last => tab.click("Remove leg 2")
+      :in_a_row => {
+        tab.click("Add a stop")
+        type_stop(tab, 2, "10", "")
+        move_row(tab, "Stop 2", "arrowup")
+      }
+      :sixth => for number in 2..=6 {
+        tab.click("Add a stop")
+        type_stop(tab, number, "10", "")
+        tab.click("Add a leg")
+        type_leg(tab, number + 1, "10", "10")
+      }
+      :no_stay => type_stop(tab, 1, "0", "")
+      :too_long => type_stop(tab, 1, "60", "1441")
+      :reversed => type_stop(tab, 1, "60", "59")
+    }
+
+    tab.click("Save route")
+    expect tab.texts(css(".field-error, .form-error")) == [mistake.reason]
+    expect tab.value("Stop 1") == "Tea" and club.first_route() == saved
+  })
+}
+
+fn stop_json(legs_before: Int, shortest: Int, longest: Int) -> Text {
+  """
+    \{"id":1,"name":"","legs_before":{legs_before},"shortest":{shortest},"longest":{longest}}
+    """
+}
+
+test "the server refuses them too, whatever page sent them" {
+  play(() => {
+    (club, mistake) = (Club(), each(Mistake.all))
+    stops: List<Text> = match mistake {
+      :first => [stop_json(each(-1, 0), 60, 60)]
+      :last => [stop_json(each(7, 8), 60, 60)]
+      :in_a_row => [stop_json(2, 60, 60), stop_json(each(1, 2), 60, 60)]
+      :sixth => List.filled_by(6, i => stop_json(i + 1, 60, 60))
+      :no_stay => [stop_json(1, 0, 60)]
+      :too_long => [stop_json(1, 60, 1_441)]
+      :reversed => [stop_json(1, 60, 59)]
+    }
+
+    legs = List.filled(7, `{"id":1,"name":"","minutes":10,"from_shore":0}`).join(",")
+    route = `{"name":"Bay","legs":[` + legs + `],"stops":[` + stops.join(",") + "]}"
+    body = `{"trip_id":"` + club.trip + `","route":` + route + "}"
+    reply = club.gil.post("/_calls/itineraries/add", body)
+    expect reply.status() == 400 and reply.contains(mistake.reason.replace("Stops: ", ""))
+    expect club.gil.send(Server.itineraries.list(club.trip)) == []
   })
 }

@@ -279,8 +279,7 @@ proof fn same_hours(
       == all_allow_hour(other, again.trip_id, again.trip, date, legs, hour)
   }
 
-  claim access.fair_hours(db, member, date, legs)
-    == access.fair_hours(other, again, date, legs)
+  claim access.fair_hours(db, member, date, legs) == access.fair_hours(other, again, date, legs)
 }
 
 proof fn same_plan(db: State, other: State, member: Member, date: Date) {
@@ -293,8 +292,7 @@ proof fn same_list(db: State, other: State, member: Member, date: Date, now: Mom
   claim listing.of_day(db, member, date, now) == listing.of_day(other, member, date, now)
 
   prove every legs: List<Leg> {
-    access.fair_hours(db, member, date, legs)
-      == access.fair_hours(other, member, date, legs)
+    access.fair_hours(db, member, date, legs) == access.fair_hours(other, member, date, legs)
   } by {
     same_hours(db, member, other, member, date, legs)
   }
@@ -323,8 +321,7 @@ proof fn same_after_departure(
   claim plans.of_day(db, member, date) == plans.of_day(other, again, date)
 
   prove every legs: List<Leg> {
-    access.fair_hours(db, member, date, legs)
-      == access.fair_hours(other, again, date, legs)
+    access.fair_hours(db, member, date, legs) == access.fair_hours(other, again, date, legs)
   } by {
     same_hours(db, member, other, again, date, legs)
   }

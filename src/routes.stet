@@ -20,7 +20,7 @@ import ./trips
 // To keep one user from filling the server, add `calls_per_tenant` (`stet doc OVERLOAD`).
 pub fn config() -> http.Config {
   http.Config {
-    max_body: 64 << 10,     // The largest request is an edit of a route, at under 30 KB.
+    max_body: 64 << 10,     // The largest request is an edit of a route, at under 40 KB.
     logged_params: ["id"],  // The log shows each mutation's id, so it mustn't be a secret.
   }
 }

@@ -1,6 +1,6 @@
 import calls { Edit }
 import server/scenarios { served_routes }
-import ../share/paddling { Leg, max_legs }
+import ../share/paddling { Leg, max_legs, max_stops, Stop }
 import ./account { joined, signed_in }
 import ./club { Club }
 import ./itineraries { Route }
@@ -27,7 +27,11 @@ test "the largest that it does send is accepted" {
       Leg { id: (1 << 50) - i, name, minutes: 1_440, from_shore: 200_000 }
     })
 
-    (first, second) = (Route { name, legs }, Route { name, legs: legs.reversed() })
+    stops = List.filled_by(max_stops, i => {
+      Stop { id: (1 << 50) - i, name, legs_before: 25 + i, shortest: 1_440, longest: 1_440 }
+    })
+
+    (first, second) = (Route { name, legs, stops }, Route { name, legs: legs.reversed(), stops })
     id = club.add_route(first).id
     expect club.gil.send(Server.itineraries.update(club.trip, id, Edit.of(first, second))) == second
   })

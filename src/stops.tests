@@ -5,7 +5,6 @@ import server/scenarios { becomes_true, kill, start, wait }
 import ../share/paddling { Leg, Limits, Minutes, Stop, Timetable }
 import ./club { anns_limits, at, bold, Club, island, march, refusal, wind_from }
 import ./itineraries { Route }
-import ./listing
 import ./main { play }
 import ./plans
 

@@ -1,5 +1,7 @@
 // Finds when to leave each of a route's stops. It's told which hours will do, and never why.
-import ../share/paddling { Hour, hours_in_day, MinuteOfDay, minutes_in_day, Timetable, total_minutes }
+import ../share/paddling {
+  Hour, hours_in_day, MinuteOfDay, minutes_in_day, Timetable, total_minutes,
+}
 import ./itineraries { Route }
 
 // The soonest timetable from each start that has one, from the hour `first` on.

@@ -7,7 +7,7 @@ import ../../share/paddling { Timetable }
 import ../../src/days { DayView }
 import ../../src/listing { ListedRoute, Listing }
 import ./layout { Empty }
-import ./route_parts { finish, stop_title }
+import ./route_parts { finish, parts_of, stop_title }
 import ./route_profile { RouteFacts, RouteProfile }
 import ./wording
 import ../../src/plans
@@ -97,6 +97,7 @@ view OpenList(trip_id: Str, day: DayView, found: Listing) {
 
 view RouteOption(trip_id: Str, day: DayView, listed: ListedRoute) {
   live route = listed.saved.route
+  live parts = parts_of(listed.saved.route)
   live decision = calls.deciding_on(listed.saved)
 
   fn choose(timetable: Timetable) {
@@ -105,11 +106,11 @@ view RouteOption(trip_id: Str, day: DayView, listed: ListedRoute) {
   }
 
   <div class="stack option">
-    <hgroup><h3>{@route.name}</h3><RouteFacts legs={@route.legs}/></hgroup>
-    <RouteProfile legs={@route.legs}/>
+    <hgroup><h3>{@route.name}</h3><RouteFacts parts={@parts}/></hgroup>
+    <RouteProfile parts={@parts}/>
     <div class="starts" class.with-stops={not @route.stops.is_empty()}>
       // New times make a new button, so that a press that was meant for the old ones is dropped.
-      for timetable in listed.timetables key (timetable.start, timetable.leaves) {
+      for timetable in listed.timetables key (timetable.start, copy timetable.leaves) {
         start = wording.clock(timetable.start * 60)
         times_id: HtmlName = "times-{listed.saved.id}-{timetable.start}"
         <button

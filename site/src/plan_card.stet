@@ -23,12 +23,14 @@ pub view PlanCard(trip: TripSummary, day: DayView, plan: PlanView) {
     </div>
     <hgroup>
       <h3>"{route.name} at {wording.clock(plan.timetable.start * 60)}"</h3>
-      <RouteFacts legs={route.legs}/>
+      <RouteFacts parts={parts_of(route)}/>
     </hgroup>
     if plan.is_on {
       <Times route={route} timetable={plan.timetable} forecast={day.forecast}/>
     } else if trip.is_guide {
-      <p>"Something has changed, and this is no longer on the list as you planned it. Don't set off on it."</p>
+      <p>
+        "Something has changed, and this is no longer on the list as you planned it. Don't set off on it."
+      </p>
     } else {
       <p>
         "Something has changed. Wait for {trip.guide_name} to settle on a plan that suits everyone."

@@ -3,9 +3,10 @@ import editing { Draft }
 import icons { Icon }
 import router
 import extra/sortable { Sortable }
-import ../../share/paddling { Leg, max_legs }
+import ../../share/paddling { Leg, max_legs, Stop }
 import ../../src/itineraries { Route }
 import ./layout { Field }
+import ./route_parts { Part }
 import ./route_profile { RouteFacts, RouteProfile }
 import ./trip_layout { TripLayout }
 
@@ -45,46 +46,114 @@ view EditRoute(trip_id: Text, id: Text) at "/trips/{trip_id}/routes/{id}/edit" i
   </form>
 }
 
+// The editor shows a route's legs and stops as one list. `index` is among the rows of its kind.
+data Row { is_stop: Bool, id: Int, index: Int }
+
+fn rows_of(route: Draft<Route>) -> List<Row> {
+  var rows = List<Row>()
+  for index, leg in route.legs {
+    rows.push(Row { is_stop: false, id: leg.id.value() else 0, index })
+  }
+
+  for index, stop in reverse route.stops {
+    // Another tab's save can take away the leg that a stop came after.
+    position = min(stop.legs_before.value() else 0, route.legs.size)
+    rows.insert(position, Row { is_stop: true, id: stop.id.value() else 0, index })
+  }
+
+  rows
+}
+
+// Leaves the route with just these rows, in this order.
+fn arrange(edit route: Draft<Route>, rows: [Row]) {
+  (legs, stops) = (copy route.legs, copy route.stops)
+  route.legs.clear()
+  route.stops.clear()
+  for row in rows {
+    if row.is_stop {
+      var stop = copy stops[row.index]
+      stop.legs_before.set(route.legs.size)
+      route.stops.push(stop)
+    } else {
+      route.legs.push(legs[row.index])
+    }
+  }
+}
+
+// It's none until the row has been filled in.
+fn finished_part(route: Draft<Route>, row: Row) -> Part? {
+  if row.is_stop {
+    Part.stop(try route.stops[row.index].value())
+  } else {
+    Part.leg(try route.legs[row.index].value())
+  }
+}
+
 view RouteFields(trip_id: Str, edit route: Draft<Route>) {
-  live ids = @route.legs.map(leg => leg.id.value() else 0)
-  live finished_legs = @route.legs.filter_map(leg => leg.value())
+  live rows = rows_of(@route)
+  live finished = @rows.filter_map(row => finished_part(@route, row))
+
+  fn move(from: Int, to: Int) {
+    var order = copy @rows
+    order.insert(to, order.remove(from))
+    arrange(edit @route, order)
+  }
+
+  fn remove(row: Row) { arrange(edit @route, @rows.filter(it => it != row)) }
+
+  fn add_stop() {
+    var stop = Draft<Stop>.blank()
+    stop.id.set(Random.below(1 << 50))
+    stop.legs_before.set(@route.legs.size)
+    @route.stops.push(stop)
+  }
 
   <Field label="Route name" value={edit @route.name} placeholder="Around Tanera Mòr" required/>
   <hgroup>
-    <h2>"Legs"</h2>
-    <p>"Give the furthest that each leg goes from shore, and allow for your slowest paddler."</p>
+    <h2>"Legs and stops"</h2>
+    <p>
+      "Give the furthest that each leg goes from shore, and allow for your slowest paddler. A stop ashore goes between two legs, and can last up to its longest stay to wait out the wind."
+    </p>
   </hgroup>
   <Sortable
-    items={@ids}
-    id={id => id}
-    name={id => "Leg {(@ids.find(id) else 0) + 1}"}
-    label="Legs"
+    items={@rows}
+    id={row => (row.is_stop, row.id)}
+    name={row => "{if row.is_stop { "Stop" } else { "Leg" }} {row.index + 1}"}
+    label="Legs and stops"
     by_handle_only
-    on.move={@route.legs.insert(value.to.index, @route.legs.remove(value.from.index))}
+    on.move={move(value.from.index, value.to.index)}
   >
-    view row(id) {
-      i = @ids.find(id) else return
-      <LegFields
-        number={i + 1}
-        leg={edit @route.legs[i]}
-        is_only={@ids.size == 1}
-        on.remove={_ = @route.legs.remove(i)}
-      />
+    view row(row) {
+      if row.is_stop {
+        <StopFields
+          number={row.index + 1}
+          stop={edit @route.stops[row.index]}
+          on.remove={remove(row)}
+        />
+      } else {
+        <LegFields
+          number={row.index + 1}
+          leg={edit @route.legs[row.index]}
+          is_only={@route.legs.size == 1}
+          on.remove={remove(row)}
+        />
+      }
     }
   </Sortable>
-  <div>
+  <div class="row">
     <button
       type="button"
-      disabled={@ids.size >= max_legs}
+      disabled={@route.legs.size >= max_legs}
       on.click={@route.legs.add().id.set(Random.below(1 << 50))}
     >
       <Icon name={icons.plus}/>
       "Add a leg"
     </button>
+    <button type="button" on.click={add_stop()}><Icon name={icons.plus}/>"Add a stop"</button>
   </div>
-  if not @finished_legs.is_empty() {
-    <RouteProfile legs={@finished_legs}/>
-    <RouteFacts legs={@finished_legs}/>
+  if not @finished.is_empty() {
+    <RouteProfile parts={@finished}/>
+    <RouteFacts parts={@finished}/>
   }
   <footer>
     <button class="primary">"Save route"</button>
@@ -114,6 +183,34 @@ view LegFields(number: Int, edit leg: Draft<Leg>, is_only: Bool, on.remove) {
       class="ghost icon"
       aria-label="Remove leg {number}"
       disabled={is_only}
+      on.click={on.remove()}
+    >
+      <Icon name={icons.trash_2}/>
+    </button>
+  </div>
+}
+
+view StopFields(number: Int, edit stop: Draft<Stop>, on.remove) {
+  <div class="leg stop">
+    <Field label="Stop {number}" value={edit @stop.name} placeholder="Where ashore (optional)"/>
+    <Field
+      label="Shortest, min"
+      aria-label="Shortest stay in minutes for stop {number}"
+      inputmode="numeric"
+      value={edit @stop.shortest}
+      required
+    />
+    <Field
+      label="Longest, min"
+      aria-label="Longest stay in minutes for stop {number}"
+      inputmode="numeric"
+      value={edit @stop.longest}
+      placeholder="Same as shortest"
+    />
+    <button
+      type="button"
+      class="ghost icon"
+      aria-label="Remove stop {number}"
       on.click={on.remove()}
     >
       <Icon name={icons.trash_2}/>

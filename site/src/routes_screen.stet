@@ -5,7 +5,8 @@ import widgets/dialog
 import ../../src/itineraries { SavedRoute }
 import ../../src/trips { TripSummary }
 import ./layout { Empty }
-import ./route_profile { leg_title, RouteFacts, RouteProfile }
+import ./route_parts { parts_of, title }
+import ./route_profile { RouteFacts, RouteProfile, time_ashore }
 import ./trip_layout { TripLayout }
 import ./wording
 
@@ -37,6 +38,7 @@ view RoutesScreen(trip_id: Text) at "/trips/{trip_id}/routes" in TripLayout {
 
 view RouteCard(trip: TripSummary, saved: SavedRoute) {
   live route = saved.route
+  live parts = parts_of(saved.route)
   live decision = calls.deciding_on(saved)
 
   fn delete() {
@@ -47,14 +49,19 @@ view RouteCard(trip: TripSummary, saved: SavedRoute) {
 
   <div class="card stack route">
     <h2>{@route.name}</h2>
-    <RouteFacts legs={@route.legs}/>
-    <RouteProfile legs={@route.legs}/>
+    <RouteFacts parts={@parts}/>
+    <RouteProfile parts={@parts}/>
     <ol class="legs">
-      for i, leg in @route.legs key i {
-        <li>
-          <span>{leg_title(leg, i)}</span>
+      for i, part in @parts key i {
+        <li class.stop={part is :stop(_)}>
+          <span>{title(@parts, i)}</span>
           <span class="muted">
-            "{wording.duration(leg.minutes)} · {wording.distance(leg.from_shore)} out"
+            match part {
+              :leg(
+                leg
+              ) => "{wording.duration(leg.minutes)} · {wording.distance(leg.from_shore)} out"
+              :stop(stop) => "{time_ashore([stop])}"
+            }
           </span>
         </li>
       }
