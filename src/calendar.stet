@@ -56,6 +56,14 @@ pub fn first_start(trip: Trip, date: Date, now: Moment) -> Int {
   }
 }
 
+// Whether the trip's clocks have reached this minute of the day.
+pub fn has_come(trip: Trip, date: Date, minute: Int, now: Moment) -> Bool {
+  claim result == promises.has_come(trip, date, minute, now)
+
+  local = zone_of(trip).to_local(now)
+  (date, minute) <= (local.date, Int(local.time.hour) * 60 + local.time.minute)
+}
+
 // The hours of which any part is skipped or repeated, as when summer time begins or ends.
 pub fn clock_changes(trip: Trip, date: Date) -> List<Hour> {
   local = zone_of(trip)

@@ -1,7 +1,7 @@
 // The people and the trip that most scenes begin with.
 import calls { CallError, Edit, Seen }
 import time { Date }
-import server/scenarios { TestClient }
+import server/scenarios { TestClient, wait }
 import ../share/paddling { Forecast, Hour, Knots, Leg, Limits, MinuteOfDay, Stop, Timetable }
 import ./account { joined }
 import ./answers
@@ -98,6 +98,17 @@ pub fn Club.with_island() -> Club {
   club.open_list(anns_limits, bos_limits)
   club
 }
+
+// The same, but Island at 10:00 is the plan, and it's now this time on March 2.
+pub fn Club.under_way(time: Duration) -> Club {
+  club = Club.with_island()
+  club.choose(at(10, [900]))
+  wait_until(time)
+  club
+}
+
+// Waits until this time on March 2.
+pub fn wait_until(time: Duration) { wait(Moment.epoch() + 24h * 20_879 + time - Clock.now()) }
 
 pub fn Club.code(self) -> Text {
   @gil.send(Server.group.get(@trip)).invitation else panic("the guide is shown it")

@@ -6,7 +6,7 @@ import ./access { Member }
 import ./account
 import ./calendar { When }
 import ./listing { Listing }
-import ./plans { PlanView }
+import ./plans { Offer, PlanView }
 import ./promises
 import ./state { Day, State }
 
@@ -25,6 +25,7 @@ pub data DayView {
   has_shrunk: Bool,        // Everyone is asked again because someone has left.
   listing: Listing?,       // Only the guide has one.
   plan: PlanView?,
+  offer: Offer?,  // Only the guide has one.
 }
 
 export query get(user: User, db: State, now: Now, trip_id: Text, when: When) -> DayView {
@@ -45,6 +46,15 @@ export query get(user: User, db: State, now: Now, trip_id: Text, when: When) -> 
   claim if succeeds and db.trips.row(trip_id) is some(trip) and result.listing is some(found) {
     promises.lists_only_what_suits(db, trip_id, trip, result.date, now, found)
       and promises.lists_all_that_suits(db, trip_id, trip, result.date, now, found)
+  }
+
+  // So does the offer to wait longer.
+  claim if succeeds and db.trips.row(trip_id) is some(trip) {
+    if user.id == trip.guide {
+      promises.shows_the_offer(db, trip_id, trip, result.date, now, result.offer)
+    } else {
+      result.offer is none
+    }
   }
 
   // The only limits in it are the caller's own.
@@ -74,6 +84,7 @@ export query get(user: User, db: State, now: Now, trip_id: Text, when: When) -> 
     has_shrunk: day.has_shrunk,
     listing: listing.of_day(db, member, date, now),
     plan: plans.of_day(db, member, date),
+    offer: plans.offer(db, member, date, now),
   }
 }
 

@@ -33,6 +33,7 @@ type Step =
   | reroute(Slot, Shape)
   | choose(When, Slot, Start)
   | choose_later(When, Slot, Start)  // The last stop is left a minute later than the list says.
+  | wait_longer
   | cancel(When)
   | wait(Hours)
 
@@ -143,6 +144,17 @@ fn Model.timetables(self, when: When, slot: Slot) -> List<Timetable> {
   List.filled_by(24, start => @listed(when, slot, start)).filter_map(it => it)
 }
 
+fn Model.offer(self, when: When) -> (Slot, Timetable)? {
+  (slot, planned) = try @day(when).plan
+  if when is :tomorrow or planned.start > @hour or @suits(when, slot, planned) { return none }
+  if planned.leaves.size != @routes[slot].stops.size { return none }
+  bounds = planned.leaves.map(leave => {
+    (Int(leave), if leave <= @hour * 60 + 30 { Int(leave) } else { 1_440 })
+  })
+
+  (slot, try @first(when, slot, planned.start, bounds))
+}
+
 fn Model.may_give(self, who: Paddler, when: When, limits: Limits) -> Bool {
   day = @day(when)
   if not day.counted.has(who) { return true }
@@ -200,6 +212,7 @@ fn Model.apply(edit self, step: Step) -> Bool {
       @day(when).plan = (slot, timetable)
     }
     :choose_later(_, _, _) => return false
+    :wait_longer => @today.plan = @offer(:today) else return false
     :cancel(when) => @day(when).plan = none
     :wait(hours) => {
       @hour += hours
@@ -267,6 +280,11 @@ fn Real.apply(edit self, step: Step, model: Model) {
 
       plans.choose(user, edit @db, edit tx, trip, model.date(when), seen, timetable)
     }
+    :wait_longer => {
+      (slot, timetable) = model.offer(:today) else model.today.plan else (0, at(13))
+      seen = Seen.of(Offer { saved: @saved(model, slot), timetable })
+      plans.wait_longer(user, edit @db, edit tx, trip, model.date(:today), seen)
+    }
     :cancel(when) => plans.cancel(user, edit @db, edit tx, trip, model.date(when))
     :wait(hours) => @now += 1h * hours
   }
@@ -303,6 +321,9 @@ fn compare(real: Real, model: Model, when: When) {
   expect guides.date == model.date(when) and guides.forecast == day.forecast
   expect guides.listing?.routes == if model.has_list(when) { some(listed) } else { none }
   expect guides.plan == plan and guides.own_answer is none
+  expect guides.offer == model.offer(when)
+    .map(((slot, timetable)) => { Offer { saved: real.saved(model, slot), timetable } })
+
   expect guides.has_shrunk == day.has_shrunk
   expect guides.paddlers.map(it => (it.id, it.has_answered))
     == model.paddlers.map(it => (Text(it.name), day.answered.has(it)))
@@ -315,7 +336,7 @@ fn compare(real: Real, model: Model, when: When) {
     }
 
     theirs = get(user, real.db, real.now, real.trip, when)
-    expect theirs.listing is none and theirs.plan == plan
+    expect theirs.listing is none and theirs.offer is none and theirs.plan == plan
     expect theirs.own_answer?.limits == day.limits.get(who)
     expect theirs.own_answer?.is_sent == day.answered.has(who)
     entry = copy agenda.mine(user, real.db, real.now)[0]
@@ -348,7 +369,7 @@ const opening: List<Step> = [
   :choose(:tomorrow, 1, 14),
 ]
 
-// Nor would their plans often have stops.
+// Nor would their plans often have stops, or be offered later times.
 const with_stops: List<Step> = [
   :join(:ann),
   :join(:bo),
@@ -358,8 +379,10 @@ const with_stops: List<Step> = [
   :forecast(:tomorrow, :breezy),
   :gather(:today),
   :gather(:tomorrow),
-  :choose(:today, 1, 13),
-  :choose(:tomorrow, 0, 13),
+  :choose(:today, 0, 13),
+  :choose(:tomorrow, 1, 13),
+  :wait(1),
+  :forecast(:today, :breezy),
 ]
 
 // Nor would they often lose a paddler from a day that has answers, and hasn't counted them.

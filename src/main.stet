@@ -35,6 +35,7 @@ claim never uses private_rows.read_as except [
   agenda.today,
   agenda.mine,
   plans.choose,
+  plans.wait_longer,
   answers.send,
 ]
 

@@ -13,6 +13,9 @@ import ./timetables
 // `is_on` is false if it has stopped suiting everyone, for whatever reason.
 pub data PlanView { saved: SavedRoute, timetable: Timetable, is_on: Bool }
 
+// Later times for a plan that's on hold.
+pub data Offer { saved: SavedRoute, timetable: Timetable }
+
 // The plan is checked each time that it's shown, so no change can leave it on by mistake.
 pub fn of_day(db: State, member: Member, date: Date) -> PlanView? {
   claim promises.shows_the_plan(db, member.trip_id, member.trip, date, result)
@@ -25,6 +28,26 @@ pub fn of_day(db: State, member: Member, date: Date) -> PlanView? {
     timetable,
     is_on: soonest(db, member, date, saved.route, timetable) == timetable,
   }
+}
+
+// It's none unless the member is the guide, and waiting longer would take the plan off hold.
+pub fn offer(db: State, member: Member, date: Date, now: Moment) -> Offer? {
+  claim member.user_id == member.trip.guide or result is none
+  claim if member.user_id == member.trip.guide {
+    promises.shows_the_offer(db, member.trip_id, member.trip, date, now, result)
+  }
+
+  if not member.is_guide() { return none }
+  PlanView { saved, timetable: planned, is_on } = try of_day(db, member, date)
+  if is_on or not calendar.has_come(member.trip, date, planned.start * 60, now) { return none }
+
+  // If the soonest timetable puts off a time that has come, so does every other.
+  later = try soonest(db, member, date, saved.route, planned)
+  for i, leave in planned.leaves {
+    if later.leaves[i] != leave and calendar.has_come(member.trip, date, leave, now) { return none }
+  }
+
+  Offer { saved, timetable: later }
 }
 
 // The soonest timetable that suits everyone, of those that are no earlier than this one.
@@ -67,6 +90,31 @@ export mutation choose(
 
   db.days.put((trip_id, date), Day { ..day, plan: Plan { route_id: saved.id, start, leaves } })
 }
+
+export mutation wait_longer(
+  user: User,
+  edit db: State,
+  edit tx: Tx,
+  trip_id: Text,
+  date: Date,
+  seen: Seen<Offer>,
+) {
+  // The plan is the offer that the guide saw, which was still the offer.
+  claim if succeeds and db.trips.row(trip_id) is some(trip) {
+    promises.is_planned(db, trip_id, date, seen.value.saved, seen.value.timetable)
+      and promises.shows_the_offer(old db, trip_id, trip, date, tx.now, seen.value)
+  }
+
+  guide = access.guide(db, user, trip_id)
+  day = calendar.day_to_change(db, guide, date, tx.now)
+  current = offer(db, guide, date, tx.now) else fail calls.invalid(no_longer_offered)
+  seen.check_unchanged(current, message: no_longer_offered)
+  Timetable { start, leaves } = current.timetable
+  plan = Plan { route_id: current.saved.id, start, leaves }
+  db.days.put((trip_id, date), Day { ..day, plan })
+}
+
+const no_longer_offered = "Those times are no longer on offer."
 
 export mutation cancel(user: User, edit db: State, edit tx: Tx, trip_id: Text, date: Date) {
   day = calendar.day_to_change(db, access.guide(db, user, trip_id), date, tx.now)

@@ -15,7 +15,7 @@ import ./days
 import ./group
 import ./itineraries { SavedRoute }
 import ./listing
-import ./plans
+import ./plans { Offer }
 import ./promises { all_allow_hour, saved_limits }
 import ./state { Answer, State }
 
@@ -25,6 +25,7 @@ pub type Call =
   | today(trip_id: Text)
   | agenda
   | choose(trip_id: Text, date: Date, seen: Seen<SavedRoute>, timetable: Timetable)
+  | wait_longer(trip_id: Text, date: Date, seen: Seen<Offer>)
   | answer(trip_id: Text, date: Date, change: Edit<Limits?>)
 
 // If two paddlers had given each other's limits, nobody else could tell. That goes for any two who
@@ -82,7 +83,7 @@ pub fn uncounted_limits_change_no_reply(
 
 pub type Departure = removed(paddler_id: Text) | left(paddler: User)
 
-// While two paddlers remain, someone's going changes neither an open list nor the plan. So a guide
+// While two paddlers remain, someone's going changes no open list, plan or offer. So a guide
 // can't find the cautious one by removing people.
 pub fn departure_changes_no_list(
   guide: User,
@@ -112,7 +113,11 @@ pub fn departure_changes_no_list(
     proof same_after_departure(before, was, db, is_now, earlier.date, now)
   }
 
-  proof_only(later.listing?.routes == list.routes and later.plan == earlier.plan)
+  proof_only(
+    later.listing?.routes == list.routes
+      and later.plan == earlier.plan
+      and later.offer == earlier.offer
+  )
 }
 
 fn limits_of(db: State, trip_id: Str, date: Date, paddler_id: Str) -> Limits? {
@@ -177,6 +182,8 @@ fn replies_alike(
     :agenda => agenda_alike(user, db, other, now)
     :choose(trip_id, date, seen, timetable) =>
       choice_alike(user, edit first, edit second, edit tx, trip_id, date, seen, timetable)
+    :wait_longer(trip_id, date, seen) =>
+      waiting_alike(user, edit first, edit second, edit tx, trip_id, date, seen)
     :answer(trip_id, date, change) =>
       answer_alike(user, edit first, edit second, edit tx, trip_id, date, change)
   }
@@ -237,6 +244,23 @@ fn choice_alike(
 
   here = outcome(() => plans.choose(user, edit db, edit tx, trip_id, date, seen, timetable))
   there = outcome(() => plans.choose(user, edit other, edit tx, trip_id, date, seen, timetable))
+  proof_only(identical(here, there) and identical(db.days, other.days))
+}
+
+fn waiting_alike(
+  user: User,
+  edit db: State,
+  edit other: State,
+  edit tx: Tx,
+  trip_id: Text,
+  date: Date,
+  seen: Seen<Offer>,
+) -> ProofOnly<Bool> {
+  proved require looks_alike(db, other, user.id)
+  claim result
+
+  here = outcome(() => plans.wait_longer(user, edit db, edit tx, trip_id, date, seen))
+  there = outcome(() => plans.wait_longer(user, edit other, edit tx, trip_id, date, seen))
   proof_only(identical(here, there) and identical(db.days, other.days))
 }
 

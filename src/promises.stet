@@ -7,7 +7,7 @@ import ../share/paddling { Hour, Knots, Leg, Limits, Timetable }
 import ./calendar
 import ./itineraries { Route, SavedRoute }
 import ./listing { Listing }
-import ./plans { PlanView }
+import ./plans { Offer, PlanView }
 import ./state { Day, Plan, State, Trip }
 
 pub spec fn is_on_trip(db: State, trip_id: Str, user_id: Str) -> Bool {
@@ -209,6 +209,18 @@ pub spec fn is_to_come(trip: Trip, date: Date, hour: Int, now: Moment) -> Bool {
   local.date < date or (local.date == date and local.time.hour < hour)
 }
 
+// By the trip's clocks, this minute of this day has begun.
+pub spec fn has_come(trip: Trip, date: Date, minute: Int, now: Moment) -> Bool {
+  zone = tzdata.load(trip.zone) else return false
+  local = zone.to_local(now)
+  local.date > date or (local.date == date and local.time.hour * 60 + local.time.minute >= minute)
+}
+
+pub spec fn saved_route(db: State, trip_id: Str, id: Str) -> Route? {
+  row = try db.routes.row((trip_id, id))
+  Route { name: row.name, legs: row.legs, stops: row.stops }
+}
+
 // What's shown is one of this trip's routes, as it's saved now.
 pub spec fn is_saved_route(db: State, trip_id: Str, shown: SavedRoute) -> Bool {
   db.routes.row((trip_id, shown.id)) is some(route)
@@ -247,8 +259,7 @@ pub spec fn lists_all_that_suits(
   listing: Listing,
 ) -> Bool {
   every id: Text {
-    if db.routes.row((trip_id, id)) is some(row) {
-      route = Route { name: row.name, legs: row.legs, stops: row.stops }
+    if saved_route(db, trip_id, id) is some(route) {
       every timetable: Timetable {
         if is_to_come(trip, date, timetable.start, now)
             and suits_everyone(db, trip_id, trip, date, route, timetable) {
@@ -288,4 +299,50 @@ pub spec fn shows_the_plan(
   plan = shown else return db.routes.row((trip_id, picked.route_id)) is none
   is_planned(db, trip_id, date, plan.saved, plan.timetable)
     and plan.is_on == suits_everyone(db, trip_id, trip, date, plan.saved.route, plan.timetable)
+}
+
+// The plan's start has passed and it's on hold. These times suit everyone, keep its start and every
+// leaving time that has come, and bring no other forward.
+pub spec fn could_offer(
+  db: State,
+  trip_id: Str,
+  trip: Trip,
+  date: Date,
+  now: Moment,
+  route: Route,
+  planned: Timetable,
+  later: Timetable,
+) -> Bool {
+  has_come(trip, date, planned.start * 60, now)
+    and not suits_everyone(db, trip_id, trip, date, route, planned)
+    and suits_everyone(db, trip_id, trip, date, route, later)
+    and is_no_sooner(later, planned)
+    and (every i, leave in planned.leaves {
+      later.leaves[i] == leave or not has_come(trip, date, leave, now)
+    })
+}
+
+// What's offered is the soonest of those, on the plan's route. Nothing is only if there are none.
+pub spec fn shows_the_offer(
+  db: State,
+  trip_id: Str,
+  trip: Trip,
+  date: Date,
+  now: Moment,
+  shown: Offer?,
+) -> Bool {
+  picked = db.days.row((trip_id, date))?.plan else return shown is none
+  route = saved_route(db, trip_id, picked.route_id) else return shown is none
+  planned = Timetable { start: picked.start, leaves: picked.leaves }
+  offer = shown else return every other: Timetable {
+    not could_offer(db, trip_id, trip, date, now, route, planned, other)
+  }
+
+  offer.saved == SavedRoute { id: picked.route_id, route }
+    and could_offer(db, trip_id, trip, date, now, route, planned, offer.timetable)
+    and (every other: Timetable {
+      if could_offer(db, trip_id, trip, date, now, route, planned, other) {
+        is_no_sooner(other, offer.timetable)
+      }
+    })
 }

@@ -14,7 +14,7 @@ import ./group
 import ./itineraries { SavedRoute }
 import ./listing
 import ./main { play }
-import ./plans
+import ./plans { Offer }
 
 test "a guide starts a trip in their own time zone, and finds it listed" with scenarios, test_tabs {
   play(() => {
@@ -149,6 +149,10 @@ fn refusals(person: TestClient, trip: Text, saved: SavedRoute, paddler_id: Text)
     refusal(person, Server.listing.open(trip, date)),
     refusal(person, Server.plans.cancel(trip, date)),
     refusal(person, Server.plans.choose(trip, date, seen, at(8))),
+    refusal(person, Server.plans.wait_longer(trip, date, Seen.of(Offer {
+      saved,
+      timetable: at(8),
+    }))),
     refusal(person, Server.trips.delete(trip)),
     refusal(person, Server.trips.rename(trip, Edit.of("Skye", "Mine"))),
     refusal(person, Server.trips.summary(trip)),

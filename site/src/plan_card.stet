@@ -1,9 +1,11 @@
 // The day's plan, leg by leg.
+import calls
 import icons { Icon }
+import widgets/toasts
 import ../../share/paddling { Forecast, Timetable }
 import ../../src/days { DayView }
 import ../../src/itineraries { Route }
-import ../../src/plans { PlanView }
+import ../../src/plans { Offer, PlanView }
 import ../../src/trips { TripSummary }
 import ./route_parts { parts_of, times_of, title }
 import ./route_profile { RouteFacts }
@@ -27,6 +29,8 @@ pub view PlanCard(trip: TripSummary, day: DayView, plan: PlanView) {
     </hgroup>
     if plan.is_on {
       <Times route={route} timetable={plan.timetable} forecast={day.forecast}/>
+    } else if day.offer is some(offer) {
+      <OfferToWait trip_id={trip.id} day={day} offer={offer}/>
     } else if trip.is_guide {
       <p>
         "Something has changed, and this is no longer on the list as you planned it. Don't set off on it."
@@ -44,6 +48,21 @@ pub view PlanCard(trip: TripSummary, day: DayView, plan: PlanView) {
       </div>
     }
   </div>
+}
+
+view OfferToWait(trip_id: Str, day: DayView, offer: Offer) {
+  live decision = calls.deciding_on(offer)
+
+  fn accept() {
+    await Server.plans.wait_longer(trip_id, day.date, @decision.seen)
+    toasts.show("The group can now see the new times", kind: :success)
+  }
+
+  <p>
+    "Something has changed, so don't go on at the times that you planned. These later ones suit everyone, and the group won't see them until you accept."
+  </p>
+  <Times route={offer.saved.route} timetable={offer.timetable} forecast={day.forecast}/>
+  <div><button class="primary" on.click={await accept()}>"Accept these times"</button></div>
 }
 
 view Times(route: Route, timetable: Timetable, forecast: Forecast) {
