@@ -1,11 +1,11 @@
 import calls { Edit, Seen }
 import server/access_test { Customer }
 import server/request_search
-import server/scenarios { anonymous, TestClient }
+import server/scenarios { anonymous, TestClient, wait }
 import server/two_worlds
 import ./account { joined, signed_in }
 import ./answers
-import ./club { at, bold, Club, harbor, march, wind_from }
+import ./club { at, bold, Club, harbor, island, march, wind_from }
 import ./forecasts
 import ./itineraries { Route }
 import ./listing
@@ -92,4 +92,19 @@ fn plan_a_trip(name: Str, guide: TestClient, paddlers: [TestClient]) {
     guide.send(Server.listing.open(trip, date))
     guide.send(Server.plans.choose(trip, date, Seen.of(saved), at(15)))
   }
+
+  wait_out_the_wind(name, club)
+}
+
+// Today's plan becomes one with a stop, whose start passes, and then the guide accepts an offer.
+fn wait_out_the_wind(name: Str, club: Club) {
+  saved = club.add_route(Route { ..island, name: "{name}'s island" })
+  club.set_forecast(wind_from(10, [5, 5, 5, 5, 5, 5, 5]), when: :today)
+  listed = club.day(club.gil, :today).listing else panic("it's open")
+  first = copy listed.routes[1].timetables[0]
+  club.gil.send(Server.plans.choose(club.trip, march(1), Seen.of(saved), first))
+  wait(1h)
+  club.revise([first.start + 3], 30, when: :today)
+  offer = club.day(club.gil, :today).offer else panic("they could stay another hour")
+  club.gil.send(Server.plans.wait_longer(club.trip, march(1), Seen.of(offer)))
 }

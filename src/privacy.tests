@@ -8,7 +8,9 @@ import ./account { joined, signed_in }
 import ./agenda
 import ./answers
 import ./calendar { When }
-import ./club { at, bold, careful, Club, crossing, march, wind_from }
+import ./club {
+  anns_limits, at, bold, bos_limits, careful, Club, crossing, island, march, wait_until, wind_from,
+}
 import ./group
 import ./itineraries
 import ./listing
@@ -188,6 +190,35 @@ test "nobody can tell whose second thoughts put the plan on hold" {
     club.remove("Bo")
     expect club.day(cy, when).plan?.is_on == false
     probe(club, when: when)
+  })
+}
+
+test "nobody can tell whom a stay is long for, or whom they're waiting longer for" {
+  set_time_limit(5m)
+  two_worlds.run(play, worlds => {
+    (club, cy) = (Club(), joined("Cy"))
+    club.let_in(cy)
+    club.answer(cy, bold)
+    _ = club.add_route(island)
+    club.set_forecast(wind_from(8, [6, 6, 6, 6, 16, 16, 16, 8, 8, 8]))
+    _ = worlds.secretly_either(
+      owner: club.ann,
+      outsiders: [club.gil, cy],
+      () => answer_both(club, anns_limits, bos_limits),
+      () => answer_both(club, bos_limits, anns_limits),
+    )
+
+    club.gil.send(Server.listing.open(club.trip, march(2)))
+    club.choose(at(10, [900]))
+    wait_until(12h + 30m)
+    club.revise([15], 12, when: :today)
+    for person in [club.gil, cy] { look_around(club, person) }
+    club.remove("Bo")
+    offer = club.day(club.gil, :today).offer else panic("they could wait until 16:00")
+    club.gil.send(Server.plans.wait_longer(club.trip, march(2), Seen.of(offer)))
+    expect club.day(cy, :today).plan is some(plan)
+      and plan.is_on
+      and plan.timetable == at(10, [960])
   })
 }
 

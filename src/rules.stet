@@ -62,6 +62,17 @@ pub State is saved_state.Stored {
     )
     proved require kept_days
 
+    // So a new forecast, route or answer never moves the times that people have arranged around.
+    only_days = trips.all_changes(before.trips, (_, _, _) => false)
+      and routes.all_changes(before.routes, (_, _, _) => false)
+      and limits.all_changes(before.limits, (_, _, _) => false)
+
+    kept_plans = tx.keeps_rule(
+      "a plan never changes along with anything else",
+      days.all_changes(before.days, (_, was, now) => may_change_plan(only_days, was, now)),
+    )
+    proved require kept_plans
+
     kept_in_time = tx.keeps_rule(
       "nothing is changed for a day that's over",
       days.all_changes(before.days, (_, was, now) => is_in_time(time, was, now)),
@@ -197,6 +208,12 @@ fn is_paddlers_change(was: Day?, now: Day?) -> Bool {
   if later.plan != was?.plan or (later.is_open and was?.is_open != true) { return false }
   earlier = was else return later.forecast.all(wind => wind is none)
   later.forecast == earlier.forecast
+}
+
+fn may_change_plan(only_days: Bool, was: Day?, now: Day?) -> Bool {
+  later = now else return true
+  earlier = was else return later.plan is none
+  later.plan == earlier.plan or (only_days and later == Day { ..earlier, plan: later.plan })
 }
 
 fn is_in_time(time: Moment, was: Day?, now: Day?) -> Bool {

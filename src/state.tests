@@ -142,6 +142,24 @@ test "only the guide gives a forecast, opens the list or plans" {
   expect not may_change_day("ann", Day { ..open_day(), is_open: false }, open_day())
 }
 
+test "a plan never changes along with anything else" {
+  planned = Day { ..sample_day(), plan: Plan { route_id: "bay", start: 9, leaves: [720] } }
+  later = Day { ..planned, plan: Plan { route_id: "bay", start: 9, leaves: [780] } }
+  calm = List.filled(24, some(paddling.Knots(0)))
+  expect may_change_day("gil", planned, later)
+  expect may_change_day("gil", planned, Day { ..planned, forecast: calm })
+  expect not may_change_day("gil", planned, Day { ..later, forecast: calm })
+  expect not is_allowed("gil", db => db.days.put(("skye", Date { ..date, day: 2 }), planned))
+  expect not is_allowed("gil", db => {
+    db.days.put(("skye", date), planned)
+    if each(false, true) {
+      db.routes.put(("skye", "bay"), route)
+    } else {
+      db.trips.put("skye", sample_trip().without("bo"))
+    }
+  })
+}
+
 test "nothing is changed for a day that's over" {
   eve = Date { year: 1969, month: 12, day: 31 }
   expect not is_allowed("gil", db => db.days.put(("skye", eve), Day {
