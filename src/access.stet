@@ -4,10 +4,13 @@ import calls
 import time { Date }
 import server/backend { User }
 import server/private_rows
-import ../share/paddling { hours_in_day, Leg, Limits }
+import ../share/paddling { hours_in_day, Leg, Limits, Timetable }
+import ./calendar
+import ./itineraries { Route }
 import ./matching
 import ./promises
 import ./state { State, Trip }
+import ./timetables
 
 // A trip, as it's known to someone who is on it. Only this module can make one.
 pub check Member { pub readonly trip_id: Text, pub readonly trip: Trip, pub readonly user_id: Text }
@@ -86,6 +89,29 @@ pub fn fair_hours(db: State, member: Member, date: Date, legs: [Leg]) -> List<Bo
   }
 
   List.filled(hours_in_day, false)
+}
+
+// So a timetable suits everyone exactly when it keeps to those hours.
+pub proof fn fair_hours_decide(
+  db: State,
+  member: Member,
+  date: Date,
+  route: Route,
+  is_fair: [Bool],
+) {
+  require is_fair.size == hours_in_day
+  require every hour, fair in is_fair {
+    fair == promises.all_allow_hour(db, member.trip_id, member.trip, date, route.legs, hour)
+  }
+
+  claim every timetable: Timetable {
+    promises.suits_everyone(db, member.trip_id, member.trip, date, route, timetable)
+      == timetables.works(route, timetable, is_fair, calendar.clock_changes(member.trip, date))
+  } by {
+    prove if timetable.leaves.size == route.stops.size {
+      promises.sets_off(timetable, 0) < promises.lands(route, timetable, 0)
+    }
+  }
 }
 
 fn limits_of(db: State, trip_id: Str, date: Date, paddler_id: Str) -> Limits? {

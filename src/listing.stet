@@ -50,7 +50,7 @@ pub fn of_day(db: State, member: Member, date: Date, now: Moment) -> Listing? {
   }
 }
 
-fn try_route(
+pub fn try_route(
   db: State,
   member: Member,
   date: Date,
@@ -58,7 +58,22 @@ fn try_route(
   first: Int,
   clock_changes: [Hour],
 ) -> ListedRoute {
+  proved require clock_changes == calendar.clock_changes(member.trip, date)
+  claim result.saved == saved and result.timetables.strictly_sorted((a, b) => a.start < b.start)
+  claim every timetable in result.timetables {
+    timetable.start >= first
+      and promises.is_soonest(db, member.trip_id, member.trip, date, saved.route, timetable)
+  }
+
+  claim every other: Timetable {
+    if other.start >= first
+        and promises.suits_everyone(db, member.trip_id, member.trip, date, saved.route, other) {
+      any timetable in result.timetables { timetable.start == other.start }
+    }
+  }
+
   is_fair = access.fair_hours(db, member, date, saved.route.legs)
+  proof access.fair_hours_decide(db, member, date, saved.route, is_fair)
   ListedRoute {
     saved,
     timetables: timetables.from_each_start(saved.route, first, is_fair, clock_changes),

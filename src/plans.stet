@@ -7,7 +7,7 @@ import ./access { Member }
 import ./calendar
 import ./itineraries { Route, SavedRoute }
 import ./promises
-import ./state { Day, Plan, State }
+import ./state { Day, Plan, State, Trip }
 import ./timetables
 
 // `is_on` is false if it has stopped suiting everyone, for whatever reason.
@@ -43,16 +43,38 @@ pub fn offer(db: State, member: Member, date: Date, now: Moment) -> Offer? {
 
   // If the soonest timetable puts off a time that has come, so does every other.
   later = try soonest(db, member, date, saved.route, planned)
-  for i, leave in planned.leaves {
-    if later.leaves[i] != leave and calendar.has_come(member.trip, date, leave, now) { return none }
-  }
-
+  if not keeps_the_past(member.trip, date, now, planned, later) { return none }
   Offer { saved, timetable: later }
+}
+
+fn keeps_the_past(
+  trip: Trip,
+  date: Date,
+  now: Moment,
+  planned: Timetable,
+  later: Timetable,
+) -> Bool {
+  every i, leave in planned.leaves {
+    later.leaves.get(i) == leave or not calendar.has_come(trip, date, leave, now)
+  }
 }
 
 // The soonest timetable that suits everyone, of those that are no earlier than this one.
 fn soonest(db: State, member: Member, date: Date, route: Route, earliest: Timetable) -> Timetable? {
+  claim if result is some(found) {
+    promises.suits_everyone(db, member.trip_id, member.trip, date, route, found)
+      and promises.is_no_sooner(found, earliest)
+  }
+
+  claim every other: Timetable {
+    if promises.suits_everyone(db, member.trip_id, member.trip, date, route, other)
+        and promises.is_no_sooner(other, earliest) {
+      result is some(found) and promises.is_no_sooner(other, found)
+    }
+  }
+
   is_fair = access.fair_hours(db, member, date, route.legs)
+  proof access.fair_hours_decide(db, member, date, route, is_fair)
   timetables.soonest(route, earliest, is_fair, calendar.clock_changes(member.trip, date))
 }
 

@@ -110,7 +110,10 @@ pub fn departure_changes_no_list(
   if later.paddlers.size < 2 { return proof_only(true) }
   if outcome(() => access.member(before, guide, trip_id)) is :replied(was)
       and outcome(() => access.member(db, guide, trip_id)) is :replied(is_now) {
-    proof same_after_departure(before, was, db, is_now, earlier.date, now)
+    prove is_same_day(before, was, db, is_now, earlier.date)
+    proof same_list(before, was, db, is_now, earlier.date, now)
+    proof same_plan(before, was, db, is_now, earlier.date)
+    proof same_offer(before, was, db, is_now, earlier.date, now)
   }
 
   proof_only(
@@ -202,8 +205,9 @@ fn day_alike(
 
   if outcome(() => access.member(db, user, trip_id)) is :replied(member) {
     date = calendar.date_of(member.trip, when, now)
-    proof same_plan(db, other, member, date)
-    proof same_list(db, other, member, date, now)
+    proof same_list(db, member, other, member, date, now)
+    proof same_plan(db, member, other, member, date)
+    proof same_offer(db, member, other, member, date, now)
   }
 
   here = outcome(() => days.get(user, db, now, trip_id, when))
@@ -224,6 +228,14 @@ fn agenda_alike(user: User, db: State, other: State, now: Now) -> ProofOnly<Bool
   proved require looks_alike(db, other, user.id)
   claim result
 
+  prove every member: Member {
+    every date: Date {
+      if db.trips.row(member.trip_id) == member.trip {
+        identical(plans.of_day(db, member, date), plans.of_day(other, member, date))
+      }
+    }
+  }
+
   here = outcome(() => agenda.mine(user, db, now))
   there = outcome(() => agenda.mine(user, other, now))
   proof_only(identical(here, there))
@@ -242,6 +254,10 @@ fn choice_alike(
   proved require looks_alike(db, other, user.id)
   claim result
 
+  if outcome(() => access.member(db, user, trip_id)) is :replied(member) {
+    proof same_hours(db, member, other, member, date)
+  }
+
   here = outcome(() => plans.choose(user, edit db, edit tx, trip_id, date, seen, timetable))
   there = outcome(() => plans.choose(user, edit other, edit tx, trip_id, date, seen, timetable))
   proof_only(identical(here, there) and identical(db.days, other.days))
@@ -258,6 +274,10 @@ fn waiting_alike(
 ) -> ProofOnly<Bool> {
   proved require looks_alike(db, other, user.id)
   claim result
+
+  if outcome(() => access.member(db, user, trip_id)) is :replied(member) {
+    proof same_offer(db, member, other, member, date, tx.now)
+  }
 
   here = outcome(() => plans.wait_longer(user, edit db, edit tx, trip_id, date, seen))
   there = outcome(() => plans.wait_longer(user, edit other, edit tx, trip_id, date, seen))
@@ -290,39 +310,39 @@ fn outcome<T, E>(call: fn() -> T fails E) -> Outcome<T, E> {
 
 // The rest are steps in the proofs above.
 
-proof fn same_hours(
-  db: State,
-  member: Member,
-  other: State,
-  again: Member,
-  date: Date,
-  legs: List<Leg>,
-) {
-  require every hour in 0..hours_in_day {
-    all_allow_hour(db, member.trip_id, member.trip, date, legs, hour)
-      == all_allow_hour(other, again.trip_id, again.trip, date, legs, hour)
-  }
-
-  claim access.fair_hours(db, member, date, legs) == access.fair_hours(other, again, date, legs)
+// The day, the routes and the hours that are fair for any legs are the same in both.
+spec fn is_same_day(db: State, member: Member, other: State, again: Member, date: Date) -> Bool {
+  member.trip_id == again.trip_id
+    and member.trip.zone == again.trip.zone
+    and member.is_guide() == again.is_guide()
+    and identical(db.routes, other.routes)
+    and identical(db.days.row((member.trip_id, date)), other.days.row((member.trip_id, date)))
+    and (every legs: List<Leg> {
+      every hour in 0..hours_in_day {
+        all_allow_hour(db, member.trip_id, member.trip, date, legs, hour)
+          == all_allow_hour(other, again.trip_id, again.trip, date, legs, hour)
+      }
+    })
 }
 
-proof fn same_plan(db: State, other: State, member: Member, date: Date) {
-  require looks_alike(db, other, member.user_id), db.trips.row(member.trip_id) == member.trip
-  claim plans.of_day(db, member, date) == plans.of_day(other, member, date)
-}
-
-proof fn same_list(db: State, other: State, member: Member, date: Date, now: Moment) {
-  require looks_alike(db, other, member.user_id), db.trips.row(member.trip_id) == member.trip
-  claim listing.of_day(db, member, date, now) == listing.of_day(other, member, date, now)
-
-  prove every legs: List<Leg> {
-    access.fair_hours(db, member, date, legs) == access.fair_hours(other, member, date, legs)
-  } by {
-    same_hours(db, member, other, member, date, legs)
+proof fn same_hours(db: State, member: Member, other: State, again: Member, date: Date) {
+  require is_same_day(db, member, other, again, date)
+  claim every legs: List<Leg> {
+    identical(
+      access.fair_hours(db, member, date, legs),
+      access.fair_hours(other, again, date, legs),
+    )
   }
 }
 
-proof fn same_after_departure(
+proof fn same_plan(db: State, member: Member, other: State, again: Member, date: Date) {
+  require is_same_day(db, member, other, again, date)
+  claim identical(plans.of_day(db, member, date), plans.of_day(other, again, date))
+
+  same_hours(db, member, other, again, date)
+}
+
+proof fn same_offer(
   db: State,
   member: Member,
   other: State,
@@ -330,23 +350,39 @@ proof fn same_after_departure(
   date: Date,
   now: Moment,
 ) {
-  require identical(db.routes, other.routes),
-    identical(db.days.row((member.trip_id, date)), other.days.row((member.trip_id, date))),
-    identical(db.limits, other.limits)
-  require member.is_guide(),
-    again.is_guide(),
-    member.trip_id == again.trip_id,
-    member.trip.zone == again.trip.zone
-  require promises.has_list(db, member.trip_id, member.trip, date)
-  require again.trip.paddlers.size >= 2,
-    every id in again.trip.paddlers { member.trip.paddlers.has(id) }
-  claim listing.of_day(db, member, date, now)?.routes
-    == listing.of_day(other, again, date, now)?.routes
-  claim plans.of_day(db, member, date) == plans.of_day(other, again, date)
+  require is_same_day(db, member, other, again, date)
+  claim identical(plans.offer(db, member, date, now), plans.offer(other, again, date, now))
 
-  prove every legs: List<Leg> {
-    access.fair_hours(db, member, date, legs) == access.fair_hours(other, again, date, legs)
-  } by {
-    same_hours(db, member, other, again, date, legs)
+  same_hours(db, member, other, again, date)
+  same_plan(db, member, other, again, date)
+}
+
+proof fn same_list(
+  db: State,
+  member: Member,
+  other: State,
+  again: Member,
+  date: Date,
+  now: Moment,
+) {
+  require is_same_day(db, member, other, again, date)
+  claim if listing.of_day(db, member, date, now) is some(here)
+      and listing.of_day(other, again, date, now) is some(there) {
+    here.routes == there.routes
+      and here.route_count == there.route_count
+      and here.not_forecast == there.not_forecast
+  }
+
+  same_hours(db, member, other, again, date)
+  spec first = calendar.first_start(member.trip, date, now)
+  spec changes = calendar.clock_changes(member.trip, date)
+  prove first == calendar.first_start(again.trip, date, now)
+  prove identical(changes, calendar.clock_changes(again.trip, date))
+  prove identical(itineraries.routes_of(db, member), itineraries.routes_of(other, again))
+  prove every saved: SavedRoute {
+    identical(
+      listing.try_route(db, member, date, saved, first, changes),
+      listing.try_route(other, again, date, saved, first, changes),
+    )
   }
 }

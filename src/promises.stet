@@ -43,12 +43,18 @@ pub spec fn sets_off(timetable: Timetable, stretch: Int) -> Int {
   if stretch == 0 { timetable.start * 60 } else { timetable.leaves[stretch - 1] }
 }
 
+pub spec fn first_leg(route: Route, stretch: Int) -> Int {
+  if stretch == 0 {
+    0
+  } else {
+    route.stops.get(stretch - 1)?.legs_before else route.legs.size
+  }
+}
+
 pub spec fn minutes_in(route: Route, stretch: Int) -> Int {
   require 0 <= stretch <= route.stops.size
 
-  from = if stretch == 0 { 0 } else { route.stops[stretch - 1].legs_before }
-  to = if stretch == route.stops.size { route.legs.size } else { route.stops[stretch].legs_before }
-  route.legs[from..to].sum(leg => leg.minutes)
+  route.legs[first_leg(route, stretch)..first_leg(route, stretch + 1)].sum(leg => leg.minutes)
 }
 
 pub spec fn lands(route: Route, timetable: Timetable, stretch: Int) -> Int {
@@ -57,13 +63,18 @@ pub spec fn lands(route: Route, timetable: Timetable, stretch: Int) -> Int {
   sets_off(timetable, stretch) + minutes_in(route, stretch)
 }
 
+pub spec fn keeps_stay(route: Route, timetable: Timetable, position: Int) -> Bool {
+  require 0 <= position < route.stops.size == timetable.leaves.size
+
+  stop = route.stops[position]
+  stay = timetable.leaves[position] - lands(route, timetable, position)
+  stop.shortest <= stay <= (stop.longest else stop.shortest)
+}
+
 // There's a time to leave each stop, and every stay is within its range.
 pub spec fn keeps_stays(route: Route, timetable: Timetable) -> Bool {
   timetable.leaves.size == route.stops.size
-    and (every i, stop in route.stops {
-      stay = timetable.leaves[i] - lands(route, timetable, i)
-      stop.shortest <= stay <= (stop.longest else stop.shortest)
-    })
+    and (every i in 0..route.stops.size { keeps_stay(route, timetable, i) })
 }
 
 // So it is, and the whole of it, afloat or ashore, is clear of midnight and of these hours.
@@ -92,6 +103,53 @@ pub spec fn is_comfortable(
     })
 }
 
+// A leg begins as the one before it ends, unless there's a stop between them.
+spec fn leg_begins(route: Route, timetable: Timetable, leg: Int) -> Int {
+  require 0 <= leg < route.legs.size, timetable.leaves.size == route.stops.size
+
+  if leg == 0 { return timetable.start * 60 }
+  if route.stops.find_where(stop => stop.legs_before == leg) is some(i) {
+    return timetable.leaves[i]
+  }
+
+  leg_begins(route, timetable, leg - 1) + route.legs[leg - 1].minutes
+}
+
+// However the stops divide a route, nobody paddles a minute of any leg in more wind than they said.
+pub proof fn no_leg_goes_unchecked(
+  limits: Limits,
+  route: Route,
+  timetable: Timetable,
+  forecast: [Knots?],
+  leg: Int,
+) {
+  require is_comfortable(limits, route, timetable, forecast), 0 <= leg < route.legs.size
+  claim every minute in 0..route.legs[leg].minutes {
+    forecast.get((leg_begins(route, timetable, leg) + minute) / 60) is some(some(wind))
+      and wind <= limits.wind
+  }
+
+  spec stretch = stretch_of(route, timetable, leg)
+  spec from = first_leg(route, stretch)
+  spec to = first_leg(route, stretch + 1)
+  prove route.legs[from..to] == route.legs[from..leg + 1] + route.legs[leg + 1..to]
+  prove leg_begins(route, timetable, leg) + route.legs[leg].minutes
+    <= lands(route, timetable, stretch)
+}
+
+spec fn stretch_of(route: Route, timetable: Timetable, leg: Int) -> Int {
+  require 0 <= leg < route.legs.size, timetable.leaves.size == route.stops.size
+  claim 0 <= result <= route.stops.size
+    and first_leg(route, result) <= leg < first_leg(route, result + 1)
+    and leg_begins(route, timetable, leg)
+      == sets_off(timetable, result)
+        + route.legs[first_leg(route, result)..leg].sum(it => it.minutes)
+
+  if leg == 0 { return 0 }
+  earlier = stretch_of(route, timetable, leg - 1)
+  if first_leg(route, earlier + 1) == leg { earlier + 1 } else { earlier }
+}
+
 // By that day's forecast, this timetable is within what this paddler saved for it.
 pub spec fn suits_paddler(
   db: State,
@@ -116,6 +174,7 @@ pub spec fn suits_everyone(
   route: Route,
   timetable: Timetable,
 ) -> Bool {
+  opaque
   has_list(db, trip_id, trip, date)
     and is_timetable_for(route, timetable, calendar.clock_changes(trip, date))
     and db.days.row((trip_id, date)) is some(day)
@@ -242,6 +301,7 @@ pub spec fn lists_only_what_suits(
   every listed in listing.routes {
     is_saved_route(db, trip_id, listed.saved)
       and not listed.timetables.is_empty()
+      and listed.timetables.strictly_sorted((a, b) => a.start < b.start)
       and (every timetable in listed.timetables {
         is_to_come(trip, date, timetable.start, now)
           and is_soonest(db, trip_id, trip, date, listed.saved.route, timetable)
