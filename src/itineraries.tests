@@ -1,5 +1,5 @@
 import test_tabs { BrowserTab, css }
-import server/scenarios { wait }
+import server/scenarios { becomes_true, wait }
 import ../share/paddling { Leg, Stop }
 import ./club { Club, crossing, harbor, island, only_the_guide, refusal }
 import ./main { play }
@@ -161,6 +161,24 @@ test "stops are moved and removed like legs, and keep their place as legs go" wi
     tab.click("Remove stop 1")
     tab.click("Save route")
     expect tab.texts(names) == ["Sound", "Lunch", "Landing"]
+  })
+}
+
+test "the editor keeps a stop whose leg another tab has taken away" with test_tabs {
+  play(() => {
+    club = Club()
+    saved = club.add_route(crossing)
+    tab = club.gil.open_tab("/trips/{club.trip}/routes/{saved.id}/edit")
+    tab.click("Add a stop")
+    type_stop(tab, 1, "20", "")
+    club.reroute(Route { ..crossing, legs: crossing.legs[..2] })
+    expect becomes_true(3s, () => not tab.is_visible("Remove leg 3"))
+    wait(1s)
+    move_row(tab, "Stop 1", "arrowup")
+
+    // The first press only points out the other tab's change.
+    for _ in 0..2 { tab.click("Save route") }
+    expect tab.texts(css(".legs span:first-child")) == ["Cove", "Stop 1", "Sound"]
   })
 }
 

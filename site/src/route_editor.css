@@ -5,5 +5,6 @@ form { max-width: 50rem }
 
 @media (width < 40rem) {
   .leg { grid-template-columns: minmax(0, 2fr) minmax(0, 4fr) auto }
+  .stop { grid-template-columns: minmax(0, 1fr) minmax(0, 1fr) auto }
   .leg > :global(:first-child) { grid-column: 1 / -1 }
 }

@@ -112,7 +112,7 @@ view RouteFields(trip_id: Str, edit route: Draft<Route>) {
   <hgroup>
     <h2>"Legs and stops"</h2>
     <p>
-      "Give the furthest that each leg goes from shore, and allow for your slowest paddler. A stop ashore goes between two legs, and can last up to its longest stay to wait out the wind."
+      "Give the furthest that each leg goes from shore, and allow for your slowest paddler. A stop ashore goes between two legs, and can last anything from its shortest stay to its longest."
     </p>
   </hgroup>
   <Sortable
@@ -205,7 +205,7 @@ view StopFields(number: Int, edit stop: Draft<Stop>, on.remove) {
       aria-label="Longest stay in minutes for stop {number}"
       inputmode="numeric"
       value={edit @stop.longest}
-      placeholder="Same as shortest"
+      placeholder="The same"
     />
     <button
       type="button"
