@@ -1,9 +1,12 @@
 # Notes
 
 ## Open questions
-- **Should a plan be offered later times once its route has gained or lost a stop?** It isn't,
-  since its leaving times no longer say which stop each is for. So a guide who adds a stop after
-  setting off has a plan on hold until they take it out again.
+- **May the others' answers stand when someone sits out after they were given?** They don't, unless
+  the list has already counted that paddler, since nobody may be counted in a smaller group than
+  they answered for. So a late rest day costs everyone one more press of "Send my limits".
+- **Should a counted paddler's limits stop counting when they sit out?** They go on counting, as a
+  leaver's do, since a list that grew just then would show who had been cautious. So a rest day only
+  frees the list of someone's limits if it's chosen before "Find routes".
 
 ## Rules that must always hold
 Who may see and do what:
@@ -14,6 +17,9 @@ Who may see and do what:
   no timetable but the plan's.
 - Nobody is put on a trip except by themselves, with its link. Only they or the guide take them off.
 - Nobody is on a trip twice.
+- Only a paddler's own choice sits them out of a day. Silence never does, and nor can the guide. The
+  trip's other paddlers are *coming* that day.
+- Sitting one day out changes no other day.
 - Anyone else, including the site's staff and admins, can't tell that the trip exists.
 
 Privacy:
@@ -21,19 +27,20 @@ Privacy:
   screen says why a stay is long, or for whom.
 - Swapping two paddlers' limits changes no time that anyone is shown.
 - Nobody gives or changes limits for someone else.
-- There's no list until every paddler has answered, and there are at least two of them.
-- While a paddler is on the trip, a day's list counts everyone who was on it when they last
-  answered for that day. So when someone leaves or is removed, answered or not, everyone answers
-  again for each day that hasn't counted that paddler.
-- Their going doesn't change a day that has counted them: once limits have been counted, they
-  count until that day is over. If only one paddler is left, there's no list at all.
+- There's no list until every paddler who's coming has answered, and there are at least two of them.
+- While a paddler is coming, a day's list counts everyone who was coming when they last answered for
+  that day. So when someone leaves, is removed or sits out, answered or not, everyone answers again
+  for each day that loses that paddler and hasn't counted them.
+- Their going or sitting out doesn't change a day that has counted them: once limits have been
+  counted, they count until that day is over. If only one paddler is coming, there's no list at all.
 - Whether a paddler is asked again never depends on what anyone answered.
-- If someone joins after a list was opened, it closes and everyone answers again, so the guide
-  never has a before and an after that only the newcomer could explain.
+- If someone joins after a list was opened, or is coming after all, it closes and everyone answers
+  again, so the guide never has a before and an after that only the newcomer could explain.
 - A list never grows in a way that only one paddler could explain, since that would show that they
   had been the cautious one.
 
 Safety:
+- Nothing is listed, offered or shown as on unless it suits everyone who's coming that day.
 - A timetable is listed, offered or shown as on only if every leg is within everyone's limits for
   wind and distance from shore for its whole duration, all the legs together are within everyone's
   time afloat, and every stay is within its range.
@@ -62,12 +69,22 @@ Safety:
   the first stop soonest, then the second, and so on.
 - Picking a start saves the times shown, and is refused if the list no longer gives them. The plan
   keeps them even if earlier or later ones would suit, and is on exactly while they suit. They go
-  with the route's stops in order, so it's on hold while the route has a different number of stops.
+  with the route's stops in order, so it's on hold while the route has a different number of stops,
+  and gets no offer.
+- The list gives each start's end as "finish 17:00", and the last row of a plan or an offer is
+  "Finish".
 - Once its start has passed, a plan on hold offers the guide the soonest timetable that suits, keeps
   the start and every leaving time that has come, and brings no other forward. A time has come from
   its first second. The legs that are over have to suit too, so their hours still need a forecast.
   Accepting makes that the plan, and is refused if it's no longer the offer.
-- For now nobody sits a day out, except by leaving the trip.
+- A paddler can sit today or tomorrow out with one button, answered or not, and come after all with
+  another, until that day is over. They stay on the trip and see the forecast and the plan. Everyone
+  sees "Sitting out" by their name, that day's counts leave them out, and they're never told that
+  their limits are needed for it.
+- Limits are refused from someone who is sitting that day out. One who comes after all has to send
+  theirs, even if they had before, and their form keeps that answer.
+- A day that someone is sitting out doesn't change if they leave the trip or are removed. If they
+  join again, they're coming.
 - An hour in which the clocks change has to be left without a forecast, and no route crosses it,
   even at a stop.
 - The guide opens a day's list with a button, to say that everyone who's coming has joined. From
@@ -77,21 +94,23 @@ Safety:
   A note names any route that the forecast doesn't cover. It covers one if some timetable has a
   forecast for every minute afloat.
 - Paddlers can change their limits until the day is over, and nobody is told who did. Once counted,
-  a limit can be raised only while two paddlers who are shown as having answered have been on the
-  trip for the whole of each of that day's lists. So bolder limits may be refused after the group
+  a limit can be raised only while two paddlers who are shown as having answered have been coming
+  for the whole of each of that day's lists. So bolder limits may be refused after the group
   changes. A limit can always be kept or lowered.
 - A guide may narrow down the group's limits by trying routes and forecasts, and may guess who was
   cautious from comparing days, or from a newcomer's arrival.
 - Anyone may make an account, and two paddlers are enough. With two, each is warned that the other,
   who is named, could work out their limits, as could a guide whom the other helps. A lone paddler
-  is warned that they may be counted with just one other. Either warning is above "Send my limits".
-  "Who can see this?" tells every paddler to check that they know everyone under Answers.
+  is warned that they may be counted with just one other. Either warning is above "Send my limits",
+  and goes by who's coming that day. "Who can see this?" tells every paddler to check that they know
+  everyone under Answers.
 - Limits count for the group as it is when they arrive, even if it changed while they were on their
   way.
 - When everyone is asked again, each form keeps its paddler's last answer, and the first screen
-  says that limits are needed, for today too. After a departure, the forms and the guide's waiting
-  card say that the group has changed, unless nobody had answered for that day.
+  says that limits are needed, for today too. After someone goes or sits out, the forms and the
+  guide's waiting card say that the group has changed, unless nobody had answered for that day.
 - The question before removing a paddler, or leaving, warns that everyone may have to answer again.
+  So does a line by the buttons for sitting out and coming after all, which ask no question.
 - Removing a paddler replaces the invitation link, so that they can't come back with it.
 - A day's forecast, plan and limits are deleted when it ends.
 - A trip's time zone is chosen when it's started, and can't be changed.
