@@ -26,7 +26,7 @@ test "the list waits for everyone, and then shows each route's starts" with test
     expect gil.texts(css(".option h3")) == ["Harbor", "Crossing"]
     expect gil.texts(css(".starts strong")) == ["08:00", "09:00", "10:00", "08:00", "09:00"]
     expect gil.texts(css(".starts small"))
-      == ["to 09:30", "to 10:30", "to 11:30", "to 11:00", "to 12:00"]
+      == ["finish 09:30", "finish 10:30", "finish 11:30", "finish 11:00", "finish 12:00"]
 
     club.answer(club.ann, careful)
     expect becomes_true(3s, () => gil.texts(css(".option h3")) == ["Harbor"])

@@ -29,7 +29,7 @@ test "the guide picks a start, and paddlers see the plan leg by leg" with test_t
     expect gil.texts(css(".starts [aria-pressed=true] strong")) == ["09:00"]
     expect becomes_true(3s, () => ann.is_visible("Crossing at 09:00"))
     expect ann.texts(css(".timetable time")) == ["09:00", "09:45", "11:00", "12:00"]
-    expect ann.texts(css(".timetable strong")) == ["Cove", "Sound", "Landing", "Ashore"]
+    expect ann.texts(css(".timetable strong")) == ["Cove", "Sound", "Landing", "Finish"]
     expect ann.texts(css(".timetable small")) == [
       "50 m out · wind up to 8 kn",
       "1.5 km out · wind up to 10 kn",

@@ -28,7 +28,7 @@ test "the group sits out the breeze over lunch" with test_tabs {
     gil = guides_tab(club)
     expect gil.texts(css(".starts strong")) == ["09:00", "10:00"]
     expect gil.texts(css(".starts small"))
-      == ["leave Lunch 15:00", "to 17:00", "leave Lunch 15:00", "to 17:00"]
+      == ["leave Lunch 15:00", "finish 17:00", "leave Lunch 15:00", "finish 17:00"]
     expect gil.has_text(css(".facts"), "4 h afloat")
 
     club.reroute(with_lunch(60, 239))
@@ -79,9 +79,9 @@ test "each stop is left as soon as the later ones allow" with test_tabs {
     gil = guides_tab(club)
     expect gil.texts(css(".starts strong")) == ["08:00", "09:00", "10:00"]
     expect gil.texts(css(".starts small")).chunks(3).map(lines => lines.join(", ")) == [
-      "leave Beach 09:15, leave Rock 10:10, to 11:10",
-      "leave Beach 10:55, leave Rock 15:00, to 16:00",
-      "leave Beach 11:15, leave Rock 15:00, to 16:00",
+      "leave Beach 09:15, leave Rock 10:10, finish 11:10",
+      "leave Beach 10:55, leave Rock 15:00, finish 16:00",
+      "leave Beach 11:15, leave Rock 15:00, finish 16:00",
     ]
   })
 }
@@ -96,7 +96,7 @@ test "the plan keeps its times when the forecast changes" with test_tabs {
     start([])
     ann = club.ann.open_tab("/trips/{club.trip}")
     expect ann.texts(css(".timetable time")) == ["10:00", "12:00", "15:00", "17:00"]
-    expect ann.texts(css(".timetable strong")) == ["Leg 1", "Lunch", "Leg 2", "Ashore"]
+    expect ann.texts(css(".timetable strong")) == ["Leg 1", "Lunch", "Leg 2", "Finish"]
     expect ann.texts(css(".timetable small")) == [
       "400 m out · wind up to 6 kn",
       "Ashore from 12:00 to 15:00",

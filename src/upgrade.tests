@@ -19,6 +19,6 @@ test "a route and a plan from before there were stops show the same times" with 
     expect gil.is_visible("Suits everyone")
     expect gil.texts(css(".timetable time")) == ["09:00", "09:45", "11:00", "12:00"]
     expect gil.texts(css(".plan .facts")) == ["3 h afloat · up to 1.5 km from shore"]
-    expect gil.texts(css(".starts [aria-pressed=true] small")) == ["to 12:00"]
+    expect gil.texts(css(".starts [aria-pressed=true] small")) == ["finish 12:00"]
   })
 }

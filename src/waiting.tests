@@ -35,6 +35,7 @@ test "the guide alone is offered a longer lunch, and accepting makes it the plan
     (gil, ann) = (club.gil.open_tab(address), club.ann.open_tab(address))
     expect gil.is_visible("On hold")
     expect gil.texts(css(".timetable time")) == ["10:00", "12:00", "16:00", "18:00"]
+    expect gil.texts(css(".timetable strong")) == ["Leg 1", "Lunch", "Leg 2", "Finish"]
     expect ann.is_visible("On hold") and ann.count(css(".timetable")) == 0
     for reply in [
       club.ann.post_call(Server.days.get(club.trip, :today)),

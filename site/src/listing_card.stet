@@ -124,7 +124,7 @@ view RouteOption(trip_id: Str, day: DayView, listed: ListedRoute) {
             for i, stop in @route.stops key i {
               <small>"leave {stop_title(stop, i)} {wording.clock(timetable.leaves[i])}"</small>
             }
-            <small>"to {wording.clock(finish(@route, timetable))}"</small>
+            <small>"finish {wording.clock(finish(@route, timetable))}"</small>
           </span>
         </button>
       }

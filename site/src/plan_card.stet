@@ -86,7 +86,7 @@ view Times(route: Route, timetable: Timetable, forecast: Forecast) {
         </small>
       </li>
     }
-    <li><time>{wording.clock(times[parts.size])}</time><strong>"Ashore"</strong></li>
+    <li><time>{wording.clock(times[parts.size])}</time><strong>"Finish"</strong></li>
   </ol>
 }
 
