@@ -12,6 +12,7 @@ import ./listing
 import ./main { play }
 import ./people { invited }
 import ./plans
+import ./rest_days
 import ./trips
 
 // This fails if a user can see or change what's another's, or use what's only for staff. It finds
@@ -85,6 +86,11 @@ fn plan_a_trip(name: Str, guide: TestClient, paddlers: [TestClient]) {
     _ = guide.send(
       Server.forecasts.save(trip, date, Edit.of(wind_from(0, []), wind_from(15, [5, 5])))
     )
+    for paddler in paddlers {
+      paddler.send(Server.rest_days.sit_out(trip, date))
+      paddler.send(Server.rest_days.come(trip, date))
+    }
+
     for paddler in paddlers {
       _ = paddler.send(Server.answers.send(trip, date, Edit.of(none, bold)))
     }

@@ -7,7 +7,7 @@ import ./promises
 import ./state { State }
 import ./trips { TripSummary }
 
-pub data Progress { plan: PlanView?, answer_count: Int, awaits_me: Bool }
+pub data Progress { plan: PlanView?, answer_count: Int, coming_count: Int, awaits_me: Bool }
 pub data Agenda { trip: TripSummary, today: Progress, tomorrow: Progress }
 
 export query mine(user: User, db: State, now: Now) -> List<Agenda> {
@@ -48,12 +48,14 @@ spec fn shows_progress(
 fn progress(db: State, member: Member, when: When, now: Moment) -> Progress {
   date = calendar.date_of(member.trip, when, now)
   day = calendar.day(db, member, date)
+  coming = day.coming(member.trip)
 
   // Nobody is chased about today unless the group is planning it.
   is_asked = when is :tomorrow or day.was_answered()
   Progress {
     plan: plans.of_day(db, member, date),
-    answer_count: member.trip.paddlers.count(id => day.answered.has(id)),
-    awaits_me: is_asked and not member.is_guide() and not day.answered.has(member.user_id),
+    answer_count: coming.count(id => day.answered.has(id)),
+    coming_count: coming.size,
+    awaits_me: is_asked and coming.has(member.user_id) and not day.answered.has(member.user_id),
   }
 }

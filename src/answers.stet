@@ -54,11 +54,12 @@ export mutation send(
       and was.counted.has(user.id)
       and promises.saved_limits(old db, trip_id, date, user.id) is some(counted) {
     (result is some(sent) and promises.is_within(sent, counted))
-      or trip.paddlers.count(id => was.regulars.has(id) and was.answered.has(id)) >= 2
+      or promises.coming(trip, was).count(id => was.regulars.has(id) and was.answered.has(id)) >= 2
   }
 
   paddler = access.paddler(db, user, trip_id)
   var day = calendar.day_to_change(db, paddler, date, tx.now)
+  if day.sitting_out.has(user.id) { fail calls.invalid("You're sitting this day out.") }
   given = access.own_limits(db, paddler, date)
   limits = change.over(given) else fail calls.invalid("Answer all three questions.")
   if day.counted.has(user.id)

@@ -10,10 +10,16 @@ import ./plans { Offer, PlanView }
 import ./promises
 import ./state { Day, State }
 
-pub data Answerer { key id: Text, name: Text, is_me: Bool, has_answered: Bool }
+pub data Answerer {
+  key id: Text,
+  name: Text,
+  is_me: Bool,
+  has_answered: Bool,
+  is_sitting_out: Bool,
+}
 
 // `day_before` is what they gave for the previous day, which the form offers as a starting point.
-pub data OwnAnswer { limits: Limits?, is_sent: Bool, day_before: Limits? }
+pub data OwnAnswer { limits: Limits?, is_sent: Bool, is_sitting_out: Bool, day_before: Limits? }
 
 pub data DayView {
   when: When,
@@ -21,8 +27,8 @@ pub data DayView {
   forecast: Forecast,
   paddlers: List<Answerer>,
   own_answer: OwnAnswer?,  // The guide has none.
-  is_asked_again: Bool,    // A newcomer has closed the list.
-  has_shrunk: Bool,        // Everyone is asked again because someone has left.
+  is_asked_again: Bool,    // Someone has closed the list by joining, or by coming after all.
+  has_shrunk: Bool,        // Everyone is asked again because someone has left or sat out.
   listing: Listing?,       // Only the guide has one.
   plan: PlanView?,
   offer: Offer?,  // Only the guide has one.
@@ -77,6 +83,7 @@ export query get(user: User, db: State, now: Now, trip_id: Text, when: When) -> 
         name: account.name_of(db, id),
         is_me: id == user.id,
         has_answered: day.answered.has(id),
+        is_sitting_out: day.sitting_out.has(id),
       }
     }),
     own_answer: own_answer(db, member, date, day),
@@ -93,6 +100,7 @@ fn own_answer(db: State, member: Member, date: Date, day: Day) -> OwnAnswer? {
   OwnAnswer {
     limits: access.own_limits(db, member, date),
     is_sent: day.answered.has(member.user_id),
+    is_sitting_out: day.sitting_out.has(member.user_id),
     day_before: access.own_limits(db, member, try date.plus_days(-1)),
   }
 }

@@ -11,6 +11,7 @@ import ./forecasts
 import ./group
 import ./itineraries { Route, SavedRoute }
 import ./matching { can_paddle }
+import ./rest_days
 import ./timetables { SlowSearch }
 import ./trips
 
@@ -27,6 +28,8 @@ type Step =
   | leave(Paddler)
   | remove(Paddler)
   | answer(Paddler, When, Nerve)
+  | sit_out(Paddler, When)
+  | come(Paddler, When)
   | open(When)
   | gather(When)  // Those who haven't answered are as bold as they may be, and the list is opened.
   | forecast(When, Weather)
@@ -82,11 +85,24 @@ data ModelDay {
   answered: Set<Paddler> = Set(),
   counted: Set<Paddler> = Set(),
   first_list: List<Paddler>? = none,
-  missed_some: Set<Paddler> = Set(),  // Who has been off the trip while the list was open.
-  company: Map<Paddler, List<Paddler>> = Map(),  // Who was on the trip when each last answered.
+  missed_some: Set<Paddler> = Set(),             // Who has not been coming while the list was open.
+  company: Map<Paddler, List<Paddler>> = Map(),  // Who was coming when each last answered.
+  sitting_out: Set<Paddler> = Set(),
   is_open: Bool = false,
   has_shrunk: Bool = false,
   plan: (Slot, Timetable)? = none,
+}
+
+fn ModelDay.gain(edit self, who: Paddler) {
+  _ = @sitting_out.swap_remove(who)
+  if @is_open { @answered = Set() }
+  @is_open = false
+}
+
+fn ModelDay.lose(edit self, who: Paddler) {
+  if @counted.has(who) or @sitting_out.has(who) { return }
+  @answered = Set()
+  @has_shrunk = not @limits.is_empty()
 }
 
 data Model {
@@ -104,17 +120,22 @@ fn Model.day(self, when: When) -> edit ModelDay {
 
 fn Model.date(self, when: When) -> Date { march(@day_of_month + Int(when)) }
 
+fn Model.coming(self, when: When) -> List<Paddler> {
+  @paddlers.filter(it => not @day(when).sitting_out.has(it))
+}
+
 fn Model.is_ready(self, when: When) -> Bool {
-  @paddlers.size >= 2 and @paddlers.all(it => @day(when).answered.has(it))
+  @coming(when).size >= 2 and @coming(when).all(it => @day(when).answered.has(it))
 }
 
 fn Model.has_list(self, when: When) -> Bool { @day(when).is_open and @is_ready(when) }
 
 fn Model.all_agree(self, when: When, is_content: fn(Limits) -> Bool) -> Bool {
   day = @day(when)
-  @has_list(when) and Paddler.all
-    .filter(it => @paddlers.has(it) or day.counted.has(it))
-    .all(it => { day.limits.get(it) is some(limits) and is_content(limits) })
+  @has_list(when)
+    and Paddler.all
+      .filter(it => @coming(when).has(it) or day.counted.has(it))
+      .all(it => { day.limits.get(it) is some(limits) and is_content(limits) })
 }
 
 fn Model.suits(self, when: When, slot: Slot, timetable: Timetable) -> Bool {
@@ -160,7 +181,7 @@ fn Model.may_give(self, who: Paddler, when: When, limits: Limits) -> Bool {
   if not day.counted.has(who) { return true }
   first_list = day.first_list else panic("they've been counted")
   regulars = first_list.filter(it => not day.missed_some.has(it))
-  if regulars.count(it => @paddlers.has(it) and day.answered.has(it)) >= 2 { return true }
+  if regulars.count(it => @coming(when).has(it) and day.answered.has(it)) >= 2 { return true }
   was = day.limits.get(who) else panic("they've been counted")
   limits == Limits {
     wind: min(limits.wind, was.wind),
@@ -174,33 +195,34 @@ fn Model.apply(edit self, step: Step) -> Bool {
   match step {
     :join(who) => if not @paddlers.has(who) {
       @paddlers.push(who)
-      for when in When.all {
-        edit day = @day(when)
-        if day.is_open { day.answered = Set() }
-        day.is_open = false
-      }
+      for when in When.all { @day(when).gain(who) }
     }
     :leave(who) | :remove(who) => {
       if not @paddlers.has(who) { return false }
       @paddlers.retain(it => it != who)
-      for when in When.all {
-        edit day = @day(when)
-        if day.counted.has(who) { continue }
-        day.answered = Set()
-        day.has_shrunk = not day.limits.is_empty()
-      }
+      for when in When.all { @day(when).lose(who) }
+    }
+    :sit_out(who, when) => {
+      if not @paddlers.has(who) { return false }
+      @day(when).lose(who)
+      _ = @day(when).answered.swap_remove(who)
+      _ = @day(when).sitting_out.add(who)
+    }
+    :come(who, when) => {
+      if not @paddlers.has(who) { return false }
+      if @day(when).sitting_out.has(who) { @day(when).gain(who) }
     }
     :answer(who, when, nerve) => {
-      if not @paddlers.has(who) { return false }
+      if not @coming(when).has(who) { return false }
       if not @may_give(who, when, limits_for(nerve)) { return false }
       @day(when).limits[who] = limits_for(nerve)
-      @day(when).company[who] = copy @paddlers
+      @day(when).company[who] = @coming(when)
       _ = @day(when).answered.add(who)
     }
     :open(when) => {
       if not @is_ready(when) { return false }
-      for who in copy @paddlers { _ = @day(when).counted.add(who) }
-      if @day(when).first_list is none { @day(when).first_list = copy @paddlers }
+      for who in @coming(when) { _ = @day(when).counted.add(who) }
+      if @day(when).first_list is none { @day(when).first_list = @coming(when) }
       @day(when).is_open = true
       @day(when).has_shrunk = false
     }
@@ -226,7 +248,7 @@ fn Model.apply(edit self, step: Step) -> Bool {
 
   for when in When.all {
     for who in Paddler.all {
-      if @day(when).is_open and not @paddlers.has(who) { _ = @day(when).missed_some.add(who) }
+      if @day(when).is_open and not @coming(when).has(who) { _ = @day(when).missed_some.add(who) }
     }
   }
 
@@ -247,7 +269,7 @@ fn Real.new() -> Real {
 // The model says which date is meant, and what the person's screen was showing.
 fn Real.apply(edit self, step: Step, model: Model) {
   user = backend.fake_user(match step {
-    :join(who) | :leave(who) | :answer(who, _, _) => who.name
+    :join(who) | :leave(who) | :answer(who, _, _) | :sit_out(who, _) | :come(who, _) => who.name
     else => "gil"
   })
 
@@ -261,6 +283,8 @@ fn Real.apply(edit self, step: Step, model: Model) {
       change = Edit.of(model.day(when).limits.get(who), limits_for(nerve))
       _ = answers.send(user, edit @db, edit tx, trip, model.date(when), change)
     }
+    :sit_out(_, when) => rest_days.sit_out(user, edit @db, edit tx, trip, model.date(when))
+    :come(_, when) => rest_days.come(user, edit @db, edit tx, trip, model.date(when))
     :open(when) => listing.open(user, edit @db, edit tx, trip, model.date(when))
     :gather(_) => panic("it's taken as several steps")
     :forecast(when, weather) => {
@@ -325,8 +349,8 @@ fn compare(real: Real, model: Model, when: When) {
     .map(((slot, timetable)) => { Offer { saved: real.saved(model, slot), timetable } })
 
   expect guides.has_shrunk == day.has_shrunk
-  expect guides.paddlers.map(it => (it.id, it.has_answered))
-    == model.paddlers.map(it => (Text(it.name), day.answered.has(it)))
+  expect guides.paddlers.map(it => (it.id, it.has_answered, it.is_sitting_out))
+    == model.paddlers.map(it => (Text(it.name), day.answered.has(it), day.sitting_out.has(it)))
 
   for who in Paddler.all {
     user = backend.fake_user(who.name)
@@ -339,9 +363,12 @@ fn compare(real: Real, model: Model, when: When) {
     expect theirs.listing is none and theirs.offer is none and theirs.plan == plan
     expect theirs.own_answer?.limits == day.limits.get(who)
     expect theirs.own_answer?.is_sent == day.answered.has(who)
+    expect theirs.own_answer?.is_sitting_out == day.sitting_out.has(who)
     entry = copy agenda.mine(user, real.db, real.now)[0]
     progress = if when is :today { entry.today } else { entry.tomorrow }
-    is_asked = when is :tomorrow or not day.limits.is_empty()
+    expect progress.coming_count == model.coming(when).size
+    expect progress.answer_count == model.coming(when).count(it => day.answered.has(it))
+    is_asked = (when is :tomorrow or not day.limits.is_empty()) and not day.sitting_out.has(who)
     expect progress.plan == plan and progress.awaits_me == (is_asked and not day.answered.has(who))
   }
 }
@@ -350,7 +377,7 @@ fn compare(real: Real, model: Model, when: When) {
 fn check_company(real: Real, model: Model, when: When) {
   if get(backend.fake_user("gil"), real.db, real.now, real.trip, when).listing is none { return }
   day = real.db.days.get((real.trip, model.date(when))) else panic("it has a list")
-  for who in model.paddlers {
+  for who in model.coming(when) {
     company = model.day(when).company.get(who) else panic("there's no list until they answer")
     expect company.filter(it => not day.counted.has(it.name)) == []
   }
@@ -396,12 +423,29 @@ const before_any_list: List<Step> = [
   :answer(:bo, :tomorrow, :bold),
 ]
 
+// Nor would they often have a list that someone is sitting out, whether counted or not.
+const with_rest_days: List<Step> = [
+  :join(:ann),
+  :join(:bo),
+  :join(:cy),
+  :join(:di),
+  :forecast(:today, :rising),
+  :forecast(:tomorrow, :rising),
+  :answer(:cy, :today, :careful),
+  :answer(:di, :tomorrow, :careful),
+  :sit_out(:di, :tomorrow),
+  :gather(:today),
+  :gather(:tomorrow),
+  :choose(:tomorrow, 1, 14),
+  :sit_out(:cy, :today),
+]
+
 test "each person is shown what a plain model of the rules says" (steps: [Step; 24]) {
   set_time_limit(5m)
   var real = Real(), model = Model {}
-  for step in each(opening, with_stops, before_any_list) + steps {
+  for step in each(opening, with_stops, before_any_list, with_rest_days) + steps {
     if step is :gather(when) {
-      for who in model.paddlers.filter(it => not model.day(when).answered.has(it)) {
+      for who in model.coming(when).filter(it => not model.day(when).answered.has(it)) {
         nerve = Nerve.all.first_where(it => model.may_give(who, when, limits_for(it)))
           else panic("they can answer as they did before")
 

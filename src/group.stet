@@ -48,7 +48,7 @@ export mutation join(user: User, edit db: State, edit tx: Tx, code: Text) -> Tex
   }
 
   db.trips.put(id, Trip { ..trip, paddlers: trip.paddlers + [user.id] })
-  listing.ask_again(edit db, id, trip.paddlers, :joined, tx.now)
+  listing.ask_again(edit db, id, trip.paddlers, :joined(user.id), tx.now)
   id
 }
 

@@ -19,6 +19,7 @@ pub data Listing {
   route_count: Int,
   not_forecast: List<Text> = [],  // The routes that the forecast doesn't cover from any start.
   counts_leavers: Bool,
+  counts_sitters: Bool,
 }
 
 // It's none unless the member is the guide, and the day's list is open.
@@ -47,6 +48,7 @@ pub fn of_day(db: State, member: Member, date: Date, now: Moment) -> Listing? {
     route_count: tried.size,
     not_forecast: not_forecast(tried, day.forecast, first, clock_changes),
     counts_leavers: day.counted.any(id => not member.trip.paddlers.has(id)),
+    counts_sitters: member.trip.paddlers.any(id => day.sitting_out.has(id) and day.counted.has(id)),
   }
 }
 
@@ -96,36 +98,36 @@ fn not_forecast(
 }
 
 export mutation open(user: User, edit db: State, edit tx: Tx, trip_id: Text, date: Date) {
-  // It takes two paddlers, who have all answered. Whoever had left by then isn't counted.
+  // It takes two paddlers, who have all answered. Whoever had left or sat out isn't counted.
   claim if succeeds
       and db.trips.row(trip_id) is some(trip)
       and old db.days.row((trip_id, date))?.is_open != true {
     promises.has_list(db, trip_id, trip, date)
       and db.days.row((trip_id, date)) is some(later)
       and old db.days.row((trip_id, date)) is some(earlier)
-      and (every id in later.counted { trip.paddlers.has(id) or earlier.counted.has(id) })
+      and (every id in later.counted { promises.coming(trip, earlier).has(id) or earlier.counted.has(id) })
   }
 
   guide = access.guide(db, user, trip_id)
-  paddlers = guide.trip.paddlers
   var day = calendar.day_to_change(db, guide, date, tx.now)
-  if paddlers.size < min_paddlers {
+  coming = day.coming(guide.trip)
+  if coming.size < min_paddlers {
     fail calls.invalid("It takes two paddlers, or the list would show whose limits it had used.")
   }
 
-  if not paddlers.all(id => day.answered.has(id)) {
+  if not coming.all(id => day.answered.has(id)) {
     fail calls.invalid("Not everyone has answered yet.")
   }
 
   if day.is_open { return }
-  if day.counted.is_empty() { day.regulars = paddlers }
-  day.counted = day.counted + paddlers.filter(id => not day.counted.has(id))
+  if day.counted.is_empty() { day.regulars = coming }
+  day.counted = day.counted + coming.filter(id => not day.counted.has(id))
   day.is_open = true
   day.has_shrunk = false
   db.days.put((trip_id, date), day)
 }
 
-pub type GroupChange = joined | left(paddler_id: Text)
+pub type GroupChange = joined(paddler_id: Text) | left(paddler_id: Text)
 
 // Has everyone answer again for each day that this change bears on. `paddlers` were on the trip
 // before it.
@@ -155,10 +157,14 @@ pub fn ask_again(edit db: State, trip_id: Str, paddlers: [Text], change: GroupCh
 }
 
 // It's none if the day stays as it is.
-fn asked_again(day: Day, paddlers: [Text], change: GroupChange) -> Day? {
+pub fn asked_again(day: Day, paddlers: [Text], change: GroupChange) -> Day? {
   match change {
     // If only the newcomer answered, whatever then went from the list would be their doing.
-    :joined if day.is_open => closed(day, paddlers)
+    :joined(id) if day.is_open => expecting(closed(day, paddlers), id)
+    :joined(id) if day.sitting_out.has(id) => expecting(day, id)
+
+    // Nobody's answer was given in the company of someone who's sitting out and isn't counted.
+    :left(id) if day.sitting_out.has(id) => none
 
     // Otherwise the guide could whittle the group down to one paddler and an accomplice.
     :left(id) if day.was_answered() and not day.counted.has(id) => Day {
@@ -171,5 +177,10 @@ fn asked_again(day: Day, paddlers: [Text], change: GroupChange) -> Day? {
 }
 
 fn closed(day: Day, paddlers: [Text]) -> Day {
-  Day { ..day, is_open: false, answered: [], regulars: day.regulars.filter(id => paddlers.has(id)) }
+  regulars = day.regulars.filter(id => paddlers.has(id) and not day.sitting_out.has(id))
+  Day { ..day, is_open: false, answered: [], regulars }
+}
+
+fn expecting(day: Day, paddler_id: Str) -> Day {
+  Day { ..day, sitting_out: day.sitting_out.filter(id => id != paddler_id) }
 }

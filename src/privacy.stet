@@ -29,7 +29,7 @@ pub type Call =
   | answer(trip_id: Text, date: Date, change: Edit<Limits?>)
 
 // If two paddlers had given each other's limits, nobody else could tell. That goes for any two who
-// are on the trip, and for any two who were counted, even if they've left.
+// are coming, and for any two who were counted, even if they've left or sat out.
 pub fn swapped_limits_change_no_reply(
   user: User,
   edit db: State,
@@ -45,9 +45,9 @@ pub fn swapped_limits_change_no_reply(
 
   trip = db.trips.get(trip_id) else return proof_only(true)
   day = db.days.get((trip_id, date)) else return proof_only(true)
-  are_on_trip = trip.paddlers.has(ann) and trip.paddlers.has(bo)
+  are_coming = [ann, bo].all(id => trip.paddlers.has(id) and not day.sitting_out.has(id))
   are_counted = day.counted.has(ann) and day.counted.has(bo)
-  if user.id == ann or user.id == bo or not (are_on_trip or are_counted) { return proof_only(true) }
+  if user.id == ann or user.id == bo or not (are_coming or are_counted) { return proof_only(true) }
 
   before = copy db
   set_limits(edit db, trip_id, date, ann, limits_of(before, trip_id, date, bo))
@@ -56,7 +56,7 @@ pub fn swapped_limits_change_no_reply(
 }
 
 // Until there's a list, nobody else can tell anything about what a paddler has said. Nor can they
-// afterwards, if that paddler left before they were counted.
+// afterwards, if that paddler left or sat out before they were counted.
 pub fn uncounted_limits_change_no_reply(
   user: User,
   edit db: State,
@@ -72,8 +72,8 @@ pub fn uncounted_limits_change_no_reply(
 
   trip = db.trips.get(trip_id) else return proof_only(true)
   day = db.days.get((trip_id, date)) else return proof_only(true)
-  has_list =
-    day.is_open and trip.paddlers.size >= 2 and trip.paddlers.all(id => day.answered.has(id))
+  coming = trip.paddlers.filter(id => not day.sitting_out.has(id))
+  has_list = day.is_open and coming.size >= 2 and coming.all(id => day.answered.has(id))
   if user.id == ann or (has_list and day.counted.has(ann)) { return proof_only(true) }
 
   before = copy db
@@ -83,7 +83,7 @@ pub fn uncounted_limits_change_no_reply(
 
 pub type Departure = removed(paddler_id: Text) | left(paddler: User)
 
-// While two paddlers remain, someone's going changes no open list, plan or offer. So a guide
+// While two paddlers are coming, someone's going changes no open list, plan or offer. So a guide
 // can't find the cautious one by removing people.
 pub fn departure_changes_no_list(
   guide: User,
@@ -107,7 +107,7 @@ pub fn departure_changes_no_list(
 
   :replied(later) =
     outcome(() => days.get(guide, db, now, trip_id, when)) else return proof_only(false)
-  if later.paddlers.size < 2 { return proof_only(true) }
+  if later.paddlers.count(it => not it.is_sitting_out) < 2 { return proof_only(true) }
   if outcome(() => access.member(before, guide, trip_id)) is :replied(was)
       and outcome(() => access.member(db, guide, trip_id)) is :replied(is_now) {
     prove is_same_day(before, was, db, is_now, earlier.date)

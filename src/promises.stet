@@ -27,12 +27,17 @@ pub spec fn is_within(limits: Limits, earlier: Limits) -> Bool {
     and limits.afloat <= earlier.afloat
 }
 
-// The guide has opened the day's list, and each of at least two paddlers has answered for it.
+// The trip's paddlers, less those who are sitting this day out.
+pub spec fn coming(trip: Trip, day: Day) -> [Text] {
+  trip.paddlers.filter(id => not day.sitting_out.has(id))
+}
+
+// The guide has opened the day's list, at least two paddlers are coming, and each has answered.
 pub spec fn has_list(db: State, trip_id: Str, trip: Trip, date: Date) -> Bool {
   db.days.row((trip_id, date)) is some(day)
     and day.is_open
-    and trip.paddlers.size >= 2
-    and (every id in trip.paddlers { day.answered.has(id) and day.counted.has(id) })
+    and coming(trip, day).size >= 2
+    and (every id in coming(trip, day) { day.answered.has(id) and day.counted.has(id) })
 }
 
 // A route's stops divide its legs into stretches afloat, which are numbered from 0. This is the
@@ -164,8 +169,8 @@ pub spec fn suits_paddler(
     and is_comfortable(limits, route, timetable, day.forecast)
 }
 
-// There's a list, and this is a timetable for the route that suits everyone who is on the trip, and
-// everyone who was counted and has left since.
+// There's a list, and this is a timetable for the route that suits everyone who is coming, and
+// everyone who was counted and has left or sat out since.
 pub spec fn suits_everyone(
   db: State,
   trip_id: Str,
@@ -178,7 +183,7 @@ pub spec fn suits_everyone(
   has_list(db, trip_id, trip, date)
     and is_timetable_for(route, timetable, calendar.clock_changes(trip, date))
     and db.days.row((trip_id, date)) is some(day)
-    and (every id in trip.paddlers { suits_paddler(db, trip_id, date, id, route, timetable) })
+    and (every id in coming(trip, day) { suits_paddler(db, trip_id, date, id, route, timetable) })
     and (every id in day.counted { suits_paddler(db, trip_id, date, id, route, timetable) })
 }
 
@@ -231,8 +236,9 @@ pub spec fn all_allow_hour(
     })
 }
 
-// Everyone answers again for just those days of this trip that aren't over and haven't counted the
-// leaver, whatever anyone's limits are. Those are kept, and so is all else that was decided.
+// Everyone answers again for just those days of this trip that aren't over, haven't counted the
+// leaver and expected them, whatever anyone's limits are. Those are kept, and so is all else that
+// was decided.
 pub spec fn asks_again_without(
   before: State,
   after: State,
@@ -245,7 +251,8 @@ pub spec fn asks_again_without(
       if key.0 == trip_id
           and before.days.row(key) is some(was)
           and now < was.ends
-          and not was.counted.has(leaver_id) {
+          and not was.counted.has(leaver_id)
+          and not was.sitting_out.has(leaver_id) {
         after.days.row(key) is some(day)
           and day.answered.is_empty()
           and day == Day { ..was, answered: day.answered, has_shrunk: day.has_shrunk }

@@ -14,6 +14,7 @@ import ./listing
 import ./people
 import ./plans
 import ./reset
+import ./rest_days
 import ./state { database }
 import ./trips
 
@@ -38,6 +39,7 @@ pub fn add(edit router: backend.Router) {
   people.add_routes(edit router)
   plans.add_routes(edit router)
   reset.add_routes(edit router)
+  rest_days.add_routes(edit router)
   trips.add_routes(edit router)
   backend.add_sign_out(edit router, database)
   router.background(() => account_mail.send_codes(database))

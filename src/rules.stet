@@ -95,6 +95,15 @@ pub State is saved_state.Stored {
     )
     proved require kept_answers
 
+    kept_choice = tx.keeps_rule(
+      "only a paddler's own choice sits them out, or brings them back",
+      days.all_changes(
+        before.days,
+        (key, was, now) => may_change_sitters(user_id, trips.get(key.0), was, now),
+      ),
+    )
+    proved require kept_choice
+
     kept_list = tx.keeps_rule(
       "whose limits count changes only after everyone has answered afresh",
       days.all_changes(before.days, (key, was, now) => may_change_list(trips.get(key.0), was, now)),
@@ -102,7 +111,7 @@ pub State is saved_state.Stored {
     proved require kept_list
 
     kept_regulars = tx.keeps_rule(
-      "a day's regulars were on the trip for the whole of each list",
+      "a day's regulars were coming for the whole of each list",
       days.all_changes(
         before.days,
         (key, was, now) => may_change_regulars(before.trips.get(key.0), was, now),
@@ -118,13 +127,28 @@ pub State is saved_state.Stored {
     )
     proved require kept_newcomers
 
-    // Opening a list counts all who are on the trip. So with this, it counts all who were there
+    kept_returns = tx.keeps_rule(
+      "coming after all closes the day's list",
+      days.all_changes(
+        before.days,
+        (_, was, now) => not has_return(was, now) or now?.is_open != true,
+      ),
+    )
+    proved require kept_returns
+
+    // Opening a list counts all who are coming. So with these two, it counts all who were coming
     // when any of them last answered.
     kept_company = tx.keeps_rule(
-      "answers stand only while all who were on the trip are still on it, or are counted",
+      "answers stand only while all who were coming are still on the trip, or are counted",
       trips.all_changes(before.trips, (id, was, now) => after.keeps_company(id, time, was, now)),
     )
     proved require kept_company
+
+    kept_sitters = tx.keeps_rule(
+      "answers stand when someone sits out only if the day has counted them",
+      days.all_changes(before.days, (_, was, now) => may_keep_answers(was, now)),
+    )
+    proved require kept_sitters
 
     kept_until_over = tx.keeps_rule(
       "a day and its limits stay until it's over, or its trip is deleted",
@@ -198,8 +222,33 @@ fn State.keeps_company(self, trip_id: Str, time: Moment, was: Trip?, now: Trip?)
   @days.all().under(trip_id).values().all(day => {
     day.ends <= time
       or day.answered.is_empty()
-      or earlier.paddlers.all(id => later.paddlers.has(id) or day.counted.has(id))
+      or earlier.paddlers.all(
+        id => later.paddlers.has(id) or day.counted.has(id) or day.sitting_out.has(id)
+      )
   })
+}
+
+fn is_sitting_out(row: Day?, id: Str) -> Bool { row is some(day) and day.sitting_out.has(id) }
+
+fn may_change_sitters(user_id: Str, trip: Trip?, was: Day?, now: Day?) -> Bool {
+  later = now else return true
+  is_paddler = trip is some(current) and current.paddlers.has(user_id)
+  if not later.sitting_out.all(id => is_sitting_out(was, id) or (id == user_id and is_paddler)) {
+    return false
+  }
+
+  earlier = was else return true
+  earlier.sitting_out.all(id => later.sitting_out.has(id) or id == user_id)
+}
+
+fn has_return(was: Day?, now: Day?) -> Bool {
+  was is some(earlier) and earlier.sitting_out.any(id => not is_sitting_out(now, id))
+}
+
+fn may_keep_answers(was: Day?, now: Day?) -> Bool {
+  later = now else return true
+  later.answered.is_empty()
+    or later.sitting_out.all(id => is_sitting_out(was, id) or later.counted.has(id))
 }
 
 // Whether this leaves alone all that's for the guide to decide. Removing a day has its own rule.
@@ -257,7 +306,7 @@ fn may_change_regulars(trip_before: Trip?, was: Day?, now: Day?) -> Bool {
   match (earlier.is_open, later.is_open) {
     (false, true) if earlier.counted.is_empty() => later.regulars == later.counted
     (true, false) => trip_before is some(trip)
-      and later.regulars.all(id => earlier.regulars.has(id) and trip.paddlers.has(id))
+      and later.regulars.all(id => earlier.regulars.has(id) and earlier.coming(trip).has(id))
     else => later.regulars == earlier.regulars
   }
 }

@@ -81,12 +81,20 @@ pub data Day {
   // Everyone whose limits have ever gone into that list, even if they've since left the trip.
   counted: List<Text> = [],
 
-  // Those who were counted when it was first opened, less any who were off the trip when it closed.
+  // Those who were counted when it was first opened, less any who weren't coming when it closed.
   regulars: List<Text> = [],
   plan: Plan? = none,
 
-  // Whether everyone has been asked again because someone left. Opening the list clears it.
+  // Whether everyone has been asked again because someone left or sat out. Opening the list clears
+  // it.
   has_shrunk: Bool = false,
+
+  // Those who have chosen not to come, even if they've since left the trip.
+  sitting_out: List<Text> = [],
+}
+
+pub fn Day.coming(self, trip: Trip) -> List<Text> {
+  trip.paddlers.filter(id => not @sitting_out.has(id))
 }
 
 // Whether anyone has answered for this day, even if they've been asked again since.
@@ -94,17 +102,18 @@ pub fn Day.was_answered(self) -> Bool {
   not @answered.is_empty() or not @counted.is_empty() or @has_shrunk
 }
 
-// Whether the list is open, and takes account of everyone who is now on the trip.
+// Whether the list is open, and takes account of everyone who is now coming.
 pub fn Day.has_list_for(self, trip: Trip) -> Bool {
+  coming = @coming(trip)
   @is_open
-    and trip.paddlers.size >= min_paddlers
-    and trip.paddlers.all(id => @answered.has(id) and @counted.has(id))
+    and coming.size >= min_paddlers
+    and coming.all(id => @answered.has(id) and @counted.has(id))
 }
 
 // If the list grows, someone who was counted has grown bolder, and so was the cautious one. This is
 // whether there are two who have been here for every list, and could now do that unseen.
 pub fn Day.hides_bolder_limits(self, trip: Trip) -> Bool {
-  trip.paddlers.count(id => @regulars.has(id) and @answered.has(id)) >= min_paddlers
+  @coming(trip).count(id => @regulars.has(id) and @answered.has(id)) >= min_paddlers
 }
 
 pub data DayIndexes { ends: store.Due }

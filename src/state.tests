@@ -213,7 +213,7 @@ test "whose limits count changes only after everyone has answered afresh" {
   expect not may_change_day("gil", Day { ..closed, counted: ["ann", "bo", "cy"] }, open)
 }
 
-test "a day's regulars were on the trip for the whole of each list" {
+test "a day's regulars were coming for the whole of each list" {
   (open, ready) = (open_day(), Day { ..sample_day(), answered: ["ann", "bo"] })
   expect may_change_day("gil", ready, open)
   expect not may_change_day("gil", ready, Day { ..open, regulars: ["ann", "bo", "cy"] })
@@ -225,6 +225,9 @@ test "a day's regulars were on the trip for the whole of each list" {
     (Day { ..open, regulars: ["ann", "bo", "cy"] }, Day { ..open, is_open: false, answered: [] })
   expect may_change_day("gil", with_leaver, closed)
   expect not may_change_day("gil", with_leaver, Day { ..closed, regulars: ["ann", "bo", "cy"] })
+  with_sitter = Day { ..open, sitting_out: ["bo"] }
+  expect may_change_day("bo", with_sitter, Day { ..closed, regulars: ["ann"] })
+  expect not may_change_day("bo", with_sitter, closed)
 }
 
 // Cy joins while the list is open, and the change leaves the day like this.
@@ -255,12 +258,38 @@ fn may_drop_bo(user_id: Str, day: Day, after_hours: Int = 0) -> Bool {
   tx.broken_rule is none
 }
 
-test "answers stand only while all who were on the trip are still on it, or are counted" {
+test "answers stand only while all who were coming are still on the trip, or are counted" {
   (user_id, answered) = (each("gil", "bo"), Day { ..sample_day(), answered: ["ann"] })
   expect may_drop_bo(user_id, sample_day()) and may_drop_bo(user_id, open_day())
   expect not may_drop_bo(user_id, answered)
   expect not may_drop_bo(user_id, Day { ..answered, counted: ["ann", "cy"] })
   expect may_drop_bo(user_id, answered, after_hours: 24)
+  expect may_drop_bo(user_id, Day { ..answered, sitting_out: ["bo"] })
+  expect not may_drop_bo(user_id, Day { ..answered, sitting_out: ["cy"] })
+}
+
+test "only a paddler's own choice sits them out, or brings them back" {
+  without_bo = Day { ..sample_day(), sitting_out: ["bo"] }
+  expect may_save_day("bo", without_bo) and may_change_day("bo", without_bo, sample_day())
+  other = each("gil", "ann", "")
+  expect not may_save_day(other, without_bo) and not may_change_day(other, without_bo, sample_day())
+  expect not is_allowed(other, db => db.days.put(("skye", Date { ..date, day: 2 }), without_bo))
+  for id in ["gil", "cy"] {
+    expect not may_save_day(id, Day { ..sample_day(), sitting_out: [id] })
+  }
+}
+
+test "coming after all closes the day's list" {
+  without_cy = Day { ..open_day(), sitting_out: ["cy"] }
+  expect may_change_day("cy", without_cy, Day { ..open_day(), is_open: false, answered: [] })
+  expect not may_change_day("cy", without_cy, open_day())
+}
+
+test "answers stand when someone sits out only if the day has counted them" {
+  answered = Day { ..sample_day(), answered: ["ann"] }
+  expect may_change_day("bo", answered, Day { ..sample_day(), sitting_out: ["bo"] })
+  expect not may_change_day("bo", answered, Day { ..answered, sitting_out: ["bo"] })
+  expect may_change_day("bo", open_day(), Day { ..open_day(), sitting_out: ["bo"] })
 }
 
 test "a day and its limits stay until it's over, or its trip is deleted" {
