@@ -110,7 +110,8 @@ Safety:
   says that limits are needed, for today too. After someone goes or sits out, the forms and the
   guide's waiting card say that the group has changed, unless nobody had answered for that day.
 - The question before removing a paddler, or leaving, warns that everyone may have to answer again.
-  So does a line by the buttons for sitting out and coming after all, which ask no question.
+  Sitting out and coming after all ask no question. A line by the second button gives that warning,
+  and so does one by the first once another paddler has answered.
 - Removing a paddler replaces the invitation link, so that they can't come back with it.
 - A day's forecast, plan and limits are deleted when it ends.
 - A trip's time zone is chosen when it's started, and can't be changed.

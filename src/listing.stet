@@ -105,7 +105,9 @@ export mutation open(user: User, edit db: State, edit tx: Tx, trip_id: Text, dat
     promises.has_list(db, trip_id, trip, date)
       and db.days.row((trip_id, date)) is some(later)
       and old db.days.row((trip_id, date)) is some(earlier)
-      and (every id in later.counted { promises.coming(trip, earlier).has(id) or earlier.counted.has(id) })
+      and (every id in later.counted {
+        promises.coming(trip, earlier).has(id) or earlier.counted.has(id)
+      })
   }
 
   guide = access.guide(db, user, trip_id)

@@ -38,7 +38,7 @@ view DayScreen(trip_id: Text, edit when: When = :tomorrow) at "/trips/{trip_id}"
   // The screen opens on tomorrow, but in the morning it's today that people come for.
   if @when is :tomorrow and has_news(@today) {
     <div class="card row today">
-      <DayStatus day_name="Today" progress={@today} paddler_count={@trip.paddler_count}/>
+      <DayStatus day_name="Today" progress={@today}/>
       <button class="small end" on.click={@when = :today}>"See today"</button>
     </div>
   }

@@ -5,7 +5,7 @@ import ./wording
 // Whether there's anything to say beyond how many have answered.
 pub fn has_news(progress: Progress) -> Bool { progress.awaits_me or progress.plan is not none }
 
-pub view DayStatus(day_name: Str, progress: Progress, paddler_count: Int) {
+pub view DayStatus(day_name: Str, progress: Progress) {
   if progress.awaits_me {
     <span class="status warning">"{day_name}: your limits are needed"</span>
   } else if progress.plan is some(plan) {
@@ -17,6 +17,6 @@ pub view DayStatus(day_name: Str, progress: Progress, paddler_count: Int) {
       <span class="status danger">"{day_name}: the plan is on hold"</span>
     }
   } else {
-    <span class="status">"{day_name}: {progress.answer_count} of {paddler_count} answered"</span>
+    <span class="status">"{day_name}: {progress.answer_count} of {progress.coming_count} answered"</span>
   }
 }

@@ -1,34 +1,63 @@
-// Where a paddler gives their limits for a day, and can see or change them afterwards.
+// Where a paddler gives their limits for a day, and can see or change them afterwards. They can
+// sit the day out here too.
 import icons { Icon }
 import ../../share/paddling { Limits }
 import ../../src/days { Answerer, DayView, OwnAnswer }
+import ../../src/rest_days
 import ./limits_form { LimitsForm }
 import ./wording
 
 pub view LimitsCard(trip_id: Str, day: DayView, answer: OwnAnswer) {
+  if answer.is_sitting_out {
+    <SittingOut trip_id={trip_id} day={day}/>
+  } else {
+    <Coming trip_id={trip_id} day={day} answer={answer}/>
+  }
+}
+
+view SittingOut(trip_id: Str, day: DayView) {
+  <div class="card stack">
+    <h2 class="row"><Icon name={icons.tent}/>"You're sitting this day out"</h2>
+    <p class="muted">
+      "You can change your mind until the day is over. If your guide has found routes by then, everyone answers again."
+    </p>
+    <div>
+      <button on.click={await Server.rest_days.come(trip_id, day.date)}>"I'm coming after all"</button>
+    </div>
+  </div>
+}
+
+view Coming(trip_id: Str, day: DayView, answer: OwnAnswer) {
   var is_editing = false
-  live others = day.paddlers.filter(it => not it.is_me)
 
   <div class="card stack">
     if answer.limits is some(limits) and answer.is_sent and not @is_editing {
       <SentLimits limits={limits} on.change={@is_editing = true}/>
-      <SmallGroupWarning others={@others}/>
+      <SmallGroupWarning paddlers={day.paddlers}/>
     } else {
       <h2 class="row"><Icon name={icons.lock}/>"What are you comfortable with?"</h2>
       if day.has_shrunk and not answer.is_sent {
         <p class="alert">
-          "The group has changed, so everyone is asked again. Check who is still under Answers before you send your limits."
+          "The group has changed, so everyone is asked again. Check under Answers who is still coming before you send your limits."
         </p>
       } else if day.is_asked_again and answer.limits is not none and not answer.is_sent {
         <p class="alert">
-          "Someone has joined, so everyone is asked again. Look over your limits, and send them once more."
+          "Someone has joined or is coming after all, so everyone is asked again. Look over your limits, and send them once more."
         </p>
       }
       <LimitsForm trip_id={trip_id} date={day.date} answer={answer} on.close={@is_editing = false}>
-        <SmallGroupWarning others={@others}/>
+        <SmallGroupWarning paddlers={day.paddlers}/>
       </LimitsForm>
     }
     <HowItsPrivate/>
+    <div class="row rest">
+      <button on.click={await Server.rest_days.sit_out(trip_id, day.date)}>
+        "I'm sitting this day out"
+      </button>
+      if day.paddlers.any(it => it.has_answered and not it.is_me) {
+        <small class="muted">"The others may have to answer again."</small>
+      }
+    </div>
   </div>
 }
 
@@ -59,14 +88,17 @@ view SentLimits(limits: Limits, on.change) {
   </div>
 }
 
-view SmallGroupWarning(others: [Answerer]) {
+view SmallGroupWarning(paddlers: [Answerer]) {
+  others = paddlers.filter(it => not it.is_me and not it.is_sitting_out)
+  has_sitters = paddlers.any(it => it.is_sitting_out)
+
   if others.is_empty() {
     <p class="alert warning">
-      "You're the only paddler on the trip. You may be counted with just one other, who could work out your limits, as could a guide whom they help."
+      "You're the only paddler {if has_sitters { "coming" } else { "on the trip" }}. You may be counted with just one other, who could work out your limits, as could a guide whom they help."
     </p>
   } else if others is [other] {
     <p class="alert warning">
-      "There are only two paddlers. {other.name} could work out your limits, and so could your guide if {other.name} helps."
+      "There are only two paddlers{if has_sitters { " coming" } else { "" }}. {other.name} could work out your limits, and so could your guide if {other.name} helps."
     </p>
   }
 }

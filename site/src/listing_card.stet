@@ -26,9 +26,10 @@ pub view ListingCard(trip_id: Str, day: DayView) {
 const group_has_shrunk = "The group has changed, so everyone who is left is asked again."
 
 view ClosedList(trip_id: Str, day: DayView) {
-  waiting = day.paddlers.filter(it => not it.has_answered).map(it => it.name)
+  coming = day.paddlers.filter(it => not it.is_sitting_out)
+  waiting = coming.filter(it => not it.has_answered).map(it => it.name)
 
-  if day.paddlers.size < 2 {
+  if coming.size < 2 {
     <Empty title="It takes two paddlers">
       <p>"With only one, the list would show whose limits it had used."</p>
       if day.has_shrunk { <p>{group_has_shrunk}</p> }
@@ -40,7 +41,7 @@ view ClosedList(trip_id: Str, day: DayView) {
         <p>{group_has_shrunk}</p>
       } else if day.is_asked_again {
         <p>
-          "Someone has joined, so everyone is answering again. That way no change can be put down to the newcomer."
+          "Someone has joined or is coming after all, so everyone is answering again. That way no change can be put down to the newcomer."
         </p>
       } else {
         <p>"Nothing is listed until everyone has answered. Silence isn't a yes."</p>
@@ -91,6 +92,11 @@ view OpenList(trip_id: Str, day: DayView, found: Listing) {
   if found.counts_leavers {
     <p class="alert">
       "Someone has left since the list was opened. Their limits count until the day is over, so that it gives nothing away."
+    </p>
+  }
+  if found.counts_sitters {
+    <p class="alert">
+      "Someone has sat out since the list was opened. Their limits count until the day is over, so that it gives nothing away."
     </p>
   }
 }

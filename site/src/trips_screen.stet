@@ -39,9 +39,9 @@ view TripCard(entry: Agenda) {
     <h2>{trip.name}</h2>
     <p class="muted">"Guided by {guide} · {trip.paddler_count.with_noun("paddler", "paddlers")}"</p>
     if has_news(entry.today) {
-      <DayStatus day_name="Today" progress={entry.today} paddler_count={trip.paddler_count}/>
+      <DayStatus day_name="Today" progress={entry.today}/>
     }
-    <DayStatus day_name="Tomorrow" progress={entry.tomorrow} paddler_count={trip.paddler_count}/>
+    <DayStatus day_name="Tomorrow" progress={entry.tomorrow}/>
   </a>
 }
 
