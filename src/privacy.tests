@@ -16,6 +16,7 @@ import ./itineraries
 import ./listing
 import ./main { play }
 import ./plans
+import ./rest_days
 import ./trips
 
 with scenarios
@@ -132,6 +133,29 @@ test "nor when Ann leaves, and then comes back" {
       answer_as_before(club, paddler)
     }
 
+    probe(club)
+    expect club.starts() == ["Harbor 8 9"] and club.day(cy).plan?.is_on == true
+  })
+}
+
+test "nor when Ann sits the day out, and then comes after all" {
+  set_time_limit(5m)
+  two_worlds.run(play, worlds => {
+    (club, cy) = club_of_three()
+    _ = worlds.secretly_either(
+      owner: club.ann,
+      outsiders: [club.gil, cy],
+      () => answer_both(club, careful, bold),
+      () => answer_both(club, bold, careful),
+    )
+
+    probe(club)
+    club.ann.send(Server.rest_days.sit_out(club.trip, march(2)))
+    probe(club)
+    expect club.starts() == ["Harbor 8 9"] and club.day(cy).plan?.is_on == true
+    club.ann.send(Server.rest_days.come(club.trip, march(2)))
+    expect club.starts() is none and club.day(cy).plan?.is_on == false
+    for paddler in [club.ann, club.bo, cy] { answer_as_before(club, paddler) }
     probe(club)
     expect club.starts() == ["Harbor 8 9"] and club.day(cy).plan?.is_on == true
   })

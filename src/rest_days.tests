@@ -1,9 +1,15 @@
+import calls { Edit }
+import tasks
 import test_tabs { BrowserTab, css }
 import server/scenarios { becomes_true, kill, start, TestClient, wait }
 import ../share/paddling { Leg, Limits }
 import ./account { joined }
-import ./club { Club, march, not_on_trip, refusal, wind_from }
+import ./answers
+import ./calendar { When }
+import ./club { at, Club, march, not_on_trip, refusal, wind_from }
+import ./group
 import ./itineraries { Route }
+import ./listing
 import ./main { play }
 
 with scenarios
@@ -141,5 +147,181 @@ test "silence doesn't sit anyone out, and nor can the guide or a stranger" with 
       and gil.is_visible("Waiting for Di")
       and club.starts() is none
     expect not gil.screen().lower_ascii().contains("sitting")
+  })
+}
+
+// The rest are about a choice that comes after others have answered.
+
+const wary = Limits { ..usual, wind: 10 }
+
+fn Party.sit_out(self, paddler: TestClient) {
+  paddler.send(Server.rest_days.sit_out(@club.trip, march(2)))
+}
+
+fn Party.open(self) { @club.gil.send(Server.listing.open(@club.trip, march(2))) }
+
+// Di is sitting out, the others have answered, and Harbor at 10:00 is the plan.
+fn Party.without_di() -> Party {
+  party = Party()
+  party.sit_out(party.di)
+  party.others_answer()
+  party.open()
+  party.club.choose(at(10))
+  party
+}
+
+test "a paddler isn't counted with fewer than were coming when they answered" with test_tabs {
+  play(() => {
+    party = Party()
+    club = party.club
+    if each(false, true) { club.answer(party.di, wary) }
+    party.others_answer()
+    club.answer(club.ann, usual, when: :today)
+    (ann, di) = (party.tab(club.ann), party.tab(party.di))
+    expect di.is_visible("The others may have to answer again.")
+    di.click(sit)
+    expect di.is_visible("0 of 3 in") and di.count(css(".alert")) == 0
+    expect refusal(club.gil, Server.listing.open(club.trip, march(2)))
+      == "Not everyone has answered yet."
+
+    expect becomes_true(3s, () => ann.has_text(css("main"), "The group has changed"))
+    expect ann.is_checked("14 kn") and club.day(club.ann, :today).own_answer?.is_sent == true
+    party.others_answer()
+    party.open()
+    expect club.starts() == ["Harbor 8 9 10"]
+  })
+}
+
+test "counted limits go on counting, so the list doesn't show who was cautious" with test_tabs {
+  play(() => {
+    party = Party()
+    club = party.club
+    party.others_answer()
+    club.answer(party.di, wary)
+    party.open()
+    club.choose(at(8))
+    party.sit_out(party.di)
+    bolder = Server.answers.send(club.trip, march(2), Edit.of(wary, usual))
+    expect refusal(party.di, bolder) == "You're sitting this day out."
+    expect club.starts() == ["Harbor 8"] and club.plan() == (at(8), true)
+    gil = party.tab(club.gil)
+    expect gil.is_visible("3 of 3 in")
+    expect gil.texts(css(".alert")) is [note] and note.starts_with("Someone has sat out since")
+
+    di = party.tab(party.di)
+    di.click(come_back)
+    expect di.is_checked("10 kn") and di.is_visible("0 of 4 in")
+  })
+}
+
+test "coming after all holds the plan until everyone has answered again" with test_tabs {
+  play(() => {
+    party = Party.without_di()
+    club = party.club
+    party.tab(party.di).click(come_back)
+    club.answer(party.di, wary)
+    expect club.starts() is none and club.plan() == (at(10), false)
+    for person in [club.gil, club.ann] {
+      expect party.tab(person).has_text(css("main"), "Someone has joined or is coming after all")
+    }
+
+    party.others_answer()
+    party.open()
+    expect club.starts() == ["Harbor 8"] and club.plan() == (at(10), false)
+  })
+}
+
+test "saying the same again, or leaving the trip while sitting out, upsets nothing" {
+  play(() => {
+    party = Party.without_di()
+    club = party.club
+    party.sit_out(party.di)
+    club.ann.send(Server.rest_days.come(club.trip, march(2)))
+    if each(false, true) { club.remove("Di") } else { party.di.send(Server.group.leave(club.trip)) }
+    expect club.starts() == ["Harbor 8 9 10"] and club.plan() == (at(10), true)
+    club.let_in(party.di)
+    expect club.day(party.di).own_answer?.is_sitting_out == false and club.starts() is none
+  })
+}
+
+test "a newcomer doesn't bring a sitter back, or have them chased" with test_tabs {
+  play(() => {
+    party = Party.without_di()
+    party.club.let_in(joined("Max"))
+    expect badges(party.tab(party.di))[3] == "Sitting out"
+    expect first_screen(party.di) == ["Tomorrow: the plan is on hold"]
+  })
+}
+
+test "it takes two who are coming, and a small group is warned" with test_tabs {
+  play(() => {
+    party = Party()
+    (club, ann) = (party.club, party.tab(party.club.ann))
+    for paddler in [party.cy, party.di] { party.sit_out(paddler) }
+    expect becomes_true(3s, () => ann.has_text(css("form"), "only two paddlers coming. Bo could"))
+    club.answer(club.ann, usual)
+    club.answer(club.bo, usual)
+    if each(false, true) { party.open() }
+    party.sit_out(club.bo)
+    club.answer(club.ann, wary)
+    expect becomes_true(3s, () => ann.has_text(css("main"), "You're the only paddler coming."))
+    opening = Server.listing.open(club.trip, march(2))
+    expect refusal(club.gil, opening).starts_with("It takes two paddlers") and club.starts() is none
+    party.sit_out(club.ann)
+    gil = party.tab(club.gil)
+    expect gil.is_visible("It takes two paddlers") and gil.is_visible("0 of 0 in")
+  })
+}
+
+test "a choice that arrives after midnight is for the date that was shown" with test_tabs {
+  play(() => {
+    party = Party()
+    wait(14h + 59m)
+    di = party.tab(party.di)
+    when = each(When.all)
+    if when is :today { di.click("Today") }
+    wait(50s)
+    di.set_network(:late_request(15s))
+    di.click(sit)
+    wait(1m)
+    expect When.all.map(it => party.club.day(party.di, it).own_answer?.is_sitting_out == true)
+      == [when is :tomorrow, false]
+  })
+}
+
+test "a paddler who races the guide is either counted, or has everyone asked again" {
+  play(() => {
+    party = Party()
+    club = party.club
+    party.others_answer()
+    club.answer(party.di, wary)
+    racing = [
+      party.di.new_call(Server.rest_days.sit_out(club.trip, march(2))),
+      party.cy.new_call(Server.rest_days.sit_out(club.trip, march(2))),
+      club.gil.new_call(Server.listing.open(club.trip, march(2))),
+    ]
+
+    replies = simulate(only: [], () => tasks.map_index(3, i => racing[i].send()))
+    (is_open, day) = (replies[2].status() == 200, club.day(club.gil))
+    expect day.paddlers.map(it => it.is_sitting_out) == [false, false, true, true]
+    expect day.paddlers.map(it => it.has_answered) == [is_open, is_open, false, false]
+    expect club.starts() == if is_open { some(["Harbor 8"]) } else { none }
+  })
+}
+
+test "one who comes back as the guide opens the list is never left out of it" {
+  play(() => {
+    party = Party()
+    club = party.club
+    party.sit_out(party.di)
+    party.others_answer()
+    racing = [
+      party.di.new_call(Server.rest_days.come(club.trip, march(2))),
+      club.gil.new_call(Server.listing.open(club.trip, march(2))),
+    ]
+
+    replies = simulate(only: [], () => tasks.map_index(2, i => racing[i].send()))
+    club.answer(party.di, wary)
+    expect replies[0].status() == 200 and club.starts() is none
   })
 }

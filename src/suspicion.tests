@@ -12,12 +12,20 @@ import ./forecasts
 import ./group
 import ./itineraries
 import ./listing
+import ./rest_days
 import ./state { State }
 import ./trips
 
 type Paddler = ann | bo | cy | di
 type Nerve = careful | bold
-type Action = join(Paddler) | remove(Paddler) | answer(Paddler, Nerve) | open
+
+type Action =
+  | join(Paddler)
+  | remove(Paddler)
+  | sit_out(Paddler)
+  | come(Paddler)
+  | answer(Paddler, Nerve)
+  | open
 
 // It's March 1.
 const now = Moment.epoch() + 24h * 20_878 + 9h
@@ -55,7 +63,7 @@ fn World.shown(self) -> DayView {
 
 fn World.apply(edit self, action: Action) {
   user = backend.fake_user(match action {
-    :join(who) | :answer(who, _) => who.name
+    :join(who) | :sit_out(who) | :come(who) | :answer(who, _) => who.name
     else => "gil"
   })
 
@@ -64,6 +72,8 @@ fn World.apply(edit self, action: Action) {
   match action {
     :join(_) => _ = group.join(user, edit @db, edit tx, code)
     :remove(who) => group.remove(user, edit @db, edit tx, trip, who.name)
+    :sit_out(_) => rest_days.sit_out(user, edit @db, edit tx, trip, march(2))
+    :come(_) => rest_days.come(user, edit @db, edit tx, trip, march(2))
     :open => listing.open(user, edit @db, edit tx, trip, march(2))
     :answer(who, nerve) => {
       change = Edit.of(@nerves[Int(who)].map(it => limits_for(it)), limits_for(nerve))
@@ -153,4 +163,32 @@ test "the guide is never sure that any one paddler was cautious" (rounds: [Round
   }
 
   expect Paddler.all.filter(who => guide.is_sure_of(who)) == []
+}
+
+test "nor when paddlers sit out, and come after all" (rounds: [Round; 2]) {
+  set_time_limit(5m)
+  var guide = Sleuth { real: World(), worlds: [World()] }
+  for who in [Paddler.ann, :bo, :cy] { guide.watch(:join(who)) }
+  if each(false, true) { guide.watch(:sit_out(:cy)) }
+  guide.gather(each(Paddler.ann, Paddler.di))
+  for round in rounds {
+    guide.watch(:come(round.newcomer))
+    guide.watch(round.aside)
+    guide.watch(:sit_out(round.leaver))
+    guide.gather(round.cautious)
+    for who in Paddler.all { guide.watch(:answer(who, :bold)) }
+  }
+
+  expect Paddler.all.filter(who => guide.is_sure_of(who)) == []
+}
+
+// Cy missed the list's shrinking, and Bo would miss its growing, so only Ann could explain both.
+test "nor when the others take turns to sit out" {
+  var guide = Sleuth { real: World(), worlds: [World()] }
+  for who in [Paddler.ann, :bo, :cy] { guide.watch(:join(who)) }
+  guide.gather(:di)
+  for action in [Action.sit_out(:cy), :answer(:ann, :careful), :come(:cy)] { guide.watch(action) }
+  guide.gather(:ann)
+  for action in [Action.sit_out(:bo), :answer(:ann, :bold)] { guide.watch(action) }
+  expect guide.real.shown().listing is not none and not guide.is_sure_of(:ann)
 }
