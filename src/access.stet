@@ -40,6 +40,12 @@ pub fn member(db: State, user: User, trip_id: Str) -> Member {
 
 // The user's trips, newest first.
 pub fn memberships(db: State, user: User) -> List<Member> {
+  claim if succeeds {
+    every found in result {
+      db.trips.row(found.trip_id) == found.trip and promises.is_on_trip(db, found.trip_id, user.id)
+    }
+  }
+
   db.trips.all_with_key(it => it.member, user.id).reversed().keys().map(id => member(db, user, id))
 }
 

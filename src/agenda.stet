@@ -46,6 +46,14 @@ spec fn shows_progress(
 }
 
 fn progress(db: State, member: Member, when: When, now: Moment) -> Progress {
+  claim promises.shows_the_plan(
+    db,
+    member.trip_id,
+    member.trip,
+    calendar.date_of(member.trip, when, now),
+    result.plan,
+  )
+
   date = calendar.date_of(member.trip, when, now)
   day = calendar.day(db, member, date)
   coming = day.coming(member.trip)

@@ -30,6 +30,8 @@ export mutation send(
       and db.days.differs_only_at(old db.days, (trip_id, date))
   }
 
+  claim fails or not promises.is_sitting_out(db, trip_id, date, user.id)
+
   // It leaves no other trace of what was said, or of a change of mind, for a reply to give away.
   claim if succeeds and old db.days.row((trip_id, date)) is some(was) {
     answered = if was.answered.has(user.id) { was.answered } else { was.answered + [user.id] }
@@ -54,7 +56,9 @@ export mutation send(
       and was.counted.has(user.id)
       and promises.saved_limits(old db, trip_id, date, user.id) is some(counted) {
     (result is some(sent) and promises.is_within(sent, counted))
-      or promises.coming(trip, was).count(id => was.regulars.has(id) and was.answered.has(id)) >= 2
+      or trip.paddlers.count(
+        id => was.regulars.has(id) and was.answered.has(id) and not was.sitting_out.has(id)
+      ) >= 2
   }
 
   paddler = access.paddler(db, user, trip_id)

@@ -43,6 +43,14 @@ export query get(user: User, db: State, now: Now, trip_id: Text, when: When) -> 
       and promises.shows_the_plan(db, trip_id, trip, result.date, result.plan)
   }
 
+  // Those who are shown as coming are the paddlers who aren't sitting that day out.
+  claim if succeeds and db.trips.row(trip_id) is some(trip) {
+    result.paddlers.map(it => it.id) == trip.paddlers
+      and (every it in result.paddlers {
+        it.is_sitting_out == promises.is_sitting_out(db, trip_id, result.date, it.id)
+      })
+  }
+
   // The list goes to the guide alone, and is right for the day that it's shown with.
   claim if succeeds and db.trips.row(trip_id) is some(trip) {
     (result.listing is not none)

@@ -106,7 +106,7 @@ export mutation open(user: User, edit db: State, edit tx: Tx, trip_id: Text, dat
       and db.days.row((trip_id, date)) is some(later)
       and old db.days.row((trip_id, date)) is some(earlier)
       and (every id in later.counted {
-        promises.coming(trip, earlier).has(id) or earlier.counted.has(id)
+        (trip.paddlers.has(id) and not earlier.sitting_out.has(id)) or earlier.counted.has(id)
       })
   }
 
@@ -122,6 +122,8 @@ export mutation open(user: User, edit db: State, edit tx: Tx, trip_id: Text, dat
   }
 
   if day.is_open { return }
+  prove guide.trip.paddlers.count(id => not day.sitting_out.has(id)) == coming.size
+  prove every id in guide.trip.paddlers { coming.has(id) == (not day.sitting_out.has(id)) }
   if day.counted.is_empty() { day.regulars = coming }
   day.counted = day.counted + coming.filter(id => not day.counted.has(id))
   day.is_open = true

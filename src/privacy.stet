@@ -17,7 +17,8 @@ import ./itineraries { SavedRoute }
 import ./listing
 import ./plans { Offer }
 import ./promises { all_allow_hour, saved_limits }
-import ./state { Answer, State }
+import ./rest_days
+import ./state { Answer, Day, State }
 
 // Every export that reads limits, with its arguments. main.stet claims that there's no other.
 pub type Call =
@@ -81,10 +82,13 @@ pub fn uncounted_limits_change_no_reply(
   replies_alike(user, before, db, edit tx, now, call)
 }
 
-pub type Departure = removed(paddler_id: Text) | left(paddler: User)
+pub type Departure =
+  | removed(paddler_id: Text)
+  | left(paddler: User)
+  | sat_out(paddler: User, date: Date)
 
-// While two paddlers are coming, someone's going changes no open list, plan or offer. So a guide
-// can't find the cautious one by removing people.
+// While two paddlers are coming, someone's going or sitting out changes no open list, plan or
+// offer. So a guide can't find the cautious one by removing people, or by seeing who stays ashore.
 pub fn departure_changes_no_list(
   guide: User,
   edit db: State,
@@ -100,16 +104,20 @@ pub fn departure_changes_no_list(
   :replied(earlier) =
     outcome(() => days.get(guide, db, now, trip_id, when)) else return proof_only(true)
   list = earlier.listing else return proof_only(true)
-  _ = outcome(() => match departure {
-    :removed(paddler_id) => group.remove(guide, edit db, edit tx, trip_id, paddler_id)
-    :left(paddler) => group.leave(paddler, edit db, edit tx, trip_id)
-  })
-
+  depart(guide, edit db, edit tx, trip_id, earlier.date, departure)
   :replied(later) =
     outcome(() => days.get(guide, db, now, trip_id, when)) else return proof_only(false)
   if later.paddlers.count(it => not it.is_sitting_out) < 2 { return proof_only(true) }
   if outcome(() => access.member(before, guide, trip_id)) is :replied(was)
       and outcome(() => access.member(db, guide, trip_id)) is :replied(is_now) {
+    prove later.date == earlier.date
+    prove db.days.row((trip_id, earlier.date)) is some(day)
+      and later.paddlers.count(it => not it.is_sitting_out)
+        == later.paddlers.count(it => not day.sitting_out.has(it.id))
+    prove db.days.row((trip_id, earlier.date)) is some(day)
+      and later.paddlers.count(it => not day.sitting_out.has(it.id))
+        == later.paddlers.map(it => it.id).count(id => not day.sitting_out.has(id))
+    prove promises.has_list(db, trip_id, is_now.trip, earlier.date)
     prove is_same_day(before, was, db, is_now, earlier.date)
     proof same_list(before, was, db, is_now, earlier.date, now)
     proof same_plan(before, was, db, is_now, earlier.date)
@@ -121,6 +129,40 @@ pub fn departure_changes_no_list(
       and later.plan == earlier.plan
       and later.offer == earlier.offer
   )
+}
+
+// Whatever happens, a day that had a list still counts the same people, and waits for nobody.
+fn depart(
+  guide: User,
+  edit db: State,
+  edit tx: Tx,
+  trip_id: Text,
+  listed: Date,
+  departure: Departure,
+) {
+  proved require db.trips.row(trip_id) is some(trip)
+    and promises.has_list(db, trip_id, trip, listed)
+  claim identical(db.routes, old db.routes) and identical(db.limits, old db.limits)
+  claim old db.trips.row(trip_id) is some(was)
+    and db.trips.row(trip_id) is some(trip)
+    and trip.guide == was.guide
+    and identical(trip.zone, was.zone)
+
+  claim old db.days.row((trip_id, listed)) is some(was)
+    and db.days.row((trip_id, listed)) is some(day)
+    and identical(day, Day { ..was, answered: day.answered, sitting_out: day.sitting_out })
+
+  claim db.trips.row(trip_id) is some(trip)
+    and db.days.row((trip_id, listed)) is some(day)
+    and (every id in trip.paddlers {
+      day.sitting_out.has(id) or (day.answered.has(id) and day.counted.has(id))
+    })
+
+  _ = outcome(() => match departure {
+    :removed(paddler_id) => group.remove(guide, edit db, edit tx, trip_id, paddler_id)
+    :left(paddler) => group.leave(paddler, edit db, edit tx, trip_id)
+    :sat_out(paddler, date) => rest_days.sit_out(paddler, edit db, edit tx, trip_id, date)
+  })
 }
 
 fn limits_of(db: State, trip_id: Str, date: Date, paddler_id: Str) -> Limits? {
@@ -310,13 +352,20 @@ fn outcome<T, E>(call: fn() -> T fails E) -> Outcome<T, E> {
 
 // The rest are steps in the proofs above.
 
-// The day, the routes and the hours that are fair for any legs are the same in both.
+// The routes, the forecast, the plan and the hours that are fair for any legs are the same in both.
 spec fn is_same_day(db: State, member: Member, other: State, again: Member, date: Date) -> Bool {
   member.trip_id == again.trip_id
     and member.trip.zone == again.trip.zone
     and member.is_guide() == again.is_guide()
     and identical(db.routes, other.routes)
-    and identical(db.days.row((member.trip_id, date)), other.days.row((member.trip_id, date)))
+    and identical(
+      db.days.row((member.trip_id, date))?.forecast,
+      other.days.row((member.trip_id, date))?.forecast,
+    )
+    and identical(
+      db.days.row((member.trip_id, date))?.plan,
+      other.days.row((member.trip_id, date))?.plan,
+    )
     and (every legs: List<Leg> {
       every hour in 0..hours_in_day {
         all_allow_hour(db, member.trip_id, member.trip, date, legs, hour)

@@ -27,17 +27,24 @@ pub spec fn is_within(limits: Limits, earlier: Limits) -> Bool {
     and limits.afloat <= earlier.afloat
 }
 
-// The trip's paddlers, less those who are sitting this day out.
-pub spec fn coming(trip: Trip, day: Day) -> [Text] {
-  trip.paddlers.filter(id => not day.sitting_out.has(id))
+pub spec fn is_sitting_out(db: State, trip_id: Str, date: Date, paddler_id: Str) -> Bool {
+  db.days.row((trip_id, date)) is some(day) and day.sitting_out.has(paddler_id)
+}
+
+// Every other day is as it was, and so are the trips, the routes and everyone's limits.
+pub spec fn changes_one_day(before: State, after: State, trip_id: Str, date: Date) -> Bool {
+  after.days.differs_only_at(before.days, (trip_id, date))
+    and identical(after, State { ..before, days: after.days })
 }
 
 // The guide has opened the day's list, at least two paddlers are coming, and each has answered.
 pub spec fn has_list(db: State, trip_id: Str, trip: Trip, date: Date) -> Bool {
   db.days.row((trip_id, date)) is some(day)
     and day.is_open
-    and coming(trip, day).size >= 2
-    and (every id in coming(trip, day) { day.answered.has(id) and day.counted.has(id) })
+    and trip.paddlers.count(id => not day.sitting_out.has(id)) >= 2
+    and (every id in trip.paddlers {
+      day.sitting_out.has(id) or (day.answered.has(id) and day.counted.has(id))
+    })
 }
 
 // A route's stops divide its legs into stretches afloat, which are numbered from 0. This is the
@@ -183,7 +190,9 @@ pub spec fn suits_everyone(
   has_list(db, trip_id, trip, date)
     and is_timetable_for(route, timetable, calendar.clock_changes(trip, date))
     and db.days.row((trip_id, date)) is some(day)
-    and (every id in coming(trip, day) { suits_paddler(db, trip_id, date, id, route, timetable) })
+    and (every id in trip.paddlers {
+      day.sitting_out.has(id) or suits_paddler(db, trip_id, date, id, route, timetable)
+    })
     and (every id in day.counted { suits_paddler(db, trip_id, date, id, route, timetable) })
 }
 

@@ -5,10 +5,14 @@ import server/backend { Tx, User }
 import ./access
 import ./calendar
 import ./listing
+import ./promises
 import ./state { State }
 
 // Doing it a second time changes nothing.
 export mutation sit_out(user: User, edit db: State, edit tx: Tx, trip_id: Text, date: Date) {
+  claim fails or promises.is_sitting_out(db, trip_id, date, user.id)
+  claim promises.changes_one_day(old db, db, trip_id, date)
+
   paddler = access.paddler(db, user, trip_id)
   was = calendar.day_to_change(db, paddler, date, tx.now)
   if was.sitting_out.has(user.id) { return }
@@ -20,6 +24,9 @@ export mutation sit_out(user: User, edit db: State, edit tx: Tx, trip_id: Text, 
 
 // It changes nothing for someone who is already coming.
 export mutation come(user: User, edit db: State, edit tx: Tx, trip_id: Text, date: Date) {
+  claim fails or not promises.is_sitting_out(db, trip_id, date, user.id)
+  claim promises.changes_one_day(old db, db, trip_id, date)
+
   paddler = access.paddler(db, user, trip_id)
   day = calendar.day_to_change(db, paddler, date, tx.now)
   if day.sitting_out.has(user.id)

@@ -104,10 +104,9 @@ pub fn Day.was_answered(self) -> Bool {
 
 // Whether the list is open, and takes account of everyone who is now coming.
 pub fn Day.has_list_for(self, trip: Trip) -> Bool {
-  coming = @coming(trip)
   @is_open
-    and coming.size >= min_paddlers
-    and coming.all(id => @answered.has(id) and @counted.has(id))
+    and trip.paddlers.count(id => not @sitting_out.has(id)) >= min_paddlers
+    and trip.paddlers.all(id => @sitting_out.has(id) or (@answered.has(id) and @counted.has(id)))
 }
 
 // If the list grows, someone who was counted has grown bolder, and so was the cautious one. This is

@@ -17,6 +17,8 @@ pub view DayStatus(day_name: Str, progress: Progress) {
       <span class="status danger">"{day_name}: the plan is on hold"</span>
     }
   } else {
-    <span class="status">"{day_name}: {progress.answer_count} of {progress.coming_count} answered"</span>
+    <span class="status">
+      "{day_name}: {progress.answer_count} of {progress.coming_count} answered"
+    </span>
   }
 }

@@ -143,7 +143,9 @@ view LeaveCard(trip: TripSummary) {
 
   <div class="card stack">
     <h2>"No longer coming?"</h2>
-    <p class="muted">"The guide can't plan a day until every paddler on the trip has answered, or is sitting it out."</p>
+    <p class="muted">
+      "The guide can't plan a day until every paddler on the trip has answered, or is sitting it out."
+    </p>
     <div><button on.click={await leave()}>"Leave the trip"</button></div>
   </div>
 }

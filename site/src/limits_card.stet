@@ -22,7 +22,9 @@ view SittingOut(trip_id: Str, day: DayView) {
       "You can change your mind until the day is over. If your guide has found routes by then, everyone answers again."
     </p>
     <div>
-      <button on.click={await Server.rest_days.come(trip_id, day.date)}>"I'm coming after all"</button>
+      <button on.click={await Server.rest_days.come(trip_id, day.date)}>
+        "I'm coming after all"
+      </button>
     </div>
   </div>
 }
