@@ -85,6 +85,13 @@ def play():
         gil.call("itineraries/update", trip_id=trip, id=id, change=dict(was=routes[n], now=longest))
     assert [len(it["timetables"]) for it in timed_list(gil, trip)["routes"]] == [14] * 50
 
+    # All but two sit out, which leaves the list as it was. It closes when one comes after all.
+    for paddler in paddlers[2:]:
+        paddler.call("rest_days/sit_out", trip_id=trip, date=date)
+    assert [len(it["timetables"]) for it in timed_list(gil, trip)["routes"]] == [14] * 50
+    paddlers[2].call("rest_days/come", trip_id=trip, date=date)
+    assert gil.call("days/get", trip_id=trip, when="tomorrow").get("listing") is None
+
 
 with open("server.log", "w") as output:
     server = subprocess.Popen(
