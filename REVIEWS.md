@@ -40,3 +40,28 @@ I saw each of these. All but the last two are named in README.md or NOTES.md.
 - **A group that's a minute late leaving a stop gets no offer.** At 15:01, still at Lunch, a worse forecast left the plan on hold with nothing offered or listed, though leaving at 16:00 would have suited.
 - **Deleting the plan's route removes the plan without a word,** even under way. Gil is asked only "Delete Island?", and Ann's screen then has no plan, and nothing to say that there was one.
 - **A stop can move when two route editors meet.** One tab put Lunch after Sound, while another saved a new first leg. Lunch was then before Sound. The first Save is stopped with a general "this has changed", and the second saves it there.
+
+## 2027-01-09, a second review, at fe7c65f
+
+**Tried** what the first didn't. In Chromium, on the built server: presses before the script has come, a reload or Back with a form half filled in, and a shared phone (signing out and in as someone else, with Back and a second tab). In scenes: calling off or replacing a plan, two forecast editors, two limits forms, a long outage, signing out or reloading with a save on its way, a disabled account, staff inviting an address that's taken, odd and repeated names, four other languages and zones, and pictures at a phone's width. I found no screen that shows another paddler's limits, and no list that's wrong for the saved data.
+
+### Bugs
+
+**4. "Call it off" removes a newer plan than the one it was pressed on.** From `Club.with_list()`, with Harbor at 08:00 as the plan. At 07:00 on March 2, Gil has Today open on a phone and a laptop. The phone loses signal, and on the laptop he picks Harbor at 09:00. Ten minutes later the phone still shows Harbor at 08:00, and says that it couldn't be brought up to date. He presses "Call it off" there, and the signal returns.
+- Right: the 09:00 plan stands, and he's told that the plan has changed. He called off only the 08:00 one. Deleting a route or accepting an offer from a screen that's behind is refused in that way.
+- Seen: the 09:00 plan is gone, and no notice says so.
+
+It's the same if he presses "Call it off" first, and picks 09:00 on the laptop while the phone is waiting. A pick does it too: 08:00, waiting on the phone, replaced the 09:00 that he picked afterwards on the laptop, again with no notice.
+
+Bug 1 also reaches this button, with one device. From `Club.under_way(12h + 30m)`, Gil is on Today, loses signal, and presses Tomorrow and then "Call it off". Today's plan is removed, and can't be picked again.
+
+### For the owner to decide
+I saw each of these. The last three follow from rules in README.md or NOTES.md.
+- **A second outing isn't added to the first, though the form says "All of the day's legs together".** From `Club.under_way(17h + 30m)`, the group has finished Island, which took all of Ann's 4 h. With Harbor added and 8 kn until 20:00, Harbor was listed at 18:00, and was on once it was picked. That makes 5 h 30 min afloat. Either the day's earlier plan should count, or the form should say that the limit is for one route.
+- **One press loses a plan that's under way, for good.** At 12:30, "Call it off" asked no question, and picking Island at 10:00 again was refused with "That start has passed." A press on any listed start replaces the plan in the same way. Whoever is sitting out then can't see when to expect the others.
+- **"Keep mine" on a forecast undoes hours that the guide didn't touch, and doesn't show them.** Gil was adding 14:00 on one device when he saved 30 kn for 09:00 on another, which held the plan. The first form said only "This changed while you were editing", and still showed 8 kn. "Keep mine" put 09:00 back to 8 kn, and the plan was on again.
+- **Being asked again uncovers a paddler's figures.** Ann's open screen said "Your limits are in", with the figures hidden from anyone beside her. When Cy joined or sat out, it changed by itself to the form, with her choices highlighted. A guide can bring that about by letting someone in.
+- **Two paddlers can have the same name.** A second "Ann" joined, and Answers showed two rows alike. That weakens "Check that you know everyone under Answers", and nobody can change their name.
+- **The next evening, a screen that was left open doesn't ask for tomorrow's limits.** Ann's was on Tomorrow on March 1. At 19:00 on March 2 it showed Today and "Your limits are in", with no word that March 3 needed her. If she had never answered, it showed the blank form for March 2.
+- **When the last to answer sits out, the list still waits.** Ann and Bo had answered, and Gil was waiting for Cy. Cy sat out, and it became "0 of 2 in" and "Waiting for Ann and Bo". If they've gone to bed, there's no list that night. And if Cy is counted first, with 3 kn, neither sitting out nor being removed frees the day, so two bold paddlers get no route. Both are open questions in NOTES.md.
+- **A paddler who is out of signal can be counted in a pair without the warning.** Cy was removed while Ann had no signal. Ten minutes later her form still had no warning, she sent it as the signal returned, and the list opened with just her and Bo.
