@@ -1,5 +1,6 @@
 // The people and the trip that most scenes begin with.
 import calls { CallError, Edit, Seen }
+import test_tabs { BrowserTab }
 import time { Date }
 import server/scenarios { TestClient, wait }
 import ../share/paddling { Forecast, Hour, Knots, Leg, Limits, MinuteOfDay, Stop, Timetable }
@@ -105,6 +106,24 @@ pub fn Club.under_way(time: Duration) -> Club {
   club.choose(at(10, [900]))
   wait_until(time)
   club
+}
+
+// It's 07:00 on March 2, and the only route is Harbor. It's listed at 08:00 and 09:00, and 09:00 is
+// the plan. Ann is careful, and has answered for March 3 too.
+pub fn Club.at_breakfast() -> Club {
+  club = Club()
+  _ = club.add_route(harbor)
+  club.set_forecast(wind_from(8, [5, 8, 10, 14, 18, 25]))
+  club.open_list(careful, bold)
+  club.choose(at(9))
+  wait_until(7h)
+  club.answer(club.ann, careful)
+  club
+}
+
+// Opens the trip on one of the person's devices, each of which has a signal of its own.
+pub fn Club.screen(self, person: TestClient, when: When, device: Str = "phone") -> BrowserTab {
+  person.open_tab("/trips/{@trip}?when={when.name}", browser: device)
 }
 
 // Waits until this time on March 2.
