@@ -1,7 +1,9 @@
 // Going between Today and Tomorrow with little or no signal.
 import test_tabs { BrowserTab, css }
 import server/scenarios { becomes_true, wait }
-import ./club { at, Club }
+import ./calendar { When }
+import ./club { at, bold, Club, march, wind_from }
+import ./listing
 import ./main { play }
 
 with scenarios
@@ -53,5 +55,84 @@ test "with no signal, Tomorrow has nothing to press, and today can still be read
     expect marked(tab) == "Today" and tab.texts(css("h1")) == ["Tuesday, March 2, 2027"]
     expect tab.is_visible("Harbor at 09:00") and not tab.is_visible("Today hasn't arrived yet")
     expect tab.texts(css(".timetable time")) == ["09:00", "10:30"]
+  })
+}
+
+type Step = press(When) | lose_signal | slow_reply | regain_signal | wait_a_while
+type Change = limits | sitting_out | forecast | calling_off | picking
+
+fn presses(change: Change) -> List<Text> {
+  match change {
+    :limits => ["Change my limits", "3 kn", "Send my limits"]
+    :sitting_out => ["I'm sitting this day out"]
+    :forecast => ["Edit forecast", "Save forecast"]
+    :calling_off => ["Call it off"]
+    :picking => ["Plan Harbor at 08:00"]
+  }
+}
+
+// Tomorrow gets a list and a plan too, so that both days have every button.
+fn with_two_plans() -> Club {
+  club = Club.at_breakfast()
+  club.set_forecast(wind_from(8, [5, 5, 5, 5]))
+  club.answer(club.bo, bold)
+  club.gil.send(Server.listing.open(club.trip, march(3)))
+  club.choose(at(10))
+  club
+}
+
+// The days for which anything that Gil or Ann can change is no longer as it was.
+fn changed_days(club: Club, act: fn()) -> List<When> {
+  before = When.all.map(when => club.day(club.ann, when))
+  act()
+  When.all.filter(when => {
+    (was, now) = (before[Int(when)], club.day(club.ann, when))
+    (was.forecast, was.plan, was.paddlers, was.own_answer?.limits)
+      != (now.forecast, now.plan, now.paddlers, now.own_answer?.limits)
+  })
+}
+
+test "whatever the signal, only the marked day is shown or changed" (
+  steps: [Step; 5],
+  change: Change,
+) with test_tabs {
+  set_time_limit(5m)
+  play(() => {
+    club = with_two_plans()
+    tab = club.screen(if change is :limits | :sitting_out { club.ann } else { club.gil }, :today)
+    var chosen = When.today
+    for step in steps {
+      match step {
+        :press(when) => {
+          tab.click(if when is :today { "Today" } else { "Tomorrow" })
+          chosen = when
+        }
+        :lose_signal => tab.set_network(:offline)
+        :slow_reply => tab.set_network(:late_reply(20s), only: "days/get", optional: true)
+        :regain_signal => tab.set_network(:ok)
+        :wait_a_while => wait(10s)
+      }
+
+      (name, plan) = if chosen is :today { ("Today", "09:00") } else { ("Tomorrow", "10:00") }
+      expect marked(tab) == name
+      expect tab.texts(css(".plan h3"))
+        == if tab.is_visible("{name} hasn't arrived yet") { [] } else { ["Harbor at {plan}"] }
+    }
+
+    wait(1s)
+    can_press = tab.is_visible(presses(change)[0])
+    changed = changed_days(club, () => {
+      for target in presses(change) {
+        if not can_press { break }
+        if target == "Save forecast" { tab.type("09:00", "30") }
+        tab.click(target)
+      }
+
+      tab.set_network(:ok)
+      wait(1m)
+    })
+
+    expect changed == if can_press { [chosen] } else { [] }
+    expect tab.is_visible("Wind forecast")
   })
 }
