@@ -50,6 +50,8 @@ Safety:
 - A plan's start and leaving times change only when the guide chooses new ones.
 - Nothing is changed for a day that's over.
 - What someone enters is saved only for the date that was shown when they began entering it.
+- The only cards shown are those of the day that's marked as chosen, so a press changes only that
+  day.
 
 ## Other rules
 - Today and tomorrow, in the trip's time zone, are the days that can be planned. A start that has
@@ -57,6 +59,8 @@ Safety:
 - A newly opened screen starts on Tomorrow. At midnight, one that shows Tomorrow stays with its
   date, now under Today, and keeps what's half entered. One that shows Today moves to the new today,
   and drops it.
+- Until the chosen day has arrived, the screen says so in place of any cards. The other tab still
+  has its day without a signal, and what was half entered there.
 - Wind is in knots. The forecast for 09:00 covers 09:00 to 09:59, so a leg that ends at 10:00 sharp
   doesn't need the one for 10:00. A value equal to a limit is within it.
 - A route may have five stops ashore, each between two legs. A stop has an optional name, and a

@@ -25,6 +25,12 @@ a.card:hover { border-color: var(--primary) }
 .two-columns { display: grid; gap: 1rem; align-items: start; grid-template-columns: minmax(0, 3fr) minmax(0, 2fr) }
 .two-columns > .stack { --gap: 1rem }
 .day { margin-top: 1rem; padding: 0 }
+.day > [hidden] { display: none }
+
+/* With a good signal, the day comes before this is seen. */
+.awaited { animation: appear 0.2s 0.3s backwards }
+@keyframes appear { from { opacity: 0 } }
+
 .today { padding-block: 0.75rem }
 .status { white-space: normal }
 h2.row { gap: 0.5rem }

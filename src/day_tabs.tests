@@ -58,6 +58,16 @@ test "with no signal, Tomorrow has nothing to press, and today can still be read
   })
 }
 
+test "what's half entered is still there on going back from a day that never came" with test_tabs {
+  play(() => {
+    club = Club.at_breakfast()
+    ann = club.screen(club.ann, :tomorrow)
+    ann.set_network(:offline)
+    for target in ["Change my limits", "3 kn", "Today", "Tomorrow"] { ann.click(target) }
+    expect ann.is_checked("3 kn")
+  })
+}
+
 type Step = press(When) | lose_signal | slow_reply | regain_signal | wait_a_while
 type Change = limits | sitting_out | forecast | calling_off | picking
 

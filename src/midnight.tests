@@ -1,4 +1,5 @@
 // What a screen does when it's left open as the day ends.
+import test_server
 import test_tabs { BrowserTab, css }
 import server/scenarios { stored_rows, wait }
 import ../share/paddling { Limits }
@@ -63,6 +64,20 @@ test "limits that are sent at the stroke of midnight are shown under their date"
     expect shown_day(ann) == "Today: Tuesday, March 2, 2027"
       and ann.is_visible("Your limits are in")
     expect saved_for(club) == [2]
+  })
+}
+
+test "if Today's reply is lost at midnight, each tab still has its own date" with test_tabs {
+  play(() => {
+    club = Club()
+    wait(until_five_to_midnight + 4m)
+    ann = club.ann.open_tab("/trips/{club.trip}")
+    ann.click("10 kn")
+    ann.set_network(:lost_request(test_server.every_time), only: `"today"`)
+    wait(70s)
+    expect shown_day(ann) == "Today: Tuesday, March 2, 2027" and ann.is_checked("10 kn")
+    ann.click("Tomorrow")
+    expect shown_day(ann) == "Tomorrow: Wednesday, March 3, 2027"
   })
 }
 

@@ -8,6 +8,7 @@ import ../../src/trips
 import ./answers_card { AnswersCard }
 import ./day_status { DayStatus, has_news }
 import ./forecast_card { ForecastCard }
+import ./layout { Empty }
 import ./limits_card { LimitsCard }
 import ./listing_card { ListingCard }
 import ./plan_card { PlanCard }
@@ -25,14 +26,26 @@ view DayScreen(trip_id: Text, edit when: When = :tomorrow) at "/trips/{trip_id}"
     @last_drawn.when is :tomorrow and @latest.when is :tomorrow and @latest.date != @last_drawn.date
   live day = if @has_passed_midnight { @last_drawn } else { @latest }
 
+  // After a press on the other tab, the last reply stays until that tab's has come.
+  live has_arrived = @has_passed_midnight or @latest.when == @when
+
   task stay_with_the_date {
     restart on @latest, @when
 
     if @has_passed_midnight { @when = :today } else { @last_drawn = @latest }
   }
 
+  fn select(tab: When) {
+    // Someone who asks for Tomorrow just after midnight is done with the date that was kept.
+    if tab is :tomorrow { @last_drawn = @latest }
+    @when = tab
+  }
+
   <header class="banner">
-    <hgroup><h1>{locale.date(@day.date, :full)}</h1><p>{@trip.name}</p></hgroup>
+    <hgroup>
+      <h1>{if @has_arrived { locale.date(@day.date, :full) } else { name_of(@when) }}</h1>
+      <p>{@trip.name}</p>
+    </hgroup>
   </header>
 
   // The screen opens on tomorrow, but in the morning it's today that people come for.
@@ -42,22 +55,38 @@ view DayScreen(trip_id: Text, edit when: When = :tomorrow) at "/trips/{trip_id}"
       <button class="small end" on.click={@when = :today}>"See today"</button>
     </div>
   }
-  <tabs.Tabs id="days" aria-label="Day" items={When.all} selected={@when} on.select={@when = value}>
-    view label(tab) {
-      if tab is :today { "Today" } else { "Tomorrow" }
-    }
+  <tabs.Tabs id="days" aria-label="Day" items={When.all} selected={@when} on.select={select(value)}>
+    view label(tab) { {name_of(tab)} }
   </tabs.Tabs>
-  <tabs.Panel id="days" class="two-columns day" key={@day.date}>
-    <div class="stack">
-      if @day.plan is some(plan) { <PlanCard trip={@trip} day={@day} plan={plan}/> }
-      if @day.own_answer is some(answer) {
-        <LimitsCard trip_id={trip_id} day={@day} answer={answer}/>
-      }
-      if @trip.is_guide { <ListingCard trip_id={trip_id} day={@day}/> }
-    </div>
-    <div class="stack">
-      <ForecastCard trip={@trip} day={@day}/>
-      <AnswersCard paddlers={@day.paddlers}/>
+  <tabs.Panel id="days" class="day" key={@day.date}>
+    if not @has_arrived {
+      <div class="card awaited" role="status">
+        <Empty title="{name_of(@when)} hasn't arrived yet">
+          <p>
+            "It will be here as soon as the signal allows. You can still read {locale.date(@day.date, :full)} under {name_of(@day.when)}."
+          </p>
+        </Empty>
+      </div>
+    }
+
+    // They're only hidden, so that what's half entered is still there if the person goes back.
+    <div class="two-columns" hidden={not @has_arrived}>
+      <div class="stack">
+        if @day.plan is some(plan) { <PlanCard trip={@trip} day={@day} plan={plan}/> }
+        if @day.own_answer is some(answer) {
+          <LimitsCard trip_id={trip_id} day={@day} answer={answer}/>
+        }
+        if @trip.is_guide { <ListingCard trip_id={trip_id} day={@day}/> }
+      </div>
+      <div class="stack">
+        <ForecastCard trip={@trip} day={@day}/>
+        <AnswersCard paddlers={@day.paddlers}/>
+      </div>
     </div>
   </tabs.Panel>
+}
+
+table name_of(when: When) -> Str {
+  :today    => "Today"
+  :tomorrow => "Tomorrow"
 }
