@@ -27,6 +27,7 @@ Privacy:
   screen says why a stay is long, or for whom.
 - Swapping two paddlers' limits changes no time that anyone is shown.
 - Nobody gives or changes limits for someone else.
+- Nobody else can tell that a paddler sent their limits again.
 - There's no list until every paddler who's coming has answered, and there are at least two of them.
 - While a paddler is coming, a day's list counts everyone who was coming when they last answered for
   that day. So when someone leaves, is removed or sits out, answered or not, everyone answers again
@@ -52,6 +53,7 @@ Safety:
 - What someone enters is saved only for the date that was shown when they began entering it.
 - The only cards shown are those of the day that's marked as chosen, so a press changes only that
   day.
+- A screen that's behind never silently undoes newer limits.
 
 ## Other rules
 - Today and tomorrow, in the trip's time zone, are the days that can be planned. A start that has
@@ -108,6 +110,9 @@ Safety:
   is warned that they may be counted with just one other. Either warning is above "Send my limits",
   and goes by who's coming that day. "Who can see this?" tells every paddler to check that they know
   everyone under Answers.
+- Limits are refused from a screen that hadn't learned of that paddler's latest send for that day,
+  even if that send changed no figure, and even if these are more careful. They're told, their form
+  keeps what they chose, and they can send it again.
 - Limits count for the group as it is when they arrive, even if it changed while they were on their
   way.
 - When everyone is asked again, each form keeps its paddler's last answer, and the first screen

@@ -80,6 +80,14 @@ pub fn own_limits(db: State, member: Member, date: Date) -> Limits? {
   limits_of(db, member.trip_id, date, member.user_id)
 }
 
+// How many times the member has sent limits for a day.
+pub fn own_send_count(db: State, member: Member, date: Date) -> Int {
+  claim result == promises.send_count(db, member.trip_id, date, member.user_id)
+
+  stored = db.limits.get((member.trip_id, date, member.user_id)) else return 0
+  stored.read(private_rows.read_as(member.user_id))?.send_count else 0
+}
+
 // For each hour, whether the whole group could be afloat on these legs. This is the only use that's
 // ever made of other people's limits.
 pub fn fair_hours(db: State, member: Member, date: Date, legs: [Leg]) -> List<Bool> {

@@ -92,7 +92,7 @@ fn plan_a_trip(name: Str, guide: TestClient, paddlers: [TestClient]) {
     }
 
     for paddler in paddlers {
-      _ = paddler.send(Server.answers.send(trip, date, Edit.of(none, bold)))
+      _ = paddler.send(Server.answers.send(trip, date, Seen.of(0), Edit.of(none, bold)))
     }
 
     guide.send(Server.listing.open(trip, date))

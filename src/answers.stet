@@ -1,5 +1,5 @@
 // The limits that each paddler gives for a day.
-import calls { Edit }
+import calls { Edit, Seen }
 import time { Date }
 import server/backend { Tx, User }
 import server/private_rows { Private }
@@ -9,14 +9,15 @@ import ./calendar
 import ./promises
 import ./state { Answer, Day, State }
 
-// The edit begins from none for a first answer. It's an Edit so that bolder limits which arrive
-// late can't replace more careful ones.
+// The edit begins from none for a first answer. `seen` is how many of the caller's sends their
+// screen knew of, since the figures alone don't show that the same ones were sent again.
 export mutation send(
   user: User,
   edit db: State,
   edit tx: Tx,
   trip_id: Text,
   date: Date,
+  seen: Seen<Int>,
   change: Edit<Limits?>,
 ) -> Limits? {
   // What was typed is what's saved, as the caller's answer for that day and no other.
@@ -28,6 +29,12 @@ export mutation send(
       and db.days.row((trip_id, date)) is some(saved)
       and saved.answered.has(user.id)
       and db.days.differs_only_at(old db.days, (trip_id, date))
+  }
+
+  // It's refused unless the screen knew of every earlier send, and no screen knows of this one yet.
+  claim if succeeds {
+    seen.value == promises.send_count(old db, trip_id, date, user.id)
+      and promises.send_count(db, trip_id, date, user.id) == seen.value + 1
   }
 
   claim fails or not promises.is_sitting_out(db, trip_id, date, user.id)
@@ -64,6 +71,8 @@ export mutation send(
   paddler = access.paddler(db, user, trip_id)
   var day = calendar.day_to_change(db, paddler, date, tx.now)
   if day.sitting_out.has(user.id) { fail calls.invalid("You're sitting this day out.") }
+  send_count = access.own_send_count(db, paddler, date)
+  seen.check_unchanged(send_count, message: sent_since)
   given = access.own_limits(db, paddler, date)
   limits = change.over(given) else fail calls.invalid("Answer all three questions.")
   if day.counted.has(user.id)
@@ -75,11 +84,14 @@ export mutation send(
     )
   }
 
-  db.limits.put((trip_id, date, user.id), Private(user.id, Answer { limits }))
+  answer = Answer { limits, send_count: send_count + 1 }
+  db.limits.put((trip_id, date, user.id), Private(user.id, answer))
   if not day.answered.has(user.id) { day.answered.push(user.id) }
   db.days.put((trip_id, date), day)
   limits
 }
+
+const sent_since = "Your limits weren't saved, because this screen hadn't heard of the last ones that you sent. Send these again if you still want them."
 
 fn is_bolder(limits: Limits, than: Limits) -> Bool {
   limits.wind > than.wind or limits.from_shore > than.from_shore or limits.afloat > than.afloat

@@ -67,9 +67,9 @@ test "last night's answer doesn't count for the next day, but can be started fro
 test "bolder limits that arrive late don't replace careful ones" {
   play(() => {
     club = Club()
+    late = club.answering(club.ann, bold)
     club.answer(club.ann, careful)
-    expect club.ann.send(Server.answers.send(club.trip, march(2), Edit.of(none, bold))) fails e
-      and e.code == "changed_elsewhere"
+    expect club.ann.send(late) fails e and e.code == "changed_elsewhere"
   })
 }
 
@@ -95,7 +95,7 @@ test "bolder limits wait until someone else could have sent them" with test_tabs
 test "only a paddler on the trip answers, and not for a day that's over" {
   play(() => {
     club = Club()
-    answering = Server.answers.send(club.trip, march(1), Edit.of(none, bold))
+    answering = Server.answers.send(club.trip, march(1), Seen.of(0), Edit.of(none, bold))
     expect refusal(club.gil, answering) == "That's for the paddlers, and not their guide."
     club.remove("Bo")
     expect refusal(club.bo, answering) == not_on_trip

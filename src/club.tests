@@ -168,9 +168,20 @@ pub fn Club.day(self, person: TestClient, when: When = :tomorrow) -> DayView {
   person.send(Server.days.get(@trip, when))
 }
 
-pub fn Club.answer(self, paddler: TestClient, limits: Limits, when: When = :tomorrow) {
+// The call that the paddler's screen would make, if it's up to date.
+pub fn Club.answering(
+  self,
+  paddler: TestClient,
+  limits: Limits,
+  when: When = :tomorrow,
+) -> calls.ExportCall<Limits?> {
   day = @day(paddler, when)
-  _ = paddler.send(Server.answers.send(@trip, day.date, Edit.of(day.own_answer?.limits, limits)))
+  own = day.own_answer else panic("they're a paddler")
+  Server.answers.send(@trip, day.date, Seen.of(own.send_count), Edit.of(own.limits, limits))
+}
+
+pub fn Club.answer(self, paddler: TestClient, limits: Limits, when: When = :tomorrow) {
+  _ = paddler.send(@answering(paddler, limits, when: when))
 }
 
 pub fn Club.set_forecast(self, forecast: Forecast, when: When = :tomorrow) {

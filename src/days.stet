@@ -19,7 +19,13 @@ pub data Answerer {
 }
 
 // `day_before` is what they gave for the previous day, which the form offers as a starting point.
-pub data OwnAnswer { limits: Limits?, is_sent: Bool, is_sitting_out: Bool, day_before: Limits? }
+pub data OwnAnswer {
+  limits: Limits?,
+  send_count: Int,
+  is_sent: Bool,
+  is_sitting_out: Bool,
+  day_before: Limits?,
+}
 
 pub data DayView {
   when: When,
@@ -74,6 +80,7 @@ export query get(user: User, db: State, now: Now, trip_id: Text, when: When) -> 
   // The only limits in it are the caller's own.
   claim if succeeds and result.own_answer is some(own) {
     own.limits == promises.saved_limits(db, trip_id, result.date, user.id)
+      and own.send_count == promises.send_count(db, trip_id, result.date, user.id)
       and result.date.plus_days(-1) is some(eve)
       and own.day_before == promises.saved_limits(db, trip_id, eve, user.id)
   }
@@ -107,6 +114,7 @@ fn own_answer(db: State, member: Member, date: Date, day: Day) -> OwnAnswer? {
   if member.is_guide() { return none }
   OwnAnswer {
     limits: access.own_limits(db, member, date),
+    send_count: access.own_send_count(db, member, date),
     is_sent: day.answered.has(member.user_id),
     is_sitting_out: day.sitting_out.has(member.user_id),
     day_before: access.own_limits(db, member, try date.plus_days(-1)),

@@ -82,6 +82,7 @@ const began = Moment.epoch() + 24h * 20_878 + 7h
 data ModelDay {
   forecast: Forecast = wind_from(0, []),
   limits: Map<Paddler, Limits> = Map(),
+  senders: List<Paddler> = [],  // Whose limits were saved, each time that any were.
   answered: Set<Paddler> = Set(),
   counted: Set<Paddler> = Set(),
   first_list: List<Paddler>? = none,
@@ -92,6 +93,8 @@ data ModelDay {
   has_shrunk: Bool = false,
   plan: (Slot, Timetable)? = none,
 }
+
+fn ModelDay.send_count(self, who: Paddler) -> Int { @senders.count(it => it == who) }
 
 fn ModelDay.gain(edit self, who: Paddler) {
   _ = @sitting_out.swap_remove(who)
@@ -216,6 +219,7 @@ fn Model.apply(edit self, step: Step) -> Bool {
       if not @coming(when).has(who) { return false }
       if not @may_give(who, when, limits_for(nerve)) { return false }
       @day(when).limits[who] = limits_for(nerve)
+      @day(when).senders.push(who)
       @day(when).company[who] = @coming(when)
       _ = @day(when).answered.add(who)
     }
@@ -281,7 +285,8 @@ fn Real.apply(edit self, step: Step, model: Model) {
     :remove(who) => group.remove(user, edit @db, edit tx, trip, who.name)
     :answer(who, when, nerve) => {
       change = Edit.of(model.day(when).limits.get(who), limits_for(nerve))
-      _ = answers.send(user, edit @db, edit tx, trip, model.date(when), change)
+      seen = Seen.of(model.day(when).send_count(who))
+      _ = answers.send(user, edit @db, edit tx, trip, model.date(when), seen, change)
     }
     :sit_out(_, when) => rest_days.sit_out(user, edit @db, edit tx, trip, model.date(when))
     :come(_, when) => rest_days.come(user, edit @db, edit tx, trip, model.date(when))
@@ -362,6 +367,7 @@ fn compare(real: Real, model: Model, when: When) {
     theirs = get(user, real.db, real.now, real.trip, when)
     expect theirs.listing is none and theirs.offer is none and theirs.plan == plan
     expect theirs.own_answer?.limits == day.limits.get(who)
+    expect theirs.own_answer?.send_count == day.send_count(who)
     expect theirs.own_answer?.is_sent == day.answered.has(who)
     expect theirs.own_answer?.is_sitting_out == day.sitting_out.has(who)
     entry = copy agenda.mine(user, real.db, real.now)[0]

@@ -1,7 +1,9 @@
 // Limits that are sent from a screen that's behind.
+import tasks
 import test_tabs { BrowserTab, css }
 import server/scenarios { wait }
-import ./club { careful, Club }
+import ../share/paddling { Limits }
+import ./club { bold, careful, Club }
 import ./main { play }
 
 with scenarios
@@ -33,6 +35,60 @@ test "bolder limits that arrive late don't replace ones that were sent again" wi
     phone.click("Send my limits")
     expect phone.is_visible("Your limits are in") and not was_refused(phone)
     expect club.starts(:today) == ["Harbor 8 9 10 11"]
+  })
+}
+
+test "she's told the same if the other device changed a figure, and can send again" with test_tabs {
+  play(() => {
+    club = Club.at_breakfast()
+    phone = club.screen(club.ann, :today)
+    phone.set_network(:offline)
+    send(phone, 35)
+    club.answer(club.ann, Limits { ..careful, wind: 8 }, when: :today)
+    phone.set_network(:ok)
+    wait(20s)
+    expect phone.has_text(css(".form-error"), "Your limits weren't saved")
+    expect club.starts(:today) == ["Harbor 8"]
+    phone.click("Keep mine")
+    phone.click("Send my limits")
+    expect club.day(club.ann, :today).own_answer?.limits == Limits { ..careful, wind: 35 }
+  })
+}
+
+type News = heard_of | for_tomorrow | from_bo | own_lost_reply
+
+test "no other send gets her limits refused" with test_tabs {
+  news = each(News.all)
+  play(() => {
+    club = Club.at_breakfast()
+    phone = club.screen(club.ann, :today)
+    for target in ["Change my limits", "8 kn"] { phone.click(target) }
+    if news is :for_tomorrow | :from_bo { phone.set_network(:offline) }
+    match news {
+      :heard_of => club.answer(club.ann, careful, when: :today)
+      :for_tomorrow => club.answer(club.ann, careful, when: :tomorrow)
+      :from_bo => club.answer(club.bo, bold, when: :today)
+      :own_lost_reply => phone.set_network(:lost_reply(2))
+    }
+
+    wait(3s)
+    phone.click("Send my limits")
+    wait(10s)
+    phone.set_network(:ok)
+    wait(20s)
+    expect phone.is_visible("Your limits are in") and club.starts(:today) == ["Harbor 8"]
+  })
+}
+
+test "of two sends at the same moment, one is saved and the other refused" {
+  play(() => {
+    club = Club.at_breakfast()
+    sent = [careful, bold]
+    racing = sent.map(limits => club.ann.new_call(club.answering(club.ann, limits, when: :today)))
+    replies = simulate(only: [], () => tasks.map_index(2, i => racing[i].send()))
+    expect replies.map(it => it.status()).sorted() == [200, 400]
+    expect club.day(club.ann, :today).own_answer?.limits
+      == sent[if replies[0].status() == 200 { 0 } else { 1 }]
   })
 }
 

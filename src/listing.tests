@@ -4,7 +4,6 @@ import test_tabs { css }
 import server/scenarios { becomes_true, wait }
 import ../share/paddling { Leg, Limits }
 import ./account { joined }
-import ./answers
 import ./calendar { When }
 import ./club { bold, careful, Club, crossing, harbor, march, only_the_guide, refusal, wind_from }
 import ./group
@@ -144,14 +143,13 @@ type Timing = before_cy_joins | once_ann_has_answered
 test "nor by replacing one of two paddlers, and seeing the list grow" {
   play(() => {
     (club, cy, removal) = (Club.with_list(), joined("Cy"), each(Timing.all))
-    growing_bolder = Server.answers.send(club.trip, march(2), Edit.of(careful, bold))
     if removal is :before_cy_joins { club.remove("Bo") }
     club.let_in(cy)
     club.answer(cy, bold)
-    if refusal(club.ann, growing_bolder) != "" { club.answer(club.ann, careful) }
+    if refusal(club.ann, club.answering(club.ann, bold)) != "" { club.answer(club.ann, careful) }
     if removal is :once_ann_has_answered { club.remove("Bo") }
     club.gil.send(Server.listing.open(club.trip, march(2)))
-    _ = refusal(club.ann, growing_bolder)
+    _ = refusal(club.ann, club.answering(club.ann, bold))
     expect club.starts() == ["Harbor 8 9"]
   })
 }
@@ -169,7 +167,7 @@ test "nor by sending away each of the others in turn" {
     club.remove("Cy")
     club.let_in(club.bo)
     club.open_list(careful, bold)
-    _ = refusal(club.ann, Server.answers.send(club.trip, march(2), Edit.of(careful, bold)))
+    _ = refusal(club.ann, club.answering(club.ann, bold))
     expect club.starts() == ["Harbor 8 9"]
   })
 }
@@ -253,8 +251,8 @@ test "paddlers who answer at the same moment are all counted" {
   play(() => {
     club = Club.with_routes()
     racing = [
-      club.ann.new_call(Server.answers.send(club.trip, march(2), Edit.of(none, careful))),
-      club.bo.new_call(Server.answers.send(club.trip, march(2), Edit.of(none, bold))),
+      club.ann.new_call(club.answering(club.ann, careful)),
+      club.bo.new_call(club.answering(club.bo, bold)),
     ]
 
     _ = simulate(only: [], () => tasks.map_index(2, i => racing[i].send()))

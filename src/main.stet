@@ -23,7 +23,12 @@ import ./routes
 import ./state { database }
 
 // No other code can look inside anyone's saved limits.
-claim never uses private_rows.read_as except [access.own_limits, access.fair_hours]
+claim never uses private_rows.read_as except [
+  access.own_limits,
+  access.own_send_count,
+  access.fair_hours,
+]
+
 claim never uses private_rows.Private.read_for_index
 
 // Nor can it make up a row, either to save it or to confirm a guess with `==`.

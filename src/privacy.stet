@@ -16,7 +16,7 @@ import ./group
 import ./itineraries { SavedRoute }
 import ./listing
 import ./plans { Offer }
-import ./promises { all_allow_hour, saved_limits }
+import ./promises { all_allow_hour, saved_limits, send_count }
 import ./rest_days
 import ./state { Answer, Day, State }
 
@@ -27,7 +27,7 @@ pub type Call =
   | agenda
   | choose(trip_id: Text, date: Date, seen: Seen<SavedRoute>, timetable: Timetable)
   | wait_longer(trip_id: Text, date: Date, seen: Seen<Offer>)
-  | answer(trip_id: Text, date: Date, change: Edit<Limits?>)
+  | answer(trip_id: Text, date: Date, seen: Seen<Int>, change: Edit<Limits?>)
 
 // If two paddlers had given each other's limits, nobody else could tell. That goes for any two who
 // are coming, and for any two who were counted, even if they've left or sat out.
@@ -79,6 +79,29 @@ pub fn uncounted_limits_change_no_reply(
 
   before = copy db
   set_limits(edit db, trip_id, date, ann, limits)
+  replies_alike(user, before, db, edit tx, now, call)
+}
+
+// If a paddler who is shown as having answered sends the same limits again, nobody else can tell.
+pub fn sending_again_changes_no_reply(
+  user: User,
+  edit db: State,
+  edit tx: Tx,
+  now: Now,
+  call: Call,
+  trip_id: Text,
+  date: Date,
+  ann: User,
+  seen: Seen<Int>,
+) -> ProofOnly<Bool> fails nothing {
+  claim result
+
+  day = db.days.get((trip_id, date)) else return proof_only(true)
+  if user.id == ann.id or not day.answered.has(ann.id) { return proof_only(true) }
+
+  before = copy db
+  given = limits_of(db, trip_id, date, ann.id)
+  _ = outcome(() => answers.send(ann, edit db, edit tx, trip_id, date, seen, Edit.of(given, given)))
   replies_alike(user, before, db, edit tx, now, call)
 }
 
@@ -192,6 +215,8 @@ spec fn looks_alike(db: State, other: State, viewer_id: Str) -> Bool {
     and (every trip_id: Text {
       every date: Date {
         saved_limits(db, trip_id, date, viewer_id) == saved_limits(other, trip_id, date, viewer_id)
+          and send_count(db, trip_id, date, viewer_id)
+            == send_count(other, trip_id, date, viewer_id)
           and suits_alike(db, other, trip_id, date)
       }
     })
@@ -229,8 +254,8 @@ fn replies_alike(
       choice_alike(user, edit first, edit second, edit tx, trip_id, date, seen, timetable)
     :wait_longer(trip_id, date, seen) =>
       waiting_alike(user, edit first, edit second, edit tx, trip_id, date, seen)
-    :answer(trip_id, date, change) =>
-      answer_alike(user, edit first, edit second, edit tx, trip_id, date, change)
+    :answer(trip_id, date, seen, change) =>
+      answer_alike(user, edit first, edit second, edit tx, trip_id, date, seen, change)
   }
 }
 
@@ -333,13 +358,14 @@ fn answer_alike(
   edit tx: Tx,
   trip_id: Text,
   date: Date,
+  seen: Seen<Int>,
   change: Edit<Limits?>,
 ) -> ProofOnly<Bool> {
   proved require looks_alike(db, other, user.id)
   claim result
 
-  here = outcome(() => answers.send(user, edit db, edit tx, trip_id, date, change))
-  there = outcome(() => answers.send(user, edit other, edit tx, trip_id, date, change))
+  here = outcome(() => answers.send(user, edit db, edit tx, trip_id, date, seen, change))
+  there = outcome(() => answers.send(user, edit other, edit tx, trip_id, date, seen, change))
   proof_only(identical(here, there) and identical(db.days, other.days))
 }
 

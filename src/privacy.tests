@@ -22,7 +22,7 @@ import ./trips
 with scenarios
 
 fn answer(club: Club, paddler: TestClient, limits: Limits) -> Reply {
-  paddler.post_call(Server.answers.send(club.trip, march(2), Edit.of(none, limits)))
+  paddler.post_call(Server.answers.send(club.trip, march(2), Seen.of(0), Edit.of(none, limits)))
 }
 
 fn answer_both(club: Club, anns: Limits, bos: Limits) -> Reply {
@@ -32,8 +32,7 @@ fn answer_both(club: Club, anns: Limits, bos: Limits) -> Reply {
 
 // Sends new limits for March 2, over whatever the paddler gave before.
 fn change(club: Club, paddler: TestClient, limits: Limits, when: When = :tomorrow) -> Reply {
-  given = club.day(paddler, when).own_answer?.limits
-  paddler.post_call(Server.answers.send(club.trip, march(2), Edit.of(given, limits)))
+  paddler.post_call(club.answering(paddler, limits, when: when))
 }
 
 fn answer_as_before(club: Club, paddler: TestClient) {
@@ -214,6 +213,22 @@ test "nobody can tell whose second thoughts put the plan on hold" {
     club.remove("Bo")
     expect club.day(cy, when).plan?.is_on == false
     probe(club, when: when)
+  })
+}
+
+test "nobody can tell that a paddler has sent their limits again" {
+  set_time_limit(5m)
+  two_worlds.run(play, worlds => {
+    (club, cy) = club_of_three()
+    club.open_list(careful, bold)
+    _ = worlds.secretly(
+      owner: club.ann,
+      outsiders: [club.gil, cy],
+      () => change(club, club.ann, careful),
+    )
+
+    probe(club)
+    look_around(club, cy)
   })
 }
 

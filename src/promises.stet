@@ -20,6 +20,12 @@ pub spec fn saved_limits(db: State, trip_id: Str, date: Date, paddler_id: Str) -
   stored.read(private_rows.read_as(paddler_id))?.limits
 }
 
+// How many times they've sent limits for it.
+pub spec fn send_count(db: State, trip_id: Str, date: Date, paddler_id: Str) -> Int {
+  stored = db.limits.row((trip_id, date, paddler_id)) else return 0
+  stored.read(private_rows.read_as(paddler_id))?.send_count else 0
+}
+
 // None of the three is higher than it was.
 pub spec fn is_within(limits: Limits, earlier: Limits) -> Bool {
   limits.wind <= earlier.wind

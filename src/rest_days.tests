@@ -4,7 +4,6 @@ import test_tabs { BrowserTab, css }
 import server/scenarios { becomes_true, kill, start, TestClient, wait }
 import ../share/paddling { Leg, Limits }
 import ./account { joined }
-import ./answers
 import ./calendar { When }
 import ./club { at, Club, march, not_on_trip, refusal, wind_from }
 import ./group
@@ -201,7 +200,7 @@ test "counted limits go on counting, so the list doesn't show who was cautious" 
     party.open()
     club.choose(at(8))
     party.sit_out(party.di)
-    bolder = Server.answers.send(club.trip, march(2), Edit.of(wary, usual))
+    bolder = club.answering(party.di, usual)
     expect refusal(party.di, bolder) == "You're sitting this day out."
     expect club.starts() == ["Harbor 8"] and club.plan() == (at(8), true)
     gil = party.tab(club.gil)

@@ -121,8 +121,9 @@ pub DayIndexes is store.Indexes<(Text, Date), Day> {
   fn add_keys(edit self, _key: (Text, Date), day: Day) { @ends.add(day.ends) }
 }
 
-// What one paddler has said for one day.
-pub data Answer { limits: Limits }
+// What one paddler has said for one day, and how many times they've sent it. The count is as
+// private as the limits, since it would show who had had second thoughts.
+pub data Answer { limits: Limits, send_count: Int = 1 }
 
 pub type State {
   // By user id. Show these to others, and not email addresses.

@@ -1,10 +1,11 @@
 // Plays a guide who forgets nothing, and draws every conclusion. After each step of a made-up day,
 // they keep each world that the real exports could be in, given all that they've been shown. The
 // proofs in privacy.stet are about one moment, and this is about comparing one with another.
-import calls { Edit }
+import calls { Edit, Seen }
 import server/backend
 import server/saved_state
 import ../share/paddling { Limits }
+import ./access
 import ./answers
 import ./club { bold, careful, crossing, march, wind_from }
 import ./days { DayView }
@@ -77,7 +78,8 @@ fn World.apply(edit self, action: Action) {
     :open => listing.open(user, edit @db, edit tx, trip, march(2))
     :answer(who, nerve) => {
       change = Edit.of(@nerves[Int(who)].map(it => limits_for(it)), limits_for(nerve))
-      _ = answers.send(user, edit @db, edit tx, trip, march(2), change)
+      seen = Seen.of(access.own_send_count(@db, access.paddler(@db, user, trip), march(2)))
+      _ = answers.send(user, edit @db, edit tx, trip, march(2), seen, change)
       @nerves[Int(who)] = nerve
     }
   }

@@ -134,7 +134,7 @@ fn refusals(person: TestClient, trip: Text, saved: SavedRoute, paddler_id: Text)
   (date, seen, calm) = (march(2), Seen.of(saved), wind_from(8, [5]))
   [
     refusal(person, Server.agenda.today(trip)),
-    refusal(person, Server.answers.send(trip, date, Edit.of(none, bold))),
+    refusal(person, Server.answers.send(trip, date, Seen.of(0), Edit.of(none, bold))),
     refusal(person, Server.days.get(trip, :tomorrow)),
     refusal(person, Server.forecasts.save(trip, date, Edit.of(calm, calm))),
     refusal(person, Server.group.get(trip)),

@@ -10,10 +10,35 @@ with scenarios
 // on March 2 for Ann and Bo. It was `ready_to_cross` in plans.tests.
 const before_stops = embed "before_stops/"
 
-test "a route and a plan from before there were stops show the same times" with test_tabs {
+fn after_upgrading(scene: fn()) {
   scenarios.run(main.main, autostart: false, () => {
     for (name, contents) in before_stops { scenarios.write_file("data/{name}", contents) }
     scenarios.start([])
+    scene()
+  })
+}
+
+test "limits from before sends were counted can be changed, but not by a late send" with test_tabs {
+  after_upgrading(() => {
+    ann = signed_in("Ann")
+    (phone, laptop) = (ann.open_tab("/", browser: "phone"), ann.open_tab("/"))
+    for tab in [phone, laptop] {
+      for target in ["Skye", "Change my limits"] { tab.click(target) }
+    }
+
+    phone.set_network(:offline)
+    for target in ["35 kn", "Send my limits"] { phone.click(target) }
+    laptop.click("Send my limits")
+    phone.set_network(:ok)
+    scenarios.wait(20s)
+    expect phone.has_text(css(".form-error"), "Your limits weren't saved")
+    laptop.click("Show them")
+    expect laptop.texts(css("dd")) == ["20 kn", "3 km", "6 h"]
+  })
+}
+
+test "a route and a plan from before there were stops show the same times" with test_tabs {
+  after_upgrading(() => {
     gil = signed_in("Gil").open_tab("/")
     gil.click("Skye")
     expect gil.is_visible("Suits everyone")

@@ -5,7 +5,6 @@ import test_tabs { css }
 import server/scenarios { becomes_true }
 import ../share/paddling { Leg, Limits, Stop, Timetable }
 import ./agenda
-import ./answers
 import ./club {
   anns_limits, at, Club, island, march, only_the_guide, refusal, wait_until, wind_from,
 }
@@ -131,10 +130,10 @@ test "second thoughts that race the guide never leave the plan on" {
   play(() => {
     club = Club.under_way(12h + 30m)
     club.revise([15], 12, when: :today)
-    lower: Edit<Limits?> = Edit.of(anns_limits, Limits { ..anns_limits, wind: 6 })
+    lower = Limits { ..anns_limits, wind: 6 }
     racing = [
       club.gil.new_call(accepting(club, at(10, [960]))),
-      club.ann.new_call(Server.answers.send(club.trip, march(2), lower)),
+      club.ann.new_call(club.answering(club.ann, lower, when: :today)),
     ]
 
     replies = simulate(only: [], () => tasks.map_index(2, i => racing[i].send()))

@@ -67,7 +67,7 @@ def play():
         paddler.call("group/join", code=code)
     for paddler in paddlers:
         limits = dict(wind=10, from_shore=800, afloat=240)
-        paddler.call("answers/send", trip_id=trip, date=date, change=dict(was=None, now=limits))
+        paddler.call("answers/send", trip_id=trip, date=date, seen=0, change=dict(was=None, now=limits))
 
     winds = [16 if hour % 4 == 3 else 6 for hour in range(24)]
     gil.call("forecasts/save", trip_id=trip, date=date, change=dict(was=[None] * 24, now=winds))

@@ -43,7 +43,9 @@ view DayScreen(trip_id: Text, edit when: When = :tomorrow) at "/trips/{trip_id}"
 
   <header class="banner">
     <hgroup>
-      <h1>{if @has_arrived { locale.date(@day.date, :full) } else { name_of(@when) }}</h1>
+      <h1>
+        {if @has_arrived { locale.date(@day.date, :full) } else { name_of(@when) }}
+      </h1>
       <p>{@trip.name}</p>
     </hgroup>
   </header>

@@ -1,4 +1,5 @@
 // The three questions. No choice is made for the paddler, so an answer is always their own.
+import calls { Seen }
 import editing { Draft }
 import time { Date }
 import ../../src/answers
@@ -36,7 +37,8 @@ pub view LimitsForm(trip_id: Str, date: Date, answer: OwnAnswer, children: view(
     edits={edit @draft}
     key={date}
     on.submit={
-      await Server.answers.send(trip_id, date, form)
+      // allow(unchecked-edit): A send that this screen has heard of is no reason to stop this one.
+      await Server.answers.send(trip_id, date, Seen.of(answer.send_count), form)
       on.close()
     }
   >
