@@ -1,6 +1,7 @@
 // A forecast that's edited on two devices at once.
 import test_tabs { BrowserTab, css }
 import server/scenarios { wait }
+import ../share/paddling { Knots }
 import ./club { at, Club, wind_from }
 import ./main { play }
 
@@ -58,5 +59,59 @@ test "if both changed an hour, the saved wind stands unless he chooses his own" 
     expect laptop.value("09:00") == "{nine}" and laptop.count(css(".clash")) == 0
     save(laptop)
     expect club.day(club.gil, :today).forecast == wind_from(8, [5, nine, 10, 14, 18, 25, 20])
+  })
+}
+
+table Wind | knots: Knots? | typed: Str {
+  blank    | none          | ""
+  light    | 8             | "8"
+  gale     | 30            | "30"
+}
+
+// What's entered for one hour on each device, if anything, and what he'd choose if he were asked.
+data Entries { laptops: Wind?, phones: Wind?, keeps_mine: Bool }
+
+test "a save changes just the hours that were edited, and a clash only as he chooses" (
+  entries: [Entries; 3],
+  has_signal: Bool,
+  is_phone_first: Bool,
+) with test_tabs {
+  set_time_limit(5m)
+  hours = [9, 10, 23]
+  play(() => {
+    club = Club.at_breakfast()
+    laptop = open_editor(club)
+    at_first = copy club.day(club.gil, :today).forecast
+    var phones = copy at_first
+    for i, entry in entries {
+      if entry.phones is some(wind) { phones[hours[i]] = wind.knots }
+    }
+
+    if not has_signal { laptop.set_network(:offline) }
+    if is_phone_first { club.set_forecast(phones, when: :today) }
+    wait(3s)
+    shown = if is_phone_first and has_signal { phones } else { at_first }
+    var due = copy phones, choices = List<Text>()
+    for i, entry in entries {
+      (hour, wind) = (hours[i], entry.laptops else continue)
+      laptop.type("{hour.zero_pad(2)}:00", wind.typed)
+      if wind.knots == shown[hour] { continue }
+      is_clash = phones[hour] != shown[hour] and phones[hour] != wind.knots
+      if is_clash {
+        choices.push(if entry.keeps_mine { "Keep mine" } else { "Use theirs" })
+      }
+
+      if entry.keeps_mine or not is_clash { due[hour] = wind.knots }
+    }
+
+    if not is_phone_first { club.set_forecast(phones, when: :today) }
+    save(laptop)
+    for choice in choices {
+      expect club.day(club.gil, :today).forecast == phones
+      laptop.click(css(".clash:first-of-type button", text: choice))
+      save(laptop)
+    }
+
+    expect club.day(club.gil, :today).forecast == due and not laptop.is_visible("Save forecast")
   })
 }
