@@ -53,7 +53,7 @@ Safety:
 - What someone enters is saved only for the date that was shown when they began entering it.
 - The only cards shown are those of the day that's marked as chosen, so a press changes only that
   day.
-- A screen that's behind never silently undoes newer limits.
+- A screen that's behind never silently undoes newer limits or a newer forecast.
 
 ## Other rules
 - Today and tomorrow, in the trip's time zone, are the days that can be planned. A start that has
@@ -65,6 +65,9 @@ Safety:
   has its day without a signal, and what was half entered there.
 - Wind is in knots. The forecast for 09:00 covers 09:00 to 09:59, so a leg that ends at 10:00 sharp
   doesn't need the one for 10:00. A value equal to a limit is within it.
+- Saving a forecast changes only the hours that were edited in that form, whose other hours follow
+  what's saved. If an edited hour now has some other wind from elsewhere, the guide is shown both,
+  and nothing is saved until they've chosen for each such hour.
 - A route may have five stops ashore, each between two legs. A stop has an optional name, and a
   shortest and a longest stay, from 1 to 1,440 minutes. A blank longest means the shortest. A route
   that breaks these rules is refused when it's saved, with the reason.

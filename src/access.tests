@@ -35,7 +35,7 @@ test "only staff can tell what a member's email address is" with scenarios {
   two_worlds.run(play, worlds => {
     (admin, (bo, _)) = (signed_in("admin"), invited("bo"))
     trip = bo.send(Server.trips.start("Skye", "UTC"))
-    _ = bo.send(Server.forecasts.save(trip, march(2), Edit.of(wind_from(0, []), wind_from(8, [5]))))
+    bo.send(Server.forecasts.save(trip, march(2), wind_from(0, []), wind_from(8, [5])))
     _ = worlds.secretly_either(
       owner: admin,
       outsiders: [bo, anonymous()],
@@ -83,9 +83,7 @@ fn plan_a_trip(name: Str, guide: TestClient, paddlers: [TestClient]) {
   for paddler in paddlers { club.let_in(paddler) }
   saved = club.add_route(Route { ..harbor, name: "{name}'s route" })
   for date in [march(1), march(2)] {
-    _ = guide.send(
-      Server.forecasts.save(trip, date, Edit.of(wind_from(0, []), wind_from(15, [5, 5])))
-    )
+    guide.send(Server.forecasts.save(trip, date, wind_from(0, []), wind_from(15, [5, 5])))
     for paddler in paddlers {
       paddler.send(Server.rest_days.sit_out(trip, date))
       paddler.send(Server.rest_days.come(trip, date))

@@ -186,7 +186,7 @@ pub fn Club.answer(self, paddler: TestClient, limits: Limits, when: When = :tomo
 
 pub fn Club.set_forecast(self, forecast: Forecast, when: When = :tomorrow) {
   day = @day(@gil, when)
-  _ = @gil.send(Server.forecasts.save(@trip, day.date, Edit.of(day.forecast, forecast)))
+  @gil.send(Server.forecasts.save(@trip, day.date, day.forecast, forecast))
 }
 
 pub fn Club.revise(self, hours: [Int], wind: Knots?, when: When = :tomorrow) {

@@ -293,8 +293,8 @@ fn Real.apply(edit self, step: Step, model: Model) {
     :open(when) => listing.open(user, edit @db, edit tx, trip, model.date(when))
     :gather(_) => panic("it's taken as several steps")
     :forecast(when, weather) => {
-      change = Edit.of(model.day(when).forecast, forecast_for(weather))
-      _ = forecasts.save(user, edit @db, edit tx, trip, model.date(when), change)
+      (seen, typed) = (model.day(when).forecast, forecast_for(weather))
+      forecasts.save(user, edit @db, edit tx, trip, model.date(when), seen, typed)
     }
     :reroute(slot, shape) => {
       change = Edit.of(model.routes[slot], route_for(shape))

@@ -1,29 +1,52 @@
 // The hourly wind that a guide types in.
-import calls { Edit }
+import calls
 import time { Date }
 import server/backend { Tx, User }
-import ../share/paddling { Forecast }
+import ../share/paddling { Forecast, hours_in_day }
 import ./access
 import ./calendar
+import ./promises
 import ./state { State }
 
+// `seen` is the forecast as the guide's form knew it, so the hours that were edited are those in
+// which `typed` differs. It isn't an Edit, which would be refused over a change to any other hour.
 export mutation save(
   user: User,
   edit db: State,
   edit tx: Tx,
   trip_id: Text,
   date: Date,
-  change: Edit<Forecast>,
-) -> Forecast {
-  // What was typed is what's saved, so an hour that was left blank stays blank.
+  seen: Forecast,
+  typed: Forecast,
+) {
+  // Each hour that was edited is saved as it was typed, even if that's blank, and no other changes.
   claim if succeeds {
-    db.days.row((trip_id, date)) is some(saved)
-      and (any was: Forecast { change.over(was) returns typed and typed == saved.forecast })
+    every hour in 0..hours_in_day {
+      was = promises.saved_wind(old db, trip_id, date, hour)
+      promises.saved_wind(db, trip_id, date, hour)
+        == if typed[hour] == seen[hour] { was } else { typed[hour] }
+    }
   }
+
+  // No wind is ever replaced by a screen that didn't know of it.
+  claim every hour in 0..hours_in_day {
+    was = promises.saved_wind(old db, trip_id, date, hour)
+    was == seen[hour] or promises.saved_wind(db, trip_id, date, hour) == was
+  }
+
+  claim promises.changes_one_day(old db, db, trip_id, date)
 
   guide = access.guide(db, user, trip_id)
   var day = calendar.day_to_change(db, guide, date, tx.now)
-  day.forecast = change.over(day.forecast)
+  for hour in 0..hours_in_day {
+    if typed[hour] == seen[hour] or typed[hour] == day.forecast[hour] { continue }
+    if day.forecast[hour] != seen[hour] {
+      fail calls.invalid("That wasn't saved, because an hour that you edited has changed since.")
+        .with_code("changed_elsewhere")
+    }
+
+    day.forecast[hour] = typed[hour]
+  }
 
   // A route across such an hour would be checked against the wrong hours' wind.
   for hour in calendar.clock_changes(guide.trip, date) {
@@ -33,5 +56,4 @@ export mutation save(
   }
 
   db.days.put((trip_id, date), day)
-  day.forecast
 }

@@ -30,8 +30,8 @@ test "the guide types in the wind, and a paddler's chart follows" with test_tabs
   })
 }
 
-fn first_forecast(club: Club, date: Date, forecast: Forecast) -> calls.ExportCall<Forecast> {
-  Server.forecasts.save(club.trip, date, Edit.of(wind_from(0, []), forecast))
+fn first_forecast(club: Club, date: Date, forecast: Forecast) -> calls.ExportCall<()> {
+  Server.forecasts.save(club.trip, date, wind_from(0, []), forecast)
 }
 
 test "only the guide gives a forecast, and only for today or tomorrow" {
@@ -49,7 +49,7 @@ test "only the guide gives a forecast, and only for today or tomorrow" {
 test "a forecast from a screen that's behind doesn't replace a newer one" {
   play(() => {
     club = Club()
-    _ = club.gil.send(first_forecast(club, march(2), wind_from(8, [25])))
+    club.gil.send(first_forecast(club, march(2), wind_from(8, [25])))
     expect club.gil.send(first_forecast(club, march(2), wind_from(8, [5]))) fails e
       and e.code == "changed_elsewhere"
   })

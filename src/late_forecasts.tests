@@ -1,8 +1,10 @@
 // A forecast that's edited on two devices at once.
+import tasks
 import test_tabs { BrowserTab, css }
 import server/scenarios { wait }
 import ../share/paddling { Knots }
-import ./club { at, Club, wind_from }
+import ./club { at, Club, march, wind_from }
+import ./forecasts
 import ./main { play }
 
 with scenarios
@@ -29,11 +31,6 @@ test "saving one hour's wind leaves another that was saved meanwhile" with test_
     laptop.type("14:00", "20")
     club.revise([9], 30, when: :today)
     save(laptop)
-    if laptop.is_visible("Keep mine") {
-      laptop.click("Keep mine")
-      save(laptop)
-    }
-
     expect club.day(club.gil, :today).forecast == wind_from(8, [5, 30, 10, 14, 18, 25, 20])
     expect club.plan(:today) == (at(9), false) and laptop.is_visible("On hold")
   })
@@ -54,11 +51,38 @@ test "if both changed an hour, the saved wind stands unless he chooses his own" 
     }
 
     expect laptop.texts(css(".clash p"))
-      == ["While you were editing, 09:00 was changed to 30 kn on another screen."]
+      == ["While you were editing, 09:00 was changed to 30 kn on another screen. Yours is 9 kn."]
     laptop.click(choice)
     expect laptop.value("09:00") == "{nine}" and laptop.count(css(".clash")) == 0
     save(laptop)
     expect club.day(club.gil, :today).forecast == wind_from(8, [5, nine, 10, 14, 18, 25, 20])
+  })
+}
+
+test "an open form follows the hours that he hasn't edited" with test_tabs {
+  play(() => {
+    club = Club.at_breakfast()
+    laptop = open_editor(club)
+    laptop.type("14:00", "20")
+    club.set_forecast(wind_from(8, [none, 30, 10]), when: :today)
+    wait(3s)
+    expect ["08:00", "09:00", "10:00", "14:00"].map(it => laptop.value(it))
+      == ["", "30", "10", "20"]
+  })
+}
+
+test "of saves at the same moment, only a second to the same hour is refused" {
+  play(() => {
+    club = Club()
+    typed = [wind_from(9, [30]), wind_from(9, [9]), wind_from(10, [20])]
+    racing = typed.map(it => {
+      club.gil.new_call(Server.forecasts.save(club.trip, march(2), wind_from(0, []), it))
+    })
+
+    statuses = simulate(only: [], () => tasks.map_index(3, i => racing[i].send().status()))
+    expect statuses is [200, 400, 200] | [400, 200, 200]
+    expect club.day(club.gil).forecast
+      == wind_from(9, [if statuses[0] == 200 { 30 } else { 9 }, 20])
   })
 }
 

@@ -277,6 +277,12 @@ pub spec fn asks_again_without(
     })
 }
 
+// It's none if that hour is blank, as they all are on a day that nobody has touched.
+pub spec fn saved_wind(db: State, trip_id: Str, date: Date, hour: Int) -> Knots? {
+  day = try db.days.row((trip_id, date))
+  try day.forecast.get(hour)
+}
+
 // It's the wind that the guide typed in for that day, and is blank if they haven't.
 pub spec fn shows_the_forecast(db: State, trip_id: Str, date: Date, shown: [Knots?]) -> Bool {
   day = db.days.row((trip_id, date)) else return every wind in shown { wind is none }

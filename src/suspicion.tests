@@ -53,8 +53,7 @@ fn World.new() -> World {
   gil = backend.fake_user("gil")
   trip = trips.start(gil, edit db, edit tx, "Skye", "UTC")
   _ = itineraries.add(gil, edit db, edit tx, trip, crossing)
-  calm = Edit.of(wind_from(0, []), wind_from(8, [5, 5, 5]))
-  _ = forecasts.save(gil, edit db, edit tx, trip, march(2), calm)
+  forecasts.save(gil, edit db, edit tx, trip, march(2), wind_from(0, []), wind_from(8, [5, 5, 5]))
   World { db, trip }
 }
 

@@ -136,7 +136,7 @@ fn refusals(person: TestClient, trip: Text, saved: SavedRoute, paddler_id: Text)
     refusal(person, Server.agenda.today(trip)),
     refusal(person, Server.answers.send(trip, date, Seen.of(0), Edit.of(none, bold))),
     refusal(person, Server.days.get(trip, :tomorrow)),
-    refusal(person, Server.forecasts.save(trip, date, Edit.of(calm, calm))),
+    refusal(person, Server.forecasts.save(trip, date, calm, calm)),
     refusal(person, Server.group.get(trip)),
     refusal(person, Server.group.leave(trip)),
     refusal(person, Server.group.remove(trip, paddler_id)),

@@ -70,7 +70,7 @@ def play():
         paddler.call("answers/send", trip_id=trip, date=date, seen=0, change=dict(was=None, now=limits))
 
     winds = [16 if hour % 4 == 3 else 6 for hour in range(24)]
-    gil.call("forecasts/save", trip_id=trip, date=date, change=dict(was=[None] * 24, now=winds))
+    gil.call("forecasts/save", trip_id=trip, date=date, seen=[None] * 24, typed=winds)
     gil.call("listing/open", trip_id=trip, date=date)
 
     # No lull is long enough for the last leg, however the stops are spent.

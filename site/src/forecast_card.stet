@@ -1,4 +1,5 @@
 // A day's wind, and the form in which the guide types it.
+import calls
 import editing { Draft }
 import icons { Icon }
 import time { Date }
@@ -8,6 +9,8 @@ import ../../src/forecasts
 import ../../src/trips { TripSummary }
 import ./layout { Field }
 import ./wording
+
+const hours = List.filled_by(hours_in_day, hour => hour)
 
 pub view ForecastCard(trip: TripSummary, day: DayView) {
   var is_editing = false
@@ -38,29 +41,82 @@ pub view ForecastCard(trip: TripSummary, day: DayView) {
 }
 
 view ForecastForm(trip_id: Str, date: Date, saved: Forecast, on.close) {
-  var draft = Draft.of(saved)
+  // A draft that followed `saved` would stop a save over any change, even to another hour. So this
+  // form takes changes in by itself, and `seen` is the forecast as of the last.
+  var opened_with = saved
+  var seen = saved
 
-  <form
-    edits={edit @draft}
-    key={date}
-    on.submit={
-      await Server.forecasts.save(trip_id, date, form)
-      on.close()
+  // allow(unchecked-edit): The server checks each edited hour against `seen`.
+  var draft = Draft.of(@opened_with)
+
+  // The hours that were edited here and then changed elsewhere, until the guide chooses.
+  var contested = Set<Int>()
+  live clashes = hours.filter(hour => @contested.has(hour) and @draft[hour].value() != @seen[hour])
+
+  task take_in_changes {
+    restart on saved
+
+    for hour, wind in saved {
+      if wind == @seen[hour] { continue }
+      if @draft[hour].value() == @seen[hour] {
+        @draft[hour].set(wind)
+      } else if @draft[hour].value() != wind {
+        _ = @contested.add(hour)
+      }
     }
-  >
+
+    @seen = saved
+  }
+
+  fn settle(hour: Int, wind: Knots?) {
+    @draft[hour].set(wind)
+    _ = @contested.swap_remove(hour)
+  }
+
+  fn save(typed: Forecast) {
+    if not @clashes.is_empty() { fail calls.invalid("First choose which wind to keep.") }
+    await Server.forecasts.save(trip_id, date, @seen, typed)
+    on.close()
+  }
+
+  <form edits={edit @draft} key={date} on.submit={await save(form)}>
     <p class="muted">
       "Give each hour's strongest wind, in knots. Leave the rest blank: no route is listed that would be afloat in a blank hour."
     </p>
     <div class="hours">
-      for hour, _ in @draft key hour {
+      for hour in hours {
         <Field label={wording.clock(hour * 60)} inputmode="numeric" value={edit @draft[hour]}/>
       }
     </div>
+    for hour in @clashes {
+      <Clash
+        hour={hour}
+        mine={@draft[hour].value()}
+        theirs={@seen[hour]}
+        on.choose={settle(hour, value)}
+      />
+    }
     <footer>
       <button class="primary">"Save forecast"</button>
       <button type="button" on.click={on.close()}>"Cancel"</button>
     </footer>
   </form>
+}
+
+view Clash(hour: Int, mine: Knots?, theirs: Knots?, on.choose: Knots?) {
+  <section class="alert warning stack clash" role="alert">
+    <p>
+      "While you were editing, {wording.clock(hour * 60)} was changed to {wind_text(theirs)} on another screen. Yours is {wind_text(mine)}."
+    </p>
+    <div class="row">
+      <button type="button" class="small" on.click={on.choose(mine)}>"Keep mine"</button>
+      <button type="button" class="small" on.click={on.choose(theirs)}>"Use theirs"</button>
+    </div>
+  </section>
+}
+
+fn wind_text(wind: Knots?) -> Text {
+  if wind is some(knots) { "{knots} kn" } else { "blank" }
 }
 
 // It always shows the middle of the day, and any earlier or later hours that have a forecast.
