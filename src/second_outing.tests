@@ -1,8 +1,11 @@
 // Time afloat is a limit on one route, and the screens have to say so.
 import test_tabs { BrowserTab, css }
 import server/scenarios
-import ./club { Club, wait_until }
+import ./calendar { When }
+import ./club { bold, Club, march, wait_until, wind_from }
+import ./listing
 import ./main { play }
+import ./plans
 
 with scenarios
 
@@ -22,5 +25,28 @@ test "after a morning outing, the list and the form say what's counted" with tes
     ann.click("Change my limits")
     expect ann.texts(css("fieldset:has([name=afloat]) small"))
       == ["All the legs of one route together. A second outing that day is counted afresh."]
+  })
+}
+
+type Daytime = Int where 8 <= it <= 20
+
+test "the list says so exactly when it has a start under Today" (
+  when: When,
+  hour: Daytime,
+  calm_from: Daytime,
+  has_plan: Bool,
+) with test_tabs {
+  set_time_limit(5m)
+  play(() => {
+    club = Club.at_breakfast()
+    if not has_plan { club.gil.send(Server.plans.cancel(club.trip, march(2))) }
+    club.answer(club.bo, bold)
+    club.gil.send(Server.listing.open(club.trip, march(3)))
+    club.set_forecast(wind_from(calm_from, [6, 6]), when: when)
+    wait_until(1h * hour)
+    gil = club.screen(club.gil, when)
+    has_start = when is :tomorrow or hour < calm_from
+    expect gil.count(css(".starts button")) == if has_start { 1 } else { 0 }
+    expect has_caveat(gil) == (when is :today and has_start)
   })
 }
