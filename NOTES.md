@@ -43,7 +43,7 @@ Privacy:
 Safety:
 - Nothing is listed, offered or shown as on unless it suits everyone who's coming that day.
 - A timetable is listed, offered or shown as on only if every leg is within everyone's limits for
-  wind and distance from shore for its whole duration, all the legs together are within everyone's
+  wind and distance from shore for its whole duration, all its legs together are within everyone's
   time afloat, and every stay is within its range.
 - An hour with no forecast never counts as calm.
 - An unanswered form never counts as approval, and nor does an answer for another day.
@@ -73,6 +73,8 @@ Safety:
   that breaks these rules is refused when it's saved, with the reason.
 - A timetable is a start on the hour, and a minute at which to leave each stop. A stop neither adds
   to time afloat nor resets it. Wind ashore doesn't matter, and needs no forecast.
+- Time afloat is a limit on one route, and a second outing that day is counted afresh. The form says
+  so, and so does a list under Today that has any start on it.
 - A route, stops included, has to end by midnight, where the forecast does.
 - A start is listed exactly when some timetable from it suits. It's shown with the one that leaves
   the first stop soonest, then the second, and so on.

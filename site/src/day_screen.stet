@@ -78,7 +78,9 @@ view DayScreen(trip_id: Text, edit when: When = :tomorrow) at "/trips/{trip_id}"
         if @day.own_answer is some(answer) {
           <LimitsCard trip_id={trip_id} day={@day} answer={answer}/>
         }
-        if @trip.is_guide { <ListingCard trip_id={trip_id} day={@day}/> }
+        if @trip.is_guide {
+          <ListingCard trip_id={trip_id} when={@when} day={@day}/>
+        }
       </div>
       <div class="stack">
         <ForecastCard trip={@trip} day={@day}/>

@@ -94,7 +94,9 @@ pub view LimitsForm(trip_id: Str, date: Date, answer: OwnAnswer, children: view(
           </label>
         }
       </div>
-      <small>"All of the day's legs together."</small>
+      <small>
+        "All the legs of one route together. A second outing that day is counted afresh."
+      </small>
     </fieldset>
     children()
     <footer>
