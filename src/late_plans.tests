@@ -60,3 +60,49 @@ test "a plan that has only gone on hold, or come off it, can be called off" with
     expect club.plan(:today) is none and not was_refused(phone)
   })
 }
+
+// A gale at 10:00 takes the 09:00 start off the list, and holds it if it's the plan.
+type Meanwhile = pick_eight | pick_nine | call_off | gale | lull
+
+test "a late press is refused exactly when the plan isn't the one that it was made on" (
+  had_plan: Bool,
+  meanwhile: [Meanwhile; 3],
+  is_pick: Bool,
+) with test_tabs {
+  set_time_limit(5m)
+  play(() => {
+    club = Club.at_breakfast()
+    (phone, laptop) = devices(club)
+    if not had_plan { laptop.click("Call it off") }
+    wait(3s)
+    phone.set_network(:offline)
+    var plan = if had_plan { some(9) } else { none }, has_been_replaced = false
+    for step in meanwhile {
+      was = plan
+      match step {
+        :pick_eight | :pick_nine => {
+          start = if step is :pick_eight { 8 } else { 9 }
+          if not laptop.is_visible("Plan Harbor at 0{start}:00") { continue }
+          laptop.click("Plan Harbor at 0{start}:00")
+          plan = start
+        }
+        :call_off => {
+          if plan is not none { laptop.click("Call it off") }
+          plan = none
+        }
+        :gale | :lull => club.revise([10], if step is :gale { 30 } else { 10 }, when: :today)
+      }
+
+      if plan != was { has_been_replaced = true }
+      wait(3s)
+    }
+
+    picks = is_pick or not had_plan
+    phone.click(if picks { "Plan Harbor at 08:00" } else { "Call it off" })
+    reconnect(phone)
+    is_behind = if had_plan { has_been_replaced } else { plan is not none }
+    due = if is_behind { plan } else if picks { some(8) } else { none }
+    expect club.plan(:today).map(it => Int(it.0.start)) == due
+    expect was_refused(phone) == is_behind
+  })
+}
