@@ -53,7 +53,7 @@ Safety:
 - What someone enters is saved only for the date that was shown when they began entering it.
 - The only cards shown are those of the day that's marked as chosen, so a press changes only that
   day.
-- A screen that's behind never silently undoes newer limits or a newer forecast.
+- A screen that's behind never silently undoes newer limits, a newer forecast or a newer plan.
 
 ## Other rules
 - Today and tomorrow, in the trip's time zone, are the days that can be planned. A start that has
@@ -82,6 +82,10 @@ Safety:
   keeps them even if earlier or later ones would suit, and is on exactly while they suit. They go
   with the route's stops in order, so it's on hold while the route has a different number of stops,
   and gets no offer.
+- A pick or "Call it off" is refused if the plan isn't the one that the screen showed, and the guide
+  is told that it has changed. Having no plan counts too. A plan stays the same one if it goes on
+  hold or comes off it, if its route is edited, or if its own start is pressed again. One that's been
+  given later times is a newer one, and so is one that was replaced or called off and picked again.
 - The list gives each start's end as "finish 17:00", and the last row of a plan or an offer is
   "Finish".
 - Once its start has passed, a plan on hold offers the guide the soonest timetable that suits, keeps

@@ -5,7 +5,7 @@ import server/scenarios { anonymous, TestClient, wait }
 import server/two_worlds
 import ./account { joined, signed_in }
 import ./answers
-import ./club { at, bold, Club, harbor, island, march, wind_from }
+import ./club { at, bold, Club, harbor, island, march, no_plan, wind_from }
 import ./forecasts
 import ./itineraries { Route }
 import ./listing
@@ -94,9 +94,10 @@ fn plan_a_trip(name: Str, guide: TestClient, paddlers: [TestClient]) {
     }
 
     guide.send(Server.listing.open(trip, date))
-    guide.send(Server.plans.choose(trip, date, Seen.of(saved), at(15)))
+    guide.send(Server.plans.choose(trip, date, no_plan, Seen.of(saved), at(15)))
   }
 
+  club.call_off_today()
   wait_out_the_wind(name, club)
 }
 
@@ -106,7 +107,9 @@ fn wait_out_the_wind(name: Str, club: Club) {
   club.set_forecast(wind_from(10, [5, 5, 5, 5, 5, 5, 5]), when: :today)
   listed = club.day(club.gil, :today).listing else panic("it's open")
   first = copy listed.routes[1].timetables[0]
-  club.gil.send(Server.plans.choose(club.trip, march(1), Seen.of(saved), first))
+  club.gil.send(
+    Server.plans.choose(club.trip, march(1), club.shown_plan(:today), Seen.of(saved), first)
+  )
   wait(1h)
   club.revise([first.start + 3], 30, when: :today)
   offer = club.day(club.gil, :today).offer else panic("they could stay another hour")

@@ -2,7 +2,7 @@ import calls { Seen }
 import test_tabs { css }
 import server/scenarios { becomes_true, wait }
 import ../share/paddling
-import ./club { at, bold, careful, Club, march }
+import ./club { at, bold, careful, Club, march, no_plan }
 import ./itineraries
 import ./main { play }
 
@@ -25,7 +25,7 @@ test "in the morning, today's plan is pointed out, and so is its being on hold" 
   play(() => {
     club = Club.with_list()
     saved = copy club.gil.send(Server.itineraries.list(club.trip))[0]
-    club.gil.send(Server.plans.choose(club.trip, march(2), Seen.of(saved), at(9)))
+    club.gil.send(Server.plans.choose(club.trip, march(2), no_plan, Seen.of(saved), at(9)))
     wait(22h)
     ann = club.ann.open_tab("/")
     expect ann.texts(css(".trip .status"))

@@ -154,9 +154,21 @@ pub fn Club.reroute(self, route: Route) {
   _ = @gil.send(Server.itineraries.update(@trip, saved.id, Edit.of(saved.route, route)))
 }
 
+// What Gil's screen would say of the plan, if it's up to date.
+pub fn Club.shown_plan(self, when: When = :tomorrow) -> Seen<Int?> {
+  Seen.of(@day(@gil, when).plan?.number)
+}
+
+pub const no_plan: Seen<Int?> = Seen.of(none)
+
 // Makes the first route tomorrow's plan.
 pub fn Club.choose(self, timetable: Timetable) {
-  @gil.send(Server.plans.choose(@trip, @day(@gil).date, Seen.of(@first_route()), timetable))
+  (date, seen) = (@day(@gil).date, Seen.of(@first_route()))
+  @gil.send(Server.plans.choose(@trip, date, @shown_plan(), seen, timetable))
+}
+
+pub fn Club.call_off_today(self) {
+  @gil.send(Server.plans.cancel(@trip, @day(@gil, :today).date, @shown_plan(:today)))
 }
 
 // The plan's times as Ann is sent them, and whether it's on.

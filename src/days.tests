@@ -92,7 +92,15 @@ data ModelDay {
   is_open: Bool = false,
   has_shrunk: Bool = false,
   plan: (Slot, Timetable)? = none,
+  plan_count: Int = 0,
 }
+
+fn ModelDay.pick(edit self, plan: (Slot, Timetable)) {
+  if @plan != plan { @plan_count += 1 }
+  @plan = plan
+}
+
+fn ModelDay.shown_plan(self) -> Seen<Int?> { Seen.of(@plan.map(_ => @plan_count)) }
 
 fn ModelDay.send_count(self, who: Paddler) -> Int { @senders.count(it => it == who) }
 
@@ -235,10 +243,13 @@ fn Model.apply(edit self, step: Step) -> Bool {
     :reroute(slot, shape) => @routes[slot] = route_for(shape)
     :choose(when, slot, start) => {
       timetable = @listed(when, slot, start) else return false
-      @day(when).plan = (slot, timetable)
+      @day(when).pick((slot, timetable))
     }
     :choose_later(_, _, _) => return false
-    :wait_longer => @today.plan = @offer(:today) else return false
+    :wait_longer => {
+      later = @offer(:today) else return false
+      @today.pick(later)
+    }
     :cancel(when) => @day(when).plan = none
     :wait(hours) => {
       @hour += hours
@@ -307,14 +318,16 @@ fn Real.apply(edit self, step: Step, model: Model) {
         timetable.leaves.push((timetable.leaves.pop() else 0) + 1)
       }
 
-      plans.choose(user, edit @db, edit tx, trip, model.date(when), seen, timetable)
+      shown = model.day(when).shown_plan()
+      plans.choose(user, edit @db, edit tx, trip, model.date(when), shown, seen, timetable)
     }
     :wait_longer => {
       (slot, timetable) = model.offer(:today) else model.today.plan else (0, at(13))
       seen = Seen.of(Offer { saved: @saved(model, slot), timetable })
       plans.wait_longer(user, edit @db, edit tx, trip, model.date(:today), seen)
     }
-    :cancel(when) => plans.cancel(user, edit @db, edit tx, trip, model.date(when))
+    :cancel(when) =>
+      plans.cancel(user, edit @db, edit tx, trip, model.date(when), model.day(when).shown_plan())
     :wait(hours) => @now += 1h * hours
   }
 }
@@ -333,6 +346,7 @@ fn compare(real: Real, model: Model, when: When) {
   day = model.day(when)
   plan = day.plan.map(((slot, timetable)) => {
     PlanView {
+      number: day.plan_count,
       saved: real.saved(model, slot),
       timetable,
       is_on: model.suits(when, slot, timetable),

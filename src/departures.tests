@@ -62,7 +62,9 @@ test "a day that has counted the leaver stays as it was, and the other doesn't" 
 
     club.gil.send(Server.listing.open(club.trip, march(1)))
     saved = copy club.gil.send(Server.itineraries.list(club.trip))[0]
-    club.gil.send(Server.plans.choose(club.trip, march(1), Seen.of(saved), at(14)))
+    club.gil.send(
+      Server.plans.choose(club.trip, march(1), club.shown_plan(:today), Seen.of(saved), at(14))
+    )
     cy.send(Server.group.leave(club.trip))
     expect club.starts(:today) == ["Harbor 13 14"]
     expect club.gil.open_tab("/trips/{club.trip}").is_visible("0 of 2 in")

@@ -1,9 +1,13 @@
 // Picking a start or calling the plan off, from a screen that's behind.
+import calls { Seen }
+import tasks
 import test_tabs { BrowserTab }
 import server/scenarios { wait }
 import ../share/paddling { Limits }
-import ./club { at, careful, Club }
+import ./club { at, careful, Club, harbor, march }
+import ./itineraries { Route }
 import ./main { play }
+import ./plans
 
 with scenarios
 
@@ -58,6 +62,61 @@ test "a plan that has only gone on hold, or come off it, can be called off" with
     phone.click("Call it off")
     reconnect(phone)
     expect club.plan(:today) is none and not was_refused(phone)
+  })
+}
+
+test "a plan whose route was deleted is no plan, and doesn't stop a new one" with test_tabs {
+  play(() => {
+    club = Club.at_breakfast()
+    deleted = club.first_route()
+    _ = club.add_route(Route { ..harbor, name: "Bay" })
+    phone = club.screen(club.gil, :today)
+    phone.set_network(:offline)
+    club.gil.send(Server.itineraries.delete(club.trip, Seen.of(deleted)))
+    phone.click("Plan Bay at 08:00")
+    reconnect(phone)
+    expect club.plan(:today) is none and was_refused(phone)
+    phone.click("Plan Bay at 08:00")
+    expect club.plan(:today) == (at(8), true)
+  })
+}
+
+test "a plan that's been given later times is a newer one" with test_tabs {
+  play(() => {
+    club = Club.under_way(12h + 30m)
+    club.revise([15], 12, when: :today)
+    (phone, laptop) = devices(club)
+    phone.set_network(:offline)
+    laptop.click("Accept these times")
+    phone.click("Call it off")
+    reconnect(phone)
+    expect club.plan(:today) == (at(10, [960]), true) and was_refused(phone)
+  })
+}
+
+test "a screen that has heard of the newer plan calls it off at one press" with test_tabs {
+  play(() => {
+    club = Club.at_breakfast()
+    (phone, laptop) = devices(club)
+    laptop.click("Plan Harbor at 08:00")
+    wait(3s)
+    phone.click("Call it off")
+    expect club.plan(:today) is none
+  })
+}
+
+test "of a pick and a calling off at the same moment, only one is done" {
+  play(() => {
+    club = Club.at_breakfast()
+    (shown, route) = (club.shown_plan(:today), Seen.of(club.first_route()))
+    racing = [
+      club.gil.new_call(Server.plans.choose(club.trip, march(2), shown, route, at(8))),
+      club.gil.new_call(Server.plans.cancel(club.trip, march(2), shown)),
+    ]
+
+    statuses = simulate(only: [], () => tasks.map_index(2, i => racing[i].send().status()))
+    expect statuses.sorted() == [200, 400]
+    expect club.plan(:today) == if statuses[0] == 200 { some((at(8), true)) } else { none }
   })
 }
 

@@ -11,7 +11,7 @@ import ./state { Day, Plan, State, Trip }
 import ./timetables
 
 // `is_on` is false if it has stopped suiting everyone, for whatever reason.
-pub data PlanView { saved: SavedRoute, timetable: Timetable, is_on: Bool }
+pub data PlanView { number: Int, saved: SavedRoute, timetable: Timetable, is_on: Bool }
 
 // Later times for a plan that's on hold.
 pub data Offer { saved: SavedRoute, timetable: Timetable }
@@ -20,10 +20,12 @@ pub data Offer { saved: SavedRoute, timetable: Timetable }
 pub fn of_day(db: State, member: Member, date: Date) -> PlanView? {
   claim promises.shows_the_plan(db, member.trip_id, member.trip, date, result)
 
-  Plan { route_id, start, leaves } = try db.days.get((member.trip_id, date))?.plan
+  day = try db.days.get((member.trip_id, date))
+  Plan { route_id, start, leaves } = try day.plan
   saved = try itineraries.get(db, member, route_id)
   timetable = Timetable { start, leaves }
   PlanView {
+    number: day.plan_number,
     saved,
     timetable,
     is_on: soonest(db, member, date, saved.route, timetable) == timetable,
@@ -38,7 +40,7 @@ pub fn offer(db: State, member: Member, date: Date, now: Moment) -> Offer? {
   }
 
   if not member.is_guide() { return none }
-  PlanView { saved, timetable: planned, is_on } = try of_day(db, member, date)
+  PlanView { saved, timetable: planned, is_on, .. } = try of_day(db, member, date)
   if is_on or not calendar.has_come(member.trip, date, planned.start * 60, now) { return none }
 
   // If the soonest timetable puts off a time that has come, so does every other.
@@ -78,15 +80,29 @@ fn soonest(db: State, member: Member, date: Date, route: Route, earliest: Timeta
   timetables.soonest(route, earliest, is_fair, calendar.clock_changes(member.trip, date))
 }
 
+// `shown_plan` is the number of the plan that the guide's screen showed, or none if it showed none.
+fn check_same_plan(db: State, guide: Member, day: Day, shown_plan: Seen<Int?>) {
+  has_plan = day.plan is some(plan) and itineraries.get(db, guide, plan.route_id) is not none
+  shown_plan.check_unchanged(
+    if has_plan { day.plan_number } else { none },
+    message: "The plan has changed since this screen showed it, so that wasn't done. Check it, and press again if you still want to.",
+  )
+}
+
 export mutation choose(
   user: User,
   edit db: State,
   edit tx: Tx,
   trip_id: Text,
   date: Date,
+  shown_plan: Seen<Int?>,
   seen: Seen<SavedRoute>,
   timetable: Timetable,
 ) {
+  // It replaces no plan but the one that the screen showed.
+  claim fails or shown_plan.value == promises.plan_number(old db, trip_id, date)
+  claim promises.changes_one_day(old db, db, trip_id, date)
+
   // The plan is the route and times that were picked, which are on the list as it is now.
   claim if succeeds and db.trips.row(trip_id) is some(trip) {
     promises.is_planned(db, trip_id, date, seen.value, timetable)
@@ -96,6 +112,7 @@ export mutation choose(
 
   guide = access.guide(db, user, trip_id)
   day = calendar.day_to_change(db, guide, date, tx.now)
+  check_same_plan(db, guide, day, shown_plan)
   saved = itineraries.find(db, guide, seen.value.id)
   seen.check_unchanged(saved)
   Timetable { start, leaves } = timetable
@@ -110,7 +127,7 @@ export mutation choose(
     fail calls.invalid("That start has other times now. Check them, and choose again.")
   }
 
-  db.days.put((trip_id, date), Day { ..day, plan: Plan { route_id: saved.id, start, leaves } })
+  db.days.put((trip_id, date), day.with_plan(Plan { route_id: saved.id, start, leaves }))
 }
 
 export mutation wait_longer(
@@ -133,12 +150,29 @@ export mutation wait_longer(
   seen.check_unchanged(current, message: no_longer_offered)
   Timetable { start, leaves } = current.timetable
   plan = Plan { route_id: current.saved.id, start, leaves }
-  db.days.put((trip_id, date), Day { ..day, plan })
+  db.days.put((trip_id, date), day.with_plan(plan))
 }
 
 const no_longer_offered = "Those times are no longer on offer."
 
-export mutation cancel(user: User, edit db: State, edit tx: Tx, trip_id: Text, date: Date) {
-  day = calendar.day_to_change(db, access.guide(db, user, trip_id), date, tx.now)
+export mutation cancel(
+  user: User,
+  edit db: State,
+  edit tx: Tx,
+  trip_id: Text,
+  date: Date,
+  shown_plan: Seen<Int?>,
+) {
+  // It removes the plan that the screen showed, and no other.
+  claim if succeeds {
+    shown_plan.value == promises.plan_number(old db, trip_id, date)
+      and promises.plan_number(db, trip_id, date) is none
+  }
+
+  claim promises.changes_one_day(old db, db, trip_id, date)
+
+  guide = access.guide(db, user, trip_id)
+  day = calendar.day_to_change(db, guide, date, tx.now)
+  check_same_plan(db, guide, day, shown_plan)
   db.days.put((trip_id, date), Day { ..day, plan: none })
 }

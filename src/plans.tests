@@ -3,7 +3,9 @@ import test_tabs { css }
 import server/scenarios { becomes_true, kill, start, wait }
 import ../share/paddling { Hour }
 import ./account { joined }
-import ./club { at, bold, careful, Club, crossing, march, only_the_guide, refusal, wind_from }
+import ./club {
+  at, bold, careful, Club, crossing, march, no_plan, only_the_guide, refusal, wind_from,
+}
 import ./itineraries { Route }
 import ./main { play }
 
@@ -18,7 +20,7 @@ fn ready_to_cross() -> (Club, SavedRoute) {
 }
 
 fn choosing(club: Club, saved: SavedRoute, hour: Hour) -> calls.ExportCall<()> {
-  Server.plans.choose(club.trip, march(2), Seen.of(saved), at(hour))
+  Server.plans.choose(club.trip, march(2), no_plan, Seen.of(saved), at(hour))
 }
 
 test "the guide picks a start, and paddlers see the plan leg by leg" with test_tabs {
@@ -77,7 +79,7 @@ test "only the guide plans, and only what's on the list now" {
   play(() => {
     (club, saved) = ready_to_cross()
     expect refusal(club.ann, choosing(club, saved, 9)) == only_the_guide
-    expect refusal(club.ann, Server.plans.cancel(club.trip, march(2))) == only_the_guide
+    expect refusal(club.ann, Server.plans.cancel(club.trip, march(2), no_plan)) == only_the_guide
     expect refusal(club.gil, choosing(club, saved, 11))
       == "That start isn't on the list now. Choose another."
     stale = SavedRoute { ..saved, route: Route { ..crossing, name: "As it was" } }
@@ -94,7 +96,8 @@ test "the plan is still there on the water next day, and goes if its route does"
     kill()
     start([])
     wait(25h)
-    expect club.day(club.ann, :today).plan == PlanView { saved, timetable: at(9), is_on: true }
+    expect club.day(club.ann, :today).plan
+      == PlanView { number: 1, saved, timetable: at(9), is_on: true }
     club.gil.send(Server.itineraries.delete(club.trip, Seen.of(saved)))
     expect club.day(club.ann, :today).plan is none
   })

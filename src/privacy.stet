@@ -25,7 +25,13 @@ pub type Call =
   | day(trip_id: Text, when: When)
   | today(trip_id: Text)
   | agenda
-  | choose(trip_id: Text, date: Date, seen: Seen<SavedRoute>, timetable: Timetable)
+  | choose(
+    trip_id: Text,
+    date: Date,
+    shown_plan: Seen<Int?>,
+    seen: Seen<SavedRoute>,
+    timetable: Timetable,
+  )
   | wait_longer(trip_id: Text, date: Date, seen: Seen<Offer>)
   | answer(trip_id: Text, date: Date, seen: Seen<Int>, change: Edit<Limits?>)
 
@@ -250,8 +256,17 @@ fn replies_alike(
     :day(trip_id, when) => day_alike(user, db, other, now, trip_id, when)
     :today(trip_id) => today_alike(user, db, other, now, trip_id)
     :agenda => agenda_alike(user, db, other, now)
-    :choose(trip_id, date, seen, timetable) =>
-      choice_alike(user, edit first, edit second, edit tx, trip_id, date, seen, timetable)
+    :choose(trip_id, date, shown_plan, seen, timetable) => choice_alike(
+      user,
+      edit first,
+      edit second,
+      edit tx,
+      trip_id,
+      date,
+      shown_plan,
+      seen,
+      timetable,
+    )
     :wait_longer(trip_id, date, seen) =>
       waiting_alike(user, edit first, edit second, edit tx, trip_id, date, seen)
     :answer(trip_id, date, seen, change) =>
@@ -315,6 +330,7 @@ fn choice_alike(
   edit tx: Tx,
   trip_id: Text,
   date: Date,
+  shown_plan: Seen<Int?>,
   seen: Seen<SavedRoute>,
   timetable: Timetable,
 ) -> ProofOnly<Bool> {
@@ -325,8 +341,11 @@ fn choice_alike(
     proof same_hours(db, member, other, member, date)
   }
 
-  here = outcome(() => plans.choose(user, edit db, edit tx, trip_id, date, seen, timetable))
-  there = outcome(() => plans.choose(user, edit other, edit tx, trip_id, date, seen, timetable))
+  here =
+    outcome(() => plans.choose(user, edit db, edit tx, trip_id, date, shown_plan, seen, timetable))
+  there = outcome(
+    () => plans.choose(user, edit other, edit tx, trip_id, date, shown_plan, seen, timetable)
+  )
   proof_only(identical(here, there) and identical(db.days, other.days))
 }
 
@@ -392,6 +411,8 @@ spec fn is_same_day(db: State, member: Member, other: State, again: Member, date
       db.days.row((member.trip_id, date))?.plan,
       other.days.row((member.trip_id, date))?.plan,
     )
+    and db.days.row((member.trip_id, date))?.plan_number
+      == other.days.row((member.trip_id, date))?.plan_number
     and (every legs: List<Leg> {
       every hour in 0..hours_in_day {
         all_allow_hour(db, member.trip_id, member.trip, date, legs, hour)

@@ -54,7 +54,8 @@ fn probe(club: Club, when: When = :tomorrow) {
     club.set_forecast(wind_from(8, [wind, wind, wind]), when: when)
     for saved in club.gil.send(Server.itineraries.list(club.trip)) {
       _ = club.gil.send(Server.itineraries.to_edit(club.trip, saved.id))
-      _ = club.gil.post_call(Server.plans.choose(club.trip, march(2), Seen.of(saved), at(8)))
+      (shown, seen) = (club.shown_plan(when), Seen.of(saved))
+      _ = club.gil.post_call(Server.plans.choose(club.trip, march(2), shown, seen, at(8)))
     }
 
     look_around(club, club.gil)

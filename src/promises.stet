@@ -374,6 +374,13 @@ pub spec fn is_planned(
       == Plan { route_id: saved.id, start: timetable.start, leaves: timetable.leaves }
 }
 
+// Which plan the day has. It has none if the plan's route has been deleted.
+pub spec fn plan_number(db: State, trip_id: Str, date: Date) -> Int? {
+  day = try db.days.row((trip_id, date))
+  picked = try day.plan
+  if db.routes.row((trip_id, picked.route_id)) is none { none } else { day.plan_number }
+}
+
 // The plan is the one that the guide picked, and is on exactly while it suits everyone. It's left
 // out only if there's none, or its route has been deleted.
 pub spec fn shows_the_plan(
@@ -386,6 +393,7 @@ pub spec fn shows_the_plan(
   picked = db.days.row((trip_id, date))?.plan else return shown is none
   plan = shown else return db.routes.row((trip_id, picked.route_id)) is none
   is_planned(db, trip_id, date, plan.saved, plan.timetable)
+    and plan_number(db, trip_id, date) == plan.number
     and plan.is_on == suits_everyone(db, trip_id, trip, date, plan.saved.route, plan.timetable)
 }
 

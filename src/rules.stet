@@ -73,6 +73,13 @@ pub State is saved_state.Stored {
     )
     proved require kept_plans
 
+    // So a screen that's behind can't take a newer plan for the one that it shows.
+    kept_numbers = tx.keeps_rule(
+      "each new plan has a number that no earlier one had",
+      days.all_changes(before.days, (_, was, now) => may_number_plan(was, now)),
+    )
+    proved require kept_numbers
+
     kept_in_time = tx.keeps_rule(
       "nothing is changed for a day that's over",
       days.all_changes(before.days, (_, was, now) => is_in_time(time, was, now)),
@@ -262,7 +269,18 @@ fn is_paddlers_change(was: Day?, now: Day?) -> Bool {
 fn may_change_plan(only_days: Bool, was: Day?, now: Day?) -> Bool {
   later = now else return true
   earlier = was else return later.plan is none
-  later.plan == earlier.plan or (only_days and later == Day { ..earlier, plan: later.plan })
+  later.plan == earlier.plan
+    or (only_days and later == Day { ..earlier, plan: later.plan, plan_number: later.plan_number })
+}
+
+fn may_number_plan(was: Day?, now: Day?) -> Bool {
+  later = now else return true
+  earlier = was else return true
+  if later.plan is none or later.plan == earlier.plan {
+    later.plan_number == earlier.plan_number
+  } else {
+    later.plan_number > earlier.plan_number
+  }
 }
 
 fn is_in_time(time: Moment, was: Day?, now: Day?) -> Bool {

@@ -5,7 +5,6 @@ import ./calendar { When }
 import ./club { bold, Club, march, wait_until, wind_from }
 import ./listing
 import ./main { play }
-import ./plans
 
 with scenarios
 
@@ -39,7 +38,7 @@ test "the list says so exactly when it has a start under Today" (
   set_time_limit(5m)
   play(() => {
     club = Club.at_breakfast()
-    if not has_plan { club.gil.send(Server.plans.cancel(club.trip, march(2))) }
+    if not has_plan { club.call_off_today() }
     club.answer(club.bo, bold)
     club.gil.send(Server.listing.open(club.trip, march(3)))
     club.set_forecast(wind_from(calm_from, [6, 6]), when: when)

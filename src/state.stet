@@ -85,12 +85,20 @@ pub data Day {
   regulars: List<Text> = [],
   plan: Plan? = none,
 
+  // It tells the plan from each earlier one, even one that had the same route and times.
+  plan_number: Int = 0,
+
   // Whether everyone has been asked again because someone left or sat out. Opening the list clears
   // it.
   has_shrunk: Bool = false,
 
   // Those who have chosen not to come, even if they've since left the trip.
   sitting_out: List<Text> = [],
+}
+
+// Picking what's already the plan changes nothing.
+pub fn Day.with_plan(self, plan: Plan) -> Day {
+  if @plan == plan { self } else { Day { ..self, plan, plan_number: @plan_number + 1 } }
 }
 
 pub fn Day.coming(self, trip: Trip) -> List<Text> {

@@ -133,7 +133,7 @@ test "only the guide changes a trip's routes" {
 }
 
 test "only the guide gives a forecast, opens the list or plans" {
-  planned = Day { ..sample_day(), plan: Plan { route_id: "bay", start: 9 } }
+  planned = Day { ..sample_day(), plan: Plan { route_id: "bay", start: 9 }, plan_number: 1 }
   expect may_save_day("gil", planned) and not may_save_day("ann", planned)
   calm = Day { ..sample_day(), forecast: List.filled(24, some(0)) }
   expect may_save_day("gil", calm)
@@ -143,8 +143,13 @@ test "only the guide gives a forecast, opens the list or plans" {
 }
 
 test "a plan never changes along with anything else" {
-  planned = Day { ..sample_day(), plan: Plan { route_id: "bay", start: 9, leaves: [720] } }
-  later = Day { ..planned, plan: Plan { route_id: "bay", start: 9, leaves: [780] } }
+  planned = Day {
+    ..sample_day(),
+    plan: Plan { route_id: "bay", start: 9, leaves: [720] },
+    plan_number: 1,
+  }
+
+  later = Day { ..planned, plan: Plan { route_id: "bay", start: 9, leaves: [780] }, plan_number: 2 }
   calm = List.filled(24, some(paddling.Knots(0)))
   expect may_change_day("gil", planned, later)
   expect may_change_day("gil", planned, Day { ..planned, forecast: calm })
@@ -158,6 +163,17 @@ test "a plan never changes along with anything else" {
       db.trips.put("skye", sample_trip().without("bo"))
     }
   })
+}
+
+test "each new plan has a number that no earlier one had" {
+  first = Day { ..sample_day(), plan: Plan { route_id: "bay", start: 9 }, plan_number: 1 }
+  (called_off, other) = (Day { ..first, plan: none }, Plan { route_id: "bay", start: 8 })
+  expect may_change_day("gil", first, called_off)
+  expect may_change_day("gil", called_off, Day { ..first, plan_number: 2 })
+  expect not may_change_day("gil", called_off, first)
+  expect not may_change_day("gil", first, Day { ..first, plan: other, plan_number: each(0, 1) })
+  expect not may_change_day("gil", first, Day { ..called_off, plan_number: 0 })
+  expect not may_change_day("gil", first, Day { ..first, plan_number: 2 })
 }
 
 test "nothing is changed for a day that's over" {

@@ -123,7 +123,13 @@ test "only the times that the list gives can be picked, even if others would sui
   play(() => {
     club = Club.with_island()
     picked = each(at(10), at(10, [901]), at(10, [899]), at(10, [900, 900]))
-    choosing = Server.plans.choose(club.trip, march(2), Seen.of(club.first_route()), picked)
+    choosing = Server.plans.choose(
+      club.trip,
+      march(2),
+      club.shown_plan(),
+      Seen.of(club.first_route()),
+      picked,
+    )
     expect refusal(club.gil, choosing)
       == "That start has other times now. Check them, and choose again."
   })

@@ -7,7 +7,7 @@ import server/scenarios { anonymous, TestClient, wait }
 import ./account { joined, sign_in_by_form, signed_in }
 import ./agenda
 import ./answers
-import ./club { at, bold, Club, march, not_on_trip, refusal, wind_from }
+import ./club { at, bold, Club, march, no_plan, not_on_trip, refusal, wind_from }
 import ./days
 import ./forecasts
 import ./group
@@ -147,8 +147,8 @@ fn refusals(person: TestClient, trip: Text, saved: SavedRoute, paddler_id: Text)
     refusal(person, Server.itineraries.to_edit(trip, saved.id)),
     refusal(person, Server.itineraries.update(trip, saved.id, Edit.of(saved.route, saved.route))),
     refusal(person, Server.listing.open(trip, date)),
-    refusal(person, Server.plans.cancel(trip, date)),
-    refusal(person, Server.plans.choose(trip, date, seen, at(8))),
+    refusal(person, Server.plans.cancel(trip, date, no_plan)),
+    refusal(person, Server.plans.choose(trip, date, no_plan, seen, at(8))),
     refusal(person, Server.plans.wait_longer(trip, date, Seen.of(Offer {
       saved,
       timetable: at(8),

@@ -37,6 +37,15 @@ test "limits from before sends were counted can be changed, but not by a late se
   })
 }
 
+test "a plan from before they were numbered can be called off" with test_tabs {
+  after_upgrading(() => {
+    gil = signed_in("Gil").open_tab("/")
+    gil.click("Skye")
+    gil.click("Call it off")
+    expect gil.count(css(".plan")) == 0
+  })
+}
+
 test "a route and a plan from before there were stops show the same times" with test_tabs {
   after_upgrading(() => {
     gil = signed_in("Gil").open_tab("/")

@@ -107,7 +107,7 @@ test "an offer that has changed or gone is refused" {
       :another_offer =>
         club.set_forecast(wind_from(10, [6, 6, 16, 16, 16, 12, 12, 8, 8]), when: :today)
       :plan_back_on => club.revise([15], 8, when: :today)
-      :called_off => club.gil.send(Server.plans.cancel(club.trip, march(2)))
+      :called_off => club.call_off_today()
       :shorter_leg =>
         club.reroute(Route { ..route, legs: [route.legs[0], Leg { ..route.legs[1], minutes: 60 }] })
       :extra_stop => {

@@ -112,7 +112,9 @@ view RouteOption(trip_id: Str, day: DayView, listed: ListedRoute) {
   live decision = calls.deciding_on(listed.saved)
 
   fn choose(timetable: Timetable) {
-    await Server.plans.choose(trip_id, day.date, @decision.seen, timetable)
+    // allow(unchecked-edit): A plan that this screen has been brought up to date with is as shown.
+    shown_plan = calls.Seen.of(day.plan?.number)
+    await Server.plans.choose(trip_id, day.date, shown_plan, @decision.seen, timetable)
     toasts.show("The group can now see the plan", kind: :success)
   }
 

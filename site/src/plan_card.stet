@@ -14,6 +14,11 @@ import ./wording
 pub view PlanCard(trip: TripSummary, day: DayView, plan: PlanView) {
   route = plan.saved.route
 
+  fn call_off() {
+    // allow(unchecked-edit): A plan that this screen has been brought up to date with is as shown.
+    await Server.plans.cancel(trip.id, day.date, calls.Seen.of(some(plan.number)))
+  }
+
   <div class="card stack plan" class.on={plan.is_on}>
     <div class="row">
       <h2 class="row"><Icon name={icons.flag}/>"The plan"</h2>
@@ -42,9 +47,7 @@ pub view PlanCard(trip: TripSummary, day: DayView, plan: PlanView) {
     }
     if trip.is_guide {
       <div>
-        <button class="small" on.click={await Server.plans.cancel(trip.id, day.date)}>
-          "Call it off"
-        </button>
+        <button class="small" on.click={await call_off()}>"Call it off"</button>
       </div>
     }
   </div>
