@@ -86,8 +86,11 @@ export mutation send(
 
   answer = Answer { limits, send_count: send_count + 1 }
   db.limits.put((trip_id, date, user.id), Private(user.id, answer))
-  if not day.answered.has(user.id) { day.answered.push(user.id) }
-  db.days.put((trip_id, date), day)
+  if not day.answered.has(user.id) {
+    day.answered.push(user.id)
+    db.days.put((trip_id, date), day)
+  }
+
   limits
 }
 

@@ -38,15 +38,18 @@ export mutation save(
 
   guide = access.guide(db, user, trip_id)
   var day = calendar.day_to_change(db, guide, date, tx.now)
-  for hour in 0..hours_in_day {
-    if typed[hour] == seen[hour] or typed[hour] == day.forecast[hour] { continue }
-    if day.forecast[hour] != seen[hour] {
-      fail calls.invalid("That wasn't saved, because an hour that you edited has changed since.")
-        .with_code("changed_elsewhere")
-    }
-
-    day.forecast[hour] = typed[hour]
+  has_clash = any hour, wind in day.forecast {
+    typed[hour] != seen[hour] and wind != seen[hour] and wind != typed[hour]
   }
+
+  if has_clash {
+    fail calls.invalid("That wasn't saved, because an hour that you edited has changed since.")
+      .with_code("changed_elsewhere")
+  }
+
+  day.forecast = List.filled_by(hours_in_day, hour => {
+    if typed[hour] == seen[hour] { day.forecast[hour] } else { typed[hour] }
+  })
 
   // A route across such an hour would be checked against the wrong hours' wind.
   for hour in calendar.clock_changes(guide.trip, date) {

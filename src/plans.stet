@@ -62,7 +62,13 @@ fn keeps_the_past(
 }
 
 // The soonest timetable that suits everyone, of those that are no earlier than this one.
-fn soonest(db: State, member: Member, date: Date, route: Route, earliest: Timetable) -> Timetable? {
+pub fn soonest(
+  db: State,
+  member: Member,
+  date: Date,
+  route: Route,
+  earliest: Timetable,
+) -> Timetable? {
   claim if result is some(found) {
     promises.suits_everyone(db, member.trip_id, member.trip, date, route, found)
       and promises.is_no_sooner(found, earliest)

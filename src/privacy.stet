@@ -13,7 +13,7 @@ import ./answers
 import ./calendar { When }
 import ./days
 import ./group
-import ./itineraries { SavedRoute }
+import ./itineraries { Route, SavedRoute }
 import ./listing
 import ./plans { Offer }
 import ./promises { all_allow_hour, saved_limits, send_count }
@@ -339,6 +339,18 @@ fn choice_alike(
 
   if outcome(() => access.member(db, user, trip_id)) is :replied(member) {
     proof same_hours(db, member, other, member, date)
+    prove every id: Text {
+      identical(itineraries.get(db, member, id), itineraries.get(other, member, id))
+    }
+
+    prove every route: Route {
+      every earliest: Timetable {
+        identical(
+          plans.soonest(db, member, date, route, earliest),
+          plans.soonest(other, member, date, route, earliest),
+        )
+      }
+    }
   }
 
   here =
