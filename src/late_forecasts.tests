@@ -132,7 +132,7 @@ test "a save changes just the hours that were edited, and a clash only as he cho
     save(laptop)
     for choice in choices {
       expect club.day(club.gil, :today).forecast == phones
-      laptop.click(css(".clash:first-of-type button", text: choice))
+      laptop.click(css(".hours + .clash button", text: choice))
       save(laptop)
     }
 

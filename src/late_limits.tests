@@ -55,6 +55,21 @@ test "she's told the same if the other device changed a figure, and can send aga
   })
 }
 
+test "she's told even if she has gone on to the other day" with test_tabs {
+  play(() => {
+    club = Club.at_breakfast()
+    phone = club.screen(club.ann, :today)
+    phone.set_network(:offline)
+    send(phone, 35)
+    phone.click("Tomorrow")
+    club.answer(club.ann, careful, when: :today)
+    phone.set_network(:ok)
+    wait(20s)
+    expect phone.has_text(css("#notices"), "Your limits weren't saved")
+    expect club.starts(:today) == ["Harbor 8 9"]
+  })
+}
+
 type News = heard_of | for_tomorrow | from_bo | own_lost_reply
 
 test "no other send gets her limits refused" with test_tabs {

@@ -1,6 +1,6 @@
 #!/usr/bin/env python3
 # Times the guide's list on the built server, with 40 paddlers and 50 routes of five stops each.
-import json, os, re, subprocess, time, urllib.request, uuid
+import json, os, re, subprocess, time, urllib.error, urllib.request, uuid
 
 URL = os.environ["URL"]
 
@@ -21,6 +21,13 @@ class Person:
         request = urllib.request.Request(f"{URL}/_calls/{export}", json.dumps(arguments).encode(), headers)
         with self.opener.open(request, timeout=30) as reply:
             return json.loads(reply.read() or "null")
+
+    def refusal(self, export, **arguments):
+        try:
+            self.call(export, **arguments)
+        except urllib.error.HTTPError as error:
+            return error.read().decode()
+        return ""
 
 
 def log():
@@ -84,6 +91,19 @@ def play():
         longest = route(n, [8] * 30, range(5, 30, 5))
         gil.call("itineraries/update", trip_id=trip, id=id, change=dict(was=routes[n], now=longest))
     assert [len(it["timetables"]) for it in timed_list(gil, trip)["routes"]] == [14] * 50
+
+    # A late send, a late forecast and a late press are each refused, and change nothing.
+    day = dict(trip_id=trip, date=date)
+    again = dict(day, seen=1, change=dict(was=limits, now=limits))
+    paddlers[0].call("answers/send", **again)
+    assert "weren't saved" in paddlers[0].refusal("answers/send", **again)
+    assert "has changed" in gil.refusal("forecasts/save", **day, seen=[0] * 24, typed=[150] * 24)
+    listed = timed_list(gil, trip)["routes"][-1]
+    pick = dict(day, shown_plan=None, seen=listed["saved"], timetable=listed["timetables"][-1])
+    gil.call("plans/choose", **pick)
+    assert "The plan has changed" in gil.refusal("plans/choose", **pick)
+    assert "The plan has changed" in gil.refusal("plans/cancel", **day, shown_plan=2)
+    gil.call("plans/cancel", **day, shown_plan=1)
 
     # All but two sit out, which leaves the list as it was. It closes when one comes after all.
     for paddler in paddlers[2:]:

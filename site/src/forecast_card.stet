@@ -104,7 +104,7 @@ view ForecastForm(trip_id: Str, date: Date, saved: Forecast, on.close) {
 }
 
 view Clash(hour: Int, mine: Knots?, theirs: Knots?, on.choose: Knots?) {
-  <section class="alert warning stack clash" role="alert">
+  <div class="alert warning stack clash" role="alert">
     <p>
       "While you were editing, {wording.clock(hour * 60)} was changed to {wind_text(theirs)} on another screen. Yours is {wind_text(mine)}."
     </p>
@@ -112,7 +112,7 @@ view Clash(hour: Int, mine: Knots?, theirs: Knots?, on.choose: Knots?) {
       <button type="button" class="small" on.click={on.choose(mine)}>"Keep mine"</button>
       <button type="button" class="small" on.click={on.choose(theirs)}>"Use theirs"</button>
     </div>
-  </section>
+  </div>
 }
 
 fn wind_text(wind: Knots?) -> Text {
