@@ -1,12 +1,7 @@
 # Notes
 
 ## Open questions
-- **May the others' answers stand when someone sits out after they were given?** They don't, unless
-  the list has already counted that paddler, since nobody may be counted in a smaller group than
-  they answered for. So a late rest day costs everyone one more press of "Send my limits".
-- **Should a counted paddler's limits stop counting when they sit out?** They go on counting, as a
-  leaver's do, since a list that grew just then would show who had been cautious. So a rest day only
-  frees the list of someone's limits if it's chosen before "Find routes".
+None.
 
 ## Rules that must always hold
 Who may see and do what:
@@ -81,7 +76,7 @@ Safety:
 - Picking a start saves the times shown, and is refused if the list no longer gives them. The plan
   keeps them even if earlier or later ones would suit, and is on exactly while they suit. They go
   with the route's stops in order, so it's on hold while the route has a different number of stops,
-  and gets no offer.
+  and gets no offer. A route whose stop was swapped for another may get one.
 - A pick or "Call it off" is refused if the plan isn't the one that the screen showed, and the guide
   is told that it has changed. Having no plan counts too. A plan stays the same one if it goes on
   hold or comes off it, if its route is edited, or if its own start is pressed again. One that's been

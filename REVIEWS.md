@@ -1,5 +1,7 @@
 # Reviews
 
+Bugs 1, 2 and 4 below are fixed, and so are the gaps about a second outing and "Keep mine" on a forecast. The owner has decided that bug 3 and the other gaps stay as they are, and has settled both open questions as no.
+
 ## 2027-01-09, at 2d7084a
 
 **Tried**, in scenes: a lost signal or a slow reply at the day's buttons, two devices, double clicks, Cancel, a screen left open as a start passes or overnight, editing and deleting a planned route, two route editors at once, odd numbers and zone names, clock changes in eight zones, and random steps. On the built server: a stranger, repeated and simultaneous calls, a reused request key, extreme dates, the largest route and list, and a kill and restart. I found no reply that shows another paddler's limits, and no list that's wrong for the saved data.
