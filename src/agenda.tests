@@ -49,8 +49,8 @@ test "someone who opens the form after midnight is pointed to today" with test_t
     club = Club()
     club.answer(club.bo, bold)
     wait(15h)
-    ann = club.ann.open_tab("/trips/{club.trip}")
+    ann = club.screen(club.ann)
     expect ann.texts(css(".today .status")) == ["Today: your limits are needed"]
-    expect club.bo.open_tab("/trips/{club.trip}").count(css(".today")) == 0
+    expect club.screen(club.bo).count(css(".today")) == 0
   })
 }

@@ -13,7 +13,7 @@ fn choose(tab: BrowserTab, choices: [Str]) {
 test "a paddler gives their limits, and the guide sees only that they have" with test_tabs {
   play(() => {
     club = Club()
-    (gil, ann) = (club.gil.open_tab("/trips/{club.trip}"), club.ann.open_tab("/trips/{club.trip}"))
+    (gil, ann) = (club.screen(club.gil), club.screen(club.ann))
     expect gil.is_visible("0 of 2 in") and not gil.is_visible("Send my limits")
     choose(ann, ["12 kn", "800 m", "1.5 h"])
     expect ann.is_visible("About 10 min of steady paddling from land.")
@@ -33,7 +33,7 @@ test "a paddler gives their limits, and the guide sees only that they have" with
 test "a form that's blank or half filled in isn't an answer" with test_tabs {
   play(() => {
     club = Club()
-    ann = club.ann.open_tab("/trips/{club.trip}")
+    ann = club.screen(club.ann)
     ann.click("Send my limits")
     expect ann.is_visible("Answer all three questions.")
     choose(ann, ["12 kn", "Send my limits"])
@@ -45,7 +45,7 @@ test "a paddler changes their mind, and the answer outlasts a restart" with test
   play(() => {
     club = Club()
     club.answer(club.ann, bold)
-    choose(club.ann.open_tab("/trips/{club.trip}"), ["Change my limits", "8 kn", "Send my limits"])
+    choose(club.screen(club.ann), ["Change my limits", "8 kn", "Send my limits"])
     kill()
     start([])
     expect club.day(club.ann).own_answer?.limits == Limits { ..bold, wind: 8 }
@@ -57,7 +57,7 @@ test "last night's answer doesn't count for the next day, but can be started fro
     club = Club()
     club.answer(club.ann, careful)
     wait(24h)
-    ann = club.ann.open_tab("/trips/{club.trip}")
+    ann = club.screen(club.ann)
     expect ann.is_visible("0 of 2 in") and not ann.is_checked("10 kn")
     choose(ann, ["Start from my last answer", "Send my limits", "Show them"])
     expect ann.texts(css("dd")) == ["10 kn", "400 m", "2 h"] and ann.is_visible("1 of 2 in")
@@ -77,7 +77,7 @@ test "bolder limits wait until someone else could have sent them" with test_tabs
   play(() => {
     club = Club.with_list()
     club.let_in(joined("Cy"))
-    ann = club.ann.open_tab("/trips/{club.trip}")
+    ann = club.screen(club.ann)
     bolder = each("12 kn", "800 m", "3 h")
     choose(ann, ["8 kn", bolder, "Send my limits"])
     expect ann.has_text(css("form"), "your guide could tell that bolder limits were yours")
@@ -107,12 +107,12 @@ test "only a paddler on the trip answers, and not for a day that's over" {
 test "a paddler is warned while there's only one other to hide among" with test_tabs {
   play(() => {
     club = Club()
-    ann = club.ann.open_tab("/trips/{club.trip}")
+    ann = club.screen(club.ann)
     expect ann.texts(css(".alert")) == [
       "There are only two paddlers. Bo could work out your limits, and so could your guide if Bo helps.",
     ]
 
-    expect club.bo.open_tab("/trips/{club.trip}").has_text(css(".alert"), "Ann could work out")
+    expect club.screen(club.bo).has_text(css(".alert"), "Ann could work out")
     club.let_in(joined("Cy"))
     expect becomes_true(3s, () => ann.count(css(".alert")) == 0)
   })
@@ -122,7 +122,7 @@ test "a lone paddler is warned too, and each is told to check who else is there"
   play(() => {
     club = Club()
     club.remove("Bo")
-    ann = club.ann.open_tab("/trips/{club.trip}")
+    ann = club.screen(club.ann)
     expect ann.has_text(css(".alert"), "You may be counted with just one other")
     ann.click("Who can see this?")
     expect ann.has_text(css("details"), "Check that you know everyone under Answers.")
@@ -133,7 +133,7 @@ test "either warning comes before the button, and stays once the limits are in" 
   play(() => {
     club = Club()
     if each(false, true) { club.remove("Bo") }
-    ann = club.ann.open_tab("/trips/{club.trip}")
+    ann = club.screen(club.ann)
     in_order = ann.texts(css(".alert.warning, button.primary"))
     expect in_order is [warning, "Send my limits"] and warning.contains("work out your limits")
     club.answer(club.ann, careful)

@@ -121,9 +121,11 @@ pub fn Club.at_breakfast() -> Club {
   club
 }
 
-// Opens the trip on one of the person's devices, each of which has a signal of its own.
-pub fn Club.screen(self, person: TestClient, when: When, device: Str = "phone") -> BrowserTab {
-  person.open_tab("/trips/{@trip}?when={when.name}", browser: device)
+// Opens the day's screen in the person's own browser, or on another device, which has a signal of
+// its own. With no `when`, the address is the one that the app's links lead to.
+pub fn Club.screen(self, person: TestClient, when: When? = none, device: Str = "") -> BrowserTab {
+  query = if when is some(chosen) { "?when={chosen.name}" } else { "" }
+  person.open_tab("/trips/{@trip}{query}", browser: device)
 }
 
 // Waits until this time on March 2.

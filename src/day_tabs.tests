@@ -40,7 +40,7 @@ test "with no signal, Tomorrow has nothing to press, and today can still be read
   (is_guide, outage) = (each(true, false), each(1s, 10m))
   play(() => {
     club = Club.at_breakfast()
-    tab = club.screen(if is_guide { club.gil } else { club.ann }, :today, device: "handheld")
+    tab = club.screen(if is_guide { club.gil } else { club.ann }, :today)
     tab.set_network(:offline)
     tab.click("Tomorrow")
     wait(outage)

@@ -32,7 +32,7 @@ test "a paddler isn't counted in a smaller group than they answered for" with te
 
     opening = Server.listing.open(club.trip, march(2))
     expect refusal(club.gil, opening) == "Not everyone has answered yet."
-    (gil, ann) = (club.gil.open_tab("/trips/{club.trip}"), club.ann.open_tab("/trips/{club.trip}"))
+    (gil, ann) = (club.screen(club.gil), club.screen(club.ann))
     expect gil.is_visible("0 of 2 in") and gil.has_text(css(".empty"), "The group has changed")
     expect ["10 kn", "400 m", "2 h"].all(choice => ann.is_checked(choice))
     expect ann.has_text(css("main"), "The group has changed")
@@ -67,7 +67,7 @@ test "a day that has counted the leaver stays as it was, and the other doesn't" 
     )
     cy.send(Server.group.leave(club.trip))
     expect club.starts(:today) == ["Harbor 13 14"]
-    expect club.gil.open_tab("/trips/{club.trip}").is_visible("0 of 2 in")
+    expect club.screen(club.gil).is_visible("0 of 2 in")
     for paddler in [club.ann, club.bo] {
       expect first_screen(paddler) == ["Today: Harbor at 14:00", "Tomorrow: your limits are needed"]
     }
@@ -85,7 +85,7 @@ test "everyone is asked again even if the leaver never answered, and for today t
     start([])
     expect first_screen(club.ann)[0] == "Today: your limits are needed"
     for person in [club.gil, club.ann] {
-      tab = person.open_tab("/trips/{club.trip}")
+      tab = club.screen(person)
       expect not tab.screen().contains("again") and not tab.screen().contains("has changed")
       tab.click("Today")
       expect tab.is_visible("0 of 2 in") and tab.has_text(css("main"), "The group has changed")
@@ -122,7 +122,7 @@ test "one who hadn't answered is told too, and so is a guide with one paddler le
     club.answer(club.bo, bold)
     club.remove("Bo")
     for person in [club.gil, club.ann] {
-      expect person.open_tab("/trips/{club.trip}").has_text(css("main"), "The group has changed")
+      expect club.screen(person).has_text(css("main"), "The group has changed")
     }
   })
 }

@@ -9,7 +9,7 @@ with scenarios
 test "the guide types in the wind, and a paddler's chart follows" with test_tabs {
   play(() => {
     club = Club()
-    (gil, ann) = (club.gil.open_tab("/trips/{club.trip}"), club.ann.open_tab("/trips/{club.trip}"))
+    (gil, ann) = (club.screen(club.gil), club.screen(club.ann))
     expect gil.texts(css("h1")) == ["Tuesday, March 2, 2027"]
     expect not ann.is_visible("Enter forecast")
     gil.click("Enter forecast")

@@ -15,7 +15,7 @@ with scenarios
 test "the list waits for everyone, and then shows each route's starts" with test_tabs {
   play(() => {
     club = Club.with_routes()
-    gil = club.gil.open_tab("/trips/{club.trip}")
+    gil = club.screen(club.gil)
     expect gil.is_visible("Waiting for Ann and Bo")
     club.answer(club.ann, bold)
     expect becomes_true(3s, () => gil.is_visible("Waiting for Bo"))
@@ -63,7 +63,7 @@ test "with no forecast nothing is listed, and the guide is told why" with test_t
     club.set_forecast(wind_from(8, [0, 0]))
     expect club.day(club.gil).listing?.not_forecast == ["Crossing"]
     club.set_forecast(wind_from(0, []))
-    gil = club.gil.open_tab("/trips/{club.trip}")
+    gil = club.screen(club.gil)
     expect gil.count(css(".option")) == 0 and gil.is_visible("Waiting for the forecast")
     expect gil.has_text(css(".alert"), "have a forecast to check Harbor or Crossing.")
   })
@@ -79,7 +79,7 @@ test "the group isn't blamed for a forecast that's too short" with test_tabs {
 
     club.open_list(limits, limits)
     club.set_forecast(wind_from(8, [5, 5]))
-    gil = club.gil.open_tab("/trips/{club.trip}")
+    gil = club.screen(club.gil)
     expect gil.texts(css(".empty h3")) == ["Not enough forecast"]
     expect gil.has_text(css(".alert"), "have a forecast to check Crossing.")
     club.set_forecast(wind_from(8, [5, 5, 5]))
@@ -104,7 +104,7 @@ test "an empty list is put down to the group only if a route could be checked" w
     club.answer(club.ann, Limits { ..bold, wind: 3 }, when: when)
     club.answer(club.bo, bold, when: when)
     club.gil.send(Server.listing.open(club.trip, club.day(club.gil, when).date))
-    gil = club.gil.open_tab("/trips/{club.trip}?when={when.name}")
+    gil = club.screen(club.gil, when)
 
     // These are all the ways to fill in 09:00 to 12:00. Today, 09:00 has just passed.
     for filled in 0..16 {
@@ -175,7 +175,7 @@ test "nor by sending away each of the others in turn" {
 test "the guide is told when a leaver's limits still count" with test_tabs {
   play(() => {
     club = Club.with_list(cy: bold)
-    gil = club.gil.open_tab("/trips/{club.trip}")
+    gil = club.screen(club.gil)
     expect gil.count(css(".alert")) == 0
     club.remove("Cy")
     expect becomes_true(
@@ -213,7 +213,7 @@ test "a newcomer closes the list until everyone has answered again" with test_ta
     expect refusal(club.gil, Server.listing.open(club.trip, march(2)))
       == "Not everyone has answered yet."
 
-    ann = club.ann.open_tab("/trips/{club.trip}")
+    ann = club.screen(club.ann)
     expect ann.has_text(css("main"), "Someone has joined") and ann.is_checked("10 kn")
     ann.click("Send my limits")
     club.answer(club.bo, bold)

@@ -21,7 +21,7 @@ test "second thoughts that are begun before midnight go to the day they were for
     (club, given) = (Club(), Limits { wind: 20, from_shore: 800, afloat: 240 })
     club.answer(club.ann, given)
     wait(until_five_to_midnight)
-    ann = club.ann.open_tab("/trips/{club.trip}")
+    ann = club.screen(club.ann)
     ann.click("Change my limits")
     ann.click("10 kn")
     wait(10m)
@@ -36,7 +36,7 @@ test "a forecast for tomorrow lasts through midnight, and limits for today don't
   play(() => {
     club = Club()
     wait(until_five_to_midnight)
-    (gil, bo) = (club.gil.open_tab("/trips/{club.trip}"), club.bo.open_tab("/trips/{club.trip}"))
+    (gil, bo) = (club.screen(club.gil), club.screen(club.bo))
     gil.click("Enter forecast")
     gil.type("08:00", "5")
     for target in ["Today", "12 kn", "800 m"] { bo.click(target) }
@@ -55,7 +55,7 @@ test "limits that are sent at the stroke of midnight are shown under their date"
   play(() => {
     club = Club()
     wait(until_five_to_midnight + 4m)
-    ann = club.ann.open_tab("/trips/{club.trip}")
+    ann = club.screen(club.ann)
     for choice in ["10 kn", "400 m", "2 h"] { ann.click(choice) }
     wait(55s)
     ann.set_network(each(:late_request(8s), :lost_reply(3)))
@@ -71,7 +71,7 @@ test "if Today's reply is lost at midnight, each tab still has its own date" wit
   play(() => {
     club = Club()
     wait(until_five_to_midnight + 4m)
-    ann = club.ann.open_tab("/trips/{club.trip}")
+    ann = club.screen(club.ann)
     ann.click("10 kn")
     ann.set_network(:lost_request(test_server.every_time), only: `"today"`)
     wait(70s)
@@ -133,7 +133,7 @@ test "an entry stays with its date for as long as that lasts, and goes to no oth
     club = Club()
     wait(until_five_to_midnight + 4m)
     person = if form is :limits { club.ann } else { club.gil }
-    tab = person.open_tab("/trips/{club.trip}")
+    tab = club.screen(person)
     if when is :today { tab.click("Today") }
     begin(tab, form)
     pass(tab, night)
@@ -148,7 +148,7 @@ test "an entry stays with its date for as long as that lasts, and goes to no oth
 
     // Tomorrow is a press away, with nothing entered, and it's where a new screen starts.
     tab.click("Tomorrow")
-    for screen in [tab, person.open_tab("/trips/{club.trip}")] {
+    for screen in [tab, club.screen(person)] {
       expect shown_day(screen).starts_with("Tomorrow") and not is_begun(screen, form)
       expect shown_day(screen).ends_with("March {today + 1}, 2027")
     }
@@ -162,7 +162,7 @@ test "nor does an entry come back under another date, after Back or a reload" wi
   play(() => {
     club = Club()
     wait(until_five_to_midnight + 4m)
-    tab = (if form is :limits { club.ann } else { club.gil }).open_tab("/trips/{club.trip}")
+    tab = club.screen(if form is :limits { club.ann } else { club.gil })
     if when is :today { tab.click("Today") }
     begin(tab, form)
     if way is :back { tab.click("Routes") }

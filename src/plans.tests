@@ -26,7 +26,7 @@ fn choosing(club: Club, saved: SavedRoute, hour: Hour) -> calls.ExportCall<()> {
 test "the guide picks a start, and paddlers see the plan leg by leg" with test_tabs {
   play(() => {
     (club, _) = ready_to_cross()
-    (gil, ann) = (club.gil.open_tab("/trips/{club.trip}"), club.ann.open_tab("/trips/{club.trip}"))
+    (gil, ann) = (club.screen(club.gil), club.screen(club.ann))
     gil.click("Plan Crossing at 09:00")
     expect gil.texts(css(".starts [aria-pressed=true] strong")) == ["09:00"]
     expect becomes_true(3s, () => ann.is_visible("Crossing at 09:00"))
@@ -47,7 +47,7 @@ test "second thoughts put the plan on hold, and nobody is named" with test_tabs 
   play(() => {
     (club, saved) = ready_to_cross()
     club.gil.send(choosing(club, saved, 9))
-    gil = club.gil.open_tab("/trips/{club.trip}")
+    gil = club.screen(club.gil)
     club.answer(club.ann, careful)
     expect becomes_true(3s, () => gil.is_visible("On hold"))
     expect gil.count(css(".timetable")) == 0 and not gil.has_text(css(".plan"), "Ann")

@@ -27,8 +27,6 @@ fn Party.new() -> Party {
   party
 }
 
-fn Party.tab(self, person: TestClient) -> BrowserTab { person.open_tab("/trips/{@club.trip}") }
-
 fn Party.others_answer(self) {
   for paddler in [@club.ann, @club.bo, @cy] { @club.answer(paddler, usual) }
 }
@@ -45,16 +43,16 @@ fn first_screen(person: TestClient) -> List<Text> {
 test "a paddler sits out with one button, and every count leaves them out" with test_tabs {
   play(() => {
     party = Party()
-    (club, di) = (party.club, party.tab(party.di))
+    (club, di) = (party.club, party.club.screen(party.di))
     di.click(sit)
     expect di.is_visible("You're sitting this day out") and not di.is_visible("Send my limits")
     for person in [club.gil, club.ann, club.bo, party.cy, party.di] {
-      tab = party.tab(person)
+      tab = club.screen(person)
       expect badges(tab) == ["Not yet", "Not yet", "Not yet", "Sitting out"]
       expect tab.is_visible("0 of 3 in") and tab.count(css(".alert")) == 0
     }
 
-    expect party.tab(club.gil).is_visible("Waiting for Ann, Bo, and Cy")
+    expect club.screen(club.gil).is_visible("Waiting for Ann, Bo, and Cy")
     expect first_screen(club.gil) == ["Tomorrow: 0 of 3 answered"]
     expect first_screen(club.ann) == ["Tomorrow: your limits are needed"]
     expect first_screen(party.di) == ["Tomorrow: 0 of 3 answered"]
@@ -66,7 +64,7 @@ test "a paddler sits out with one button, and every count leaves them out" with 
 test "the list doesn't wait for them, and they see the plan" with test_tabs {
   play(() => {
     party = Party()
-    (gil, di) = (party.tab(party.club.gil), party.tab(party.di))
+    (gil, di) = (party.club.screen(party.club.gil), party.club.screen(party.di))
     di.click(sit)
     party.others_answer()
     expect becomes_true(3s, () => gil.is_visible("3 of 3 in"))
@@ -93,12 +91,12 @@ test "the list doesn't wait for them, and they see the plan" with test_tabs {
 test "one who is coming after all has the form again, and is waited for" with test_tabs {
   play(() => {
     party = Party()
-    di = party.tab(party.di)
+    di = party.club.screen(party.di)
     for button in [sit, come_back] { di.click(button) }
     expect di.is_visible("Send my limits") and di.is_visible("0 of 4 in")
     expect badges(di)[3] == "Not yet" and di.count(css(".alert")) == 0
     party.others_answer()
-    gil = party.tab(party.club.gil)
+    gil = party.club.screen(party.club.gil)
     expect gil.is_visible("Waiting for Di")
     for choice in ["10 kn", "800 m", "4 h", "Send my limits"] { di.click(choice) }
     gil.reload()
@@ -110,7 +108,7 @@ test "one who is coming after all has the form again, and is waited for" with te
 test "it's for that date only" with test_tabs {
   play(() => {
     party = Party()
-    di = party.tab(party.di)
+    di = party.club.screen(party.di)
     for button in [sit, "Today"] { di.click(button) }
     expect badges(di)[3] == "Not yet" and di.is_visible("0 of 4 in")
     wait(15h)
@@ -141,7 +139,7 @@ test "silence doesn't sit anyone out, and nor can the guide or a stranger" with 
       expect refusal(person, Server.rest_days.come(club.trip, date)) == why
     }
 
-    gil = party.tab(club.gil)
+    gil = club.screen(club.gil)
     expect gil.is_visible("3 of 4 in")
       and gil.is_visible("Waiting for Di")
       and club.starts() is none
@@ -176,7 +174,7 @@ test "a paddler isn't counted with fewer than were coming when they answered" wi
     if each(false, true) { club.answer(party.di, wary) }
     party.others_answer()
     club.answer(club.ann, usual, when: :today)
-    (ann, di) = (party.tab(club.ann), party.tab(party.di))
+    (ann, di) = (club.screen(club.ann), club.screen(party.di))
     expect di.is_visible("The others may have to answer again.")
     di.click(sit)
     expect di.is_visible("0 of 3 in") and di.count(css(".alert")) == 0
@@ -203,11 +201,11 @@ test "counted limits go on counting, so the list doesn't show who was cautious" 
     bolder = club.answering(party.di, usual)
     expect refusal(party.di, bolder) == "You're sitting this day out."
     expect club.starts() == ["Harbor 8"] and club.plan() == (at(8), true)
-    gil = party.tab(club.gil)
+    gil = club.screen(club.gil)
     expect gil.is_visible("3 of 3 in")
     expect gil.texts(css(".alert")) is [note] and note.starts_with("Someone has sat out since")
 
-    di = party.tab(party.di)
+    di = club.screen(party.di)
     di.click(come_back)
     expect di.is_checked("10 kn") and di.is_visible("0 of 4 in")
   })
@@ -217,11 +215,11 @@ test "coming after all holds the plan until everyone has answered again" with te
   play(() => {
     party = Party.without_di()
     club = party.club
-    party.tab(party.di).click(come_back)
+    club.screen(party.di).click(come_back)
     club.answer(party.di, wary)
     expect club.starts() is none and club.plan() == (at(10), false)
     for person in [club.gil, club.ann] {
-      expect party.tab(person).has_text(css("main"), "Someone has joined or is coming after all")
+      expect club.screen(person).has_text(css("main"), "Someone has joined or is coming after all")
     }
 
     party.others_answer()
@@ -247,7 +245,7 @@ test "a newcomer doesn't bring a sitter back, or have them chased" with test_tab
   play(() => {
     party = Party.without_di()
     party.club.let_in(joined("Max"))
-    expect badges(party.tab(party.di))[3] == "Sitting out"
+    expect badges(party.club.screen(party.di))[3] == "Sitting out"
     expect first_screen(party.di) == ["Tomorrow: the plan is on hold"]
   })
 }
@@ -255,7 +253,7 @@ test "a newcomer doesn't bring a sitter back, or have them chased" with test_tab
 test "it takes two who are coming, and a small group is warned" with test_tabs {
   play(() => {
     party = Party()
-    (club, ann) = (party.club, party.tab(party.club.ann))
+    (club, ann) = (party.club, party.club.screen(party.club.ann))
     for paddler in [party.cy, party.di] { party.sit_out(paddler) }
     expect becomes_true(3s, () => ann.has_text(css("form"), "only two paddlers coming. Bo could"))
     club.answer(club.ann, usual)
@@ -267,7 +265,7 @@ test "it takes two who are coming, and a small group is warned" with test_tabs {
     opening = Server.listing.open(club.trip, march(2))
     expect refusal(club.gil, opening).starts_with("It takes two paddlers") and club.starts() is none
     party.sit_out(club.ann)
-    gil = party.tab(club.gil)
+    gil = club.screen(club.gil)
     expect gil.is_visible("It takes two paddlers") and gil.is_visible("0 of 0 in")
   })
 }
@@ -276,7 +274,7 @@ test "a choice that arrives after midnight is for the date that was shown" with 
   play(() => {
     party = Party()
     wait(14h + 59m)
-    di = party.tab(party.di)
+    di = party.club.screen(party.di)
     when = each(When.all)
     if when is :today { di.click("Today") }
     wait(50s)

@@ -20,7 +20,7 @@ test "after a morning outing, the list and the form say what's counted" with tes
     gil = club.screen(club.gil, :today)
     expect gil.texts(css(".starts strong")) == ["14:00"] and has_caveat(gil)
 
-    ann = club.screen(club.ann, :today, device: "Ann's phone")
+    ann = club.screen(club.ann, :today)
     ann.click("Change my limits")
     expect ann.texts(css("fieldset:has([name=afloat]) small"))
       == ["All the legs of one route together. A second outing that day is counted afresh."]

@@ -20,12 +20,10 @@ fn listed(club: Club) -> List<Timetable> {
   (club.day(club.gil).listing else panic("it's open")).routes.flat_map(it => it.timetables)
 }
 
-fn guides_tab(club: Club) -> test_tabs.BrowserTab { club.gil.open_tab("/trips/{club.trip}") }
-
 test "the group sits out the breeze over lunch" with test_tabs {
   play(() => {
     club = Club.with_island()
-    gil = guides_tab(club)
+    gil = club.screen(club.gil)
     expect gil.texts(css(".starts strong")) == ["09:00", "10:00"]
     expect gil.texts(css(".starts small"))
       == ["leave Lunch 15:00", "finish 17:00", "leave Lunch 15:00", "finish 17:00"]
@@ -42,7 +40,7 @@ test "a stop doesn't reset time afloat" with test_tabs {
   play(() => {
     club = Club.with_island()
     club.answer(club.ann, Limits { ..anns_limits, afloat: 180 })
-    expect guides_tab(club).is_visible("Nothing suits everyone")
+    expect club.screen(club.gil).is_visible("Nothing suits everyone")
   })
 }
 
@@ -54,7 +52,7 @@ test "time ashore needs no forecast" with test_tabs {
 
     // A timetable has a forecast, though not the one with the shortest stay.
     club.answer(club.ann, Limits { ..anns_limits, wind: 3 })
-    gil = guides_tab(club)
+    gil = club.screen(club.gil)
     expect gil.is_visible("Nothing suits everyone") and gil.count(css(".alert")) == 0
 
     club.answer(club.ann, anns_limits)
@@ -76,7 +74,7 @@ test "each stop is left as soon as the later ones allow" with test_tabs {
       ],
     })
 
-    gil = guides_tab(club)
+    gil = club.screen(club.gil)
     expect gil.texts(css(".starts strong")) == ["08:00", "09:00", "10:00"]
     expect gil.texts(css(".starts small")).chunks(3).map(lines => lines.join(", ")) == [
       "leave Beach 09:15, leave Rock 10:10, finish 11:10",
@@ -89,12 +87,12 @@ test "each stop is left as soon as the later ones allow" with test_tabs {
 test "the plan keeps its times when the forecast changes" with test_tabs {
   play(() => {
     club = Club.with_island()
-    gil = guides_tab(club)
+    gil = club.screen(club.gil)
     gil.click("Plan Island at 10:00")
     expect gil.texts(css(".starts [aria-pressed=true] strong")) == ["10:00"]
     kill()
     start([])
-    ann = club.ann.open_tab("/trips/{club.trip}")
+    ann = club.screen(club.ann)
     expect ann.texts(css(".timetable time")) == ["10:00", "12:00", "15:00", "17:00"]
     expect ann.texts(css(".timetable strong")) == ["Leg 1", "Lunch", "Leg 2", "Finish"]
     expect ann.texts(css(".timetable small")) == [
@@ -106,7 +104,7 @@ test "the plan keeps its times when the forecast changes" with test_tabs {
     club.revise([14], 8)
     expect listed(club) == [at(8, [840]), at(9, [840]), at(10, [840])]
     expect club.plan() == (at(10, [900]), true)
-    behind = guides_tab(club)
+    behind = club.screen(club.gil)
     expect behind.count(css(".starts [aria-pressed=true]")) == 0
 
     behind.set_network(:offline)
@@ -141,7 +139,7 @@ test "the plan keeps its times when its route changes" with test_tabs {
     club.choose(at(10, [900]))
     shorter = Route { ..island, legs: [leg(1, 90), leg(2, 120)] }
     club.reroute(shorter)
-    ann = club.ann.open_tab("/trips/{club.trip}")
+    ann = club.screen(club.ann)
     expect ann.is_visible("Suits everyone") and ann.is_visible("Ashore from 11:30 to 15:00")
     club.reroute(Route { ..shorter, stops: with_lunch(60, 200).stops })
     expect club.plan() == (at(10, [900]), false)

@@ -30,8 +30,7 @@ test "the guide alone is offered a longer lunch, and accepting makes it the plan
     expect offered(club) is none
     club.revise([15], 12, when: :today)
     expect club.plan(:today) == (at(10, [900]), false) and club.starts(:today) == some([])
-    address = "/trips/{club.trip}?when=today"
-    (gil, ann) = (club.gil.open_tab(address), club.ann.open_tab(address))
+    (gil, ann) = (club.screen(club.gil, :today), club.screen(club.ann, :today))
     expect gil.is_visible("On hold")
     expect gil.texts(css(".timetable time")) == ["10:00", "12:00", "16:00", "18:00"]
     expect gil.texts(css(".timetable strong")) == ["Leg 1", "Lunch", "Leg 2", "Finish"]
