@@ -3,19 +3,16 @@ import server/scenarios { becomes_true, kill, start, wait }
 import ./account { joined }
 import ./club { bold, careful, Club, march, not_on_trip, refusal }
 import ./main { play }
+import ./screens { click_all }
 
 with scenarios
-
-fn choose(tab: BrowserTab, choices: [Str]) {
-  for choice in choices { tab.click(choice) }
-}
 
 test "a paddler gives their limits, and the guide sees only that they have" with test_tabs {
   play(() => {
     club = Club()
     (gil, ann) = (club.screen(club.gil), club.screen(club.ann))
     expect gil.is_visible("0 of 2 in") and not gil.is_visible("Send my limits")
-    choose(ann, ["12 kn", "800 m", "1.5 h"])
+    click_all(ann, ["12 kn", "800 m", "1.5 h"])
     expect ann.is_visible("About 10 min of steady paddling from land.")
     expect ann.has_text(css("form"), "Moderate breeze")
     ann.click("Send my limits")
@@ -36,7 +33,7 @@ test "a form that's blank or half filled in isn't an answer" with test_tabs {
     ann = club.screen(club.ann)
     ann.click("Send my limits")
     expect ann.is_visible("Answer all three questions.")
-    choose(ann, ["12 kn", "Send my limits"])
+    click_all(ann, ["12 kn", "Send my limits"])
     expect ann.count(css(".field-error")) == 2 and ann.is_visible("0 of 2 in")
   })
 }
@@ -45,7 +42,7 @@ test "a paddler changes their mind, and the answer outlasts a restart" with test
   play(() => {
     club = Club()
     club.answer(club.ann, bold)
-    choose(club.screen(club.ann), ["Change my limits", "8 kn", "Send my limits"])
+    click_all(club.screen(club.ann), ["Change my limits", "8 kn", "Send my limits"])
     kill()
     start([])
     expect club.day(club.ann).own_answer?.limits == Limits { ..bold, wind: 8 }
@@ -59,7 +56,7 @@ test "last night's answer doesn't count for the next day, but can be started fro
     wait(24h)
     ann = club.screen(club.ann)
     expect ann.is_visible("0 of 2 in") and not ann.is_checked("10 kn")
-    choose(ann, ["Start from my last answer", "Send my limits", "Show them"])
+    click_all(ann, ["Start from my last answer", "Send my limits", "Show them"])
     expect ann.texts(css("dd")) == ["10 kn", "400 m", "2 h"] and ann.is_visible("1 of 2 in")
   })
 }
@@ -79,12 +76,12 @@ test "bolder limits wait until someone else could have sent them" with test_tabs
     club.let_in(joined("Cy"))
     ann = club.screen(club.ann)
     bolder = each("12 kn", "800 m", "3 h")
-    choose(ann, ["8 kn", bolder, "Send my limits"])
+    click_all(ann, ["8 kn", bolder, "Send my limits"])
     expect ann.has_text(css("form"), "your guide could tell that bolder limits were yours")
     expect club.day(club.ann).own_answer?.limits == careful and ann.is_visible("0 of 3 in")
 
     wait(1s)
-    choose(ann, ["8 kn", "400 m", "2 h", "Send my limits"])
+    click_all(ann, ["8 kn", "400 m", "2 h", "Send my limits"])
     expect club.day(club.ann).own_answer?.limits == Limits { ..careful, wind: 8 }
     club.answer(club.bo, bold)
     club.answer(club.ann, bold)

@@ -128,6 +128,11 @@ pub fn Club.screen(self, person: TestClient, when: When? = none, device: Str = "
   person.open_tab("/trips/{@trip}{query}", browser: device)
 }
 
+// Today's screen, on the person's phone and on their laptop.
+pub fn Club.devices(self, person: TestClient) -> (BrowserTab, BrowserTab) {
+  (@screen(person, :today), @screen(person, :today, device: "laptop"))
+}
+
 // Waits until this time on March 2.
 pub fn wait_until(time: Duration) { wait(Moment.epoch() + 24h * 20_879 + time - Clock.now()) }
 

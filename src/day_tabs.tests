@@ -5,10 +5,9 @@ import ./calendar { When }
 import ./club { at, bold, Club, march, wind_from }
 import ./listing
 import ./main { play }
+import ./screens { click_all, marked_day }
 
 with scenarios
-
-fn marked(tab: BrowserTab) -> Text { copy tab.texts(css("[role=tab][aria-selected=true]"))[0] }
 
 test "Today is never marked over tomorrow's cards, and takes limits once it's come" with test_tabs {
   (button, is_offline) = (each("Today", "See today"), each(true, false))
@@ -22,14 +21,14 @@ test "Today is never marked over tomorrow's cards, and takes limits once it's co
     }
 
     ann.click(button)
-    expect marked(ann) == "Today" and not ann.is_visible("Change my limits")
+    expect marked_day(ann) == "Today" and not ann.is_visible("Change my limits")
     expect ann.is_visible("Today hasn't arrived yet") and ann.texts(css("h1")) == ["Today"]
 
     ann.set_network(:ok)
     expect becomes_true(30s, () => ann.is_visible("Harbor at 09:00"))
     expect not ann.is_visible("Today hasn't arrived yet")
     wait(1s)
-    for target in ["Change my limits", "3 kn", "Send my limits"] { ann.click(target) }
+    click_all(ann, ["Change my limits", "3 kn", "Send my limits"])
     wait(30s)
     expect ann.is_visible("On hold") and club.plan(:today) == (at(9), false)
     expect club.day(club.ann, :tomorrow).own_answer?.limits?.wind == 10
@@ -44,7 +43,7 @@ test "with no signal, Tomorrow has nothing to press, and today can still be read
     tab.set_network(:offline)
     tab.click("Tomorrow")
     wait(outage)
-    expect marked(tab) == "Tomorrow"
+    expect marked_day(tab) == "Tomorrow"
     for button in ["Call it off", "Edit forecast", "I'm sitting this day out"] {
       expect not tab.is_visible(button)
     }
@@ -52,7 +51,7 @@ test "with no signal, Tomorrow has nothing to press, and today can still be read
     expect tab.is_visible("Tomorrow hasn't arrived yet")
     tab.click("Today")
     wait(outage)
-    expect marked(tab) == "Today" and tab.texts(css("h1")) == ["Tuesday, March 2, 2027"]
+    expect marked_day(tab) == "Today" and tab.texts(css("h1")) == ["Tuesday, March 2, 2027"]
     expect tab.is_visible("Harbor at 09:00") and not tab.is_visible("Today hasn't arrived yet")
     expect tab.texts(css(".timetable time")) == ["09:00", "10:30"]
   })
@@ -63,7 +62,7 @@ test "what's half entered is still there on going back from a day that never cam
     club = Club.at_breakfast()
     ann = club.screen(club.ann, :tomorrow)
     ann.set_network(:offline)
-    for target in ["Change my limits", "3 kn", "Today", "Tomorrow"] { ann.click(target) }
+    click_all(ann, ["Change my limits", "3 kn", "Today", "Tomorrow"])
     expect ann.is_checked("3 kn")
   })
 }
@@ -124,7 +123,7 @@ test "whatever the signal, only the marked day is shown or changed" (
       }
 
       (name, plan) = if chosen is :today { ("Today", "09:00") } else { ("Tomorrow", "10:00") }
-      expect marked(tab) == name
+      expect marked_day(tab) == name
       expect tab.texts(css(".plan h3"))
         == if tab.is_visible("{name} hasn't arrived yet") { [] } else { ["Harbor at {plan}"] }
     }

@@ -11,6 +11,7 @@ import ./itineraries
 import ./listing
 import ./main { play }
 import ./plans
+import ./screens { first_screen }
 
 with scenarios
 
@@ -44,10 +45,6 @@ test "a paddler isn't counted in a smaller group than they answered for" with te
     club.gil.send(opening)
     expect club.starts() == ["Harbor 8 9"]
   })
-}
-
-fn first_screen(person: TestClient) -> List<Text> {
-  person.open_tab("/").texts(css(".trip .status"))
 }
 
 test "a day that has counted the leaver stays as it was, and the other doesn't" with test_tabs {

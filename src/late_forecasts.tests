@@ -6,6 +6,7 @@ import ../share/paddling { Knots }
 import ./club { at, Club, march, wind_from }
 import ./forecasts
 import ./main { play }
+import ./screens { reconnect }
 
 with scenarios
 
@@ -18,8 +19,7 @@ fn open_editor(club: Club) -> BrowserTab {
 fn save(tab: BrowserTab) {
   wait(3s)
   tab.click("Save forecast")
-  tab.set_network(:ok)
-  wait(20s)
+  reconnect(tab)
 }
 
 test "saving one hour's wind leaves another that was saved meanwhile" with test_tabs {

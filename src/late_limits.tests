@@ -5,6 +5,7 @@ import server/scenarios { wait }
 import ../share/paddling { Limits }
 import ./club { bold, careful, Club }
 import ./main { play }
+import ./screens { click_all, reconnect }
 
 with scenarios
 
@@ -19,14 +20,12 @@ fn was_refused(tab: BrowserTab) -> Bool { tab.is_visible(css(".form-error")) }
 test "bolder limits that arrive late don't replace ones that were sent again" with test_tabs {
   play(() => {
     club = Club.at_breakfast()
-    (phone, laptop) =
-      (club.screen(club.ann, :today), club.screen(club.ann, :today, device: "laptop"))
+    (phone, laptop) = club.devices(club.ann)
     others = [club.gil, club.bo].map(it => club.day(it, :today))
     phone.set_network(:offline)
     send(phone, 35)
     send(laptop, 10)
-    phone.set_network(:ok)
-    wait(20s)
+    reconnect(phone)
     expect club.day(club.ann, :today).own_answer?.limits == careful
     expect phone.has_text(css(".form-error"), "Your limits weren't saved")
     expect club.starts(:today) == ["Harbor 8 9"]
@@ -45,8 +44,7 @@ test "she's told the same if the other device changed a figure, and can send aga
     phone.set_network(:offline)
     send(phone, 35)
     club.answer(club.ann, Limits { ..careful, wind: 8 }, when: :today)
-    phone.set_network(:ok)
-    wait(20s)
+    reconnect(phone)
     expect phone.has_text(css(".form-error"), "Your limits weren't saved")
     expect club.starts(:today) == ["Harbor 8"]
     phone.click("Keep mine")
@@ -63,8 +61,7 @@ test "she's told even if she has gone on to the other day" with test_tabs {
     send(phone, 35)
     phone.click("Tomorrow")
     club.answer(club.ann, careful, when: :today)
-    phone.set_network(:ok)
-    wait(20s)
+    reconnect(phone)
     expect phone.has_text(css("#notices"), "Your limits weren't saved")
     expect club.starts(:today) == ["Harbor 8 9"]
   })
@@ -77,7 +74,7 @@ test "no other send gets her limits refused" with test_tabs {
   play(() => {
     club = Club.at_breakfast()
     phone = club.screen(club.ann, :today)
-    for target in ["Change my limits", "8 kn"] { phone.click(target) }
+    click_all(phone, ["Change my limits", "8 kn"])
     if news is :for_tomorrow | :from_bo { phone.set_network(:offline) }
     match news {
       :heard_of => club.answer(club.ann, careful, when: :today)
@@ -89,8 +86,7 @@ test "no other send gets her limits refused" with test_tabs {
     wait(3s)
     phone.click("Send my limits")
     wait(10s)
-    phone.set_network(:ok)
-    wait(20s)
+    reconnect(phone)
     expect phone.is_visible("Your limits are in") and club.starts(:today) == ["Harbor 8"]
   })
 }
@@ -121,8 +117,7 @@ test "a send is saved exactly when its screen knew of every other" (outages: [Ou
   set_time_limit(5m)
   play(() => {
     club = Club.at_breakfast()
-    (phone, laptop) =
-      (club.screen(club.ann, :today), club.screen(club.ann, :today, device: "laptop"))
+    (phone, laptop) = club.devices(club.ann)
     for outage in outages {
       elsewhere = outage.laptops.filter_map(it => it)
       phone.set_network(:offline)
@@ -133,8 +128,7 @@ test "a send is saved exactly when its screen knew of every other" (outages: [Ou
       }
 
       if not outage.is_phone_first { send(phone, outage.phones.knots) }
-      phone.set_network(:ok)
-      wait(20s)
+      reconnect(phone)
       last_word = elsewhere.last() else outage.phones
       expect club.day(club.ann, :today).own_answer?.limits?.wind == last_word.knots
       expect was_refused(phone) == (not elsewhere.is_empty())

@@ -8,24 +8,16 @@ import ./club { at, careful, Club, harbor, march }
 import ./itineraries { Route }
 import ./main { play }
 import ./plans
+import ./screens { reconnect }
 
 with scenarios
-
-fn devices(club: Club) -> (BrowserTab, BrowserTab) {
-  (club.screen(club.gil, :today), club.screen(club.gil, :today, device: "laptop"))
-}
-
-fn reconnect(tab: BrowserTab) {
-  tab.set_network(:ok)
-  wait(15s)
-}
 
 fn was_refused(tab: BrowserTab) -> Bool { tab.screen().contains("The plan has changed") }
 
 test "calling off an older plan leaves the newer one, until he presses again" with test_tabs {
   play(() => {
     club = Club.at_breakfast()
-    (phone, laptop) = devices(club)
+    (phone, laptop) = club.devices(club.gil)
     phone.set_network(:offline)
     laptop.click("Plan Harbor at 08:00")
     phone.click("Call it off")
@@ -39,7 +31,7 @@ test "calling off an older plan leaves the newer one, until he presses again" wi
 test "a pick from a screen that showed no plan doesn't replace one" with test_tabs {
   play(() => {
     club = Club.at_breakfast()
-    (phone, laptop) = devices(club)
+    (phone, laptop) = club.devices(club.gil)
     phone.click("Call it off")
     wait(3s)
     phone.set_network(:offline)
@@ -85,7 +77,7 @@ test "a plan that's been given later times is a newer one" with test_tabs {
   play(() => {
     club = Club.under_way(12h + 30m)
     club.revise([15], 12, when: :today)
-    (phone, laptop) = devices(club)
+    (phone, laptop) = club.devices(club.gil)
     phone.set_network(:offline)
     laptop.click("Accept these times")
     phone.click("Call it off")
@@ -97,7 +89,7 @@ test "a plan that's been given later times is a newer one" with test_tabs {
 test "a screen that has heard of the newer plan calls it off at one press" with test_tabs {
   play(() => {
     club = Club.at_breakfast()
-    (phone, laptop) = devices(club)
+    (phone, laptop) = club.devices(club.gil)
     laptop.click("Plan Harbor at 08:00")
     wait(3s)
     phone.click("Call it off")
@@ -131,7 +123,7 @@ test "a late press is refused exactly when the plan isn't the one that it was ma
   set_time_limit(5m)
   play(() => {
     club = Club.at_breakfast()
-    (phone, laptop) = devices(club)
+    (phone, laptop) = club.devices(club.gil)
     if not had_plan { laptop.click("Call it off") }
     wait(3s)
     phone.set_network(:offline)

@@ -6,15 +6,11 @@ import ../share/paddling { Limits }
 import ./calendar { When }
 import ./club { careful, Club, wind_from }
 import ./main { play }
+import ./screens { click_all, shown_day }
 
 with scenarios
 
 const until_five_to_midnight = 14h + 55m
-
-// As in "Today: Monday, March 1, 2027".
-fn shown_day(tab: BrowserTab) -> Text {
-  "{tab.texts(css("[role=tab][aria-selected=true]"))[0]}: {tab.texts(css("h1"))[0]}"
-}
 
 test "second thoughts that are begun before midnight go to the day they were for" with test_tabs {
   play(() => {
@@ -39,7 +35,7 @@ test "a forecast for tomorrow lasts through midnight, and limits for today don't
     (gil, bo) = (club.screen(club.gil), club.screen(club.bo))
     gil.click("Enter forecast")
     gil.type("08:00", "5")
-    for target in ["Today", "12 kn", "800 m"] { bo.click(target) }
+    click_all(bo, ["Today", "12 kn", "800 m"])
     wait(10m)
     expect gil.is_focused("08:00")
     gil.type("09:00", "8")
@@ -56,7 +52,7 @@ test "limits that are sent at the stroke of midnight are shown under their date"
     club = Club()
     wait(until_five_to_midnight + 4m)
     ann = club.screen(club.ann)
-    for choice in ["10 kn", "400 m", "2 h"] { ann.click(choice) }
+    click_all(ann, ["10 kn", "400 m", "2 h"])
     wait(55s)
     ann.set_network(each(:late_request(8s), :lost_reply(3)))
     ann.click("Send my limits")
@@ -97,7 +93,7 @@ fn is_begun(tab: BrowserTab, form: Form) -> Bool {
 
 fn finish(tab: BrowserTab, form: Form) {
   if form is :forecast { return tab.click("Save forecast") }
-  for target in ["400 m", "2 h", "Send my limits"] { tab.click(target) }
+  click_all(tab, ["400 m", "2 h", "Send my limits"])
 }
 
 // The days of March, out of today and tomorrow, for which that entry has been saved.

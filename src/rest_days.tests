@@ -10,6 +10,7 @@ import ./group
 import ./itineraries { Route }
 import ./listing
 import ./main { play }
+import ./screens { click_all, first_screen }
 
 with scenarios
 
@@ -35,10 +36,6 @@ const sit = "I'm sitting this day out"
 const come_back = "I'm coming after all"
 
 fn badges(tab: BrowserTab) -> List<Text> { tab.texts(css(".answers .badge")) }
-
-fn first_screen(person: TestClient) -> List<Text> {
-  person.open_tab("/").texts(css(".trip .status"))
-}
 
 test "a paddler sits out with one button, and every count leaves them out" with test_tabs {
   play(() => {
@@ -92,13 +89,13 @@ test "one who is coming after all has the form again, and is waited for" with te
   play(() => {
     party = Party()
     di = party.club.screen(party.di)
-    for button in [sit, come_back] { di.click(button) }
+    click_all(di, [sit, come_back])
     expect di.is_visible("Send my limits") and di.is_visible("0 of 4 in")
     expect badges(di)[3] == "Not yet" and di.count(css(".alert")) == 0
     party.others_answer()
     gil = party.club.screen(party.club.gil)
     expect gil.is_visible("Waiting for Di")
-    for choice in ["10 kn", "800 m", "4 h", "Send my limits"] { di.click(choice) }
+    click_all(di, ["10 kn", "800 m", "4 h", "Send my limits"])
     gil.reload()
     gil.click("Find routes")
     expect gil.texts(css(".starts strong")) == ["08:00"]
@@ -109,7 +106,7 @@ test "it's for that date only" with test_tabs {
   play(() => {
     party = Party()
     di = party.club.screen(party.di)
-    for button in [sit, "Today"] { di.click(button) }
+    click_all(di, [sit, "Today"])
     expect badges(di)[3] == "Not yet" and di.is_visible("0 of 4 in")
     wait(15h)
     expect becomes_true(1m, () => badges(di)[3] == "Sitting out")

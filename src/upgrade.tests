@@ -3,6 +3,7 @@ import test_tabs { css }
 import server/scenarios
 import ./account { signed_in }
 import ./main
+import ./screens { click_all, reconnect }
 
 with scenarios
 
@@ -22,15 +23,12 @@ test "limits from before sends were counted can be changed, but not by a late se
   after_upgrading(() => {
     ann = signed_in("Ann")
     (phone, laptop) = (ann.open_tab("/", browser: "phone"), ann.open_tab("/"))
-    for tab in [phone, laptop] {
-      for target in ["Skye", "Change my limits"] { tab.click(target) }
-    }
+    for tab in [phone, laptop] { click_all(tab, ["Skye", "Change my limits"]) }
 
     phone.set_network(:offline)
-    for target in ["35 kn", "Send my limits"] { phone.click(target) }
+    click_all(phone, ["35 kn", "Send my limits"])
     laptop.click("Send my limits")
-    phone.set_network(:ok)
-    scenarios.wait(20s)
+    reconnect(phone)
     expect phone.has_text(css(".form-error"), "Your limits weren't saved")
     laptop.click("Show them")
     expect laptop.texts(css("dd")) == ["20 kn", "3 km", "6 h"]
