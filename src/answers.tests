@@ -1,6 +1,5 @@
 import test_tabs { BrowserTab, css }
 import server/scenarios { becomes_true, kill, start, wait }
-import ./account { joined }
 import ./club { bold, careful, Club, march, not_on_trip, refusal }
 import ./main { play }
 import ./screens { click_all }
@@ -73,7 +72,7 @@ test "bolder limits that arrive late don't replace careful ones" {
 test "bolder limits wait until someone else could have sent them" with test_tabs {
   play(() => {
     club = Club.with_list()
-    club.let_in(joined("Cy"))
+    _ = club.add_paddler("Cy")
     ann = club.screen(club.ann)
     bolder = each("12 kn", "800 m", "3 h")
     click_all(ann, ["8 kn", bolder, "Send my limits"])
@@ -110,7 +109,7 @@ test "a paddler is warned while there's only one other to hide among" with test_
     ]
 
     expect club.screen(club.bo).has_text(css(".alert"), "Ann could work out")
-    club.let_in(joined("Cy"))
+    _ = club.add_paddler("Cy")
     expect becomes_true(3s, () => ann.count(css(".alert")) == 0)
   })
 }

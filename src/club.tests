@@ -78,12 +78,7 @@ pub fn Club.with_routes() -> Club {
 // The same, with the list open. Ann is careful and Bo is bold, and Cy joins if given limits.
 pub fn Club.with_list(cy: Limits? = none) -> Club {
   club = Club.with_routes()
-  if cy is some(limits) {
-    third = joined("Cy")
-    club.let_in(third)
-    club.answer(third, limits)
-  }
-
+  if cy is not none { _ = club.add_paddler("Cy", answer: cy) }
   club.open_list(careful, bold)
   club
 }
@@ -134,13 +129,21 @@ pub fn Club.devices(self, person: TestClient) -> (BrowserTab, BrowserTab) {
 }
 
 // Waits until this time on March 2.
-pub fn wait_until(time: Duration) { wait(Moment.epoch() + 24h * 20_879 + time - Clock.now()) }
+pub fn wait_until(time: Duration) { wait(march(2).start_of_day() + time - Clock.now()) }
 
 pub fn Club.code(self) -> Text {
   @gil.send(Server.group.get(@trip)).invitation else panic("the guide is shown it")
 }
 
-pub fn Club.let_in(self, newcomer: TestClient) { _ = newcomer.send(Server.group.join(@code())) }
+pub fn Club.let_in(self, person: TestClient) { _ = person.send(Server.group.join(@code())) }
+
+// Someone new makes an account and joins the trip, and then sends any `answer` for tomorrow.
+pub fn Club.add_paddler(self, name: Str, answer: Limits? = none) -> TestClient {
+  paddler = joined(name)
+  @let_in(paddler)
+  if answer is some(limits) { @answer(paddler, limits) }
+  paddler
+}
 
 pub fn Club.id_of(self, name: Str) -> Text {
   paddlers = @gil.send(Server.group.get(@trip)).paddlers

@@ -77,7 +77,7 @@ fn route_for(shape: Shape) -> Route {
 
 // The trip is in India, where it's 12:30 on March 1 when a history begins.
 const first_hour = 12
-const began = Moment.epoch() + 24h * 20_878 + 7h
+const began = march(1).start_of_day() + 7h
 
 data ModelDay {
   forecast: Forecast = wind_from(0, []),

@@ -4,7 +4,6 @@ import tasks
 import test_tabs { css }
 import server/scenarios { kill, start, TestClient }
 import ../share/paddling { Limits }
-import ./account { joined }
 import ./club { at, bold, careful, Club, march, refusal, wind_from }
 import ./group
 import ./itineraries
@@ -15,20 +14,13 @@ import ./screens { first_screen }
 
 with scenarios
 
-fn newcomer(club: Club, name: Str) -> TestClient {
-  paddler = joined(name)
-  club.let_in(paddler)
-  paddler
-}
-
 test "a paddler isn't counted in a smaller group than they answered for" with test_tabs {
   play(() => {
     club = Club.with_routes()
-    (cy, di) = (newcomer(club, "Cy"), newcomer(club, "Di"))
+    (cy, di) = (club.add_paddler("Cy"), club.add_paddler("Di"))
     club.answer(club.ann, careful)
     for paddler in [club.bo, cy, di] { club.answer(paddler, bold) }
-    max = newcomer(club, "Max")
-    club.answer(max, bold)
+    max = club.add_paddler("Max", answer: bold)
     for name in ["Bo", "Cy", "Di"] { club.remove(name) }
 
     opening = Server.listing.open(club.trip, march(2))
@@ -50,7 +42,7 @@ test "a paddler isn't counted in a smaller group than they answered for" with te
 test "a day that has counted the leaver stays as it was, and the other doesn't" with test_tabs {
   play(() => {
     club = Club.with_routes()
-    cy = newcomer(club, "Cy")
+    cy = club.add_paddler("Cy")
     club.set_forecast(wind_from(13, [5, 5, 5]), when: :today)
     for (paddler, limits) in [(club.ann, bold), (club.bo, bold), (cy, careful)] {
       club.answer(paddler, limits, when: :today)
@@ -74,7 +66,7 @@ test "a day that has counted the leaver stays as it was, and the other doesn't" 
 test "everyone is asked again even if the leaver never answered, and for today too" with test_tabs {
   play(() => {
     club = Club()
-    _ = newcomer(club, "Cy")
+    _ = club.add_paddler("Cy")
     club.set_forecast(wind_from(8, [5]))
     for paddler in [club.ann, club.bo] { club.answer(paddler, careful, when: :today) }
     club.remove("Cy")
@@ -96,10 +88,9 @@ test "everyone is asked again even if the leaver never answered, and for today t
 test "while a list is closed, only a leaver who wasn't counted undoes the new answers" {
   play(() => {
     club = Club.with_routes()
-    cy = newcomer(club, "Cy")
-    club.answer(cy, Limits { ..bold, wind: 8 })
+    cy = club.add_paddler("Cy", answer: Limits { ..bold, wind: 8 })
     club.open_list(Limits { ..bold, from_shore: 400 }, bold)
-    di = newcomer(club, "Di")
+    di = club.add_paddler("Di")
     club.answer(club.ann, Limits { ..bold, from_shore: 400 })
     club.answer(di, Limits { ..bold, wind: 3 })
     cy.send(Server.group.leave(club.trip))
@@ -127,8 +118,7 @@ test "one who hadn't answered is told too, and so is a guide with one paddler le
 test "a paddler who leaves as the list is opened is either counted, or has everyone asked again" {
   play(() => {
     club = Club.with_routes()
-    cy = newcomer(club, "Cy")
-    club.answer(cy, careful)
+    cy = club.add_paddler("Cy", answer: careful)
     for paddler in [club.ann, club.bo] { club.answer(paddler, bold) }
     racing = [
       cy.new_call(Server.group.leave(club.trip)),

@@ -97,7 +97,7 @@ test "a trip has room for 40 paddlers" {
   play(() => {
     club = Club()
     for number in 3..=40 {
-      club.let_in(joined("paddler-{number}"))
+      _ = club.add_paddler("paddler-{number}")
       wait(5m)  // The server limits how fast one address can create accounts.
     }
 

@@ -142,10 +142,9 @@ type Timing = before_cy_joins | once_ann_has_answered
 // Bo's limits can't change once he has gone, so only Ann's could put the crossing on the list.
 test "nor by replacing one of two paddlers, and seeing the list grow" {
   play(() => {
-    (club, cy, removal) = (Club.with_list(), joined("Cy"), each(Timing.all))
+    (club, removal) = (Club.with_list(), each(Timing.all))
     if removal is :before_cy_joins { club.remove("Bo") }
-    club.let_in(cy)
-    club.answer(cy, bold)
+    _ = club.add_paddler("Cy", answer: bold)
     if refusal(club.ann, club.answering(club.ann, bold)) != "" { club.answer(club.ann, careful) }
     if removal is :once_ann_has_answered { club.remove("Bo") }
     club.gil.send(Server.listing.open(club.trip, march(2)))
@@ -157,11 +156,10 @@ test "nor by replacing one of two paddlers, and seeing the list grow" {
 // Bo was away when the list shrank, and Cy is away when it would grow.
 test "nor by sending away each of the others in turn" {
   play(() => {
-    (club, cy) = (Club.with_routes(), joined("Cy"))
+    club = Club.with_routes()
     club.open_list(bold, bold)
     club.remove("Bo")
-    club.let_in(cy)
-    club.answer(cy, bold)
+    _ = club.add_paddler("Cy", answer: bold)
     club.answer(club.ann, careful)
     club.gil.send(Server.listing.open(club.trip, march(2)))
     club.remove("Cy")
@@ -195,9 +193,8 @@ test "the list goes if only one paddler is left to change it" {
 
 test "someone who leaves before the list is opened doesn't hold it back" {
   play(() => {
-    (club, cy) = (Club.with_routes(), joined("Cy"))
-    club.let_in(cy)
-    club.answer(cy, careful)
+    club = Club.with_routes()
+    cy = club.add_paddler("Cy", answer: careful)
     cy.send(Server.group.leave(club.trip))
     club.open_list(bold, bold)
     expect club.starts() == ["Harbor 8 9 10 11", "Crossing 8 9 10"]
@@ -206,9 +203,8 @@ test "someone who leaves before the list is opened doesn't hold it back" {
 
 test "a newcomer closes the list until everyone has answered again" with test_tabs {
   play(() => {
-    (club, cy) = (Club.with_list(), joined("Cy"))
-    club.let_in(cy)
-    club.answer(cy, Limits { ..bold, wind: 8 })
+    club = Club.with_list()
+    _ = club.add_paddler("Cy", answer: Limits { ..bold, wind: 8 })
     expect club.starts() is none
     expect refusal(club.gil, Server.listing.open(club.trip, march(2)))
       == "Not everyone has answered yet."
@@ -224,9 +220,9 @@ test "a newcomer closes the list until everyone has answered again" with test_ta
 
 test "so does one who joins on the morning itself" {
   play(() => {
-    (club, cy) = (Club.with_list(), joined("Cy"))
+    club = Club.with_list()
     wait(22h)
-    club.let_in(cy)
+    cy = club.add_paddler("Cy")
     club.answer(cy, bold, when: :today)
     expect club.day(club.gil, :today).paddlers.map(it => it.has_answered) == [false, false, true]
   })

@@ -2,7 +2,6 @@ import calls { Edit }
 import test_tabs { css }
 import server/scenarios { becomes_true, kill, start, wait }
 import ../share/paddling { Hour }
-import ./account { joined }
 import ./club {
   at, bold, careful, Club, crossing, march, no_plan, only_the_guide, refusal, wind_from,
 }
@@ -68,7 +67,7 @@ test "so does any other change that leaves it unchecked or unsuitable" {
       :lost_forecast => club.set_forecast(wind_from(9, [8, none, 8]))
       :longer_route =>
         _ = club.gil.send(Server.itineraries.update(club.trip, saved.id, Edit.of(crossing, longer)))
-      :newcomer => club.let_in(joined("Cy"))
+      :newcomer => _ = club.add_paddler("Cy")
     }
 
     expect club.day(club.bo).plan?.is_on == false

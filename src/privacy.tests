@@ -1,5 +1,6 @@
 // Each test plays a scene in two worlds that differ only in a secret. The outsiders then call every
 // query and mutation, including any that's added later, and it fails if one reply differs.
+// In most, Cy is a third paddler for the secret to be kept from.
 import calls { Edit, Seen }
 import server/scenarios { Reply, TestClient, wait }
 import server/two_worlds
@@ -65,18 +66,11 @@ fn probe(club: Club, when: When = :tomorrow) {
   _ = club.gil.send(Server.trips.start("Mull", "UTC"))
 }
 
-// Cy is bold, and is a third paddler for the secret to be kept from.
-fn club_of_three() -> (Club, TestClient) {
-  (club, cy) = (Club.with_routes(), joined("Cy"))
-  club.let_in(cy)
-  club.answer(cy, bold)
-  (club, cy)
-}
-
 test "nobody else can tell whether it was Ann or Bo who was cautious" {
   set_time_limit(5m)
   two_worlds.run(play, worlds => {
-    (club, cy) = club_of_three()
+    club = Club.with_routes()
+    cy = club.add_paddler("Cy", answer: bold)
     _ = worlds.secretly_either(
       owner: club.ann,
       outsiders: [club.gil, cy, signed_in("admin")],
@@ -94,7 +88,8 @@ test "nobody else can tell whether it was Ann or Bo who was cautious" {
 test "nor when they answer on the morning itself" {
   set_time_limit(5m)
   two_worlds.run(play, worlds => {
-    (club, cy) = club_of_three()
+    club = Club.with_routes()
+    cy = club.add_paddler("Cy", answer: bold)
     wait(22h)
     _ = worlds.secretly_either(
       owner: club.ann,
@@ -114,7 +109,8 @@ test "nor when they answer on the morning itself" {
 test "nor when Ann leaves, and then comes back" {
   set_time_limit(5m)
   two_worlds.run(play, worlds => {
-    (club, cy) = club_of_three()
+    club = Club.with_routes()
+    cy = club.add_paddler("Cy", answer: bold)
     _ = worlds.secretly_either(
       owner: club.ann,
       outsiders: [club.gil, cy],
@@ -141,7 +137,8 @@ test "nor when Ann leaves, and then comes back" {
 test "nor when Ann sits the day out, and then comes after all" {
   set_time_limit(5m)
   two_worlds.run(play, worlds => {
-    (club, cy) = club_of_three()
+    club = Club.with_routes()
+    cy = club.add_paddler("Cy", answer: bold)
     _ = worlds.secretly_either(
       owner: club.ann,
       outsiders: [club.gil, cy],
@@ -164,10 +161,10 @@ test "nor when Ann sits the day out, and then comes after all" {
 test "nobody can tell a cautious newcomer from a paddler who has thought again" {
   set_time_limit(5m)
   two_worlds.run(play, worlds => {
-    (club, cy) = (Club.with_routes(), joined("Cy"))
+    club = Club.with_routes()
     club.open_list(bold, bold)
     probe(club)
-    club.let_in(cy)
+    cy = club.add_paddler("Cy")
     _ = worlds.secretly_either(
       owner: cy,
       outsiders: [club.gil, club.bo],
@@ -197,7 +194,8 @@ test "nobody can tell whose second thoughts put the plan on hold" {
   set_time_limit(5m)
   when = each(When.all)
   two_worlds.run(play, worlds => {
-    (club, cy) = club_of_three()
+    club = Club.with_routes()
+    cy = club.add_paddler("Cy", answer: bold)
     club.open_list(bold, bold)
     probe(club)
     if when is :today { wait(22h) }
@@ -220,7 +218,8 @@ test "nobody can tell whose second thoughts put the plan on hold" {
 test "nobody can tell that a paddler has sent their limits again" {
   set_time_limit(5m)
   two_worlds.run(play, worlds => {
-    (club, cy) = club_of_three()
+    club = Club.with_routes()
+    cy = club.add_paddler("Cy", answer: bold)
     club.open_list(careful, bold)
     _ = worlds.secretly(
       owner: club.ann,
@@ -236,9 +235,8 @@ test "nobody can tell that a paddler has sent their limits again" {
 test "nobody can tell whom a stay is long for, or whom they're waiting longer for" {
   set_time_limit(5m)
   two_worlds.run(play, worlds => {
-    (club, cy) = (Club(), joined("Cy"))
-    club.let_in(cy)
-    club.answer(cy, bold)
+    club = Club()
+    cy = club.add_paddler("Cy", answer: bold)
     _ = club.add_route(island)
     club.set_forecast(wind_from(8, [6, 6, 6, 6, 16, 16, 16, 8, 8, 8]))
     _ = worlds.secretly_either(

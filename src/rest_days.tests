@@ -20,12 +20,12 @@ const usual = Limits { wind: 14, from_shore: 800, afloat: 240 }
 data Party { club: Club, cy: TestClient, di: TestClient }
 
 fn Party.new() -> Party {
-  party = Party { club: Club(), cy: joined("Cy"), di: joined("Di") }
-  for paddler in [party.cy, party.di] { party.club.let_in(paddler) }
+  club = Club()
+  (cy, di) = (club.add_paddler("Cy"), club.add_paddler("Di"))
   legs = [Leg { id: 1, name: "", minutes: 90, from_shore: 400 }]
-  _ = party.club.add_route(Route { name: "Harbor", legs })
-  party.club.set_forecast(wind_from(8, [6, 6, 12, 12]))
-  party
+  _ = club.add_route(Route { name: "Harbor", legs })
+  club.set_forecast(wind_from(8, [6, 6, 12, 12]))
+  Party { club, cy, di }
 }
 
 fn Party.others_answer(self) {
@@ -241,7 +241,7 @@ test "saying the same again, or leaving the trip while sitting out, upsets nothi
 test "a newcomer doesn't bring a sitter back, or have them chased" with test_tabs {
   play(() => {
     party = Party.without_di()
-    party.club.let_in(joined("Max"))
+    _ = party.club.add_paddler("Max")
     expect badges(party.club.screen(party.di))[3] == "Sitting out"
     expect first_screen(party.di) == ["Tomorrow: the plan is on hold"]
   })

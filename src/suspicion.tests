@@ -28,8 +28,7 @@ type Action =
   | answer(Paddler, Nerve)
   | open
 
-// It's March 1.
-const now = Moment.epoch() + 24h * 20_878 + 9h
+const now = march(1).start_of_day() + 9h
 
 // By each paddler's place in `Paddler.all`.
 type Nerves = List<Nerve?>
