@@ -2,7 +2,7 @@
 import calls { Seen }
 import tasks
 import test_tabs { css }
-import server/scenarios { kill, start, TestClient }
+import server/scenarios { kill, start, wait }
 import ../share/paddling { Limits }
 import ./club { at, bold, careful, Club, march, refusal, wind_from }
 import ./group
@@ -111,6 +111,24 @@ test "one who hadn't answered is told too, and so is a guide with one paddler le
     club.remove("Bo")
     for person in [club.gil, club.ann] {
       expect club.screen(person).has_text(css("main"), "The group has changed")
+    }
+  })
+}
+
+test "once a newcomer has left again, everyone is told only that the group changed" with test_tabs {
+  play(() => {
+    club = Club.at_breakfast()
+    cy = club.add_paddler("Cy")
+    tabs = [club.gil, club.ann].map(it => club.screen(it, :today))
+    (joining, leaving) = ("Someone has joined or is coming after all", "The group has changed")
+    for tab in tabs {
+      expect tab.has_text(css("main"), joining) and not tab.has_text(css("main"), leaving)
+    }
+
+    cy.send(Server.group.leave(club.trip))
+    wait(3s)
+    for tab in tabs {
+      expect tab.has_text(css("main"), leaving) and not tab.has_text(css("main"), joining)
     }
   })
 }

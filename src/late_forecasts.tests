@@ -6,7 +6,7 @@ import ../share/paddling { Knots }
 import ./club { at, Club, march, wind_from }
 import ./forecasts
 import ./main { play }
-import ./screens { reconnect }
+import ./screens { click_all, reconnect }
 
 with scenarios
 
@@ -56,6 +56,28 @@ test "if both changed an hour, the saved wind stands unless he chooses his own" 
     expect laptop.value("09:00") == "{nine}" and laptop.count(css(".clash")) == 0
     save(laptop)
     expect club.day(club.gil, :today).forecast == wind_from(8, [5, nine, 10, 14, 18, 25, 20])
+  })
+}
+
+test "a blank can clash too, and Cancel drops every clash" with test_tabs {
+  play(() => {
+    club = Club.at_breakfast()
+    laptop = open_editor(club)
+    laptop.type("09:00", "")
+    laptop.type("10:00", "11")
+    elsewhere = wind_from(8, [5, 30, none, 14, 18, 25])
+    club.set_forecast(elsewhere, when: :today)
+    wait(3s)
+    expect laptop.texts(css(".clash p")) == [
+      "While you were editing, 09:00 was changed to 30 kn on another screen. Yours is blank.",
+      "While you were editing, 10:00 was changed to blank on another screen. Yours is 11 kn.",
+    ]
+
+    save(laptop)
+    expect laptop.is_visible("First choose which wind to keep.")
+    click_all(laptop, ["Cancel", "Edit forecast"])
+    expect ["09:00", "10:00"].map(it => laptop.value(it)) == ["30", ""]
+    expect laptop.count(css(".clash")) == 0 and club.day(club.gil, :today).forecast == elsewhere
   })
 }
 

@@ -3,7 +3,7 @@ import tasks
 import test_tabs { BrowserTab, css }
 import server/scenarios { wait }
 import ../share/paddling { Limits }
-import ./club { bold, careful, Club }
+import ./club { at, bold, careful, Club }
 import ./main { play }
 import ./screens { click_all, reconnect }
 
@@ -64,6 +64,22 @@ test "she's told even if she has gone on to the other day" with test_tabs {
     reconnect(phone)
     expect phone.has_text(css("#notices"), "Your limits weren't saved")
     expect club.starts(:today) == ["Harbor 8 9"]
+  })
+}
+
+test "limits that wait two minutes for a signal aren't saved, and can be sent again"
+    with test_tabs {
+  play(() => {
+    club = Club.at_breakfast()
+    phone = club.screen(club.ann, :today)
+    phone.set_network(:offline)
+    send(phone, 3)
+    wait(2m)
+    reconnect(phone)
+    expect club.day(club.ann, :today).own_answer?.limits == careful and phone.is_checked("3 kn")
+    expect phone.has_text(css(".form-error"), "The server can't be reached")
+    phone.click("Send my limits")
+    expect club.plan(:today) == (at(9), false) and phone.is_visible("On hold")
   })
 }
 

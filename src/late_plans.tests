@@ -57,6 +57,18 @@ test "a plan that has only gone on hold, or come off it, can be called off" with
   })
 }
 
+test "so can a plan whose route has been renamed" with test_tabs {
+  play(() => {
+    club = Club.at_breakfast()
+    phone = club.screen(club.gil, :today)
+    phone.set_network(:offline)
+    club.reroute(Route { ..harbor, name: "Bay" })
+    phone.click("Call it off")
+    reconnect(phone)
+    expect club.plan(:today) is none and not was_refused(phone)
+  })
+}
+
 test "a plan whose route was deleted is no plan, and doesn't stop a new one" with test_tabs {
   play(() => {
     club = Club.at_breakfast()

@@ -4,9 +4,9 @@ import test_tabs { BrowserTab, css }
 import server/scenarios { stored_rows, wait }
 import ../share/paddling { Limits }
 import ./calendar { When }
-import ./club { careful, Club, wind_from }
+import ./club { careful, Club, wait_until, wind_from }
 import ./main { play }
-import ./screens { click_all, shown_day }
+import ./screens { click_all, reconnect, shown_day }
 
 with scenarios
 
@@ -74,6 +74,22 @@ test "if Today's reply is lost at midnight, each tab still has its own date" wit
     expect shown_day(ann) == "Today: Tuesday, March 2, 2027" and ann.is_checked("10 kn")
     ann.click("Tomorrow")
     expect shown_day(ann) == "Tomorrow: Wednesday, March 3, 2027"
+  })
+}
+
+test "with no signal through midnight, Today waits, and then has the new date" with test_tabs {
+  play(() => {
+    club = Club.at_breakfast()
+    wait_until(23h + 55m)
+    ann = club.screen(club.ann, :tomorrow)
+    ann.set_network(:offline)
+    wait(10m)
+    ann.click("Today")
+    expect ann.is_visible("Today hasn't arrived yet")
+    expect ann.has_text(css(".awaited"), "still read Wednesday, March 3, 2027 under Tomorrow.")
+    reconnect(ann)
+    expect shown_day(ann) == "Today: Wednesday, March 3, 2027"
+    expect ann.is_visible("Your limits are in")
   })
 }
 

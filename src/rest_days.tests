@@ -5,12 +5,12 @@ import server/scenarios { becomes_true, kill, start, TestClient, wait }
 import ../share/paddling { Leg, Limits }
 import ./account { joined }
 import ./calendar { When }
-import ./club { at, Club, march, not_on_trip, refusal, wind_from }
+import ./club { at, careful, Club, march, not_on_trip, refusal, wind_from }
 import ./group
 import ./itineraries { Route }
 import ./listing
 import ./main { play }
-import ./screens { click_all, first_screen }
+import ./screens { click_all, first_screen, reconnect }
 
 with scenarios
 
@@ -280,6 +280,25 @@ test "a choice that arrives after midnight is for the date that was shown" with 
     wait(1m)
     expect When.all.map(it => party.club.day(party.di, it).own_answer?.is_sitting_out == true)
       == [when is :tomorrow, false]
+  })
+}
+
+test "sitting out takes effect even if it arrives after newer limits" with test_tabs {
+  play(() => {
+    club = Club.at_breakfast()
+    (phone, laptop) = club.devices(club.ann)
+    phone.set_network(:offline)
+    phone.click(sit)
+    click_all(laptop, ["Change my limits", "Send my limits"])
+    wait(5s)
+    reconnect(phone)
+    expect club.day(club.ann, :today).own_answer?.send_count == 2
+    expect phone.is_visible("You're sitting this day out") and club.plan(:today) == (at(9), false)
+    expect club.screen(club.gil, :today).is_visible("It takes two paddlers")
+    expect club.day(club.ann, :tomorrow).own_answer is some(own)
+      and own.is_sent
+      and not own.is_sitting_out
+      and own.limits == careful
   })
 }
 

@@ -1,8 +1,10 @@
 // Time afloat is a limit on one route, and the screens have to say so.
+import calls { Seen }
 import test_tabs { BrowserTab, css }
 import server/scenarios
 import ./calendar { When }
 import ./club { bold, Club, march, wait_until, wind_from }
+import ./itineraries
 import ./listing
 import ./main { play }
 
@@ -24,6 +26,16 @@ test "after a morning outing, the list and the form say what's counted" with tes
     ann.click("Change my limits")
     expect ann.texts(css("fieldset:has([name=afloat]) small"))
       == ["All the legs of one route together. A second outing that day is counted afresh."]
+  })
+}
+
+test "with its only route deleted, today has no plan, and no word on time afloat" with test_tabs {
+  play(() => {
+    club = Club.at_breakfast()
+    club.gil.send(Server.itineraries.delete(club.trip, Seen.of(club.first_route())))
+    gil = club.screen(club.gil, :today)
+    expect gil.count(css(".plan")) == 0 and not has_caveat(gil)
+    expect gil.is_visible("No routes to try") and gil.is_visible("Add a route")
   })
 }
 

@@ -94,6 +94,19 @@ test "a stop that has been left keeps its time, and one that hasn't can be put o
   })
 }
 
+test "a route whose stop was swapped for another gets an offer" with test_tabs {
+  play(() => {
+    club = Club.under_way(12h + 30m)
+    pier = Stop { id: 2, name: "Pier", legs_before: 1, shortest: 240, longest: none }
+    club.reroute(Route { ..island, stops: [pier] })
+    expect club.plan(:today) == (at(10, [900]), false) and offered(club) == at(10, [960])
+    gil = club.screen(club.gil, :today)
+    expect gil.is_visible("On hold") and gil.is_visible("Accept these times")
+    expect gil.texts(css(".timetable time")) == ["10:00", "12:00", "16:00", "18:00"]
+    expect gil.texts(css(".timetable strong")) == ["Leg 1", "Pier", "Leg 2", "Finish"]
+  })
+}
+
 type Change = another_offer | plan_back_on | called_off | shorter_leg | extra_stop
 
 test "an offer that has changed or gone is refused" {
