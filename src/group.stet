@@ -3,7 +3,7 @@ import calls
 import server/backend { Tx, User }
 import ./access
 import ./account
-import ./listing
+import ./group_changes
 import ./promises
 import ./state { max_paddlers, State, Trip }
 
@@ -48,7 +48,7 @@ export mutation join(user: User, edit db: State, edit tx: Tx, code: Text) -> Tex
   }
 
   db.trips.put(id, Trip { ..trip, paddlers: trip.paddlers + [user.id] })
-  listing.ask_again(edit db, id, trip.paddlers, :joined(user.id), tx.now)
+  group_changes.update_days(edit db, id, trip.paddlers, :joined(user.id), tx.now)
   id
 }
 
@@ -59,7 +59,7 @@ export mutation leave(user: User, edit db: State, edit tx: Tx, trip_id: Text) {
 
   trip = access.paddler(db, user, trip_id).trip
   db.trips.put(trip_id, trip.without(user.id))
-  listing.ask_again(edit db, trip_id, trip.paddlers, :left(user.id), tx.now)
+  group_changes.update_days(edit db, trip_id, trip.paddlers, :left(user.id), tx.now)
 }
 
 // The link is replaced too, or they could come straight back.
@@ -71,7 +71,7 @@ export mutation remove(user: User, edit db: State, edit tx: Tx, trip_id: Text, p
   trip = access.guide(db, user, trip_id).trip
   if not trip.paddlers.has(paddler_id) { fail calls.not_found("They've already left the trip.") }
   db.trips.put(trip_id, Trip { ..trip.without(paddler_id), invitation: tx.new_id() })
-  listing.ask_again(edit db, trip_id, trip.paddlers, :left(paddler_id), tx.now)
+  group_changes.update_days(edit db, trip_id, trip.paddlers, :left(paddler_id), tx.now)
 }
 
 export mutation replace_link(user: User, edit db: State, edit tx: Tx, trip_id: Text) {

@@ -130,61 +130,3 @@ export mutation open(user: User, edit db: State, edit tx: Tx, trip_id: Text, dat
   day.has_shrunk = false
   db.days.put((trip_id, date), day)
 }
-
-pub type GroupChange = joined(paddler_id: Text) | left(paddler_id: Text)
-
-// Has everyone answer again for each day that this change bears on. `paddlers` were on the trip
-// before it.
-pub fn ask_again(edit db: State, trip_id: Str, paddlers: [Text], change: GroupChange, now: Moment) {
-  claim if change is :left(id) { promises.asks_again_without(old db, db, trip_id, id, now) }
-
-  keys = db.days.keys_in(:under(trip_id))
-  for done, key in keys {
-    // The days so far have been asked again, and no other has changed.
-    invariant every any_key: (Text, Date) {
-      was = (old db.days).row(any_key)
-      if keys[..done].has(any_key)
-          and was is some(earlier)
-          and now < earlier.ends
-          and asked_again(earlier, paddlers, change) is some(later) {
-        identical(db.days.row(any_key), some(later))
-      } else {
-        identical(db.days.row(any_key), was)
-      }
-    }
-
-    day = db.days.get(key) else continue
-    if now < day.ends and asked_again(day, paddlers, change) is some(later) {
-      db.days.put(key, later)
-    }
-  }
-}
-
-// It's none if the day stays as it is.
-pub fn asked_again(day: Day, paddlers: [Text], change: GroupChange) -> Day? {
-  match change {
-    // If only the newcomer answered, whatever then went from the list would be their doing.
-    :joined(id) if day.is_open => expecting(closed(day, paddlers), id)
-    :joined(id) if day.sitting_out.has(id) => expecting(day, id)
-
-    // Nobody's answer was given in the company of someone who's sitting out and isn't counted.
-    :left(id) if day.sitting_out.has(id) => none
-
-    // Otherwise the guide could whittle the group down to one paddler and an accomplice.
-    :left(id) if day.was_answered() and not day.counted.has(id) => Day {
-      ..day,
-      answered: [],
-      has_shrunk: true,
-    }
-    else => none
-  }
-}
-
-fn closed(day: Day, paddlers: [Text]) -> Day {
-  regulars = day.regulars.filter(id => paddlers.has(id) and not day.sitting_out.has(id))
-  Day { ..day, is_open: false, answered: [], regulars }
-}
-
-fn expecting(day: Day, paddler_id: Str) -> Day {
-  Day { ..day, sitting_out: day.sitting_out.filter(id => id != paddler_id) }
-}

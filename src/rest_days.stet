@@ -1,10 +1,9 @@
-// Sitting one day out, and coming after all. For the rest of that day's group, these are like
-// leaving the trip and joining it, so neither shows whose limits are whose.
+// Sitting one day out, and coming after all. group_changes.stet says what each does to the day.
 import time { Date }
 import server/backend { Tx, User }
 import ./access
 import ./calendar
-import ./listing
+import ./group_changes
 import ./promises
 import ./state { State }
 
@@ -14,12 +13,9 @@ export mutation sit_out(user: User, edit db: State, edit tx: Tx, trip_id: Text, 
   claim promises.changes_one_day(old db, db, trip_id, date)
 
   paddler = access.paddler(db, user, trip_id)
-  was = calendar.day_to_change(db, paddler, date, tx.now)
-  if was.sitting_out.has(user.id) { return }
-  var day = listing.asked_again(was, paddler.trip.paddlers, :left(user.id)) else was
-  day.answered.retain(id => id != user.id)
-  day.sitting_out.push(user.id)
-  db.days.put((trip_id, date), day)
+  day = calendar.day_to_change(db, paddler, date, tx.now)
+  if day.sitting_out.has(user.id) { return }
+  db.days.put((trip_id, date), group_changes.with_sitter(day, user.id))
 }
 
 // It changes nothing for someone who is already coming.
@@ -29,8 +25,6 @@ export mutation come(user: User, edit db: State, edit tx: Tx, trip_id: Text, dat
 
   paddler = access.paddler(db, user, trip_id)
   day = calendar.day_to_change(db, paddler, date, tx.now)
-  if day.sitting_out.has(user.id)
-      and listing.asked_again(day, paddler.trip.paddlers, :joined(user.id)) is some(later) {
-    db.days.put((trip_id, date), later)
-  }
+  if not day.sitting_out.has(user.id) { return }
+  db.days.put((trip_id, date), group_changes.with_paddler(day, paddler.trip.paddlers, user.id))
 }
