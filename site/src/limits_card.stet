@@ -4,6 +4,7 @@ import icons { Icon }
 import ../../share/paddling { Limits }
 import ../../src/days { Answerer, DayView, OwnAnswer }
 import ../../src/rest_days
+import ./asking_again
 import ./limits_form { LimitsForm }
 import ./wording
 
@@ -38,15 +39,7 @@ view Coming(trip_id: Str, day: DayView, answer: OwnAnswer) {
       <SmallGroupWarning paddlers={day.paddlers}/>
     } else {
       <h2 class="row"><Icon name={icons.lock}/>"What are you comfortable with?"</h2>
-      if day.has_shrunk and not answer.is_sent {
-        <p class="alert">
-          "The group has changed, so everyone is asked again. Check under Answers who is still coming before you send your limits."
-        </p>
-      } else if day.is_asked_again and answer.limits is not none and not answer.is_sent {
-        <p class="alert">
-          "Someone has joined or is coming after all, so everyone is asked again. Look over your limits, and send them once more."
-        </p>
-      }
+      if not answer.is_sent { <WhyAskedAgain day={day} answer={answer}/> }
       <LimitsForm trip_id={trip_id} date={day.date} answer={answer} on.close={@is_editing = false}>
         <SmallGroupWarning paddlers={day.paddlers}/>
       </LimitsForm>
@@ -61,6 +54,18 @@ view Coming(trip_id: Str, day: DayView, answer: OwnAnswer) {
       }
     </div>
   </div>
+}
+
+view WhyAskedAgain(day: DayView, answer: OwnAnswer) {
+  match asking_again.reason(day) {
+    some(:someone_went) => <p class="alert">
+      "The group has changed, so everyone is asked again. Check under Answers who is still coming before you send your limits."
+    </p>
+    some(:someone_came) if answer.limits is not none => <p class="alert">
+      "Someone has joined or is coming after all, so everyone is asked again. Look over your limits, and send them once more."
+    </p>
+    else => {}
+  }
 }
 
 // The figures are hidden until they're asked for, since a campsite has many shoulders to look over.

@@ -7,6 +7,7 @@ import ../../share/paddling { Timetable }
 import ../../src/calendar { When }
 import ../../src/days { DayView }
 import ../../src/listing { ListedRoute, Listing }
+import ./asking_again
 import ./layout { Empty }
 import ./route_parts { finish, parts_of, stop_title }
 import ./route_profile { RouteFacts, RouteProfile }
@@ -30,24 +31,25 @@ const group_has_shrunk = "The group has changed, so everyone who is left is aske
 view ClosedList(trip_id: Str, day: DayView) {
   coming = day.paddlers.filter(it => not it.is_sitting_out)
   waiting = coming.filter(it => not it.has_answered).map(it => it.name)
+  reason = asking_again.reason(day)
 
   if coming.size < 2 {
     <Empty title="It takes two paddlers">
       <p>"With only one, the list would show whose limits it had used."</p>
-      if day.has_shrunk { <p>{group_has_shrunk}</p> }
+      if reason == :someone_went { <p>{group_has_shrunk}</p> }
       <a class="button" href="/trips/{trip_id}/group">"Invite paddlers"</a>
     </Empty>
   } else if not waiting.is_empty() {
     <Empty title="Waiting for {locale.list(waiting)}">
-      if day.has_shrunk {
-        <p>{group_has_shrunk}</p>
-      } else if day.is_asked_again {
-        <p>
-          "Someone has joined or is coming after all, so everyone is answering again. That way no change can be put down to the newcomer."
-        </p>
-      } else {
-        <p>"Nothing is listed until everyone has answered. Silence isn't a yes."</p>
-      }
+      <p>
+        match reason {
+          some(:someone_went) => "{group_has_shrunk}"
+          some(
+            :someone_came
+          ) => "Someone has joined or is coming after all, so everyone is answering again. That way no change can be put down to the newcomer."
+          none => "Nothing is listed until everyone has answered. Silence isn't a yes."
+        }
+      </p>
     </Empty>
   } else {
     <Empty title="Everyone has answered">
