@@ -95,9 +95,9 @@ fn changed_days(club: Club, act: fn()) -> List<When> {
   before = When.all.map(when => club.day(club.ann, when))
   act()
   When.all.filter(when => {
-    (was, now) = (before[Int(when)], club.day(club.ann, when))
+    (was, later) = (before[Int(when)], club.day(club.ann, when))
     (was.forecast, was.plan, was.paddlers, was.own_answer?.limits)
-      != (now.forecast, now.plan, now.paddlers, now.own_answer?.limits)
+      != (later.forecast, later.plan, later.paddlers, later.own_answer?.limits)
   })
 }
 

@@ -1,5 +1,8 @@
 // The rules that every change has to follow, whichever mutation, job or sign-up made it. A change
 // that breaks one isn't saved, and each `proved require` shows that no change ever does.
+//
+// Each subject has a function, which is followed by its helpers. In those, an old row is none if
+// the row is being added, and a new one is none if it's being removed.
 part of state
 
 pub State is saved_state.Stored {
@@ -8,202 +11,80 @@ pub State is saved_state.Stored {
   staff_role = Role.staff.rank()  // The lowest rank for an export that takes `Staff`.
 
   fn rules(before: State, after: State, edit tx: saved_state.Tx) {
-    // A new table won't compile until it's listed here.
-    State { names, trips, routes, days, limits } = after
-    (user_id, time) = (copy tx.user_id, tx.now)
+    // A new table won't compile until it's listed here. Give it rules below.
+    State { names: _, trips: _, routes: _, days: _, limits: _ } = after
 
-    own_name = names.all_changes(before.names, (id, _, _) => id == user_id)
-    tx.guard_rule(
-      "only staff can set someone else's name",
-      own_name or tx.role >= Role.staff.rank(),
-    )
-
-    kept_trips = tx.keeps_rule(
-      "a trip is its guide's, for good",
-      trips.all_changes(before.trips, (_, was, now) => may_change_trip(user_id, was, now)),
-    )
-    proved require kept_trips
-
-    // This looks only at new trips, so that a guide who already has more can keep them.
-    kept_few = tx.keeps_rule(
-      "a new trip leaves its guide with 20 at most",
-      trips.all_new_values(
-        before.trips,
-        trip => trip.guide,
-        guide => trips.count_by(it => it.guide, guide) <= max_trips,
-      ),
-    )
-    proved require kept_few
-
-    kept_paddlers = tx.keeps_rule(
-      "people join by themselves, and only they or the guide take them off",
-      trips.all_changes(before.trips, (_, was, now) => may_change_paddlers(user_id, was, now)),
-    )
-    proved require kept_paddlers
-
-    // Otherwise one person could pass for the two that a list takes.
-    kept_apart = tx.keeps_rule(
-      "nobody is on a trip twice",
-      trips.all_changes(before.trips, (_, was, now) => has_repeat(was) or not has_repeat(now)),
-    )
-    proved require kept_apart
-
-    kept_routes = tx.keeps_rule(
-      "only the guide changes a trip's routes",
-      routes.all_changes(before.routes, (key, _, _) => before.is_guide(user_id, key.0)),
-    )
-    proved require kept_routes
-
-    kept_days = tx.keeps_rule(
-      "only the guide gives a forecast, opens the list or plans",
-      days.all_changes(before.days, (key, was, now) => {
-        before.is_guide(user_id, key.0) or is_paddlers_change(was, now)
-      }),
-    )
-    proved require kept_days
-
-    // So a new forecast, route or answer never moves the times that people have arranged around.
-    only_days = trips.all_changes(before.trips, (_, _, _) => false)
-      and routes.all_changes(before.routes, (_, _, _) => false)
-      and limits.all_changes(before.limits, (_, _, _) => false)
-
-    kept_plans = tx.keeps_rule(
-      "a plan never changes along with anything else",
-      days.all_changes(before.days, (_, was, now) => may_change_plan(only_days, was, now)),
-    )
-    proved require kept_plans
-
-    // So a screen that's behind can't take a newer plan for the one that it shows.
-    kept_numbers = tx.keeps_rule(
-      "each new plan has a number that no earlier one had",
-      days.all_changes(before.days, (_, was, now) => may_number_plan(was, now)),
-    )
-    proved require kept_numbers
-
-    kept_in_time = tx.keeps_rule(
-      "nothing is changed for a day that's over",
-      days.all_changes(before.days, (_, was, now) => is_in_time(time, was, now)),
-    )
-    proved require kept_in_time
-
-    kept_limits = tx.keeps_rule(
-      "a paddler gives only their own limits, and in time",
-      limits.all_changes(before.limits, (key, _, now) => {
-        now is none or (now?.owner == user_id and after.may_answer(user_id, time, key))
-      }),
-    )
-    proved require kept_limits
-
-    kept_answers = tx.keeps_rule(
-      "nobody has answered until they send their limits",
-      days.all_changes(before.days, (key, was, now) => {
-        may_mark_answered(user_id, limits.has((key.0, key.1, user_id)), was, now)
-      }),
-    )
-    proved require kept_answers
-
-    kept_choice = tx.keeps_rule(
-      "only a paddler's own choice sits them out, or brings them back",
-      days.all_changes(
-        before.days,
-        (key, was, now) => may_change_sitters(user_id, trips.get(key.0), was, now),
-      ),
-    )
-    proved require kept_choice
-
-    kept_list = tx.keeps_rule(
-      "whose limits count changes only after everyone has answered afresh",
-      days.all_changes(before.days, (key, was, now) => may_change_list(trips.get(key.0), was, now)),
-    )
-    proved require kept_list
-
-    kept_regulars = tx.keeps_rule(
-      "a day's regulars were coming for the whole of each list",
-      days.all_changes(
-        before.days,
-        (key, was, now) => may_change_regulars(before.trips.get(key.0), was, now),
-      ),
-    )
-    proved require kept_regulars
-
-    kept_newcomers = tx.keeps_rule(
-      "a newcomer closes every list of a day that isn't over",
-      trips.all_changes(before.trips, (id, was, now) => {
-        not has_newcomer(was, now) or not after.has_open_list(id, time)
-      }),
-    )
-    proved require kept_newcomers
-
-    kept_returns = tx.keeps_rule(
-      "coming after all closes the day's list",
-      days.all_changes(
-        before.days,
-        (_, was, now) => not has_return(was, now) or now?.is_open != true,
-      ),
-    )
-    proved require kept_returns
-
-    // Opening a list counts all who are coming. So with these two, it counts all who were coming
-    // when any of them last answered.
-    kept_company = tx.keeps_rule(
-      "answers stand only while all who were coming are still on the trip, or are counted",
-      trips.all_changes(before.trips, (id, was, now) => after.keeps_company(id, time, was, now)),
-    )
-    proved require kept_company
-
-    kept_sitters = tx.keeps_rule(
-      "answers stand when someone sits out only if the day has counted them",
-      days.all_changes(before.days, (_, was, now) => may_keep_answers(was, now)),
-    )
-    proved require kept_sitters
-
-    kept_until_over = tx.keeps_rule(
-      "a day and its limits stay until it's over, or its trip is deleted",
-      days.all_changes(before.days, (key, was, now) => {
-        now is not none or not trips.has(key.0) or (was is some(day) and day.ends <= time)
-      })
-        and limits.all_changes(before.limits, (key, _, now) => {
-          now is not none or not days.has((key.0, key.1))
-        }),
-    )
-    proved require kept_until_over
-
-    kept_nothing_behind = tx.keeps_rule(
-      "limits go with their day, and everything goes with its trip",
-      days.all_changes(
-        before.days,
-        (key, _, now) => now is not none or limits.count_under(key) == 0,
-      )
-        and trips.all_changes(before.trips, (id, _, now) => {
-          now is not none
-            or (routes.count_under(id) == 0
-              and days.count_under(id) == 0
-              and limits.count_under(id) == 0)
-        }),
-    )
-    proved require kept_nothing_behind
+    name_rules(before, after, edit tx)
+    trip_rules(before, after, edit tx)
+    planning_rules(before, after, edit tx)
+    answer_rules(before, after, edit tx)
+    list_rules(before, after, edit tx)
+    sitting_out_rules(before, after, edit tx)
+    ending_rules(before, after, edit tx)
   }
 }
 
-// In what follows, `was` is none for a row that's being added, and `now` for one that's being
-// removed.
+// People's names.
 
-fn State.is_guide(self, user_id: Str, trip_id: Str) -> Bool {
-  @trips.get(trip_id)?.guide == user_id
+fn name_rules(before: State, after: State, edit tx: saved_state.Tx) {
+  own_name = after.names.all_changes(before.names, (id, _, _) => id == tx.user_id)
+  tx.guard_rule("only staff can set someone else's name", own_name or tx.role >= Role.staff.rank())
 }
 
-fn may_change_trip(user_id: Str, was: Trip?, now: Trip?) -> Bool {
-  earlier = was else return now?.guide == user_id
-  later = now else return earlier.guide == user_id
+// Whose a trip is, and who is on it.
+
+inline fn trip_rules(before: State, after: State, edit tx: saved_state.Tx) {
+  user_id = copy tx.user_id
+
+  trip_stays_its_guides = tx.keeps_rule(
+    "a trip is its guide's, for good",
+    after.trips.all_changes(before.trips, (_, old_trip, new_trip) => {
+      may_change_trip(user_id, old_trip, new_trip)
+    }),
+  )
+  proved require trip_stays_its_guides
+
+  // This looks only at new trips, so that a guide who already has more can keep them.
+  trips_are_within_limit = tx.keeps_rule(
+    "a new trip leaves its guide with 20 at most",
+    after.trips.all_new_values(
+      before.trips,
+      trip => trip.guide,
+      guide => after.trips.count_by(it => it.guide, guide) <= max_trips,
+    ),
+  )
+  proved require trips_are_within_limit
+
+  people_join_by_themselves = tx.keeps_rule(
+    "people join by themselves, and only they or the guide take them off",
+    after.trips.all_changes(before.trips, (_, old_trip, new_trip) => {
+      may_change_paddlers(user_id, old_trip, new_trip)
+    }),
+  )
+  proved require people_join_by_themselves
+
+  // Otherwise one person could pass for the two that a list takes.
+  nobody_is_on_twice = tx.keeps_rule(
+    "nobody is on a trip twice",
+    after.trips.all_changes(before.trips, (_, old_trip, new_trip) => {
+      has_repeat(old_trip) or not has_repeat(new_trip)
+    }),
+  )
+  proved require nobody_is_on_twice
+}
+
+fn may_change_trip(user_id: Str, old_trip: Trip?, new_trip: Trip?) -> Bool {
+  earlier = old_trip else return new_trip?.guide == user_id
+  later = new_trip else return earlier.guide == user_id
   later.guide == earlier.guide
     and later.zone == earlier.zone
     and (earlier.guide == user_id
       or (later.name == earlier.name and later.invitation == earlier.invitation))
 }
 
-fn may_change_paddlers(user_id: Str, was: Trip?, now: Trip?) -> Bool {
-  later = now else return true
-  earlier = was else return later.paddlers.is_empty()
+fn may_change_paddlers(user_id: Str, old_trip: Trip?, new_trip: Trip?) -> Bool {
+  later = new_trip else return true
+  earlier = old_trip else return later.paddlers.is_empty()
   is_guide = later.guide == user_id
   later.paddlers.all(id => earlier.paddlers.has(id) or (id == user_id and not is_guide))
     and earlier.paddlers.all(id => later.paddlers.has(id) or id == user_id or is_guide)
@@ -213,69 +94,68 @@ fn has_repeat(row: Trip?) -> Bool {
   row is some(trip) and trip.paddlers.any(id => trip.paddlers.count(other => other == id) > 1)
 }
 
-fn has_newcomer(was: Trip?, now: Trip?) -> Bool {
-  was is some(earlier)
-    and now is some(later)
-    and later.paddlers.any(id => not earlier.paddlers.has(id))
+// What the guide decides: the routes, the forecast and the plan.
+
+inline fn planning_rules(before: State, after: State, edit tx: saved_state.Tx) {
+  user_id = copy tx.user_id
+
+  only_guide_changes_routes = tx.keeps_rule(
+    "only the guide changes a trip's routes",
+    after.routes.all_changes(before.routes, (key, _, _) => before.is_guide(user_id, key.0)),
+  )
+  proved require only_guide_changes_routes
+
+  only_guide_plans = tx.keeps_rule(
+    "only the guide gives a forecast, opens the list or plans",
+    after.days.all_changes(before.days, (key, old_day, new_day) => {
+      before.is_guide(user_id, key.0) or is_paddlers_change(old_day, new_day)
+    }),
+  )
+  proved require only_guide_plans
+
+  // So a new forecast, route or answer never moves the times that people have arranged around.
+  only_days = after.trips.all_changes(before.trips, (_, _, _) => false)
+    and after.routes.all_changes(before.routes, (_, _, _) => false)
+    and after.limits.all_changes(before.limits, (_, _, _) => false)
+
+  plan_changes_alone = tx.keeps_rule(
+    "a plan never changes along with anything else",
+    after.days.all_changes(before.days, (_, old_day, new_day) => {
+      may_change_plan(only_days, old_day, new_day)
+    }),
+  )
+  proved require plan_changes_alone
+
+  // So a screen that's behind can't take a newer plan for the one that it shows.
+  new_plan_has_new_number = tx.keeps_rule(
+    "each new plan has a number that no earlier one had",
+    after.days.all_changes(before.days, (_, old_day, new_day) => may_number_plan(old_day, new_day)),
+  )
+  proved require new_plan_has_new_number
 }
 
-fn State.has_open_list(self, trip_id: Str, time: Moment) -> Bool {
-  @days.all().under(trip_id).values().any(day => day.is_open and time < day.ends)
-}
-
-fn State.keeps_company(self, trip_id: Str, time: Moment, was: Trip?, now: Trip?) -> Bool {
-  earlier = was else return true
-  later = now else return true
-  @days.all().under(trip_id).values().all(day => {
-    day.ends <= time
-      or day.answered.is_empty()
-      or earlier.paddlers.all(
-        id => later.paddlers.has(id) or day.counted.has(id) or day.sitting_out.has(id)
-      )
-  })
-}
-
-fn is_sitting_out(row: Day?, id: Str) -> Bool { row is some(day) and day.sitting_out.has(id) }
-
-fn may_change_sitters(user_id: Str, trip: Trip?, was: Day?, now: Day?) -> Bool {
-  later = now else return true
-  is_paddler = trip is some(current) and current.paddlers.has(user_id)
-  if not later.sitting_out.all(id => is_sitting_out(was, id) or (id == user_id and is_paddler)) {
-    return false
-  }
-
-  earlier = was else return true
-  earlier.sitting_out.all(id => later.sitting_out.has(id) or id == user_id)
-}
-
-fn has_return(was: Day?, now: Day?) -> Bool {
-  was is some(earlier) and earlier.sitting_out.any(id => not is_sitting_out(now, id))
-}
-
-fn may_keep_answers(was: Day?, now: Day?) -> Bool {
-  later = now else return true
-  later.answered.is_empty()
-    or later.sitting_out.all(id => is_sitting_out(was, id) or later.counted.has(id))
+fn State.is_guide(self, user_id: Str, trip_id: Str) -> Bool {
+  @trips.get(trip_id)?.guide == user_id
 }
 
 // Whether this leaves alone all that's for the guide to decide. Removing a day has its own rule.
-fn is_paddlers_change(was: Day?, now: Day?) -> Bool {
-  later = now else return true
-  if later.plan != was?.plan or (later.is_open and was?.is_open != true) { return false }
-  earlier = was else return later.forecast.all(wind => wind is none)
+fn is_paddlers_change(old_day: Day?, new_day: Day?) -> Bool {
+  later = new_day else return true
+  if later.plan != old_day?.plan or (later.is_open and old_day?.is_open != true) { return false }
+  earlier = old_day else return later.forecast.all(wind => wind is none)
   later.forecast == earlier.forecast
 }
 
-fn may_change_plan(only_days: Bool, was: Day?, now: Day?) -> Bool {
-  later = now else return true
-  earlier = was else return later.plan is none
+fn may_change_plan(only_days: Bool, old_day: Day?, new_day: Day?) -> Bool {
+  later = new_day else return true
+  earlier = old_day else return later.plan is none
   later.plan == earlier.plan
     or (only_days and later == Day { ..earlier, plan: later.plan, plan_number: later.plan_number })
 }
 
-fn may_number_plan(was: Day?, now: Day?) -> Bool {
-  later = now else return true
-  earlier = was else return true
+fn may_number_plan(old_day: Day?, new_day: Day?) -> Bool {
+  later = new_day else return true
+  earlier = old_day else return true
   if later.plan is none or later.plan == earlier.plan {
     later.plan_number == earlier.plan_number
   } else {
@@ -283,31 +163,88 @@ fn may_number_plan(was: Day?, now: Day?) -> Bool {
   }
 }
 
-fn is_in_time(time: Moment, was: Day?, now: Day?) -> Bool {
-  later = now else return true
-  time < later.ends and (was is none or was?.ends == later.ends)
+// Who gives limits, and who is marked as having answered.
+
+inline fn answer_rules(before: State, after: State, edit tx: saved_state.Tx) {
+  (user_id, now) = (copy tx.user_id, tx.now)
+
+  limits_are_their_own = tx.keeps_rule(
+    "a paddler gives only their own limits, and in time",
+    after.limits.all_changes(before.limits, (key, _, new_answer) => {
+      new_answer is none or (new_answer?.owner == user_id and after.may_answer(user_id, now, key))
+    }),
+  )
+  proved require limits_are_their_own
+
+  answering_takes_limits = tx.keeps_rule(
+    "nobody has answered until they send their limits",
+    after.days.all_changes(before.days, (key, old_day, new_day) => {
+      may_mark_answered(user_id, after.limits.has((key.0, key.1, user_id)), old_day, new_day)
+    }),
+  )
+  proved require answering_takes_limits
 }
 
-fn State.may_answer(self, user_id: Str, time: Moment, key: (Text, Date, Text)) -> Bool {
+fn State.may_answer(self, user_id: Str, now: Moment, key: (Text, Date, Text)) -> Bool {
   (trip_id, date, paddler) = key
   paddler == user_id
     and @trips.get(trip_id) is some(trip)
     and trip.paddlers.has(paddler)
     and @days.get((trip_id, date)) is some(day)
-    and time < day.ends
+    and now < day.ends
 }
 
-fn may_mark_answered(user_id: Str, has_limits: Bool, was: Day?, now: Day?) -> Bool {
-  later = now else return true
+fn may_mark_answered(user_id: Str, has_limits: Bool, old_day: Day?, new_day: Day?) -> Bool {
+  later = new_day else return true
   later.answered.all(id => {
-    (was is some(earlier) and earlier.answered.has(id)) or (id == user_id and has_limits)
+    (old_day is some(earlier) and earlier.answered.has(id)) or (id == user_id and has_limits)
   })
 }
 
+// Whom a list counts, as people join the trip and leave it.
+
+inline fn list_rules(before: State, after: State, edit tx: saved_state.Tx) {
+  now = tx.now
+
+  counting_takes_fresh_answers = tx.keeps_rule(
+    "whose limits count changes only after everyone has answered afresh",
+    after.days.all_changes(before.days, (key, old_day, new_day) => {
+      may_change_list(after.trips.get(key.0), old_day, new_day)
+    }),
+  )
+  proved require counting_takes_fresh_answers
+
+  regulars_missed_no_list = tx.keeps_rule(
+    "a day's regulars were coming for the whole of each list",
+    after.days.all_changes(before.days, (key, old_day, new_day) => {
+      may_change_regulars(before.trips.get(key.0), old_day, new_day)
+    }),
+  )
+  proved require regulars_missed_no_list
+
+  newcomer_closes_lists = tx.keeps_rule(
+    "a newcomer closes every list of a day that isn't over",
+    after.trips.all_changes(before.trips, (id, old_trip, new_trip) => {
+      not has_newcomer(old_trip, new_trip) or not after.has_open_list(id, now)
+    }),
+  )
+  proved require newcomer_closes_lists
+
+  // Opening a list counts all who are coming. So with this and `uncounted_sitter_clears_answers`,
+  // it counts all who were coming when any of them last answered.
+  uncounted_leaver_clears_answers = tx.keeps_rule(
+    "answers stand only while all who were coming are still on the trip, or are counted",
+    after.trips.all_changes(before.trips, (id, old_trip, new_trip) => {
+      after.may_keep_answers_on_leaving(id, now, old_trip, new_trip)
+    }),
+  )
+  proved require uncounted_leaver_clears_answers
+}
+
 // If two lists differed by one paddler's limits and nothing else, the guide could compare them.
-fn may_change_list(trip: Trip?, was: Day?, now: Day?) -> Bool {
-  later = now else return true
-  earlier = was else return not later.is_open and later.counted.is_empty()
+fn may_change_list(trip: Trip?, old_day: Day?, new_day: Day?) -> Bool {
+  later = new_day else return true
+  earlier = old_day else return not later.is_open and later.counted.is_empty()
   match (earlier.is_open, later.is_open) {
     (false, true) => trip is some(current)
       and later.has_list_for(current)
@@ -318,13 +255,141 @@ fn may_change_list(trip: Trip?, was: Day?, now: Day?) -> Bool {
 }
 
 // Someone who was away for part of a list couldn't have caused what happened to it then.
-fn may_change_regulars(trip_before: Trip?, was: Day?, now: Day?) -> Bool {
-  later = now else return true
-  earlier = was else return later.regulars.is_empty()
+fn may_change_regulars(old_trip: Trip?, old_day: Day?, new_day: Day?) -> Bool {
+  later = new_day else return true
+  earlier = old_day else return later.regulars.is_empty()
   match (earlier.is_open, later.is_open) {
     (false, true) if earlier.counted.is_empty() => later.regulars == later.counted
-    (true, false) => trip_before is some(trip)
+    (true, false) => old_trip is some(trip)
       and later.regulars.all(id => earlier.regulars.has(id) and earlier.coming(trip).has(id))
     else => later.regulars == earlier.regulars
   }
+}
+
+fn has_newcomer(old_trip: Trip?, new_trip: Trip?) -> Bool {
+  old_trip is some(earlier)
+    and new_trip is some(later)
+    and later.paddlers.any(id => not earlier.paddlers.has(id))
+}
+
+fn State.has_open_list(self, trip_id: Str, now: Moment) -> Bool {
+  @days.all().under(trip_id).values().any(day => day.is_open and now < day.ends)
+}
+
+// Whether each day that still has answers may keep them, given who has left the trip.
+fn State.may_keep_answers_on_leaving(
+  self,
+  trip_id: Str,
+  now: Moment,
+  old_trip: Trip?,
+  new_trip: Trip?,
+) -> Bool {
+  earlier = old_trip else return true
+  later = new_trip else return true
+  @days.all().under(trip_id).values().all(day => {
+    day.ends <= now
+      or day.answered.is_empty()
+      or earlier.paddlers.all(
+        id => later.paddlers.has(id) or day.counted.has(id) or day.sitting_out.has(id)
+      )
+  })
+}
+
+// Sitting a day out, and coming after all.
+
+inline fn sitting_out_rules(before: State, after: State, edit tx: saved_state.Tx) {
+  user_id = copy tx.user_id
+
+  sitting_out_is_own_choice = tx.keeps_rule(
+    "only a paddler's own choice sits them out, or brings them back",
+    after.days.all_changes(before.days, (key, old_day, new_day) => {
+      may_change_sitters(user_id, after.trips.get(key.0), old_day, new_day)
+    }),
+  )
+  proved require sitting_out_is_own_choice
+
+  uncounted_sitter_clears_answers = tx.keeps_rule(
+    "answers stand when someone sits out only if the day has counted them",
+    after.days.all_changes(before.days, (_, old_day, new_day) => {
+      may_keep_answers_on_sitting_out(old_day, new_day)
+    }),
+  )
+  proved require uncounted_sitter_clears_answers
+
+  coming_back_closes_list = tx.keeps_rule(
+    "coming after all closes the day's list",
+    after.days.all_changes(before.days, (_, old_day, new_day) => {
+      not has_return(old_day, new_day) or new_day?.is_open != true
+    }),
+  )
+  proved require coming_back_closes_list
+}
+
+fn is_sitting_out(row: Day?, id: Str) -> Bool { row is some(day) and day.sitting_out.has(id) }
+
+fn may_change_sitters(user_id: Str, trip: Trip?, old_day: Day?, new_day: Day?) -> Bool {
+  later = new_day else return true
+  is_paddler = trip is some(current) and current.paddlers.has(user_id)
+  if not later.sitting_out.all(
+    id => is_sitting_out(old_day, id) or (id == user_id and is_paddler)
+  ) {
+    return false
+  }
+
+  earlier = old_day else return true
+  earlier.sitting_out.all(id => later.sitting_out.has(id) or id == user_id)
+}
+
+fn may_keep_answers_on_sitting_out(old_day: Day?, new_day: Day?) -> Bool {
+  later = new_day else return true
+  later.answered.is_empty()
+    or later.sitting_out.all(id => is_sitting_out(old_day, id) or later.counted.has(id))
+}
+
+fn has_return(old_day: Day?, new_day: Day?) -> Bool {
+  old_day is some(earlier) and earlier.sitting_out.any(id => not is_sitting_out(new_day, id))
+}
+
+// The end of a day, or of a trip.
+
+inline fn ending_rules(before: State, after: State, edit tx: saved_state.Tx) {
+  now = tx.now
+
+  past_days_are_fixed = tx.keeps_rule(
+    "nothing is changed for a day that's over",
+    after.days.all_changes(before.days, (_, old_day, new_day) => is_in_time(now, old_day, new_day)),
+  )
+  proved require past_days_are_fixed
+
+  nothing_goes_early = tx.keeps_rule(
+    "a day and its limits stay until it's over, or its trip is deleted",
+    after.days.all_changes(before.days, (key, old_day, new_day) => {
+      new_day is not none
+        or not after.trips.has(key.0)
+        or (old_day is some(day) and day.ends <= now)
+    })
+      and after.limits.all_changes(before.limits, (key, _, new_answer) => {
+        new_answer is not none or not after.days.has((key.0, key.1))
+      }),
+  )
+  proved require nothing_goes_early
+
+  nothing_is_left_behind = tx.keeps_rule(
+    "limits go with their day, and everything goes with its trip",
+    after.days.all_changes(before.days, (key, _, new_day) => {
+      new_day is not none or after.limits.count_under(key) == 0
+    })
+      and after.trips.all_changes(before.trips, (id, _, new_trip) => {
+        new_trip is not none
+          or (after.routes.count_under(id) == 0
+            and after.days.count_under(id) == 0
+            and after.limits.count_under(id) == 0)
+      }),
+  )
+  proved require nothing_is_left_behind
+}
+
+fn is_in_time(now: Moment, old_day: Day?, new_day: Day?) -> Bool {
+  later = new_day else return true
+  now < later.ends and (old_day is none or old_day?.ends == later.ends)
 }

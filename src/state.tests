@@ -48,12 +48,12 @@ fn open_day() -> Day {
   Day { ..sample_day(), answered: both, counted: both, regulars: both, is_open: true }
 }
 
-fn may_change_day(user_id: Str, was: Day, now: Day) -> Bool {
+fn may_change_day(user_id: Str, old_day: Day, new_day: Day) -> Bool {
   var before = sample_state()
   var after = sample_state()
   var tx = saved_state.fake_tx(user_id, Moment.epoch())
-  before.days.put(("skye", date), was)
-  after.days.put(("skye", date), now)
+  before.days.put(("skye", date), old_day)
+  after.days.put(("skye", date), new_day)
   saved_state.run_rules(before, after, edit tx)
   tx.broken_rule is none
 }
