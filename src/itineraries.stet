@@ -6,6 +6,8 @@ import ./access
 import ./promises
 import ./state { Legs, max_routes, State, Stops, Title }
 
+// What the page sends and is sent. It's kept apart from the saved row, `state.Route`, so that no
+// caller can set or read a field that's added there.
 pub data Route { name: Title, legs: Legs, stops: Stops = [] }
   where has_legs_at_ends(legs, stops), "A route can't begin or end with a stop.",
     has_legs_between(stops), "Two stops can't be in a row. Put a leg between them."

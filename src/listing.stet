@@ -2,12 +2,12 @@
 import calls
 import time { Date }
 import server/backend { Tx, User }
-import ../share/paddling { Forecast, Hour, Timetable }
+import ../share/paddling { Forecast, Hour, min_paddlers, Timetable }
 import ./access { Member }
 import ./calendar
 import ./itineraries { SavedRoute }
 import ./promises
-import ./state { Day, min_paddlers, State }
+import ./state { State }
 import ./timetables
 
 // It has one timetable for each start, in the clock's order.

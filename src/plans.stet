@@ -16,14 +16,18 @@ pub data PlanView { number: Int, saved: SavedRoute, timetable: Timetable, is_on:
 // Later times for a plan that's on hold.
 pub data Offer { saved: SavedRoute, timetable: Timetable }
 
+// A day has no plan if none has been picked, or if its route has since been deleted.
+fn picked(db: State, member: Member, day: Day) -> (SavedRoute, Timetable)? {
+  plan = try day.plan
+  (try itineraries.get(db, member, plan.route_id), plan.timetable())
+}
+
 // The plan is checked each time that it's shown, so no change can leave it on by mistake.
 pub fn of_day(db: State, member: Member, date: Date) -> PlanView? {
   claim promises.shows_the_plan(db, member.trip_id, member.trip, date, result)
 
   day = try db.days.get((member.trip_id, date))
-  Plan { route_id, start, leaves } = try day.plan
-  saved = try itineraries.get(db, member, route_id)
-  timetable = Timetable { start, leaves }
+  (saved, timetable) = try picked(db, member, day)
   PlanView {
     number: day.plan_number,
     saved,
@@ -88,9 +92,8 @@ pub fn soonest(
 
 // `shown_plan` is the number of the plan that the guide's screen showed, or none if it showed none.
 fn check_same_plan(db: State, guide: Member, day: Day, shown_plan: Seen<Int?>) {
-  has_plan = day.plan is some(plan) and itineraries.get(db, guide, plan.route_id) is not none
   shown_plan.check_unchanged(
-    if has_plan { day.plan_number } else { none },
+    if picked(db, guide, day) is none { none } else { day.plan_number },
     message: "The plan has changed since this screen showed it, so that wasn't done. Check it, and press again if you still want to.",
   )
 }
@@ -121,19 +124,23 @@ export mutation choose(
   check_same_plan(db, guide, day, shown_plan)
   saved = itineraries.find(db, guide, seen.value.id)
   seen.check_unchanged(saved)
-  Timetable { start, leaves } = timetable
-  if start < calendar.first_start(guide.trip, date, tx.now) {
+  if timetable.start < calendar.first_start(guide.trip, date, tx.now) {
     fail calls.invalid("That start has passed.")
   }
 
-  listed = soonest(db, guide, date, saved.route, timetables.from_start(saved.route, start))
-    else fail calls.invalid("That start isn't on the list now. Choose another.")
+  listed = soonest(
+    db,
+    guide,
+    date,
+    saved.route,
+    timetables.from_start(saved.route, timetable.start),
+  ) else fail calls.invalid("That start isn't on the list now. Choose another.")
 
   if listed != timetable {
     fail calls.invalid("That start has other times now. Check them, and choose again.")
   }
 
-  db.days.put((trip_id, date), day.with_plan(Plan { route_id: saved.id, start, leaves }))
+  db.days.put((trip_id, date), day.with_plan(Plan(saved.id, timetable)))
 }
 
 export mutation wait_longer(
@@ -154,9 +161,7 @@ export mutation wait_longer(
   day = calendar.day_to_change(db, guide, date, tx.now)
   current = offer(db, guide, date, tx.now) else fail calls.invalid(no_longer_offered)
   seen.check_unchanged(current, message: no_longer_offered)
-  Timetable { start, leaves } = current.timetable
-  plan = Plan { route_id: current.saved.id, start, leaves }
-  db.days.put((trip_id, date), day.with_plan(plan))
+  db.days.put((trip_id, date), day.with_plan(Plan(current.saved.id, current.timetable)))
 }
 
 const no_longer_offered = "Those times are no longer on offer."

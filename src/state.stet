@@ -7,7 +7,9 @@ import server/members
 import server/private_rows { Private }
 import server/saved_state
 import server/store
-import ../share/paddling { Forecast, Hour, Leg, Limits, max_legs, max_stops, MinuteOfDay, Stop }
+import ../share/paddling {
+  Forecast, Hour, Leg, Limits, max_legs, max_stops, min_paddlers, MinuteOfDay, Stop, Timetable,
+}
 import ./roles { Role }
 
 // A form shows the message that follows each `where`.
@@ -17,8 +19,6 @@ pub type UserName = Text
 pub type Title = Text
   where not it.is_blank() and it.char_count() <= 60, "Enter a name of up to 60 characters."
 
-// With one paddler, a list of routes would show whose limits it had used.
-pub const min_paddlers = 2
 pub const max_paddlers = 40
 
 // How many trips one account may guide.
@@ -65,11 +65,19 @@ pub const max_routes = 50
 pub type Legs = List<Leg> where 1 <= it.size <= max_legs, "A route has from 1 to 30 legs."
 pub type Stops = List<Stop> where it.size <= max_stops, "A route can have five stops at most."
 
+// The saved row. Stet keeps those out of requests and replies, which have `itineraries.Route`.
 pub data Route { name: Title, legs: Legs, stops: Stops = [] }
   where paddling.has_legs_at_ends(legs, stops), paddling.has_legs_between(stops)
 
-// `leaves` has a time for each stop that the route had when it was picked.
+// `leaves` has a time for each stop that the route had when it was picked. It and `start` aren't
+// held as one Timetable because saved plans have this shape.
 pub data Plan { route_id: Text, start: Hour, leaves: List<MinuteOfDay> = [] }
+
+pub fn Plan.new(route_id: Str, timetable: Timetable) -> Plan {
+  Plan { route_id, start: timetable.start, leaves: timetable.leaves }
+}
+
+pub fn Plan.timetable(self) -> Timetable { Timetable { start: @start, leaves: @leaves } }
 
 // One day of a trip. It holds nobody's limits.
 pub data Day {

@@ -3,7 +3,7 @@ import calls
 import icons { Icon }
 import locale
 import widgets/toasts
-import ../../share/paddling { Timetable }
+import ../../share/paddling { min_paddlers, Timetable }
 import ../../src/calendar { When }
 import ../../src/days { DayView }
 import ../../src/listing { ListedRoute, Listing }
@@ -33,7 +33,7 @@ view ClosedList(trip_id: Str, day: DayView) {
   waiting = coming.filter(it => not it.has_answered).map(it => it.name)
   reason = asking_again.reason(day)
 
-  if coming.size < 2 {
+  if coming.size < min_paddlers {
     <Empty title="It takes two paddlers">
       <p>"With only one, the list would show whose limits it had used."</p>
       if reason == :someone_went { <p>{group_has_shrunk}</p> }
