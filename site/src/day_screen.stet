@@ -6,6 +6,7 @@ import ../../src/calendar { When }
 import ../../src/days
 import ../../src/trips
 import ./answers_card { AnswersCard }
+import ./chosen_day { chosen_day }
 import ./day_status { DayStatus, has_news }
 import ./forecast_card { ForecastCard }
 import ./layout { Empty }
@@ -18,33 +19,13 @@ view DayScreen(trip_id: Text, edit when: When = :tomorrow) at "/trips/{trip_id}"
   live trip = await Server.trips.summary(trip_id)
   live latest = await Server.days.get(trip_id, @when)
   live today = await Server.agenda.today(trip_id)
-
-  // At midnight Tomorrow's reply is for a new date, and drawing that would start the forms over. So
-  // the screen keeps the day that it last drew, while it asks for that again as Today.
-  var last_drawn = @latest
-  live has_passed_midnight =
-    @last_drawn.when is :tomorrow and @latest.when is :tomorrow and @latest.date != @last_drawn.date
-  live day = if @has_passed_midnight { @last_drawn } else { @latest }
-
-  // After a press on the other tab, the last reply stays until that tab's has come.
-  live has_arrived = @has_passed_midnight or @latest.when == @when
-
-  task stay_with_the_date {
-    restart on @latest, @when
-
-    if @has_passed_midnight { @when = :today } else { @last_drawn = @latest }
-  }
-
-  fn select(tab: When) {
-    // Someone who asks for Tomorrow just after midnight is done with the date that was kept.
-    if tab is :tomorrow { @last_drawn = @latest }
-    @when = tab
-  }
+  live chosen = chosen_day(@latest, @when, on.mark: @when = value)
+  live day = @chosen.day
 
   <header class="banner">
     <hgroup>
       <h1>
-        {if @has_arrived { locale.date(@day.date, :full) } else { name_of(@when) }}
+        {if @chosen.has_arrived { locale.date(@day.date, :full) } else { name_of(@when) }}
       </h1>
       <p>{@trip.name}</p>
     </hgroup>
@@ -54,14 +35,20 @@ view DayScreen(trip_id: Text, edit when: When = :tomorrow) at "/trips/{trip_id}"
   if @when is :tomorrow and has_news(@today) {
     <div class="card row today">
       <DayStatus day_name="Today" progress={@today}/>
-      <button class="small end" on.click={@when = :today}>"See today"</button>
+      <button class="small end" on.click={@chosen.select(:today)}>"See today"</button>
     </div>
   }
-  <tabs.Tabs id="days" aria-label="Day" items={When.all} selected={@when} on.select={select(value)}>
+  <tabs.Tabs
+    id="days"
+    aria-label="Day"
+    items={When.all}
+    selected={@when}
+    on.select={@chosen.select(value)}
+  >
     view label(tab) { {name_of(tab)} }
   </tabs.Tabs>
   <tabs.Panel id="days" class="day" key={@day.date}>
-    if not @has_arrived {
+    if not @chosen.has_arrived {
       <div class="card awaited" role="status">
         <Empty title="{name_of(@when)} hasn't arrived yet">
           <p>
@@ -72,14 +59,14 @@ view DayScreen(trip_id: Text, edit when: When = :tomorrow) at "/trips/{trip_id}"
     }
 
     // They're only hidden, so that what's half entered is still there if the person goes back.
-    <div class="two-columns" hidden={not @has_arrived}>
+    <div class="two-columns" hidden={not @chosen.has_arrived}>
       <div class="stack">
         if @day.plan is some(plan) { <PlanCard trip={@trip} day={@day} plan={plan}/> }
         if @day.own_answer is some(answer) {
           <LimitsCard trip_id={trip_id} day={@day} answer={answer}/>
         }
         if @trip.is_guide {
-          <ListingCard trip_id={trip_id} when={@when} day={@day}/>
+          <ListingCard trip_id={trip_id} day={@day}/>
         }
       </div>
       <div class="stack">

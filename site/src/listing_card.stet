@@ -4,7 +4,6 @@ import icons { Icon }
 import locale
 import widgets/toasts
 import ../../share/paddling { min_paddlers, Timetable }
-import ../../src/calendar { When }
 import ../../src/days { DayView }
 import ../../src/listing { ListedRoute, Listing }
 import ./asking_again
@@ -14,12 +13,11 @@ import ./route_profile { RouteFacts, RouteProfile }
 import ./wording
 import ../../src/plans
 
-// `when` is the tab that it's under. Just after midnight, `day` may still call itself tomorrow.
-pub view ListingCard(trip_id: Str, when: When, day: DayView) {
+pub view ListingCard(trip_id: Str, day: DayView) {
   <div class="card stack">
     <h2 class="row"><Icon name={icons.route}/>"What suits everyone"</h2>
     if day.listing is some(found) {
-      <OpenList trip_id={trip_id} when={when} day={day} found={found}/>
+      <OpenList trip_id={trip_id} day={day} found={found}/>
     } else {
       <ClosedList trip_id={trip_id} day={day}/>
     }
@@ -63,7 +61,7 @@ view ClosedList(trip_id: Str, day: DayView) {
   }
 }
 
-view OpenList(trip_id: Str, when: When, day: DayView, found: Listing) {
+view OpenList(trip_id: Str, day: DayView, found: Listing) {
   if found.route_count == 0 {
     <Empty title="No routes to try">
       <a class="button" href="/trips/{trip_id}/routes/new">"Add a route"</a>
@@ -84,7 +82,7 @@ view OpenList(trip_id: Str, when: When, day: DayView, found: Listing) {
     <p class="muted found">
       "{found.routes.size} of {found.route_count.with_noun("route", "routes")}. Pick a start to make it the plan."
     </p>
-    if when is :today {
+    if day.when is :today {
       <p class="muted">"Time already spent afloat today isn't counted."</p>
     }
   }
