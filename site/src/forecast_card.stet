@@ -7,10 +7,9 @@ import ../../share/paddling { Forecast, hours_in_day, Knots }
 import ../../src/days { DayView }
 import ../../src/forecasts
 import ../../src/trips { TripSummary }
+import ./forecast_merge { Clash, Merge }
 import ./layout { Field }
 import ./wording
-
-const hours = List.filled_by(hours_in_day, hour => hour)
 
 pub view ForecastCard(trip: TripSummary, day: DayView) {
   var is_editing = false
@@ -41,41 +40,21 @@ pub view ForecastCard(trip: TripSummary, day: DayView) {
 }
 
 view ForecastForm(trip_id: Str, date: Date, saved: Forecast, on.close) {
-  // A draft that followed `saved` would stop a save over any change, even to another hour. So this
-  // form takes changes in by itself, and `seen` is the forecast as of the last.
-  var opened_with = saved
-  var seen = saved
+  var merge = Merge(saved)
 
-  // allow(unchecked-edit): The server checks each edited hour against `seen`.
-  var draft = Draft.of(@opened_with)
-
-  // The hours that were edited here and then changed elsewhere, until the guide chooses.
-  var contested = Set<Int>()
-  live clashes = hours.filter(hour => @contested.has(hour) and @draft[hour].value() != @seen[hour])
+  // allow(unchecked-edit): The server checks each edited hour against `merge.seen`.
+  var draft = Draft.of(@merge.opened_with)
+  live clashes = @merge.clashes(@draft)
 
   task take_in_changes {
     restart on saved
 
-    for hour, wind in saved {
-      if wind == @seen[hour] { continue }
-      if @draft[hour].value() == @seen[hour] {
-        @draft[hour].set(wind)
-      } else if @draft[hour].value() != wind {
-        _ = @contested.add(hour)
-      }
-    }
-
-    @seen = saved
-  }
-
-  fn settle(hour: Int, wind: Knots?) {
-    @draft[hour].set(wind)
-    _ = @contested.swap_remove(hour)
+    @merge.take_in(saved, edit @draft)
   }
 
   fn save(typed: Forecast) {
     if not @clashes.is_empty() { fail calls.invalid("First choose which wind to keep.") }
-    await Server.forecasts.save(trip_id, date, @seen, typed)
+    await Server.forecasts.save(trip_id, date, @merge.seen, typed)
     on.close()
   }
 
@@ -84,17 +63,12 @@ view ForecastForm(trip_id: Str, date: Date, saved: Forecast, on.close) {
       "Give each hour's strongest wind, in knots. Leave the rest blank: no route is listed that would be afloat in a blank hour."
     </p>
     <div class="hours">
-      for hour in hours {
+      for hour in 0..hours_in_day {
         <Field label={wording.clock(hour * 60)} inputmode="numeric" value={edit @draft[hour]}/>
       }
     </div>
-    for hour in @clashes {
-      <Clash
-        hour={hour}
-        mine={@draft[hour].value()}
-        theirs={@seen[hour]}
-        on.choose={settle(hour, value)}
-      />
+    for clash in @clashes {
+      <ClashChoice clash={clash} on.choose={@merge.settle(clash.hour, value, edit @draft)}/>
     }
     <footer>
       <button class="primary">"Save forecast"</button>
@@ -103,7 +77,9 @@ view ForecastForm(trip_id: Str, date: Date, saved: Forecast, on.close) {
   </form>
 }
 
-view Clash(hour: Int, mine: Knots?, theirs: Knots?, on.choose: Knots?) {
+view ClashChoice(clash: Clash, on.choose: Knots?) {
+  Clash { hour, mine, theirs } = clash
+
   <div class="alert warning stack clash" role="alert">
     <p>
       "While you were editing, {wording.clock(hour * 60)} was changed to {wind_text(theirs)} on another screen. Yours is {wind_text(mine)}."
