@@ -1,8 +1,10 @@
 #!/usr/bin/env python3
-# Times the guide's list on the built server, with 40 paddlers and 50 routes of five stops each.
+# Runs the largest trip on the built server: 40 paddlers, and 50 routes of five stops each. It times
+# the guide's list, and then tries late presses and rest days at that size.
 import json, os, re, subprocess, time, urllib.error, urllib.request, uuid
 
 URL = os.environ["URL"]
+LIMITS = dict(wind=10, from_shore=800, afloat=240)
 
 
 class Person:
@@ -54,63 +56,76 @@ def route(number, legs, stops_after):
     )
 
 
-def timed_list(guide, trip):
-    began = time.monotonic()
-    listing = guide.call("days/get", trip_id=trip, when="tomorrow")["listing"]
-    seconds = time.monotonic() - began
-    print(f"{len(listing['routes'])} routes were listed in {seconds:.3f} s")
-    assert seconds < 1
-    return listing
+class Trip:
+    """Gil guides 40 paddlers, who have all answered for tomorrow, and that day's list is open."""
+
+    def __init__(self):
+        self.gil = gil = Person("gil")
+        self.paddlers = [Person(f"paddler{n}") for n in range(40)]
+        zone = "UTC" if time.gmtime().tm_hour < 23 else "Asia/Tokyo"  # so that midnight doesn't pass
+        self.id = gil.call("trips/start", name="Skye", zone=zone)
+        self.day = dict(trip_id=self.id, date=self.tomorrow()["date"])
+        code = gil.call("group/get", trip_id=self.id)["invitation"]
+        for paddler in self.paddlers:
+            paddler.call("group/join", code=code)
+        for paddler in self.paddlers:
+            paddler.call("answers/send", **self.day, seen=0, change=dict(was=None, now=LIMITS))
+
+        winds = [16 if hour % 4 == 3 else 6 for hour in range(24)]
+        gil.call("forecasts/save", **self.day, seen=[None] * 24, typed=winds)
+        gil.call("listing/open", **self.day)
+
+    def tomorrow(self):
+        return self.gil.call("days/get", trip_id=self.id, when="tomorrow")
+
+    def timed_list(self):
+        began = time.monotonic()
+        listing = self.tomorrow()["listing"]
+        seconds = time.monotonic() - began
+        print(f"{len(listing['routes'])} routes were listed in {seconds:.3f} s")
+        assert seconds < 1
+        return listing
+
+    def start_counts(self):
+        return [len(it["timetables"]) for it in self.timed_list()["routes"]]
 
 
-def play():
-    gil = Person("gil")
-    paddlers = [Person(f"paddler{n}") for n in range(40)]
-    zone = "UTC" if time.gmtime().tm_hour < 23 else "Asia/Tokyo"  # so that midnight doesn't pass
-    trip = gil.call("trips/start", name="Skye", zone=zone)
-    code = gil.call("group/get", trip_id=trip)["invitation"]
-    date = gil.call("days/get", trip_id=trip, when="tomorrow")["date"]
-    for paddler in paddlers:
-        paddler.call("group/join", code=code)
-    for paddler in paddlers:
-        limits = dict(wind=10, from_shore=800, afloat=240)
-        paddler.call("answers/send", trip_id=trip, date=date, seen=0, change=dict(was=None, now=limits))
-
-    winds = [16 if hour % 4 == 3 else 6 for hour in range(24)]
-    gil.call("forecasts/save", trip_id=trip, date=date, seen=[None] * 24, typed=winds)
-    gil.call("listing/open", trip_id=trip, date=date)
-
+def time_the_list(trip):
     # No lull is long enough for the last leg, however the stops are spent.
     routes = [route(n, [10] * 5 + [181], range(1, 6)) for n in range(50)]
-    ids = [gil.call("itineraries/add", trip_id=trip, route=it) for it in routes]
-    listing = timed_list(gil, trip)
+    ids = [trip.gil.call("itineraries/add", trip_id=trip.id, route=it) for it in routes]
+    listing = trip.timed_list()
     assert listing["routes"] == [] and listing["not_forecast"] == [] and listing["route_count"] == 50
 
-    # Now each has 30 legs, and can start in any calm hour up to 17:00.
+    # Now each has 30 legs, and can start in any calm hour up to 17:00. The other checks use these.
     for n, id in enumerate(ids):
-        longest = route(n, [8] * 30, range(5, 30, 5))
-        gil.call("itineraries/update", trip_id=trip, id=id, change=dict(was=routes[n], now=longest))
-    assert [len(it["timetables"]) for it in timed_list(gil, trip)["routes"]] == [14] * 50
+        change = dict(was=routes[n], now=route(n, [8] * 30, range(5, 30, 5)))
+        trip.gil.call("itineraries/update", trip_id=trip.id, id=id, change=change)
+    assert trip.start_counts() == [14] * 50
 
+
+def check_late_presses(trip):
     # A late send, a late forecast and a late press are each refused, and change nothing.
-    day = dict(trip_id=trip, date=date)
-    again = dict(day, seen=1, change=dict(was=limits, now=limits))
-    paddlers[0].call("answers/send", **again)
-    assert "weren't saved" in paddlers[0].refusal("answers/send", **again)
+    gil, paddler, day = trip.gil, trip.paddlers[0], trip.day
+    again = dict(day, seen=1, change=dict(was=LIMITS, now=LIMITS))
+    paddler.call("answers/send", **again)
+    assert "weren't saved" in paddler.refusal("answers/send", **again)
     assert "has changed" in gil.refusal("forecasts/save", **day, seen=[0] * 24, typed=[150] * 24)
-    listed = timed_list(gil, trip)["routes"][-1]
+    listed = trip.timed_list()["routes"][-1]
     pick = dict(day, shown_plan=None, seen=listed["saved"], timetable=listed["timetables"][-1])
     gil.call("plans/choose", **pick)
     assert "The plan has changed" in gil.refusal("plans/choose", **pick)
     assert "The plan has changed" in gil.refusal("plans/cancel", **day, shown_plan=2)
     gil.call("plans/cancel", **day, shown_plan=1)
 
+
+def check_rest_days(trip):
     # All but two sit out, which leaves the list as it was. It closes when one comes after all.
-    for paddler in paddlers[2:]:
-        paddler.call("rest_days/sit_out", trip_id=trip, date=date)
-    assert [len(it["timetables"]) for it in timed_list(gil, trip)["routes"]] == [14] * 50
-    paddlers[2].call("rest_days/come", trip_id=trip, date=date)
-    assert gil.call("days/get", trip_id=trip, when="tomorrow").get("listing") is None
+    for paddler in trip.paddlers[2:]:
+        paddler.call("rest_days/sit_out", **trip.day)
+    assert trip.start_counts() == [14] * 50
+    trip.paddlers[2].call("rest_days/come", **trip.day)
+    assert trip.tomorrow().get("listing") is None
 
 
 with open("server.log", "w") as output:
@@ -119,7 +134,10 @@ with open("server.log", "w") as output:
     )
     try:
         wait_for(lambda: "listening" in log())
-        play()
+        largest = Trip()
+        time_the_list(largest)
+        check_late_presses(largest)
+        check_rest_days(largest)
     finally:
         server.terminate()
         server.wait()
