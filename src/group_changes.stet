@@ -51,6 +51,15 @@ pub fn update_days(
 ) {
   claim if change is :left(id) { promises.asks_again_without(old db, db, trip_id, id, now) }
 
+  // So no day keeps answers that were given in the company of a leaver whom it won't count.
+  claim if change is :left(id) {
+    every key: (Text, Date) {
+      if key.0 == trip_id and db.days.row(key) is some(day) and now < day.ends {
+        day.answered.is_empty() or day.counted.has(id) or day.sitting_out.has(id)
+      }
+    }
+  }
+
   keys = db.days.keys_in(:under(trip_id))
   for done, key in keys {
     // The days so far have been updated, and no other has changed.

@@ -14,14 +14,31 @@ pub State is saved_state.Stored {
     // A new table won't compile until it's listed here. Give it rules below.
     State { names: _, trips: _, routes: _, days: _, limits: _ } = after
 
+    // This one bears on every subject. It also has to stay here, since Stet proves the others for
+    // each mutation only if this function has a `proved require` of its own.
+    now = tx.now
+    past_days_are_fixed = tx.keeps_rule(
+      "nothing is changed for a day that's over",
+      after.days.all_changes(
+        before.days,
+        (_, old_day, new_day) => is_in_time(now, old_day, new_day),
+      ),
+    )
+    proved require past_days_are_fixed
+
     name_rules(before, after, edit tx)
     trip_rules(before, after, edit tx)
     planning_rules(before, after, edit tx)
     answer_rules(before, after, edit tx)
     list_rules(before, after, edit tx)
     sitting_out_rules(before, after, edit tx)
-    ending_rules(before, after, edit tx)
+    deletion_rules(before, after, edit tx)
   }
+}
+
+fn is_in_time(now: Moment, old_day: Day?, new_day: Day?) -> Bool {
+  later = new_day else return true
+  now < later.ends and (old_day is none or old_day?.ends == later.ends)
 }
 
 // People's names.
@@ -33,7 +50,7 @@ fn name_rules(before: State, after: State, edit tx: saved_state.Tx) {
 
 // Whose a trip is, and who is on it.
 
-inline fn trip_rules(before: State, after: State, edit tx: saved_state.Tx) {
+fn trip_rules(before: State, after: State, edit tx: saved_state.Tx) {
   user_id = copy tx.user_id
 
   trip_stays_its_guides = tx.keeps_rule(
@@ -96,7 +113,7 @@ fn has_repeat(row: Trip?) -> Bool {
 
 // What the guide decides: the routes, the forecast and the plan.
 
-inline fn planning_rules(before: State, after: State, edit tx: saved_state.Tx) {
+fn planning_rules(before: State, after: State, edit tx: saved_state.Tx) {
   user_id = copy tx.user_id
 
   only_guide_changes_routes = tx.keeps_rule(
@@ -165,7 +182,7 @@ fn may_number_plan(old_day: Day?, new_day: Day?) -> Bool {
 
 // Who gives limits, and who is marked as having answered.
 
-inline fn answer_rules(before: State, after: State, edit tx: saved_state.Tx) {
+fn answer_rules(before: State, after: State, edit tx: saved_state.Tx) {
   (user_id, now) = (copy tx.user_id, tx.now)
 
   limits_are_their_own = tx.keeps_rule(
@@ -203,7 +220,7 @@ fn may_mark_answered(user_id: Str, has_limits: Bool, old_day: Day?, new_day: Day
 
 // Whom a list counts, as people join the trip and leave it.
 
-inline fn list_rules(before: State, after: State, edit tx: saved_state.Tx) {
+fn list_rules(before: State, after: State, edit tx: saved_state.Tx) {
   now = tx.now
 
   counting_takes_fresh_answers = tx.keeps_rule(
@@ -297,7 +314,7 @@ fn State.may_keep_answers_on_leaving(
 
 // Sitting a day out, and coming after all.
 
-inline fn sitting_out_rules(before: State, after: State, edit tx: saved_state.Tx) {
+fn sitting_out_rules(before: State, after: State, edit tx: saved_state.Tx) {
   user_id = copy tx.user_id
 
   sitting_out_is_own_choice = tx.keeps_rule(
@@ -350,16 +367,10 @@ fn has_return(old_day: Day?, new_day: Day?) -> Bool {
   old_day is some(earlier) and earlier.sitting_out.any(id => not is_sitting_out(new_day, id))
 }
 
-// The end of a day, or of a trip.
+// When a day or a trip is deleted, and what goes with it.
 
-inline fn ending_rules(before: State, after: State, edit tx: saved_state.Tx) {
+fn deletion_rules(before: State, after: State, edit tx: saved_state.Tx) {
   now = tx.now
-
-  past_days_are_fixed = tx.keeps_rule(
-    "nothing is changed for a day that's over",
-    after.days.all_changes(before.days, (_, old_day, new_day) => is_in_time(now, old_day, new_day)),
-  )
-  proved require past_days_are_fixed
 
   nothing_goes_early = tx.keeps_rule(
     "a day and its limits stay until it's over, or its trip is deleted",
@@ -387,9 +398,4 @@ inline fn ending_rules(before: State, after: State, edit tx: saved_state.Tx) {
       }),
   )
   proved require nothing_is_left_behind
-}
-
-fn is_in_time(now: Moment, old_day: Day?, new_day: Day?) -> Bool {
-  later = new_day else return true
-  now < later.ends and (old_day is none or old_day?.ends == later.ends)
 }
