@@ -95,4 +95,5 @@ Answers and rest days:
 - Whoever has to answer again finds their last answer in the form, and the first screen says that
   their limits are needed, for today too. The forms and the guide's waiting card say why: that
   someone has joined or is coming after all, or that the group has changed, if someone went or sat
-  out once anyone had answered. If both have happened, they say only that the group has changed.
+  out once anyone had answered. If both have happened since the list was last open, they say only
+  that the group has changed.

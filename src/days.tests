@@ -1,4 +1,4 @@
-// Plays made-up histories of a trip on the real exports and on a plain model of NOTES.md, and
+// Plays made-up histories of a trip on the real exports and on a plain model of the rules, and
 // compares what each person is shown after every step.
 import calls { Edit, Seen }
 import server/backend
